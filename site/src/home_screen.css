@@ -1,0 +1,3 @@
+.weekend { display: grid; gap: .25rem; color: inherit; text-decoration: none; background: var(--blush) }
+.weekend:hover { border-color: var(--primary) }
+.weekend h3 { font-size: 1.6rem; color: var(--primary-text) }

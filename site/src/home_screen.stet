@@ -1,0 +1,37 @@
+// The first screen lists someone's weekends.
+import locale
+import ../../share/plan { Heading }
+import ../../src/weekends
+import ./layout { MemberLayout }
+import ./weekend_dialogs { NewWeekendDialog }
+
+view HomeScreen() at "/" in MemberLayout {
+  live planned = await Server.weekends.planned()
+  var is_starting = false
+
+  <h1>"Your weekends"</h1>
+  <section>
+    <header>
+      <h2>"You're planning"</h2>
+      <button on.click={@is_starting = true}>"Plan a weekend"</button>
+    </header>
+    if @planned.is_empty() {
+      <p class="muted">"Are you the maid of honor? Start here."</p>
+    }
+    for weekend in @planned {
+      <WeekendCard
+        heading={weekend.heading}
+        href="/plan/{weekend.id}"
+        aria-label="Plan {weekend.heading.title}"
+      />
+    }
+  </section>
+  if @is_starting { <NewWeekendDialog on.close={@is_starting = false}/> }
+}
+
+view WeekendCard(heading: Heading, ...a) {
+  <a class="card weekend" ...>
+    <h3>{heading.title}</h3>
+    <p class="muted">{locale.date(heading.wedding_day, :full)}</p>
+  </a>
+}

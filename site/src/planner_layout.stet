@@ -1,0 +1,25 @@
+// The frame around a planner's screens.
+import icons { Icon }
+import router
+import ../../src/account
+import ./layout { Frame, Layout }
+
+pub view PlannerLayout(id: Text, children: view()) at "/plan/{id}" in Layout {
+  live name = await Server.account.my_name()
+
+  <Frame name={@name}>
+    view links() {
+      <nav aria-label="Your plan">
+        <a href="/plan/{id}" aria-current={current_if("")}>
+          <Icon name={icons.calendar_heart}/>"Schedule"
+        </a>
+      </nav>
+    }
+    <main class="flow">children()</main>
+  </Frame>
+}
+
+// A screen's section is what follows /plan/ID/ in its address.
+fn current_if(section: Str) -> Literal? {
+  if (router.segments().get(2) else "") == section { "page" } else { none }
+}

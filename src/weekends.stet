@@ -1,0 +1,49 @@
+// Starting a weekend, and reading, renaming or deleting its plan.
+import calls { Edit, Seen }
+import server/backend { Tx, User }
+import server/private_rows { Private }
+import ../share/plan { Heading, Plan }
+import ./access
+import ./state { State }
+
+const max_weekends = 20
+
+pub data Weekend { key id: Text, heading: Heading }
+
+// The weekends that the user is planning, earliest first.
+export query planned(user: User, db: State) -> List<Weekend> {
+  access.planned_by(db, user)
+    .map(id => Weekend { id, heading: access.own_plan(db, user, id).heading })
+    .sorted_by(weekend => weekend.heading.wedding_day)
+}
+
+export query get(user: User, db: State, id: Text) -> Plan { access.own_plan(db, user, id) }
+
+// Returns the new weekend's id.
+export mutation start(user: User, edit db: State, edit tx: Tx, heading: Heading) -> Text {
+  if access.planned_by(db, user).size >= max_weekends {
+    fail calls.invalid("You can plan up to {max_weekends} weekends. Delete one first.")
+  }
+
+  id = tx.new_id()
+  save(edit db, user, id, Plan { heading })
+  id
+}
+
+export mutation rename(user: User, edit db: State, id: Text, change: Edit<Heading>) -> Heading {
+  var plan = access.own_plan(db, user, id)
+  plan.heading = change.over(plan.heading)
+  save(edit db, user, id, plan)
+  plan.heading
+}
+
+export mutation delete(user: User, edit db: State, seen: Seen<Weekend>) {
+  id = seen.value.id
+  seen.check_unchanged(Weekend { id, heading: access.own_plan(db, user, id).heading })
+  db.plans.remove(id)
+}
+
+// Every mutation saves its plan with this.
+pub fn save(edit db: State, user: User, id: Str, plan: Plan) {
+  db.plans.put(id, Private(user.id, plan))
+}

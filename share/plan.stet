@@ -1,6 +1,7 @@
 // Everything that a planner has entered for one weekend. Only she is ever sent one of these.
 import json { Json }
 import time
+import ./atlas { Atlas }
 
 // A form shows the message that follows each `where`.
 pub type Name = Text
@@ -8,6 +9,12 @@ pub type Name = Text
 
 pub data Heading { title: Name, wedding_day: time.Date }
 
-pub data Plan { heading: Heading }
+pub data Plan { heading: Heading, atlas: Atlas = Atlas {}, last_id: Int = 0 }
 
 pub Plan is Json
+
+// Ids count up, so they're never sent to a guest, who could count the gaps.
+pub fn Plan.new_id(edit self) -> Int {
+  @last_id += 1
+  @last_id
+}

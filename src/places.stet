@@ -1,0 +1,78 @@
+// A planner's changes to her places and travel times.
+import calls { Edit, Seen }
+import unicode
+import server/backend { User }
+import ../share/atlas { Atlas, Minutes, Place, PlaceId, Venue }
+import ./access
+import ./state { State }
+import ./weekends
+
+const max_places = 30
+
+export mutation add(user: User, edit db: State, id: Text, venue: Venue) -> PlaceId {
+  var plan = access.own_plan(db, user, id)
+  if plan.atlas.places.size >= max_places {
+    fail calls.invalid("A weekend can have up to {max_places} places.")
+  }
+
+  place = Place { id: plan.new_id(), venue }
+  check_name(plan.atlas, place)
+  plan.atlas.places.push(place)
+  weekends.save(edit db, user, id, plan)
+  place.id
+}
+
+export mutation update(
+  user: User,
+  edit db: State,
+  id: Text,
+  place_id: PlaceId,
+  change: Edit<Venue>,
+) -> Venue {
+  var plan = access.own_plan(db, user, id)
+  at = position(plan.atlas, place_id)
+  place = Place { id: place_id, venue: change.over(plan.atlas.places[at].venue) }
+  check_name(plan.atlas, place)
+  plan.atlas.places[at] = place
+  weekends.save(edit db, user, id, plan)
+  place.venue
+}
+
+export mutation remove(user: User, edit db: State, id: Text, seen: Seen<Place>) {
+  var plan = access.own_plan(db, user, id)
+  place = seen.value
+  seen.check_unchanged(plan.atlas.places[position(plan.atlas, place.id)])
+  plan.atlas.remove(place.id)
+  weekends.save(edit db, user, id, plan)
+}
+
+export mutation set_travel(
+  user: User,
+  edit db: State,
+  id: Text,
+  from: PlaceId,
+  to: PlaceId,
+  change: Edit<Minutes?>,
+) -> Minutes? {
+  var plan = access.own_plan(db, user, id)
+  if position(plan.atlas, from) == position(plan.atlas, to) {
+    fail calls.invalid("Choose two different places.")
+  }
+
+  minutes = change.over(plan.atlas.travel(from, to))
+  plan.atlas.set_travel(from, to, minutes)
+  weekends.save(edit db, user, id, plan)
+  minutes
+}
+
+fn position(map: Atlas, id: PlaceId) -> Size {
+  map.places.find_where(place => place.id == id)
+    else fail calls.not_found("That place has been removed.")
+}
+
+fn check_name(map: Atlas, place: Place) {
+  name = unicode.name_key(place.venue.name)
+  if map.places.any(other => other.id != place.id and unicode.name_key(other.venue.name) == name) {
+    fail calls.invalid("You already have a place with that name.")
+  }
+}

@@ -2,6 +2,7 @@
 import json { Json }
 import time
 import ./atlas { Atlas }
+import ./guest { Guest, GuestId }
 
 // A form shows the message that follows each `where`.
 pub type Name = Text
@@ -9,7 +10,12 @@ pub type Name = Text
 
 pub data Heading { title: Name, wedding_day: time.Date }
 
-pub data Plan { heading: Heading, atlas: Atlas = Atlas {}, last_id: Int = 0 }
+pub data Plan {
+  heading: Heading,
+  atlas: Atlas = Atlas {},
+  guests: List<Guest> = [],
+  last_id: Int = 0,
+}
 
 pub Plan is Json
 
@@ -18,3 +24,5 @@ pub fn Plan.new_id(edit self) -> Int {
   @last_id += 1
   @last_id
 }
+
+pub fn Plan.remove_guest(edit self, id: GuestId) { @guests.retain(guest => guest.id != id) }

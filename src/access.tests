@@ -1,9 +1,13 @@
+import calls { Seen }
 import server/access_test { Customer }
 import server/scenarios { anonymous }
 import server/two_worlds
 import ./account { joined, signed_in }
+import ./fixtures { enter_small_plan, small_plan }
 import ./main { play }
 import ./people { invited }
+import ./places
+import ./guests
 
 // This fails if a user can see or change what's another's, or use what's only for staff. It finds
 // each export by itself.
@@ -42,6 +46,9 @@ const only_for_admins = """
 fn set_up_users(name: Str) -> Customer {
   (user, signed_out, admin) = (joined(name), joined("old-{name}"), signed_in("admin"))
   expect signed_out.post("/_calls/sign_out", "").status() == 204
+  id = enter_small_plan(user)
+  user.send(Server.places.remove(id, Seen.of(small_plan().atlas.places[2])))
+  user.send(Server.guests.remove(id, Seen.of(small_plan().guests[1])))
   ((clerk, _), (leaver, leaver_id)) =
     (invited("clerk-{name}", :staff), invited("left-{name}", :staff))
   Customer {

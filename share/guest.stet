@@ -1,0 +1,20 @@
+// Someone on a guest list. They needn't have an account, or even an email address.
+import email { Email }
+import ./plan { Name }
+
+pub type GuestId = Int
+
+pub type EmailOrBlank = Text
+  where it.size <= 254 and (it.is_blank() or Email.read(it.trim()) is not none),
+    "Enter an address such as nora@example.com."
+
+pub data Contact { name: Name, email: EmailOrBlank = "" }
+pub data Guest { key id: GuestId, contact: Contact }
+
+// The form in which addresses are compared. Only ASCII letters are folded, so that two addresses
+// that could have separate accounts are never taken for one.
+pub fn email_key(address: Str) -> Text { address.trim().lower_ascii() }
+
+pub fn Guest.has_email(self, address: Str) -> Bool {
+  not address.is_blank() and email_key(@contact.email) == email_key(address)
+}

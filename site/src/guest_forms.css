@@ -1,0 +1,6 @@
+.editor { text-align: start; white-space: normal }
+
+@media (min-width: 44rem) {
+  .add-guest { grid-template-columns: 1fr 1fr auto; align-items: end; max-width: none }
+  .add-guest :global(.form-error) { grid-column: 1 / -1 }
+}

@@ -1,0 +1,75 @@
+// Adding, editing and removing a guest.
+import calls
+import editing { Draft }
+import icons { Icon }
+import widgets/dialog
+import ../../share/guest { Guest }
+import ../../src/guests
+import ./layout { Field }
+
+pub view NewGuestForm(id: Text) {
+  <form
+    class="card add-guest"
+    on.submit={
+      _ = await Server.guests.add(id, form)
+      form.reset()
+      Window.focus("new-guest")
+    }
+  >
+    <Field label="New guest" id="new-guest" name="name" required autocomplete="off"/>
+    <Field label="Their email (optional)" name="email" type="email" autocomplete="off"/>
+    <button class="primary">"Add guest"</button>
+  </form>
+}
+
+pub view GuestButtons(id: Text, guest: Guest) {
+  live decision = calls.deciding_on(guest)
+  live name = guest.contact.name
+  var is_editing = false
+
+  fn remove() {
+    detail = "They'll be taken off every event, and lose their itinerary."
+    if await dialog.confirm(
+      "Remove {@name}?",
+      detail: detail,
+      accept: "Remove",
+      is_destructive: true,
+    ) {
+      await Server.guests.remove(id, @decision.seen)
+    }
+  }
+
+  <button class="ghost icon" aria-label="Edit {@name}" on.click={@is_editing = true}>
+    <Icon name={icons.pencil}/>
+  </button>
+  <button class="ghost icon" aria-label="Remove {@name}" on.click={await remove()}>
+    <Icon name={icons.trash_2}/>
+  </button>
+  if @is_editing {
+    <GuestEditor id={id} guest={guest} on.close={@is_editing = false}/>
+  }
+}
+
+view GuestEditor(id: Text, guest: Guest, on.close) {
+  var draft = Draft.of(guest.contact)
+
+  <dialog.Dialog class="editor" aria-label="Edit a guest" on.close={on.close()}>
+    <form
+      edits={edit @draft}
+      key={guest.id}
+      on.submit={
+        await Server.guests.update(id, guest.id, form)
+        on.close()
+      }
+    >
+      <h2>"Edit a guest"</h2>
+      <Field label="Guest's name" value={edit @draft.name} required/>
+      <Field label="Guest's email" type="email" value={edit @draft.email}/>
+      <p class="muted">"Whoever has this address can read this guest's itinerary."</p>
+      <footer>
+        <button type="button" on.click={on.close()}>"Cancel"</button>
+        <button class="primary">"Save"</button>
+      </footer>
+    </form>
+  </dialog.Dialog>
+}

@@ -1,0 +1,63 @@
+// The small wedding that most tests start from. Ann plans it, Nora and Sam are the couple, and Bo
+// is a friend. The spa is 15 minutes from the inn and the pier is 30. Nobody has timed spa to pier.
+import server/scenarios { TestClient }
+import ../share/atlas { Atlas, Place, Route, Venue }
+import ../share/guest { Contact, Guest }
+import ../share/plan { Plan }
+import ./account { joined }
+import ./guests
+import ./places { retimed }
+import ./weekends { nora_and_sam }
+
+// These are the ids that the server gives out.
+pub const inn = 1
+pub const spa = 2
+pub const pier = 3
+pub const nora = 4
+pub const sam = 5
+pub const bo = 6
+
+pub fn small_plan() -> Plan {
+  Plan {
+    heading: nora_and_sam,
+    atlas: Atlas {
+      places: [place(inn, "Inn"), place(spa, "Spa"), place(pier, "Pier")],
+      routes: [Route { a: inn, b: spa, minutes: 15 }, Route { a: inn, b: pier, minutes: 30 }],
+    },
+    guests: [named(nora, "Nora"), named(sam, "Sam"), named(bo, "Bo")],
+  }
+}
+
+fn place(id: Int, name: Str) -> Place {
+  Place { id, venue: Venue { name, address: "{id} Shore Road" } }
+}
+
+fn named(id: Int, name: Str) -> Guest {
+  Guest { id, contact: Contact { name, email: "{name}@example.com" } }
+}
+
+// Enters the small plan on the server, and returns the weekend's id.
+pub fn enter_small_plan(planner: TestClient) -> Text {
+  plan = small_plan()
+  id = planner.send(Server.weekends.start(plan.heading))
+  for it in plan.atlas.places {
+    expect planner.send(Server.places.add(id, it.venue)) == it.id
+  }
+
+  for it in plan.guests {
+    expect planner.send(Server.guests.add(id, it.contact)) == it.id
+  }
+
+  for route in plan.atlas.routes {
+    _ = planner.send(Server.places.set_travel(id, route.a, route.b, retimed(none, route.minutes)))
+  }
+
+  id
+}
+
+// Returns Ann, and her weekend's id.
+pub fn anns_weekend() -> (TestClient, Text) {
+  ann = joined("ann")
+  id = enter_small_plan(ann)
+  (ann, id)
+}

@@ -2,6 +2,7 @@
 import json { Json }
 import time
 import ./atlas { Atlas }
+import ./event { Event }
 import ./guest { Guest, GuestId }
 
 // A form shows the message that follows each `where`.
@@ -14,6 +15,7 @@ pub data Plan {
   heading: Heading,
   atlas: Atlas = Atlas {},
   guests: List<Guest> = [],
+  events: List<Event> = [],
   last_id: Int = 0,
 }
 
@@ -25,4 +27,9 @@ pub fn Plan.new_id(edit self) -> Int {
   @last_id
 }
 
-pub fn Plan.remove_guest(edit self, id: GuestId) { @guests.retain(guest => guest.id != id) }
+pub fn Plan.guest(self, id: GuestId) -> Guest? { @guests.first_where(guest => guest.id == id) }
+
+pub fn Plan.remove_guest(edit self, id: GuestId) {
+  @guests.retain(guest => guest.id != id)
+  for edit event in @events { event.details.remove_guest(id) }
+}

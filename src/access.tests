@@ -1,9 +1,13 @@
-import calls { Seen }
+import calls { Edit, Seen }
 import server/access_test { Customer }
-import server/scenarios { anonymous }
+import server/scenarios { TestClient, anonymous }
 import server/two_worlds
+import ../share/atlas { Venue }
+import ../share/event { Details }
+import ../share/guest { Contact }
 import ./account { joined, signed_in }
-import ./fixtures { enter_small_plan, small_plan }
+import ./events
+import ./fixtures { enter_small_plan, inn, nora, publish, saturday, saved_event, small_plan }
 import ./main { play }
 import ./people { invited }
 import ./places
@@ -46,11 +50,9 @@ const only_for_admins = """
 fn set_up_users(name: Str) -> Customer {
   (user, signed_out, admin) = (joined(name), joined("old-{name}"), signed_in("admin"))
   expect signed_out.post("/_calls/sign_out", "").status() == 204
-  id = enter_small_plan(user)
-  user.send(Server.places.remove(id, Seen.of(small_plan().atlas.places[2])))
-  user.send(Server.guests.remove(id, Seen.of(small_plan().guests[1])))
   ((clerk, _), (leaver, leaver_id)) =
     (invited("clerk-{name}", :staff), invited("left-{name}", :staff))
+  use_every_route(user, name)
   Customer {
     people: [user],
     staff: [copy admin, copy clerk],  // They may see every user's data.
@@ -58,4 +60,19 @@ fn set_up_users(name: Str) -> Customer {
     refused: [(signed_out, "/_calls/account/my_name"), (clerk, only_for_admins)],
     leavers: [(leaver, admin.new_call(Server.people.set_disabled(leaver_id, true)))],
   }
+}
+
+// The test copies these requests, and has the other user try each of them.
+fn use_every_route(user: TestClient, name: Str) {
+  (id, plan) = (enter_small_plan(user), small_plan())
+  _ = user.send(Server.places.update(id, inn, Edit.of(plan.atlas.places[0].venue, Venue { name })))
+  themselves = Contact { name, email: "{name}@example.com" }
+  _ = user.send(Server.guests.update(id, nora, Edit.of(plan.guests[0].contact, themselves)))
+  user.send(Server.places.remove(id, Seen.of(plan.atlas.places[2])))
+  user.send(Server.guests.remove(id, Seen.of(plan.guests[1])))
+
+  lunch = Details { real: saturday("Lunch with {name}", inn, "12:00", "13:00", bring: ["Hat"]) }
+  (kept, dropped) = (publish(user, id, lunch), publish(user, id, lunch))
+  _ = user.send(Server.events.update(id, kept, Edit.of(lunch, Details { ..lunch, guests: [nora] })))
+  user.send(Server.events.delete(id, Seen.of(saved_event(user, id, dropped))))
 }

@@ -1,10 +1,15 @@
 // The small wedding that most tests start from. Ann plans it, Nora and Sam are the couple, and Bo
 // is a friend. The spa is 15 minutes from the inn and the pier is 30. Nobody has timed spa to pier.
+import calls { Seen }
+import time
 import server/scenarios { TestClient }
 import ../share/atlas { Atlas, Place, Route, Venue }
+import ../share/event { Details, Event, EventId, Stage }
 import ../share/guest { Contact, Guest }
+import ../share/listing { Listing, Things }
 import ../share/plan { Plan }
 import ./account { joined }
+import ./events
 import ./guests
 import ./places { retimed }
 import ./weekends { nora_and_sam }
@@ -36,6 +41,22 @@ fn named(id: Int, name: Str) -> Guest {
   Guest { id, contact: Contact { name, email: "{name}@example.com" } }
 }
 
+// Something on the wedding day.
+pub fn saturday(title: Str, place: Int, starts: Str, ends: Str, bring: Things = []) -> Listing {
+  Listing {
+    title,
+    place,
+    day: nora_and_sam.wedding_day,
+    starts: clock(starts),
+    ends: clock(ends),
+    bring,
+  }
+}
+
+pub fn clock(text: Str) -> time.TimeOfDay { time.TimeOfDay.parse(text) else panic("not a time") }
+
+// ## On the server
+
 // Enters the small plan on the server, and returns the weekend's id.
 pub fn enter_small_plan(planner: TestClient) -> Text {
   plan = small_plan()
@@ -60,4 +81,20 @@ pub fn anns_weekend() -> (TestClient, Text) {
   ann = joined("ann")
   id = enter_small_plan(ann)
   (ann, id)
+}
+
+pub fn saved_event(planner: TestClient, id: Str, event_id: EventId) -> Event {
+  plan = planner.send(Server.weekends.get(id))
+  plan.events.first_where(it => it.id == event_id) else panic("no such event")
+}
+
+pub fn move_to(planner: TestClient, id: Str, event_id: EventId, stage: Stage) {
+  planner.send(Server.events.set_stage(id, Seen.of(saved_event(planner, id, event_id)), stage))
+}
+
+// Adds an event and publishes it.
+pub fn publish(planner: TestClient, id: Str, details: Details) -> EventId {
+  event_id = planner.send(Server.events.add(id, details))
+  move_to(planner, id, event_id, :published)
+  event_id
 }

@@ -42,6 +42,12 @@ export mutation remove(user: User, edit db: State, id: Text, seen: Seen<Place>) 
   var plan = access.own_plan(db, user, id)
   place = seen.value
   seen.check_unchanged(plan.atlas.places[position(plan.atlas, place.id)])
+  if plan.events.first_where(it => it.details.places().has(place.id)) is some(event) {
+    fail calls.invalid(
+      "“{event.details.real.title}” uses {place.venue.name}. Move that event first."
+    )
+  }
+
   plan.atlas.remove(place.id)
   weekends.save(edit db, user, id, plan)
 }

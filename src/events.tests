@@ -1,0 +1,73 @@
+import server/scenarios
+import ./account { joined }
+import ./fixtures {
+  anns_weekend, bo, inn, nora, pier, publish, sam, saturday, saved_event, small_plan,
+}
+import ./guests
+import ./main { play }
+import ./places
+
+with scenarios
+
+fn lunch() -> Details {
+  Details { real: saturday("Lunch", inn, "12:00", "13:00"), guests: [nora, sam] }
+}
+
+test "an event has to be at one of the places, and for people on the guest list" {
+  play(() => {
+    (ann, id) = anns_weekend()
+    expect ann.send(Server.events.add(id, Details {
+      real: saturday("Lunch", 99, "12:00", "13:00"),
+    })) fails e and e.message.contains("place has been removed")
+
+    expect ann.send(Server.events.add(id, Details { ..lunch(), guests: [pier] })) fails e
+      and e.message.contains("guests has been removed")
+    expect ann.send(Server.events.add(id, Details { ..lunch(), guests: [bo, bo] })) fails e
+      and e.message.contains("Bo is listed twice")
+  })
+}
+
+test "a place that's in use stays, and a guest who's removed leaves their events" {
+  play(() => {
+    (ann, id) = anns_weekend()
+    event_id = ann.send(Server.events.add(id, lunch()))
+    expect ann.send(Server.places.remove(id, Seen.of(small_plan().atlas.places[0]))) fails e
+      and e.message == "“Lunch” uses Inn. Move that event first."
+    ann.send(Server.guests.remove(id, Seen.of(small_plan().guests[0])))
+    expect saved_event(ann, id, event_id).details.guests == [sam]
+  })
+}
+
+test "a screen that's out of date can't overwrite, publish or delete an event" {
+  play(() => {
+    (ann, id) = anns_weekend()
+    event_id = ann.send(Server.events.add(id, lunch()))
+    stale = Seen.of(saved_event(ann, id, event_id))
+    _ = ann.send(Server.events.update(id, event_id, Edit.of(lunch(), Details {
+      ..lunch(),
+      guests: [bo],
+    })))
+
+    late_edit = Edit.of(lunch(), Details { ..lunch(), guests: [] })
+    expect ann.send(Server.events.update(id, event_id, late_edit)) fails e
+      and e.code == "changed_elsewhere"
+    expect ann.send(Server.events.set_stage(id, stale, :published)) fails e
+      and e.code == "changed_elsewhere"
+    expect ann.send(Server.events.delete(id, stale)) fails e and e.code == "changed_elsewhere"
+  })
+}
+
+test "a guest can't read the plan or change its events" {
+  play(() => {
+    ((ann, id), guest) = (anns_weekend(), joined("nora"))
+    seen = Seen.of(saved_event(ann, id, publish(ann, id, lunch())))
+    expect guest.send(Server.weekends.get(id)) fails e and e.kind is :not_found
+    expect guest.send(Server.events.add(id, lunch())) fails e and e.kind is :not_found
+    expect guest.send(Server.events.update(id, seen.value.id, Edit.of(lunch(), lunch()))) fails e
+      and e.kind is :not_found
+    expect guest.send(Server.events.delete(id, seen)) fails e and e.kind is :not_found
+    for stage in Stage.all {
+      expect guest.send(Server.events.set_stage(id, seen, stage)) fails e and e.kind is :not_found
+    }
+  })
+}

@@ -29,6 +29,17 @@ pub fn Plan.new_id(edit self) -> Int {
 
 pub fn Plan.guest(self, id: GuestId) -> Guest? { @guests.first_where(guest => guest.id == id) }
 
+// Names some guests in the guest list's order, as in "Nora, Sam and Bo".
+pub fn Plan.names(self, ids: [GuestId]) -> Text {
+  names = @guests.filter(guest => ids.has(guest.id)).map(guest => Text(guest.contact.name))
+  match names.size {
+    0 => "Nobody yet"
+    1 => names[0]
+    2..=8 => "{names[..names.size - 1].join(", ")} and {names[names.size - 1]}"
+    else => "{names[..6].join(", ")} and {names.size - 6} others"
+  }
+}
+
 pub fn Plan.remove_guest(edit self, id: GuestId) {
   @guests.retain(guest => guest.id != id)
   for edit event in @events { event.details.remove_guest(id) }

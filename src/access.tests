@@ -7,7 +7,7 @@ import ../share/event { Details }
 import ../share/guest { Contact }
 import ./account { joined, signed_in }
 import ./events
-import ./fixtures { enter_small_plan, inn, nora, publish, saturday, saved_event, small_plan }
+import ./fixtures { bo, enter_small_plan, inn, nora, publish, saturday, saved_event, small_plan }
 import ./main { play }
 import ./people { invited }
 import ./places
@@ -29,10 +29,10 @@ test "each route keeps users apart" with scenarios {
 test "only staff can tell what a member's email address is" with scenarios {
   set_time_limit(5m)
   two_worlds.run(play, worlds => {
-    (admin, (bo, _)) = (signed_in("admin"), invited("bo"))
+    (admin, (member, _)) = (signed_in("admin"), invited("bo"))
     _ = worlds.secretly_either(
       owner: admin,
-      outsiders: [bo, anonymous()],
+      outsiders: [member, anonymous()],
       () => admin.post_call(Server.people.invite("Ann", "ann@example.com", :member)),
       () => admin.post_call(Server.people.invite("Ann", "amy@example.com", :member)),
     )
@@ -65,14 +65,25 @@ fn set_up_users(name: Str) -> Customer {
 // The test copies these requests, and has the other user try each of them.
 fn use_every_route(user: TestClient, name: Str) {
   (id, plan) = (enter_small_plan(user), small_plan())
-  _ = user.send(Server.places.update(id, inn, Edit.of(plan.atlas.places[0].venue, Venue { name })))
-  themselves = Contact { name, email: "{name}@example.com" }
+  _ = user.send(Server.places.update(id, inn, Edit.of(plan.atlas.places[0].venue, Venue {
+    name: "Chez {name}",
+  })))
+
+  themselves = Contact { name: "Aunt {name}", email: "{name}@example.com" }
   _ = user.send(Server.guests.update(id, nora, Edit.of(plan.guests[0].contact, themselves)))
   user.send(Server.places.remove(id, Seen.of(plan.atlas.places[2])))
   user.send(Server.guests.remove(id, Seen.of(plan.guests[1])))
 
-  lunch = Details { real: saturday("Lunch with {name}", inn, "12:00", "13:00", bring: ["Hat"]) }
+  lunch = Details {
+    real: saturday("Lunch with {name}", inn, "12:00", "13:00", bring: ["Hat"]),
+    guests: [nora, bo],
+  }
+
   (kept, dropped) = (publish(user, id, lunch), publish(user, id, lunch))
-  _ = user.send(Server.events.update(id, kept, Edit.of(lunch, Details { ..lunch, guests: [nora] })))
+  _ = user.send(Server.events.update(id, kept, Edit.of(lunch, Details {
+    ..lunch,
+    guests: [bo, nora],
+  })))
+
   user.send(Server.events.delete(id, Seen.of(saved_event(user, id, dropped))))
 }

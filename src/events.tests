@@ -1,3 +1,4 @@
+import test_tabs { css }
 import server/scenarios
 import ./account { joined }
 import ./fixtures {
@@ -69,5 +70,44 @@ test "a guest can't read the plan or change its events" {
     for stage in Stage.all {
       expect guest.send(Server.events.set_stage(id, seen, stage)) fails e and e.kind is :not_found
     }
+  })
+}
+
+test "a planner drafts, publishes, edits and deletes an event" with test_tabs {
+  play(() => {
+    (ann, id) = anns_weekend()
+    _ = publish(ann, id, lunch())
+    tab = ann.open_tab("/plan/{id}")
+    tab.click("New event")
+    tab.type("Event name", "Bonfire")
+    tab.type("Event place", "Pier")
+    tab.type("Event day", "2027-06-11")
+    tab.type("Event starts", "21:30")
+    tab.type("Event ends", "21:30")
+    tab.type("Event things to bring", "Blanket, Torch,")
+    tab.click("Add everyone else")
+    tab.click("Save draft")
+    expect tab.has_text(css("form"), "It can't end at the time that it starts.")
+    tab.type("Event ends", "01:00")
+    tab.click("Save draft")
+    expect tab.texts(css(".day h2")) == ["Friday, Jun 11", "Saturday, Jun 12"]
+    expect tab.texts(css(".when")) == ["9:30 pm to 1:00 am next day", "12:00 pm to 1:00 pm"]
+    expect tab.texts(css(".who")) == ["Nora, Sam and Bo", "Nora and Sam"]
+    expect tab.is_visible("Bring: Blanket, Torch") and tab.is_visible("Draft")
+
+    tab.click("Publish Bonfire")
+    expect not tab.is_visible("Draft")
+    tab.click("Edit Bonfire")
+    tab.type("Event day", "2027-06-12")
+    tab.click("Save")
+    expect tab.texts(css(".slot h3")) == ["Lunch", "Bonfire"]
+
+    tab.click("More for Bonfire")
+    tab.click("Take back to draft")
+    expect tab.is_visible("Draft")
+    tab.click("More for Lunch")
+    tab.click("Delete event")
+    tab.click("Delete")
+    expect tab.texts(css(".slot h3")) == ["Bonfire"]
   })
 }

@@ -1,12 +1,16 @@
 // The planner's main screen.
 import icons { Icon }
 import locale
+import ../../share/plan { Plan }
 import ../../src/weekends { Weekend }
+import ./agenda { Day }
+import ./event_card { EventCard }
 import ./planner_layout { PlannerLayout }
 import ./weekend_dialogs { SettingsDialog }
 
 view ScheduleScreen(id: Text) at "/plan/{id}" in PlannerLayout {
   live plan = await Server.weekends.get(id)
+  live in_order = @plan.events.sorted_by(it => it.details.real.start())
   var is_in_settings = false
 
   <title>{@plan.heading.title}</title>
@@ -18,11 +22,49 @@ view ScheduleScreen(id: Text) at "/plan/{id}" in PlannerLayout {
     <button class="ghost" on.click={@is_in_settings = true}>
       <Icon name={icons.settings}/>"Settings"
     </button>
+    if not @plan.atlas.places.is_empty() {
+      <a class="button primary" href="/plan/{id}/new-event"><Icon name={icons.plus}/>"New event"</a>
+    }
   </header>
+  if @plan.events.is_empty() { <FirstSteps id={id} plan={@plan}/> }
+  for day in agenda.distinct_days(@in_order.map(it => it.details.real.day)) key day {
+    <Day day={day} wedding_day={@plan.heading.wedding_day}>
+      for planned in @in_order if planned.details.real.day == day {
+        <EventCard id={id} plan={@plan} planned={planned}/>
+      }
+    </Day>
+  }
   if @is_in_settings {
     <SettingsDialog
       weekend={Weekend { id, heading: @plan.heading }}
       on.close={@is_in_settings = false}
     />
   }
+}
+
+view FirstSteps(id: Text, plan: Plan) {
+  <div class="card stack">
+    <h2>"Three steps to a weekend"</h2>
+    <ol class="list">
+      <li>
+        <div>
+          <a href="/plan/{id}/places">"Add your places"</a>
+          <small>"And how long it takes to get between them."</small>
+        </div>
+        <span class="badge">{plan.atlas.places.size.with_noun("place", "places")}</span>
+      </li>
+      <li>
+        <div>
+          <a href="/plan/{id}/guests">"List your guests"</a>
+          <small>"They don't need accounts yet."</small>
+        </div>
+        <span class="badge">{plan.guests.size.with_noun("guest", "guests")}</span>
+      </li>
+      <li>
+        <div>
+          "Draft your events"<small>"With a cover story for anyone who mustn't know."</small>
+        </div>
+      </li>
+    </ol>
+  </div>
 }

@@ -1,0 +1,1 @@
+.draft { border-style: dashed; background: none; box-shadow: none }

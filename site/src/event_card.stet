@@ -1,0 +1,64 @@
+// An event on the planner's schedule.
+import calls
+import icons { Icon }
+import widgets/dialog
+import widgets/menus
+import ../../share/event { Event }
+import ../../share/plan { Plan }
+import ../../src/events
+import ./agenda { Fact, Slot, ThingsToBring }
+
+pub view EventCard(id: Text, plan: Plan, planned: Event) {
+  live real = planned.details.real
+
+  <Slot shown={@real} class.draft={planned.stage is :draft}>
+    <div class="row">
+      <h3>{@real.title}</h3>
+      if planned.stage is :draft { <span class="badge">"Draft"</span> }
+      <EventButtons id={id} planned={planned}/>
+    </div>
+    <Fact icon={icons.map_pin}>{plan.atlas.name(@real.place)}</Fact>
+    <Fact icon={icons.users} class="who">{plan.names(planned.details.everyone())}</Fact>
+    <ThingsToBring things={@real.bring}/>
+  </Slot>
+}
+
+view EventButtons(id: Text, planned: Event) {
+  live decision = calls.deciding_on(planned)
+  live title = planned.details.real.title
+
+  fn delete() {
+    if await dialog.confirm(
+      "Delete “{@title}”?",
+      detail: "It comes off every itinerary.",
+      accept: "Delete",
+      is_destructive: true,
+    ) {
+      await Server.events.delete(id, @decision.seen)
+    }
+  }
+
+  <div class="row end">
+    if planned.stage is :draft {
+      <button
+        class="small"
+        aria-label="Publish {@title}"
+        on.click={await Server.events.set_stage(id, @decision.seen, :published)}
+      >
+        "Publish"
+      </button>
+    }
+    <a class="button ghost small" aria-label="Edit {@title}" href="/plan/{id}/events/{planned.id}">
+      "Edit"
+    </a>
+    <menus.Menu class="ghost icon small" aria-label="More for {@title}">
+      view label() { <Icon name={icons.ellipsis}/> }
+      if planned.stage is :published {
+        <menus.MenuItem on.click={await Server.events.set_stage(id, @decision.seen, :draft)}>
+          "Take back to draft"
+        </menus.MenuItem>
+      }
+      <menus.MenuItem on.click={await delete()}>"Delete event"</menus.MenuItem>
+    </menus.Menu>
+  </div>
+}

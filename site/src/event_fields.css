@@ -1,0 +1,5 @@
+.pair, .times { display: grid; gap: 1rem }
+.pair { grid-template-columns: repeat(auto-fit, minmax(13rem, 1fr)) }
+.times { grid-template-columns: repeat(auto-fit, minmax(8.5rem, 1fr)) }
+.picker { display: grid; gap: .375rem }
+.picker > span { font-weight: 500 }

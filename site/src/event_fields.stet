@@ -1,0 +1,93 @@
+// The groups of fields in an event's form.
+import editing { Draft }
+import text_search
+import widgets/combobox { MultiSelect, Option }
+import ../../share/atlas { Place }
+import ../../share/guest { Guest, GuestId }
+import ../../share/listing { Listing }
+import ./layout { Field }
+
+// `prefix` begins each field's accessible name, to tell apart the listings in one form.
+pub view ListingFields(edit shown: Draft<Listing>, places: [Place], prefix: Str) {
+  <div class="pair">
+    <Field
+      label="Name"
+      aria-label="{prefix} name"
+      value={edit @shown.title}
+      required
+      autocomplete="off"
+    />
+    <div>
+      <label>
+        "Place"
+        <select aria-label="{prefix} place" value={edit @shown.place} required>
+          <option value="">"Choose…"</option>
+          for place in places { <option value={place.id}>{place.venue.name}</option> }
+        </select>
+      </label>
+    </div>
+  </div>
+  <div class="times">
+    <Field label="Day" aria-label="{prefix} day" type="date" value={edit @shown.day} required/>
+    <Field
+      label="Starts"
+      aria-label="{prefix} starts"
+      type="time"
+      value={edit @shown.starts}
+      required
+    />
+    <Field label="Ends" aria-label="{prefix} ends" type="time" value={edit @shown.ends} required/>
+  </div>
+  <div class="picker" form-part={edit @shown.bring}>
+    <span>"Things to bring"</span>
+    <MultiSelect
+      aria-label="{prefix} things to bring"
+      placeholder="Type one, and press Enter"
+      allows_custom={true}
+      options={[]}
+      no_options=""
+      chosen={@shown.bring.map(thing => Option { value: thing.text(), label: thing.text() })}
+      on.change={
+        @shown.bring.clear()
+        for thing in value { @shown.bring.push(Draft.of(thing.value)) }
+      }
+    />
+  </div>
+  <div>
+    <label>
+      "Details" <textarea aria-label="{prefix} details" value={edit @shown.note}></textarea>
+    </label>
+  </div>
+}
+
+// Those in `taken` are already in this event, here or in another list, and so aren't offered.
+pub view GuestPicker(
+  edit chosen: Draft<List<GuestId>>,
+  label: Str,
+  guests: [Guest],
+  taken: [GuestId],
+) {
+  var search = ""
+  live ids = @chosen.value() else []
+  live offered =
+    guests.filter(it => not taken.has(it.id) and text_search.contains(it.contact.name, @search))
+
+  <div class="picker" form-part={edit @chosen}>
+    <span>{label}</span>
+    <MultiSelect
+      aria-label={label}
+      placeholder="Type a name"
+      options={@offered.map(it => option(guests, it.id))}
+      chosen={@ids.map(it => option(guests, it))}
+      on.search={@search = value}
+      on.change={@chosen.set(value.filter_map(it => it.value.to_int()))}
+    />
+  </div>
+}
+
+fn option(guests: [Guest], id: GuestId) -> Option {
+  Option {
+    value: "{id}",
+    label: guests.first_where(it => it.id == id)?.contact.name else "(removed)",
+  }
+}

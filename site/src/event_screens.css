@@ -1,0 +1,1 @@
+.event-form { max-width: none }

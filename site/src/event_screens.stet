@@ -1,0 +1,101 @@
+// The screens that add an event and edit one.
+import editing { Draft }
+import router
+import ../../share/event { Details, Event, EventId }
+import ../../share/plan { Plan }
+import ../../src/events
+import ../../src/weekends
+import ./event_fields { GuestPicker, ListingFields }
+import ./planner_layout { PlannerLayout }
+
+view NewEventScreen(id: Text) at "/plan/{id}/new-event" in PlannerLayout {
+  live plan = await Server.weekends.get(id)
+  var draft =
+    Draft<Details>.blank().preset((edit new) => new.real.day.set(@plan.heading.wedding_day))
+
+  <title>"A new event"</title>
+  <hgroup>
+    <h1>"A new event"</h1><p>"It stays a draft, which only you can see, until you publish it."</p>
+  </hgroup>
+  <form
+    class="event-form"
+    edits={edit @draft}
+    key={id}
+    on.submit={
+      _ = await Server.events.add(id, form)
+      form.reset()
+      router.push("/plan/{id}")
+    }
+  >
+    <EventFields id={id} plan={@plan} details={edit @draft} submit="Save draft"/>
+  </form>
+}
+
+view EditEventScreen(
+  id: Text,
+  event_id: EventId,
+) at "/plan/{id}/events/{event_id}" in PlannerLayout {
+  live plan = await Server.weekends.get(id)
+
+  <title>"Edit an event"</title>
+  if @plan.events.first_where(it => it.id == event_id) is some(saved) {
+    <EventEditor id={id} plan={@plan} saved={saved}/>
+  } else {
+    <p class="empty">"That event has been deleted."</p>
+  }
+}
+
+view EventEditor(id: Text, plan: Plan, saved: Event) {
+  var draft = Draft.of(saved.details)
+
+  <hgroup>
+    <h1>{saved.details.real.title}</h1>
+    <p>
+      if saved.stage is :draft {
+        "This is a draft, which only you can see."
+      } else {
+        "This is published, so itineraries follow as soon as you save."
+      }
+    </p>
+  </hgroup>
+  <form
+    class="event-form"
+    edits={edit @draft}
+    key={saved.id}
+    on.submit={
+      await Server.events.update(id, saved.id, form)
+      router.push("/plan/{id}")
+    }
+  >
+    <EventFields id={id} plan={plan} details={edit @draft} submit="Save"/>
+  </form>
+}
+
+view EventFields(id: Text, plan: Plan, edit details: Draft<Details>, submit: Str) {
+  live taken = @details.guests.value() else []
+  live left_out = plan.guests.map(it => it.id).filter(it => not @taken.has(it))
+
+  <div class="card stack">
+    <ListingFields shown={edit @details.real} places={plan.atlas.places} prefix="Event"/>
+    <GuestPicker
+      chosen={edit @details.guests}
+      label="Guests who are told this"
+      guests={plan.guests}
+      taken={@taken}
+    />
+    <div>
+      <button
+        type="button"
+        class="small"
+        disabled={@left_out.is_empty()}
+        on.click={@details.guests.set((@details.guests.value() else []) + @left_out)}
+      >
+        "Add everyone else"
+      </button>
+    </div>
+  </div>
+  <footer>
+    <button type="button" on.click={router.push("/plan/{id}")}>"Cancel"</button>
+    <button class="primary">{submit}</button>
+  </footer>
+}

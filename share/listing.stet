@@ -1,6 +1,6 @@
 // What, where and when, as it's printed on an itinerary.
-import time
 import ./atlas { PlaceId }
+import ./hours { Hours }
 import ./plan { Name }
 
 pub type Note = Text where it.char_count() <= 1000, "Keep the details to 1,000 characters."
@@ -9,36 +9,4 @@ pub type Things = List<Text>
   where it.size <= 20 and it.all(thing => not thing.is_blank() and thing.char_count() <= 60),
     "List up to 20 things, of up to 60 characters each."
 
-// Times are what the clocks at the wedding show. An end that's before the start is on the next day.
-pub data Listing {
-  title: Name,
-  place: PlaceId,
-  day: time.Date,
-  starts: time.TimeOfDay,
-  ends: time.TimeOfDay,
-  note: Note = "",
-  bring: Things = [],
-} where minute_of_day(starts) != minute_of_day(ends), "It can't end at the time that it starts."
-
-// A time on the wedding's clocks, in minutes since the start of 1970.
-pub type Minute = Int
-
-pub const minutes_a_day = 24 * 60
-
-fn minute_of_day(clock: time.TimeOfDay) -> Int { clock.hour * 60 + clock.minute }
-
-pub fn midnight(day: time.Date) -> Minute { day.day_number() * minutes_a_day }
-
-pub fn minute_at(day: time.Date, clock: time.TimeOfDay) -> Minute {
-  midnight(day) + minute_of_day(clock)
-}
-
-pub fn Listing.start(self) -> Minute { minute_at(@day, @starts) }
-
-pub fn Listing.ends_next_day(self) -> Bool { minute_of_day(@ends) < minute_of_day(@starts) }
-
-pub fn Listing.end(self) -> Minute {
-  claim @start() < result < @start() + minutes_a_day
-
-  minute_at(@day, @ends) + if @ends_next_day() { minutes_a_day } else { 0 }
-}
+pub data Listing { title: Name, place: PlaceId, when: Hours, note: Note = "", bring: Things = [] }

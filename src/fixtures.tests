@@ -6,6 +6,7 @@ import server/scenarios { TestClient }
 import ../share/atlas { Atlas, Place, Route, Venue }
 import ../share/event { Details, Event, EventId, Stage }
 import ../share/guest { Contact, Guest }
+import ../share/hours { Hours }
 import ../share/listing { Listing, Things }
 import ../share/plan { Plan }
 import ./account { joined }
@@ -43,14 +44,8 @@ fn named(id: Int, name: Str) -> Guest {
 
 // Something on the wedding day.
 pub fn saturday(title: Str, place: Int, starts: Str, ends: Str, bring: Things = []) -> Listing {
-  Listing {
-    title,
-    place,
-    day: nora_and_sam.wedding_day,
-    starts: clock(starts),
-    ends: clock(ends),
-    bring,
-  }
+  when = Hours { day: nora_and_sam.wedding_day, starts: clock(starts), ends: clock(ends) }
+  Listing { title, place, when, bring }
 }
 
 pub fn clock(text: Str) -> time.TimeOfDay { time.TimeOfDay.parse(text) else panic("not a time") }

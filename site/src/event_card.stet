@@ -11,7 +11,7 @@ import ./agenda { Fact, Slot, ThingsToBring }
 pub view EventCard(id: Text, plan: Plan, planned: Event) {
   live real = planned.details.real
 
-  <Slot shown={@real} class.draft={planned.stage is :draft}>
+  <Slot when={@real.when} class.draft={planned.stage is :draft}>
     <div class="row">
       <h3>{@real.title}</h3>
       if planned.stage is :draft { <span class="badge">"Draft"</span> }

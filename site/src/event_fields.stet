@@ -28,15 +28,15 @@ pub view ListingFields(edit shown: Draft<Listing>, places: [Place], prefix: Str)
     </div>
   </div>
   <div class="times">
-    <Field label="Day" aria-label="{prefix} day" type="date" value={edit @shown.day} required/>
+    <Field label="Day" aria-label="{prefix} day" type="date" value={edit @shown.when.day} required/>
     <Field
       label="Starts"
       aria-label="{prefix} starts"
       type="time"
-      value={edit @shown.starts}
+      value={edit @shown.when.starts}
       required
     />
-    <Field label="Ends" aria-label="{prefix} ends" type="time" value={edit @shown.ends} required/>
+    <Field label="Ends" aria-label="{prefix} ends" type="time" value={edit @shown.when.ends} required/>
   </div>
   <div class="picker" form-part={edit @shown.bring}>
     <span>"Things to bring"</span>

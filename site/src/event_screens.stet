@@ -11,7 +11,7 @@ import ./planner_layout { PlannerLayout }
 view NewEventScreen(id: Text) at "/plan/{id}/new-event" in PlannerLayout {
   live plan = await Server.weekends.get(id)
   var draft =
-    Draft<Details>.blank().preset((edit new) => new.real.day.set(@plan.heading.wedding_day))
+    Draft<Details>.blank().preset((edit new) => new.real.when.day.set(@plan.heading.wedding_day))
 
   <title>"A new event"</title>
   <hgroup>

@@ -10,7 +10,7 @@ import ./weekend_dialogs { SettingsDialog }
 
 view ScheduleScreen(id: Text) at "/plan/{id}" in PlannerLayout {
   live plan = await Server.weekends.get(id)
-  live in_order = @plan.events.sorted_by(it => it.details.real.start())
+  live in_order = @plan.events.sorted_by(it => it.details.real.when.start())
   var is_in_settings = false
 
   <title>{@plan.heading.title}</title>
@@ -27,9 +27,9 @@ view ScheduleScreen(id: Text) at "/plan/{id}" in PlannerLayout {
     }
   </header>
   if @plan.events.is_empty() { <FirstSteps id={id} plan={@plan}/> }
-  for day in agenda.distinct_days(@in_order.map(it => it.details.real.day)) key day {
+  for day in agenda.distinct_days(@in_order.map(it => it.details.real.when.day)) key day {
     <Day day={day} wedding_day={@plan.heading.wedding_day}>
-      for planned in @in_order if planned.details.real.day == day {
+      for planned in @in_order if planned.details.real.when.day == day {
         <EventCard id={id} plan={@plan} planned={planned}/>
       }
     </Day>

@@ -23,3 +23,7 @@ h1, h2, h3, p { overflow-wrap: anywhere }
 .sign-in-again > .row { order: -1 }
 .sign-in-again::backdrop { background: var(--background) }
 fieldset[name=code] { display: contents }
+
+@media print {
+  .not-printed, .shell > header { display: none }
+}

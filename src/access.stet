@@ -4,10 +4,12 @@ import calls
 import server/backend { User }
 import server/private_rows
 import ../share/plan { Plan }
+import ./itinerary { Itinerary }
 import ./state { State }
 
 // A stranger is told the same whether or not the weekend exists.
-const no_such_weekend = "We can't find that weekend."
+const no_such_weekend =
+  "We can't find that weekend. Are you signed in with the address that your planner has?"
 
 // Returns the whole plan, with its secrets, to its planner alone.
 pub fn own_plan(db: State, user: User, id: Str) -> Plan {
@@ -20,4 +22,18 @@ pub fn own_plan(db: State, user: User, id: Str) -> Plan {
 // The ids of the weekends that the user is planning.
 pub fn planned_by(db: State, user: User) -> List<Text> {
   db.plans.all_with_key(it => it.planner, user.id).keys()
+}
+
+// This is a guest's only way into a plan, and all that comes out is their itinerary.
+pub fn own_itinerary(db: State, user: User, id: Str) -> Itinerary {
+  address = db.emails.get(user.id) else fail calls.not_found(no_such_weekend)
+  stored = db.plans.get(id) else fail calls.not_found(no_such_weekend)
+  whole = stored.read(private_rows.read_as(stored.owner)) else never
+  itinerary.for_address(whole, address) else fail calls.not_found(no_such_weekend)
+}
+
+// The ids of the weekends whose guest lists have the user's address.
+pub fn invitations_for(db: State, user: User) -> List<Text> {
+  address = db.emails.get(user.id) else return []
+  db.plans.all_with_key(it => it.guest_email, address).keys()
 }

@@ -5,6 +5,7 @@ import ./account
 import ./account_mail
 import ./events
 import ./guests
+import ./itineraries
 import ./people
 import ./places
 import ./reset
@@ -23,6 +24,7 @@ pub fn add(edit router: backend.Router) {
   account.add_routes(edit router)
   events.add_routes(edit router)
   guests.add_routes(edit router)
+  itineraries.add_routes(edit router)
   people.add_routes(edit router)
   places.add_routes(edit router)
   reset.add_routes(edit router)

@@ -4,6 +4,7 @@ import server/members
 import server/private_rows { Private }
 import server/saved_state
 import server/store
+import ../share/guest { email_key }
 import ../share/plan { Plan }
 import ./roles { Role }
 
@@ -11,15 +12,24 @@ import ./roles { Role }
 pub type UserName = Text
   where not it.is_blank() and it.char_count() <= 100, "Enter a name of up to 100 characters."
 
-pub data PlanIndexes { planner: store.Index<Text> }
+pub data PlanIndexes { planner: store.Index<Text>, guest_email: store.Index<Text> }
 
 pub PlanIndexes is store.Indexes<Text, Private<Plan>> {
-  fn add_keys(edit self, _id: Text, stored: Private<Plan>) { @planner.add(stored.owner) }
+  fn add_keys(edit self, _id: Text, stored: Private<Plan>) {
+    @planner.add(stored.owner)
+    addresses = stored.read_for_index(@guest_email).guests.map(it => email_key(it.contact.email))
+    for address in addresses {
+      if not address.is_empty() { @guest_email.add(address) }
+    }
+  }
 }
 
 pub type State {
   // By user id. Show these to others, and not email addresses.
   pub names: store.Table<Text, UserName> = store.Table(),
+
+  // By user id. This is the address that the account was confirmed with, as `email_key` gives it.
+  pub emails: store.Table<Text, Text> = store.Table(),
 
   // By the weekend's id. A plan's owner is its planner, and only access.stet can look inside one.
   pub plans: store.Table<Text, Private<Plan>, store.InMemory, PlanIndexes> = store.Table(),
@@ -48,13 +58,18 @@ pub State is saved_state.Stored {
   // This runs after every change, whichever mutation, job or sign-up made it. If a rule is broken,
   // nothing is saved.
   fn rules(before: State, after: State, edit tx: saved_state.Tx) {
-    State { names, plans } = after
+    State { names, emails, plans } = after
 
     only_own_name = names.all_changes(before.names, (member_id, _, _) => member_id == tx.user_id)
     tx.guard_rule(
       "only staff can set someone else's name",
       only_own_name or tx.role >= Role.staff.rank(),
     )
+
+    // An address decides whose itinerary an account can read.
+    emails_are_fixed =
+      emails.all_changes(before.emails, (_, was, now) => was is none or now is none or was == now)
+    tx.guard_rule("an account's email address never changes", emails_are_fixed)
 
     only_own_plans = plans.all_old_rows(before.plans, stored => stored.owner == tx.user_id)
       and plans.all_new_values(before.plans, stored => stored.owner, id => id == tx.user_id)

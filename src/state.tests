@@ -17,6 +17,7 @@ fn anns_plan() -> Plan {
 fn is_allowed(user_id: Str, role: Int = 0, make_edit: fn(edit State)) -> Bool {
   var before = State {}
   before.plans.insert("1", Private("ann", anns_plan()))
+  before.emails.insert("ann", "ann@example.com")
   var after = copy before, tx = saved_state.fake_tx(user_id, Moment.epoch(), role)
   make_edit(edit after)
   saved_state.run_rules(before, after, edit tx)
@@ -36,4 +37,9 @@ test "only its planner can change a plan" {
   expect not is_allowed("bo", Role.admin.rank(), current => current.plans.remove("1"))
   expect not is_allowed("bo", current => current.plans.put("1", Private("bo", anns_plan())))
   expect not is_allowed("bo", current => current.plans.put("2", Private("ann", anns_plan())))
+}
+
+test "an account's email address never changes" {
+  expect is_allowed("bo", current => current.emails.put("bo", "bo@example.com"))
+  expect not is_allowed("ann", current => current.emails.put("ann", "bo@example.com"))
 }

@@ -6,6 +6,7 @@ import ./account_screen
 import ./event_screens
 import ./guests_screen
 import ./home_screen
+import ./itinerary_screens
 import ./layout { Layout }
 import ./people_screen
 import ./places_screen
@@ -24,7 +25,8 @@ view ErrorPage(error: CallError) at else in Layout {
     <Welcome/>
   } else {
     <main class="flow narrow">
-      <h1>{error.message}</h1>
+      <h1>"Sorry"</h1>
+      <p>{error.message}</p>
       <a href="/">"Go to your weekends"</a>
     </main>
   }

@@ -36,7 +36,13 @@ pub view ListingFields(edit shown: Draft<Listing>, places: [Place], prefix: Str)
       value={edit @shown.when.starts}
       required
     />
-    <Field label="Ends" aria-label="{prefix} ends" type="time" value={edit @shown.when.ends} required/>
+    <Field
+      label="Ends"
+      aria-label="{prefix} ends"
+      type="time"
+      value={edit @shown.when.ends}
+      required
+    />
   </div>
   <div class="picker" form-part={edit @shown.bring}>
     <span>"Things to bring"</span>

@@ -39,6 +39,13 @@ pub view GuestButtons(id: Text, guest: Guest) {
     }
   }
 
+  <a
+    class="button ghost small"
+    aria-label="See {@name}'s itinerary"
+    href="/plan/{id}/guests/{guest.id}"
+  >
+    <Icon name={icons.eye}/>"Itinerary"
+  </a>
   <button class="ghost icon" aria-label="Edit {@name}" on.click={@is_editing = true}>
     <Icon name={icons.pencil}/>
   </button>

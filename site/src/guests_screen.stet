@@ -44,7 +44,7 @@ view GuestTable(id: Text, plan: Plan) {
   live columns = [
     data_table.column("guest.contact.name", "Name"),
     data_table.column("guest.contact.email", "Email"),
-    data_table.actions_column("Actions", width: 140),
+    data_table.actions_column("Actions", width: 220),
   ]
   live rows = plan.guests.map(guest => GuestRow { guest })
   live table =

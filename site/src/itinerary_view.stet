@@ -1,0 +1,48 @@
+// An itinerary, as its guest reads it and as the planner previews it.
+import icons { Icon }
+import locale
+import ../../share/wording
+import ../../src/itinerary { Entry, Itinerary }
+import ./agenda { Day, Fact, Slot, ThingsToBring }
+
+// `children` go between the title and the first day.
+pub view ItineraryView(shown: Itinerary, children: view()) {
+  <div class="title-card">
+    <Icon name={icons.flower_2}/>
+    <h1>{shown.heading.title}</h1>
+    <p>{locale.date(shown.heading.wedding_day, :full)}</p>
+    <p class="for">"An itinerary for {shown.guest_name}"</p>
+  </div>
+  children()
+  if shown.entries.is_empty() {
+    <p class="empty">
+      "Nothing is on your itinerary yet. Plans will appear here as they're settled."
+    </p>
+  }
+  for day in agenda.distinct_days(shown.entries.map(entry => entry.when.day)) key day {
+    <Day day={day} wedding_day={shown.heading.wedding_day}>
+      for i, entry in shown.entries key i {
+        if entry.when.day == day { <EntryCard entry={entry}/> }
+      }
+    </Day>
+  }
+}
+
+view EntryCard(entry: Entry) {
+  if entry.journey is some(journey) {
+    leave_by = wording.clock_time(entry.when.start() - journey.minutes)
+    <p class="journey muted">
+      <Icon name={icons.route}/>
+      "Leave {journey.from} by {leave_by}. It's {wording.length(journey.minutes)} away."
+    </p>
+  }
+  <Slot when={entry.when}>
+    <h3>{entry.title}</h3>
+    <Fact icon={icons.map_pin} class="where">
+      {entry.venue.name}
+      if not entry.venue.address.is_blank() { <span class="muted">", {entry.venue.address}"</span> }
+    </Fact>
+    <ThingsToBring things={entry.bring}/>
+    if not entry.note.is_blank() { <p class="note">{entry.note}</p> }
+  </Slot>
+}

@@ -1,20 +1,35 @@
 // One event of the weekend, and who is going to it.
 import ./atlas { PlaceId }
+import ./cover { Cover }
 import ./guest { GuestId }
 import ./listing { Listing }
 
 pub type EventId = Int
 
-// No guest sees a draft.
-pub type Stage = draft | published
+// No guest sees a draft. Once an event is published, its covers stand in for it until it's
+// revealed.
+pub type Stage = draft | published | revealed
 
-// The part of an event that its form edits.
-pub data Details { real: Listing, guests: List<GuestId> = [] }
+// The part of an event that its form edits. `guests` are told the truth, and the readers of its
+// covers are going too.
+pub data Details { real: Listing, guests: List<GuestId> = [], covers: List<Cover> = [] }
 
 pub data Event { key id: EventId, details: Details, stage: Stage = :draft }
 
-pub fn Details.everyone(self) -> List<GuestId> { @guests }
+// Those who are given a cover story.
+pub fn Details.readers(self) -> List<GuestId> { @covers.flat_map(it => it.readers) }
 
-pub fn Details.places(self) -> List<PlaceId> { [@real.place] }
+pub fn Details.everyone(self) -> List<GuestId> { @guests + @readers() }
 
-pub fn Details.remove_guest(edit self, id: GuestId) { @guests.retain(other => other != id) }
+pub fn Details.places(self) -> List<PlaceId> { [@real.place] + @covers.map(it => it.story.place) }
+
+pub fn Details.remove_guest(edit self, id: GuestId) {
+  @guests.retain(other => other != id)
+  for edit told in @covers { told.readers.retain(other => other != id) }
+  @covers.retain(it => not it.readers.is_empty())
+}
+
+// The covers that are still meant to be believed.
+pub fn Event.standing_covers(self) -> List<Cover> {
+  if @stage is :revealed { [] } else { @details.covers }
+}

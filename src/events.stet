@@ -4,10 +4,12 @@ import server/backend { User }
 import ../share/event { Details, Event, EventId, Stage }
 import ../share/plan { Plan }
 import ./access
+import ./plan_rules
 import ./state { State }
 import ./weekends
 
 const max_events = 100
+const max_covers = 6
 
 export mutation add(user: User, edit db: State, id: Text, details: Details) -> EventId {
   var plan = access.own_plan(db, user, id)
@@ -33,7 +35,9 @@ export mutation update(
   at = position(plan, event_id)
   details = change.over(plan.events[at].details)
   check_details(plan, details)
+  before = copy plan
   plan.events[at].details = details
+  check_is_unspoiled(before, plan)
   weekends.save(edit db, user, id, plan)
   details
 }
@@ -62,6 +66,14 @@ fn check_details(plan: Plan, details: Details) {
     fail calls.invalid("That place has been removed. Choose another.")
   }
 
+  if details.covers.size > max_covers {
+    fail calls.invalid("An event can have up to {max_covers} cover stories.")
+  }
+
+  if details.covers.first_where(it => it.readers.is_empty()) is some(unread) {
+    fail calls.invalid("Choose who is told the cover story “{unread.story.title}”.")
+  }
+
   everyone = details.everyone()
   for guest_id in everyone {
     guest = plan.guest(guest_id) else fail calls.invalid("One of those guests has been removed.")
@@ -69,4 +81,11 @@ fn check_details(plan: Plan, details: Details) {
       fail calls.invalid("{guest.contact.name} is listed twice, and can only be told one story.")
     }
   }
+}
+
+fn check_is_unspoiled(before: Plan, after: Plan) {
+  spoiled = plan_rules.spoiled_for(before, after)
+  if spoiled.is_empty() { return }
+  advice = "If you mean to tell them, take the event back to draft first."
+  fail calls.invalid("That would spoil the surprise for {after.names(spoiled)}. {advice}")
 }

@@ -4,6 +4,7 @@ import calls { Seen }
 import time
 import server/scenarios { TestClient }
 import ../share/atlas { Atlas, Place, Route, Venue }
+import ../share/cover { Cover }
 import ../share/event { Details, Event, EventId, Stage }
 import ../share/guest { Contact, Guest }
 import ../share/hours { Hours }
@@ -49,6 +50,26 @@ pub fn saturday(title: Str, place: Int, starts: Str, ends: Str, bring: Things = 
 }
 
 pub fn clock(text: Str) -> time.TimeOfDay { time.TimeOfDay.parse(text) else panic("not a time") }
+
+// A surprise for Nora that Bo is in on. She has to leave the inn at 17:30.
+pub fn cruise() -> Details {
+  drinks = saturday("Drinks", inn, "17:00", "19:00", bring: ["Coat"])
+  Details {
+    real: saturday("Cruise", pier, "18:00", "21:00", bring: ["Coat"]),
+    guests: [bo],
+    covers: [Cover { id: 1, readers: [nora], story: drinks }],
+  }
+}
+
+// The small plan, with these events published.
+pub fn plan_with(all_details: [Details]) -> Plan {
+  var plan = small_plan()
+  for i, details in all_details {
+    plan.events.push(Event { id: 10 + i, details, stage: :published })
+  }
+
+  plan
+}
 
 // ## On the server
 

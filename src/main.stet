@@ -18,7 +18,12 @@ import ./routes
 import ./state { database }
 
 // Nothing else can look inside a saved plan.
-claim never uses private_rows.read_as except [access.own_plan, access.own_itinerary]
+claim never uses private_rows.read_as except [
+  access.own_plan,
+  access.own_itinerary,
+  state.State.rules,
+  state.State.invariants,
+]
 
 fn main() {
   system.private_file_modes()  // so that this machine's other users can't read what it saves

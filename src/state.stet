@@ -6,6 +6,7 @@ import server/saved_state
 import server/store
 import ../share/guest { email_key }
 import ../share/plan { Plan }
+import ./plan_rules
 import ./roles { Role }
 
 // A form shows the message that follows each `where`.
@@ -75,5 +76,33 @@ pub State is saved_state.Stored {
       and plans.all_new_values(before.plans, stored => stored.owner, id => id == tx.user_id)
     kept_own_plans = tx.keeps_rule("only its planner can change a plan", only_own_plans)
     proved require kept_own_plans
+
+    nothing_spoiled = plans.all_changes(before.plans, (_, old_row, new_row) => {
+      (some(was), some(now)) = (old_row, new_row) else return true
+      reader = private_rows.read_as(was.owner)
+      (some(old_plan), some(new_plan)) = (was.read(reader), now.read(reader)) else return false
+      plan_rules.spoiled_for(old_plan, new_plan).is_empty()
+    })
+
+    tx.guard_rule("an edit can't move a guest from a cover to the real event", nothing_spoiled)
+  }
+
+  // These hold of every saved plan, and a release tests them on the plans that it starts with.
+  fn invariants(before: State, after: State, edit checks: saved_state.Checks) {
+    covers_work = after.plans.all_changes(before.plans, (_, _, row) => {
+      stored = row else return true
+      stored.read(private_rows.read_as(stored.owner)) is some(plan) and plan_rules.covers_work(plan)
+    })
+
+    kept_covers = checks.keeps_rule("every cover story works", covers_work)
+    proved require kept_covers
+
+    is_consistent = after.plans.all_changes(before.plans, (_, _, row) => {
+      stored = row else return true
+      stored.read(private_rows.read_as(stored.owner)) is some(plan)
+        and plan_rules.is_consistent(plan)
+    })
+
+    checks.guard_rule("a plan's events, places and guests agree", is_consistent)
   }
 }

@@ -1,15 +1,12 @@
 // These tests break each rule in `State.rules` on purpose. The mutations never do, so nothing else
 // would notice if a rule were weakened or removed.
-import time
-import ../share/plan { Heading }
+import ../share/event { Details }
+import ./fixtures { bo, cruise, inn, nora, pier, plan_with }
 
-fn anns_plan() -> Plan {
-  Plan {
-    heading: Heading {
-      title: "Nora & Sam",
-      wedding_day: time.Date { year: 2027, month: 6, day: 12 },
-    },
-  }
+fn anns_plan() -> Plan { plan_with([cruise()]) }
+
+fn may_save(changed: Plan) -> Bool {
+  is_allowed("ann", current => current.plans.put("1", Private("ann", changed)))
 }
 
 // Returns whether the rules let `user_id` make this edit, starting from a State in which Ann has
@@ -42,4 +39,25 @@ test "only its planner can change a plan" {
 test "an account's email address never changes" {
   expect is_allowed("bo", current => current.emails.put("bo", "bo@example.com"))
   expect not is_allowed("ann", current => current.emails.put("ann", "bo@example.com"))
+}
+
+test "every cover story works" {
+  var slower = anns_plan()
+  slower.atlas.set_travel(inn, pier, 60)
+  expect may_save(slower)
+  slower.atlas.set_travel(inn, pier, 61)
+  expect not may_save(slower)
+}
+
+test "an edit can't move a guest from a cover to the real event" {
+  expect may_save(plan_with([Details { ..cruise(), covers: [] }]))
+  expect not may_save(plan_with([Details { ..cruise(), guests: [nora], covers: [] }]))
+}
+
+test "a plan's events, places and guests agree" {
+  expect not may_save(plan_with([Details { ..cruise(), guests: [bo, each(bo, 99)] }]))
+  var twins = anns_plan(), lost = anns_plan()
+  twins.guests[1].contact.email = "nora@example.com"
+  lost.atlas.places.clear()
+  expect not may_save(twins) and not may_save(lost)
 }

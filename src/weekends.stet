@@ -2,8 +2,10 @@
 import calls { Edit, Seen }
 import server/backend { Tx, User }
 import server/private_rows { Private }
+import ../share/cover
 import ../share/plan { Heading, Plan }
 import ./access
+import ./plan_rules
 import ./state { State }
 
 const max_weekends = 20
@@ -26,6 +28,7 @@ export mutation start(user: User, edit db: State, edit tx: Tx, heading: Heading)
   }
 
   id = tx.new_id()
+  if db.plans.has(id) { panic("a new id is in use") }
   save(edit db, user, id, Plan { heading })
   id
 }
@@ -45,5 +48,19 @@ export mutation delete(user: User, edit db: State, seen: Seen<Weekend>) {
 
 // Every mutation saves its plan with this.
 pub fn save(edit db: State, user: User, id: Str, plan: Plan) {
+  if not plan_rules.covers_work(plan) { fail calls.invalid(explain_covers(plan)) }
   db.plans.put(id, Private(user.id, plan))
+}
+
+fn explain_covers(plan: Plan) -> Text {
+  for event in plan.events {
+    for told in event.standing_covers() {
+      faults = cover.faults(plan.atlas, told.story, event.details.real).join(" ")
+      if faults.is_empty() { continue }
+      readers = plan.names(told.readers)
+      return "The cover story “{told.story.title}” wouldn't work for {readers}. {faults}"
+    }
+  }
+
+  panic("a cover that doesn't work has a fault")
 }

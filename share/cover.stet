@@ -1,0 +1,82 @@
+// Cover stories, and what it takes for one to be accepted.
+import unicode
+import ./atlas { Atlas }
+import ./guest { GuestId }
+import ./hours { Minute }
+import ./listing { Listing }
+import ./wording { clock_time, length }
+
+// What some guests are told in place of the real event. The id only tells a form's rows apart.
+pub data Cover { key id: Int, readers: List<GuestId>, story: Listing }
+
+// A reader turns up where and when their story says, and is taken on from there.
+pub type Timing =
+  | on_time(set_off: Minute)
+  | unknown_journey
+  | starts_too_late(set_off: Minute)
+  | ends_too_soon(set_off: Minute)
+
+pub fn timing(map: Atlas, story: Listing, real: Listing) -> Timing {
+  minutes = map.travel(story.place, real.place) else return :unknown_journey
+  set_off = real.when.start() - minutes
+  if story.when.start() > set_off { return :starts_too_late(set_off) }
+  if story.when.end() < set_off { return :ends_too_soon(set_off) }
+  :on_time(set_off)
+}
+
+pub fn is_same_thing(a: Str, b: Str) -> Bool { unicode.name_key(a) == unicode.name_key(b) }
+
+pub fn missing_things(story: Listing, real: Listing) -> List<Text> {
+  real.bring.filter(needed => not story.bring.any(listed => is_same_thing(listed, needed)))
+}
+
+pub fn works(map: Atlas, story: Listing, real: Listing) -> Bool {
+  claim result == (gets_there(map, story, real) and lists_everything(story, real))
+
+  // Someone who believes the story, and only turns up as it starts, is never late.
+  claim if result {
+    map.travel(story.place, real.place) is some(minutes)
+      and story.when.start() + minutes <= real.when.start()
+  }
+
+  timing(map, story, real) is :on_time(_) and missing_things(story, real).is_empty()
+}
+
+// Setting off at some point of the story brings its reader to the real event just as that starts.
+spec fn gets_there(map: Atlas, story: Listing, real: Listing) -> Bool {
+  map.travel(story.place, real.place) is some(minutes)
+    and story.when.start() + minutes <= real.when.start() <= story.when.end() + minutes
+}
+
+spec fn lists_everything(story: Listing, real: Listing) -> Bool {
+  every needed in real.bring {
+    any listed in story.bring { unicode.name_key(listed) == unicode.name_key(needed) }
+  }
+}
+
+// Says what's wrong with a story and how to mend it, in a sentence or two for each fault.
+pub fn faults(map: Atlas, story: Listing, real: Listing) -> List<Text> {
+  (from, to) = (map.name(story.place), map.name(real.place))
+  var found = List<Text>()
+  match timing(map, story, real) {
+    :on_time(_) => {}
+    :unknown_journey => found.push("It needs a travel time between {from} and {to}.")
+    :starts_too_late(set_off) => {
+      late = length(story.when.start() - set_off)
+      found.push("They'd reach {to} {late} late. It has to start by {clock_time(set_off)}.")
+    }
+    :ends_too_soon(set_off) => {
+      early = length(set_off - story.when.end())
+      found.push(
+        "It ends {early} before they set off at {clock_time(set_off)}, so they'd have gone."
+      )
+    }
+  }
+
+  missing = missing_things(story, real)
+  if not missing.is_empty() {
+    found.push("It doesn't tell them to bring: {missing.join(", ")}.")
+  }
+
+  found
+}

@@ -1,0 +1,47 @@
+import time
+import ../src/fixtures { inn, pier, saturday, small_plan, spa }
+
+// The inn is 30 minutes away, so anyone who is there has to set off at 17:30.
+fn cruise() -> Listing {
+  saturday("Cruise", pier, "18:00", "21:00", bring: ["Coat", "Flat shoes"])
+}
+
+fn drinks(place: Int, starts: Str, ends: Str) -> Listing {
+  saturday("Drinks", place, starts, ends, bring: ["flat shoes ", "Purse", "COAT"])
+}
+
+fn faults_of(story: Listing, real: Listing = cruise()) -> List<Text> {
+  found = faults(small_plan().atlas, story, real)
+  expect works(small_plan().atlas, story, real) == found.is_empty()
+  found
+}
+
+test "a story may start or end at the very minute of setting off" {
+  expect faults_of(drinks(inn, "17:30", "19:00")).is_empty()
+  expect faults_of(drinks(inn, "16:00", "17:30")).is_empty()
+  expect faults_of(drinks(pier, "18:00", "19:00")).is_empty()
+}
+
+test "a story that's a minute out is refused" {
+  expect faults_of(drinks(inn, "17:31", "19:00"))
+    == ["They'd reach Pier 1 min late. It has to start by 5:30 pm."]
+  expect faults_of(drinks(inn, "16:00", "17:29"))
+    == ["It ends 1 min before they set off at 5:30 pm, so they'd have gone."]
+}
+
+test "a journey that nobody has timed isn't taken on trust" {
+  expect faults_of(drinks(spa, "09:00", "19:00"))
+    == ["It needs a travel time between Spa and Pier."]
+}
+
+test "a story has to list everything" {
+  expect faults_of(saturday("Drinks", inn, "17:00", "19:00", bring: ["Coat", "Shoes"]))
+    == ["It doesn't tell them to bring: Flat shoes."]
+}
+
+test "a story can run past midnight into its surprise, but can't be on the wrong day" {
+  var stars = saturday("Stars", pier, "00:15", "01:00")
+  stars.when.day = time.Date { year: 2027, month: 6, day: 13 }
+  expect faults_of(drinks(inn, "23:00", "00:30"), real: stars).is_empty()
+  expect faults_of(drinks(pier, "00:00", "00:30"), real: stars).size == 1
+}

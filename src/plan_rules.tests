@@ -1,0 +1,93 @@
+// Whichever mutation would break a rule, the planner is told why in her own terms.
+import calls { Edit, Seen }
+import tasks
+import server/scenarios
+import ./events
+import ./fixtures {
+  anns_weekend, bo, clock, cruise, inn, move_to, nora, pier, publish, saved_event, small_plan,
+}
+import ./guests
+import ./main { play }
+import ./places { retimed }
+import ./weekends
+
+with scenarios
+
+test "a cover that's late is refused, even in a draft" {
+  play(() => {
+    (ann, id) = anns_weekend()
+    var late = cruise()
+    late.covers[0].story.when.starts = clock("17:45")
+    expect ann.send(Server.events.add(id, late)) fails e
+      and e.message
+        == "The cover story “Drinks” wouldn't work for Nora. They'd reach Pier 15 min late. It has to start by 5:30 pm."
+    expect ann.send(Server.weekends.get(id)).events.is_empty()
+  })
+}
+
+test "no later change can break a cover" {
+  play(() => {
+    (ann, id) = anns_weekend()
+    event_id = publish(ann, id, cruise())
+    var earlier = cruise(), wetter = cruise()
+    earlier.real.when.starts = clock("17:15")
+    wetter.real.bring = ["Coat", "Towel"]
+    expect ann.send(Server.events.update(id, event_id, Edit.of(cruise(), earlier))) fails e
+      and e.message.contains("15 min late")
+    expect ann.send(Server.events.update(id, event_id, Edit.of(cruise(), wetter))) fails e
+      and e.message.contains("bring: Towel.")
+    expect ann.send(Server.places.set_travel(id, pier, inn, retimed(30, 61))) fails e
+      and e.message.contains("1 min late")
+    expect ann.send(Server.places.set_travel(id, inn, pier, retimed(30, none))) fails e
+      and e.message.contains("needs a travel time")
+    expect ann.send(Server.places.remove(id, Seen.of(small_plan().atlas.places[0]))) fails e
+      and e.message.contains("uses Inn")
+  })
+}
+
+test "of two changes at once that would break a cover between them, just one is saved" {
+  play(() => {
+    (ann, id) = anns_weekend()
+    event_id = publish(ann, id, cruise())
+    var earlier = cruise()
+    earlier.real.when.starts = clock("17:30")
+    simulate(only: [], () => {
+      replies = tasks.map_index(2, i => if i == 0 {
+        ann.post_call(Server.events.update(id, event_id, Edit.of(cruise(), earlier)))
+      } else {
+        ann.post_call(Server.places.set_travel(id, inn, pier, retimed(30, 60)))
+      })
+
+      expect replies.map(reply => reply.status()).sorted() == [200, 400]
+    })
+  })
+}
+
+test "an edit can't let a reader in on a published surprise" {
+  play(() => {
+    (ann, id) = anns_weekend()
+    event_id = publish(ann, id, cruise())
+    uncovered = Details { ..cruise(), guests: [bo, nora], covers: [] }
+    expect ann.send(Server.events.update(id, event_id, Edit.of(cruise(), uncovered))) fails e
+      and e.message.contains("spoil the surprise for Nora")
+    expect ann.send(Server.events.add(id, Details { ..cruise(), guests: [nora] })) fails e
+      and e.message.contains("Nora is listed twice")
+
+    move_to(ann, id, event_id, :draft)
+    _ = ann.send(Server.events.update(id, event_id, Edit.of(cruise(), uncovered)))
+  })
+}
+
+test "a cover needs a reader, and goes with its last one" {
+  play(() => {
+    (ann, id) = anns_weekend()
+    var unread = cruise()
+    unread.covers[0].readers = []
+    expect ann.send(Server.events.add(id, unread)) fails e
+      and e.message.contains("Choose who is told")
+
+    event_id = publish(ann, id, cruise())
+    ann.send(Server.guests.remove(id, Seen.of(small_plan().guests[0])))
+    expect saved_event(ann, id, event_id).details.covers.is_empty()
+  })
+}

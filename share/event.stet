@@ -33,3 +33,12 @@ pub fn Details.remove_guest(edit self, id: GuestId) {
 pub fn Event.standing_covers(self) -> List<Cover> {
   if @stage is :revealed { [] } else { @details.covers }
 }
+
+pub fn Details.story_for(self, reader: GuestId) -> Listing? {
+  claim (result is none) == every told in @covers { not told.readers.has(reader) }
+  claim if result is some(story) {
+    any told in @covers { told.readers.has(reader) and identical(told.story, story) }
+  }
+
+  @covers.first_where(it => it.readers.has(reader))?.story
+}

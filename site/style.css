@@ -5,6 +5,9 @@
 :root {
   --radius: .7rem;
   --font-heading: "Iowan Old Style", "Palatino Linotype", Palatino, Georgia, "Liberation Serif", serif;
+  --gold: light-dark(#c2922e, #d9b25f);
+  --hush: light-dark(#5b4396, #c5b3f2);
+  --hush-tint: light-dark(#f1edfb, #2c2540);
   --blush: linear-gradient(135deg, light-dark(#fdeef1, #33202a), light-dark(#fdf5e8, #2b241c));
 }
 
@@ -14,6 +17,9 @@ h3 { font-size: 1.2rem }
 h1, h2, h3, p { overflow-wrap: anywhere }
 .brand { font: 500 1.2rem var(--font-heading); color: var(--primary-text) }
 .account { display: flex; gap: .5rem; align-items: center; color: inherit; text-decoration: none }
+/* Violet always marks what has to be kept from someone. */
+.secret { padding: .6rem .75rem; border-radius: calc(var(--radius) * .7); background: var(--hush-tint) }
+.secret strong { color: var(--hush) }
 .reading { max-width: 48rem }
 
 .sign-in { width: 100%; max-width: 24rem; margin-inline: auto }

@@ -35,6 +35,7 @@ export mutation update(
   at = position(plan, event_id)
   details = change.over(plan.events[at].details)
   check_details(plan, details)
+  check_can_hide(plan.events[at], details)
   before = copy plan
   plan.events[at].details = details
   check_is_unspoiled(before, plan)
@@ -46,6 +47,7 @@ export mutation set_stage(user: User, edit db: State, id: Text, seen: Seen<Event
   var plan = access.own_plan(db, user, id)
   at = position(plan, seen.value.id)
   seen.check_unchanged(plan.events[at])
+  if stage is :revealed { check_can_reveal(plan.events[at]) }
   plan.events[at].stage = stage
   weekends.save(edit db, user, id, plan)
 }
@@ -88,4 +90,21 @@ fn check_is_unspoiled(before: Plan, after: Plan) {
   if spoiled.is_empty() { return }
   advice = "If you mean to tell them, take the event back to draft first."
   fail calls.invalid("That would spoil the surprise for {after.names(spoiled)}. {advice}")
+}
+
+fn check_can_reveal(event: Event) {
+  if event.details.covers.is_empty() { fail calls.invalid("That event isn't a surprise.") }
+  if event.stage is :draft {
+    fail calls.invalid("Publish the surprise before you reveal it.")
+  }
+}
+
+// A new reader of a revealed surprise would see straight through their cover.
+fn check_can_hide(event: Event, edited: Details) {
+  readers = event.details.readers()
+  if event.stage is :revealed and edited.readers().any(reader => not readers.has(reader)) {
+    fail calls.invalid(
+      "This surprise has been revealed. Hide it again before you give anyone a cover story."
+    )
+  }
 }

@@ -2,7 +2,8 @@ import test_tabs { css }
 import server/scenarios
 import ./account { joined }
 import ./fixtures {
-  anns_weekend, bo, inn, nora, pier, publish, sam, saturday, saved_event, small_plan,
+  anns_weekend, bo, clock, cruise, move_to, inn, nora, pier, publish, sam, saturday, saved_event,
+  small_plan,
 }
 import ./guests
 import ./main { play }
@@ -109,5 +110,30 @@ test "a planner drafts, publishes, edits and deletes an event" with test_tabs {
     tab.click("Delete event")
     tab.click("Delete")
     expect tab.texts(css(".slot h3")) == ["Bonfire"]
+  })
+}
+
+test "only a published surprise can be revealed" {
+  play(() => {
+    (ann, id) = anns_weekend()
+    (draft, ordinary) = (ann.send(Server.events.add(id, cruise())), publish(ann, id, lunch()))
+    expect move_to(ann, id, draft, :revealed) fails e and e.message.contains("Publish the surprise")
+    expect move_to(ann, id, ordinary, :revealed) fails e and e.message.contains("isn't a surprise")
+  })
+}
+
+test "a revealed surprise is free of its cover, but can only be hidden again if that works" {
+  play(() => {
+    (ann, id) = anns_weekend()
+    event_id = publish(ann, id, cruise())
+    move_to(ann, id, event_id, :revealed)
+    var delayed = cruise(), for_two = cruise()
+    delayed.real.when.starts = clock("20:00")
+    for_two.covers[0].readers.push(sam)
+    expect ann.send(Server.events.update(id, event_id, Edit.of(cruise(), for_two))) fails e
+      and e.message.contains("Hide it again")
+    _ = ann.send(Server.events.update(id, event_id, Edit.of(cruise(), delayed)))
+    expect move_to(ann, id, event_id, :published) fails e
+      and e.message.contains("ends 30 min before")
   })
 }

@@ -1,6 +1,7 @@
 // All that a guest is ever sent about a weekend. It has no ids and no lists of who else is going,
 // since those would differ between an ordinary event and a cover story.
 import ../share/atlas { Atlas, Minutes, Venue }
+import ../share/cover { Cover }
 import ../share/event { Event }
 import ../share/guest { Guest, GuestId }
 import ../share/hours { Hours }
@@ -16,7 +17,12 @@ pub data Entry {
   note: Text,
   bring: List<Text>,
   journey: Journey?,
+  secrets: List<Secret>,
+  replaces: Text?,  // After a reveal, this is the title of the story that they had been told.
 }
+
+// A cover story, as it's told to someone who is in on the surprise and has to play along.
+pub data Secret { kept_from: List<Text>, title: Text, place: Text, when: Hours }
 
 // The way here from the day's previous entry.
 pub data Journey { from: Text, minutes: Minutes }
@@ -32,20 +38,36 @@ pub fn of_guest(plan: Plan, reader: Guest) -> Itinerary {
   Itinerary {
     heading: plan.heading,
     guest_name: reader.contact.name,
-    entries: lay_out(told, plan.atlas),
+    entries: lay_out(told, plan.atlas, plan.guests),
   }
 }
 
-// What this guest is told about an event, if anything.
-fn version_for(event: Event, reader: GuestId) -> Listing? {
-  if event.stage is :draft or not event.details.guests.has(reader) { return none }
-  event.details.real
+// What one guest is told about an event.
+data Version { shown: Listing, covers_to_keep: List<Cover> = [], replaces: Text? = none }
+
+fn version_for(event: Event, reader: GuestId) -> Version? {
+  claim if event.stage is :revealed and event.details.story_for(reader) is not none {
+    result?.shown == event.details.real
+  }
+
+  if event.stage is :draft { return none }
+  if event.details.story_for(reader) is some(story) {
+    if event.stage is :published { return Version { shown: story } }
+    return Version { shown: event.details.real, replaces: story.title }
+  }
+
+  if not event.details.guests.has(reader) { return none }
+  Version { shown: event.details.real, covers_to_keep: event.standing_covers() }
 }
 
-// This is given only what the guest is told, so the order and the journeys can't hint at more.
-fn lay_out(told: [Listing], map: Atlas) -> List<Entry> {
+// This is given no events but the guest's versions, so the order and the journeys can't hint at
+// more.
+fn lay_out(told: [Version], map: Atlas, guests: [Guest]) -> List<Entry> {
   var entries = List<Entry>(), previous: Listing? = none
-  for shown in told.sorted_by(it => (it.when.start(), it.when.end(), Text(it.title))) {
+  for version in told.sorted_by(
+    it => (it.shown.when.start(), it.shown.when.end(), Text(it.shown.title))
+  ) {
+    shown = version.shown
     entries.push(Entry {
       title: shown.title,
       when: shown.when,
@@ -53,12 +75,23 @@ fn lay_out(told: [Listing], map: Atlas) -> List<Entry> {
       note: shown.note,
       bring: shown.bring,
       journey: if previous is some(earlier) { journey_between(map, earlier, shown) } else { none },
+      secrets: version.covers_to_keep.map(it => secret_of(it, map, guests)),
+      replaces: version.replaces,
     })
 
     previous = shown
   }
 
   entries
+}
+
+fn secret_of(told: Cover, map: Atlas, guests: [Guest]) -> Secret {
+  Secret {
+    kept_from: guests.filter(it => told.readers.has(it.id)).map(it => Text(it.contact.name)),
+    title: told.story.title,
+    place: map.name(told.story.place),
+    when: told.story.when,
+  }
 }
 
 fn journey_between(map: Atlas, earlier: Listing, later: Listing) -> Journey? {

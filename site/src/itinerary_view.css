@@ -15,6 +15,17 @@
 .note { white-space: pre-line }
 .journey { display: flex; gap: .5rem; align-items: center; margin-inline-start: 8.25rem }
 .journey > :global(svg) { flex: none }
+.revealed { border-color: var(--gold); background: var(--blush) }
+.surprise { display: flex; flex-wrap: wrap; gap: .4rem; align-items: center; color: var(--primary-text) }
+.surprise strong { font: italic 600 1.5rem var(--font-heading) }
+
+@media (prefers-reduced-motion: no-preference) {
+  .revealed { animation: turn-over .7s ease-out }
+}
+
+@keyframes turn-over {
+  from { transform: perspective(50rem) rotateX(90deg) }
+}
 
 @media (max-width: 40rem) {
   .journey { margin-inline-start: 0 }

@@ -2,7 +2,7 @@
 import icons { Icon }
 import locale
 import ../../share/wording
-import ../../src/itinerary { Entry, Itinerary }
+import ../../src/itinerary { Entry, Itinerary, Secret }
 import ./agenda { Day, Fact, Slot, ThingsToBring }
 
 // `children` go between the title and the first day.
@@ -36,7 +36,12 @@ view EntryCard(entry: Entry) {
       "Leave {journey.from} by {leave_by}. It's {wording.length(journey.minutes)} away."
     </p>
   }
-  <Slot when={entry.when}>
+  <Slot when={entry.when} class.revealed={entry.replaces is not none}>
+    if entry.replaces is some(story) {
+      <p class="surprise" role="status">
+        <Icon name={icons.party_popper}/><strong>"Surprise! "</strong>"Forget “{story}”."
+      </p>
+    }
     <h3>{entry.title}</h3>
     <Fact icon={icons.map_pin} class="where">
       {entry.venue.name}
@@ -44,5 +49,13 @@ view EntryCard(entry: Entry) {
     </Fact>
     <ThingsToBring things={entry.bring}/>
     if not entry.note.is_blank() { <p class="note">{entry.note}</p> }
+    for i, secret in entry.secrets key i { <SecretNote secret={secret}/> }
   </Slot>
+}
+
+view SecretNote(secret: Secret) {
+  <Fact icon={icons.venetian_mask} class="secret">
+    <strong>"Don't tell {locale.list(secret.kept_from, :disjunction)}! "</strong>
+    "They're expecting “{secret.title}” at {secret.place}, {wording.time_span(secret.when)}."
+  </Fact>
 }

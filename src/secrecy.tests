@@ -1,0 +1,148 @@
+// The proofs are about one function. These tests are about the whole server, and the screens.
+import calls { Edit, Seen }
+import test_tabs { css }
+import server/scenarios { TestClient, anonymous, becomes_true, kill, start, wait }
+import server/two_worlds
+import ../share/atlas { Venue }
+import ../share/cover { Cover }
+import ./account { joined, signed_in }
+import ./events
+import ./fixtures {
+  anns_weekend, bo, cruise, inn, move_to, nora, pier, publish, sam, saturday, saved_event,
+  small_plan, spa,
+}
+import ./itineraries
+import ./main { play }
+import ./places { retimed }
+import ./guests
+
+with scenarios
+
+// Changes all that Nora mustn't know, and leaves her story as it is.
+fn change_everything_hidden(ann: TestClient, id: Str, event_id: Int) {
+  cave = ann.send(Server.places.add(id, Venue { name: "Cave" }))
+  _ = ann.send(Server.places.set_travel(id, inn, cave, retimed(none, 1)))
+  _ = ann.send(Server.places.set_travel(id, spa, cave, retimed(none, 1)))
+  _ = ann.send(Server.places.set_travel(id, inn, pier, retimed(30, 45)))
+  _ = ann.send(Server.places.update(id, pier, Edit.of(small_plan().atlas.places[2].venue, Venue {
+    name: "Jetty",
+  })))
+
+  var rave = Details { ..cruise(), real: saturday("Rave", cave, "17:10", "02:00"), guests: [] }
+  rave.real.note = "Bo has the glow sticks."
+  rave.covers.insert(0, Cover {
+    id: 2,
+    readers: [bo],
+    story: saturday("Swim", spa, "17:00", "18:00"),
+  })
+
+  rave.covers[1].readers.push(sam)
+  _ = ann.send(Server.events.update(id, event_id, Edit.of(cruise(), rave)))
+  _ = publish(ann, id, Details {
+    real: saturday("Sound check", cave, "09:00", "10:00"),
+    guests: [bo],
+  })
+
+  _ = ann.send(Server.events.add(id, Details {
+    real: saturday("Encore", cave, "08:00", "09:00"),
+    guests: [nora],
+  }))
+}
+
+fn massage() -> Details {
+  Details { real: saturday("Massage", spa, "14:00", "15:00"), guests: [nora, bo] }
+}
+
+test "editing hidden details leaves Nora's screens exactly as they were" with test_tabs {
+  play(() => {
+    ((ann, id), bride) = (anns_weekend(), joined("nora"))
+    (event_id, _) = (publish(ann, id, cruise()), publish(ann, id, massage()))
+    tab = if each(true, false) { bride.open_tab("/weekend/{id}") } else { bride.open_tab("/") }
+    before = tab.screen()
+    expect before.contains("Nora & Sam")
+      and not before.contains("Cruise")
+      and not before.contains("Pier")
+
+    always(
+      () => tab.screen() == before,
+      () => {
+        change_everything_hidden(ann, id, event_id)
+        wait(10s)
+      },
+    )
+    tab.reload()
+    expect tab.screen() == before
+  })
+}
+
+test "no call tells Nora whether her drinks are real, or a cover for something else" {
+  set_time_limit(5m)
+  two_worlds.run(play, worlds => {
+    ((ann, id), bride) = (anns_weekend(), joined("nora"))
+    _ = worlds.secretly_either(
+      owner: ann,
+      outsiders: [bride, signed_in("admin"), anonymous()],
+      () => {
+        change_everything_hidden(ann, id, publish(ann, id, cruise()))
+        publish_massage(ann, id)
+      },
+      () => {
+        _ = publish(ann, id, Details { real: cruise().covers[0].story, guests: [nora] })
+        publish_massage(ann, id)
+      },
+    )
+
+    // The test can't make up these calls by itself.
+    guess = Event { id: 7, details: cruise(), stage: :published }
+    _ = bride.post_call(Server.events.add(id, cruise()))
+    _ = bride.post_call(Server.events.update(id, guess.id, Edit.of(cruise(), massage())))
+    _ = bride.post_call(Server.events.set_stage(id, Seen.of(guess), :revealed))
+    _ = bride.post_call(Server.events.delete(id, Seen.of(guess)))
+    herself = small_plan().guests[0].contact
+    _ = bride.post_call(Server.guests.add(id, herself))
+    _ = bride.post_call(Server.guests.update(id, nora, Edit.of(herself, herself)))
+  })
+}
+
+// This comes after the secret, so its id is different in the two worlds.
+fn publish_massage(ann: TestClient, id: Str) -> scenarios.Reply {
+  draft = saved_event(ann, id, ann.send(Server.events.add(id, massage())))
+  ann.post_call(Server.events.set_stage(id, Seen.of(draft), :published))
+}
+
+test "a reveal reaches Nora's open screen, frees Bo to talk, and outlasts a restart"
+    with test_tabs {
+  play(() => {
+    (ann, id) = anns_weekend()
+    event_id = publish(ann, id, cruise())
+    (hers, his) = (joined("nora").open_tab("/weekend/{id}"), joined("bo").open_tab("/weekend/{id}"))
+    expect hers.texts(css(".slot h3")) == ["Drinks"] and hers.count(css(".secret")) == 0
+    expect his.texts(css(".slot h3")) == ["Cruise"]
+    expect his.texts(css(".secret"))
+      == ["Don't tell Nora! They're expecting “Drinks” at Inn, 5:00 pm to 7:00 pm."]
+
+    move_to(ann, id, event_id, :revealed)
+    expect becomes_true(
+      3s,
+      () => hers.texts(css(".slot h3")) == ["Cruise"] and his.count(css(".secret")) == 0,
+    )
+    kill()
+    start([])
+    hers.reload()
+    expect hers.texts(css(".surprise")) == ["Surprise! Forget “Drinks”."]
+    expect hers.texts(css(".when")) == ["6:00 pm to 9:00 pm"]
+    expect joined("sam").send(Server.itineraries.mine(id)).entries.is_empty()
+  })
+}
+
+test "a surprise isn't revealed just because its day has passed" {
+  play(() => {
+    (ann, id) = anns_weekend()
+    var last_year = cruise()
+    last_year.real.when.day.year = 2026
+    last_year.covers[0].story.when.day.year = 2026
+    _ = publish(ann, id, last_year)
+    expect joined("nora").send(Server.itineraries.mine(id)).entries.map(it => it.title)
+      == ["Drinks"]
+  })
+}

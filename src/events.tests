@@ -1,4 +1,4 @@
-import test_tabs { css }
+import test_tabs { css, role }
 import server/scenarios
 import ./account { joined }
 import ./fixtures {
@@ -135,5 +135,44 @@ test "a revealed surprise is free of its cover, but can only be hidden again if 
     _ = ann.send(Server.events.update(id, event_id, Edit.of(cruise(), delayed)))
     expect move_to(ann, id, event_id, :published) fails e
       and e.message.contains("ends 30 min before")
+  })
+}
+
+test "a planner mends a cover as the form advises, and later reveals the surprise" with test_tabs {
+  play(() => {
+    (ann, id) = anns_weekend()
+    event_id = publish(ann, id, Details { ..cruise(), guests: [nora, bo], covers: [] })
+    tab = ann.open_tab("/plan/{id}/events/{event_id}")
+    tab.click("Add a cover story")
+    tab.type("Cover 1 is told to", "no")
+    tab.click(role(:option, "Nora"))
+    tab.type("Cover 1 name", "Drinks")
+    tab.type("Cover 1 place", "Inn")
+    tab.type("Cover 1 starts", "18:00")
+    tab.type("Cover 1 ends", "19:00")
+    faults = "They'd reach Pier 30 min late. It has to start by 5:30 pm. It doesn't tell them to bring: Coat."
+    expect tab.texts(css(".verdict")) == [faults]
+    tab.click("Save")
+    expect tab.has_text(css(".form-error"), faults)
+
+    tab.type("Cover 1 starts", "17:00")
+    tab.click("Add what's missing")
+    expect tab.texts(css(".verdict")) == ["This works. Set off from Inn by 5:30 pm."]
+    tab.click("Save")
+    expect tab.texts(css(".secret"))
+      == ["Nora: “Drinks” at Inn, 5:00 pm to 7:00 pm. Set off from Inn by 5:30 pm."]
+    expect saved_event(ann, id, event_id).details.guests == [bo]
+
+    tab.click("Surprises")
+    tab.click("Reveal Cruise")
+    tab.click("Not yet")
+    expect saved_event(ann, id, event_id).stage is :published
+    tab.click("Reveal Cruise")
+    tab.set_network(:lost_reply(1))
+    tab.click("Reveal it")
+    scenarios.wait(45s)
+    expect tab.is_visible("Revealed") and saved_event(ann, id, event_id).stage is :revealed
+    tab.click("Hide Cruise again")
+    expect saved_event(ann, id, event_id).stage is :published
   })
 }

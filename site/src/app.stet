@@ -12,6 +12,7 @@ import ./people_screen
 import ./places_screen
 import ./reset_screens
 import ./schedule_screen
+import ./surprises_screen
 import ./welcome { Welcome }
 
 // The page's settings, which an ordinary app leaves as they are.

@@ -5,8 +5,10 @@ import widgets/dialog
 import widgets/menus
 import ../../share/event { Event }
 import ../../share/plan { Plan }
+import ../../share/wording
 import ../../src/events
 import ./agenda { Fact, Slot, ThingsToBring }
+import ./cover_fields { handover }
 
 pub view EventCard(id: Text, plan: Plan, planned: Event) {
   live real = planned.details.real
@@ -15,12 +17,25 @@ pub view EventCard(id: Text, plan: Plan, planned: Event) {
     <div class="row">
       <h3>{@real.title}</h3>
       if planned.stage is :draft { <span class="badge">"Draft"</span> }
+      if planned.stage is :revealed { <span class="badge success">"Revealed"</span> } else if not planned.details.covers.is_empty() { <span class="badge hidden-from">"Surprise"</span> }
       <EventButtons id={id} planned={planned}/>
     </div>
     <Fact icon={icons.map_pin}>{plan.atlas.name(@real.place)}</Fact>
     <Fact icon={icons.users} class="who">{plan.names(planned.details.everyone())}</Fact>
     <ThingsToBring things={@real.bring}/>
+    <CoverNotes plan={plan} planned={planned}/>
   </Slot>
+}
+
+pub view CoverNotes(plan: Plan, planned: Event) {
+  for i, told in planned.standing_covers() key i {
+    story = told.story
+    <Fact icon={icons.venetian_mask} class="secret">
+      <strong>"{plan.names(told.readers)}: "</strong>
+      "“{story.title}” at {plan.atlas.name(story.place)}, {wording.time_span(story.when)}. "
+      {handover(plan.atlas, story, planned.details.real)}
+    </Fact>
+  }
 }
 
 view EventButtons(id: Text, planned: Event) {
@@ -53,7 +68,7 @@ view EventButtons(id: Text, planned: Event) {
     </a>
     <menus.Menu class="ghost icon small" aria-label="More for {@title}">
       view label() { <Icon name={icons.ellipsis}/> }
-      if planned.stage is :published {
+      if planned.stage is not :draft {
         <menus.MenuItem on.click={await Server.events.set_stage(id, @decision.seen, :draft)}>
           "Take back to draft"
         </menus.MenuItem>

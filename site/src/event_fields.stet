@@ -66,12 +66,13 @@ pub view ListingFields(edit shown: Draft<Listing>, places: [Place], prefix: Str)
   </div>
 }
 
-// Those in `taken` are already in this event, here or in another list, and so aren't offered.
+// Those in `taken` aren't offered.
 pub view GuestPicker(
   edit chosen: Draft<List<GuestId>>,
   label: Str,
   guests: [Guest],
   taken: [GuestId],
+  on.choose: List<GuestId>,
 ) {
   var search = ""
   live ids = @chosen.value() else []
@@ -86,7 +87,11 @@ pub view GuestPicker(
       options={@offered.map(it => option(guests, it.id))}
       chosen={@ids.map(it => option(guests, it))}
       on.search={@search = value}
-      on.change={@chosen.set(value.filter_map(it => it.value.to_int()))}
+      on.change={
+        picked = value.filter_map(it => it.value.to_int())
+        @chosen.set(picked)
+        on.choose(picked)
+      }
     />
   </div>
 }

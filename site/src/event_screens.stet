@@ -5,7 +5,7 @@ import ../../share/event { Details, Event, EventId }
 import ../../share/plan { Plan }
 import ../../src/events
 import ../../src/weekends
-import ./event_fields { GuestPicker, ListingFields }
+import ./event_form { EventFields }
 import ./planner_layout { PlannerLayout }
 
 view NewEventScreen(id: Text) at "/plan/{id}/new-event" in PlannerLayout {
@@ -71,31 +71,3 @@ view EventEditor(id: Text, plan: Plan, saved: Event) {
   </form>
 }
 
-view EventFields(id: Text, plan: Plan, edit details: Draft<Details>, submit: Str) {
-  live taken = @details.guests.value() else []
-  live left_out = plan.guests.map(it => it.id).filter(it => not @taken.has(it))
-
-  <div class="card stack">
-    <ListingFields shown={edit @details.real} places={plan.atlas.places} prefix="Event"/>
-    <GuestPicker
-      chosen={edit @details.guests}
-      label="Guests who are told this"
-      guests={plan.guests}
-      taken={@taken}
-    />
-    <div>
-      <button
-        type="button"
-        class="small"
-        disabled={@left_out.is_empty()}
-        on.click={@details.guests.set((@details.guests.value() else []) + @left_out)}
-      >
-        "Add everyone else"
-      </button>
-    </div>
-  </div>
-  <footer>
-    <button type="button" on.click={router.push("/plan/{id}")}>"Cancel"</button>
-    <button class="primary">{submit}</button>
-  </footer>
-}

@@ -1,0 +1,2 @@
+.cover { border-top: 3px solid var(--hush) }
+h2 { color: var(--hush) }

@@ -1,0 +1,68 @@
+// What's inside an event's form: the real event, and then its cover stories.
+import editing { Draft }
+import icons { Icon }
+import router
+import ../../share/cover { Cover }
+import ../../share/event { Details }
+import ../../share/guest { GuestId }
+import ../../share/plan { Plan }
+import ./cover_fields { CoverFields }
+import ./event_fields { GuestPicker, ListingFields }
+
+pub view EventFields(id: Text, plan: Plan, edit details: Draft<Details>, submit: Str) {
+  live readers = @details.covers.flat_map(it => it.readers.value() else [])
+  live taken = (@details.guests.value() else []) + @readers
+  live left_out = plan.guests.map(it => it.id).filter(it => not @taken.has(it))
+
+  // The name, the place and the details start blank, so that nothing secret is copied by accident.
+  fn add_cover() {
+    var told = Draft<Cover>.blank()
+    told.id.set(Random.below(1 << 50))
+    told.story.when.day.set(@details.real.when.day.value() else plan.heading.wedding_day)
+    @details.covers.push(told)
+  }
+
+  // The usual way to plan a surprise is to add everyone, and then to pick who mustn't know.
+  fn keep_from(chosen: [GuestId]) {
+    @details.guests.set((@details.guests.value() else []).filter(it => not chosen.has(it)))
+  }
+
+  <div class="versions">
+    <div class="card stack truth">
+      <h2>"What's really happening"</h2>
+      <ListingFields shown={edit @details.real} places={plan.atlas.places} prefix="Event"/>
+      <GuestPicker
+        chosen={edit @details.guests}
+        label="Guests who are told this"
+        guests={plan.guests}
+        taken={@taken}
+      />
+      <div>
+        <button
+          type="button"
+          class="small"
+          disabled={@left_out.is_empty()}
+          on.click={@details.guests.set((@details.guests.value() else []) + @left_out)}
+        >
+          "Add everyone else"
+        </button>
+      </div>
+    </div>
+    <div class="stack">
+      for i, _ in @details.covers {
+        <CoverFields told={edit @details.covers[i]} label="Cover {i + 1}" plan={plan} real={@details.real.value()} taken={@readers} on.choose={keep_from(value)} on.remove={_ = @details.covers.remove(i)}/>
+      }
+      <div class="invitation stack">
+        if @details.covers.is_empty() {
+          <h2>"Is it a surprise?"</h2>
+          <p class="muted">"Give anyone who mustn't know a harmless event to read instead. They're still going to the real one."</p>
+        }
+        <button type="button" on.click={add_cover()}><Icon name={icons.venetian_mask}/>"Add a cover story"</button>
+      </div>
+    </div>
+  </div>
+  <footer>
+    <button type="button" on.click={router.push("/plan/{id}")}>"Cancel"</button>
+    <button class="primary">{submit}</button>
+  </footer>
+}

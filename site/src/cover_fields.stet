@@ -10,20 +10,47 @@ import ../../share/wording { clock_time }
 import ./event_fields { GuestPicker, ListingFields }
 
 // `real` is none until the event's own fields have been filled in.
-pub view CoverFields(edit told: Draft<Cover>, label: Str, plan: Plan, real: Listing?, taken: [GuestId], on.choose: List<GuestId>, on.remove) {
+pub view CoverFields(
+  edit told: Draft<Cover>,
+  label: Str,
+  plan: Plan,
+  real: Listing?,
+  taken: [GuestId],
+  on.choose: List<GuestId>,
+  on.remove,
+) {
   <div class="card stack cover">
     <div class="row">
       <h2><Icon name={icons.venetian_mask}/>" {label}"</h2>
-      <button type="button" class="ghost small end" aria-label="Remove {label}" on.click={on.remove()}>"Remove"</button>
+      <button
+        type="button"
+        class="ghost small end"
+        aria-label="Remove {label}"
+        on.click={on.remove()}
+      >
+        "Remove"
+      </button>
     </div>
-    <GuestPicker chosen={edit @told.readers} label="{label} is told to" guests={plan.guests} taken={taken} on.choose={on.choose(value)}/>
+    <GuestPicker
+      chosen={edit @told.readers}
+      label="{label} is told to"
+      guests={plan.guests}
+      taken={taken}
+      on.choose={on.choose(value)}
+    />
     <ListingFields shown={edit @told.story} places={plan.atlas.places} prefix={label}/>
     if real is some(truth) and @told.story.value() is some(story) {
       <Verdict map={plan.atlas} story={story} real={truth}/>
       missing = cover.missing_things(story, truth)
       if not missing.is_empty() {
         <div>
-          <button type="button" class="small" on.click={for thing in missing { @told.story.bring.push(Draft.of(thing)) }}>"Add what's missing"</button>
+          <button
+            type="button"
+            class="small"
+            on.click={for thing in missing { @told.story.bring.push(Draft.of(thing)) }}
+          >
+            "Add what's missing"
+          </button>
         </div>
       }
     }
@@ -33,14 +60,26 @@ pub view CoverFields(edit told: Draft<Cover>, label: Str, plan: Plan, real: List
 view Verdict(map: Atlas, story: Listing, real: Listing) {
   live faults = cover.faults(map, story, real)
 
-  <p class="alert verdict" class.success={@faults.is_empty()} class.danger={not @faults.is_empty()} role="status">
-    if @faults.is_empty() { "This works. {handover(map, story, real)}" } else { {@faults.join(" ")} }
+  <p
+    class="alert verdict"
+    class.success={@faults.is_empty()}
+    class.danger={not @faults.is_empty()}
+    role="status"
+  >
+    if @faults.is_empty() {
+      "This works. {handover(map, story, real)}"
+    } else {
+      {@faults.join(" ")}
+    }
   </p>
 }
 
 // Tells the planner how to get a working cover's readers to the real event.
 pub fn handover(map: Atlas, story: Listing, real: Listing) -> Text {
   :on_time(set_off) = cover.timing(map, story, real) else return ""
-  if story.place == real.place { return "They'll be at {map.name(real.place)} from {clock_time(story.when.start())}." }
+  if story.place == real.place {
+    return "They'll be at {map.name(real.place)} from {clock_time(story.when.start())}."
+  }
+
   "Set off from {map.name(story.place)} by {clock_time(set_off)}."
 }

@@ -17,7 +17,11 @@ pub view EventCard(id: Text, plan: Plan, planned: Event) {
     <div class="row">
       <h3>{@real.title}</h3>
       if planned.stage is :draft { <span class="badge">"Draft"</span> }
-      if planned.stage is :revealed { <span class="badge success">"Revealed"</span> } else if not planned.details.covers.is_empty() { <span class="badge hidden-from">"Surprise"</span> }
+      if planned.stage is :revealed {
+        <span class="badge success">"Revealed"</span>
+      } else if not planned.details.covers.is_empty() {
+        <span class="badge hidden-from">"Surprise"</span>
+      }
       <EventButtons id={id} planned={planned}/>
     </div>
     <Fact icon={icons.map_pin}>{plan.atlas.name(@real.place)}</Fact>

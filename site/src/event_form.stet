@@ -49,15 +49,27 @@ pub view EventFields(id: Text, plan: Plan, edit details: Draft<Details>, submit:
       </div>
     </div>
     <div class="stack">
-      for i, _ in @details.covers {
-        <CoverFields told={edit @details.covers[i]} label="Cover {i + 1}" plan={plan} real={@details.real.value()} taken={@readers} on.choose={keep_from(value)} on.remove={_ = @details.covers.remove(i)}/>
+      for i, told in @details.covers {
+        <CoverFields
+          told={edit @details.covers[i]}
+          label="Cover {i + 1}"
+          plan={plan}
+          real={@details.real.value()}
+          taken={@readers}
+          on.choose={keep_from(value)}
+          on.remove={@details.covers.retain(it => it.id.value() != told.id.value())}
+        />
       }
       <div class="invitation stack">
         if @details.covers.is_empty() {
           <h2>"Is it a surprise?"</h2>
-          <p class="muted">"Give anyone who mustn't know a harmless event to read instead. They're still going to the real one."</p>
+          <p class="muted">
+            "Give anyone who mustn't know a harmless event to read instead. They're still going to the real one."
+          </p>
         }
-        <button type="button" on.click={add_cover()}><Icon name={icons.venetian_mask}/>"Add a cover story"</button>
+        <button type="button" on.click={add_cover()}>
+          <Icon name={icons.venetian_mask}/>"Add a cover story"
+        </button>
       </div>
     </div>
   </div>

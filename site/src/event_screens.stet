@@ -70,4 +70,3 @@ view EventEditor(id: Text, plan: Plan, saved: Event) {
     <EventFields id={id} plan={plan} details={edit @draft} submit="Save"/>
   </form>
 }
-

@@ -13,11 +13,15 @@ import ./planner_layout { PlannerLayout }
 
 view SurprisesScreen(id: Text) at "/plan/{id}/surprises" in PlannerLayout {
   live plan = await Server.weekends.get(id)
-  live surprises = @plan.events.filter(it => not it.details.covers.is_empty()).sorted_by(it => it.details.real.when.start())
+  live surprises = @plan.events
+    .filter(it => not it.details.covers.is_empty())
+    .sorted_by(it => it.details.real.when.start())
 
   <title>"Surprises"</title>
   <hgroup><h1>"Surprises"</h1><p>"Nothing is revealed until you press its button."</p></hgroup>
-  if @surprises.is_empty() { <p class="empty">"Give an event a cover story, and it appears here."</p> }
+  if @surprises.is_empty() {
+    <p class="empty">"Give an event a cover story, and it appears here."</p>
+  }
   <div class="envelopes">
     for surprise in @surprises { <Envelope id={id} plan={@plan} surprise={surprise}/> }
   </div>
@@ -31,7 +35,12 @@ view Envelope(id: Text, plan: Plan, surprise: Event) {
 
   fn ask_and_reveal() {
     detail = "{@readers} will see it straight away. It's planned for {@starts}."
-    if await dialog.confirm("Reveal “{@real.title}”?", detail: detail, accept: "Reveal it", decline: "Not yet") {
+    if await dialog.confirm(
+      "Reveal “{@real.title}”?",
+      detail: detail,
+      accept: "Reveal it",
+      decline: "Not yet",
+    ) {
       await Server.events.set_stage(id, @decision.seen, :revealed)
     }
   }
@@ -46,10 +55,22 @@ view Envelope(id: Text, plan: Plan, surprise: Event) {
     <div class="row last">
       match surprise.stage {
         :draft => <p class="muted">"This is still a draft. Publish it from the schedule."</p>
-        :published => <button class="primary" aria-label="Reveal {@real.title}" on.click={await ask_and_reveal()}><Icon name={icons.party_popper}/>"Reveal"</button>
+        :published => <button
+          class="primary"
+          aria-label="Reveal {@real.title}"
+          on.click={await ask_and_reveal()}
+        >
+          <Icon name={icons.party_popper}/>"Reveal"
+        </button>
         :revealed => {
           <span class="badge success">"Revealed"</span>
-          <button class="ghost small end" aria-label="Hide {@real.title} again" on.click={await Server.events.set_stage(id, @decision.seen, :published)}>"Hide again"</button>
+          <button
+            class="ghost small end"
+            aria-label="Hide {@real.title} again"
+            on.click={await Server.events.set_stage(id, @decision.seen, :published)}
+          >
+            "Hide again"
+          </button>
         }
       }
     </div>

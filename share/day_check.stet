@@ -1,0 +1,111 @@
+// Whether one guest can get through their weekend, as it really is and as they believe it to be.
+import time
+import ./atlas { Atlas, PlaceId }
+import ./event { Event, EventId }
+import ./guest { GuestId }
+import ./hours { Minute }
+import ./plan { Plan }
+
+pub type Side = real | pretend
+
+// A stretch of a guest's time. On their real day, a surprise takes them up from the start of its
+// cover story, since that's where they'll really go. So it can start at one place and end at
+// another.
+pub data Stop {
+  event: EventId,
+  title: Text,
+  day: time.Date,
+  start: Minute,
+  first_place: PlaceId,
+  main_start: Minute,  // This is when the thing that's named by the title starts.
+  end: Minute,
+  last_place: PlaceId,
+  is_secret: Bool,
+}
+
+// Drafts count too, so that the planner hears of trouble before her guests can.
+pub fn stops(plan: Plan, guest: GuestId, side: Side) -> List<Stop> {
+  claim every i in 0..result.size {
+    every j in i..result.size { result[i].start <= result[j].start }
+  }
+
+  plan.events.filter_map(it => stop_at(it, guest, side)).sorted_by(it => it.start)
+}
+
+fn stop_at(event: Event, guest: GuestId, side: Side) -> Stop? {
+  (real, story) = (event.details.real, event.details.story_for(guest))
+  if story is none and not event.details.guests.has(guest) { return none }
+
+  believed = if event.stage is :revealed { real } else { story else real }
+  main = if side is :real { real } else { believed }
+  Stop {
+    event: event.id,
+    title: main.title,
+    day: believed.when.day,
+    start: believed.when.start(),
+    first_place: believed.place,
+    main_start: main.when.start(),
+    end: main.when.end(),
+    last_place: main.place,
+    is_secret: story is not none and event.stage is not :revealed,
+  }
+}
+
+// After a break of this many minutes, such as a night's sleep, a journey needn't have been timed.
+const long_break = 6 * 60
+
+pub type Trouble = clash | untimed | too_far(minutes: Int)
+pub data Conflict { earlier: Stop, later: Stop, trouble: Trouble }
+
+fn trouble_between(map: Atlas, earlier: Stop, later: Stop) -> Trouble? {
+  gap = later.start - earlier.end
+  if gap < 0 { return :clash }
+  match map.travel(earlier.last_place, later.first_place) {
+    some(minutes) if minutes > gap => :too_far(minutes)
+    none if gap < long_break => :untimed
+    else => none
+  }
+}
+
+spec fn can_make_it(map: Atlas, earlier: Stop, later: Stop) -> Bool {
+  earlier.end + (map.travel(earlier.last_place, later.first_place) else 360) <= later.start
+}
+
+// Compares each stop with those that it overlaps, and with the first one after those.
+pub fn conflicts(map: Atlas, in_order: [Stop]) -> List<Conflict> {
+  claim result.is_empty()
+    == every i in 1..in_order.size { can_make_it(map, in_order[i - 1], in_order[i]) }
+
+  var found = List<Conflict>()
+  for i, earlier in in_order {
+    invariant found.is_empty()
+      == every k in 1..min(i + 1, in_order.size) { can_make_it(map, in_order[k - 1], in_order[k]) }
+
+    found.append(conflicts_after(map, earlier, in_order[i + 1..]))
+  }
+
+  found
+}
+
+fn conflicts_after(map: Atlas, earlier: Stop, rest: [Stop]) -> List<Conflict> {
+  claim result.is_empty() == (rest.is_empty() or can_make_it(map, earlier, rest[0]))
+
+  var found = List<Conflict>()
+  for later in rest {
+    trouble = trouble_between(map, earlier, later) else break
+    found.push(Conflict { earlier, later, trouble })
+    if trouble is not :clash { break }
+  }
+
+  found
+}
+
+// A guest whose day passes the check is never due in two places at once.
+pub proof fn a_clear_day_has_no_overlap(plan: Plan, guest: GuestId, side: Side) {
+  spec day = stops(plan, guest, side)
+  claim if conflicts(plan.atlas, day).is_empty() {
+    every i in 0..day.size {
+      every j in i + 1..day.size { day[i].end <= day[j].start }
+    }
+  }
+}

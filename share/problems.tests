@@ -1,0 +1,76 @@
+import ../src/fixtures { bo, clock, cruise, inn, nora, pier, plan_with, sam, saturday, spa }
+import ./event { Details }
+
+fn outing(
+  title: Str,
+  place: Int,
+  starts: Str,
+  ends: Str,
+  guests: List<GuestId> = [nora],
+) -> Details {
+  Details { real: saturday(title, place, starts, ends), guests }
+}
+
+fn found_in(plan: Plan) -> List<Text> {
+  in_plan(plan).map(it => "{plan.names(it.guests)}, {it.only_on?.name else "both"}: {it.text}")
+}
+
+test "a clash is listed once, for just the guests who are at both events" {
+  plan = plan_with([
+    outing("Tea", inn, "12:40", "14:00", guests: [nora, sam, bo]),
+    outing("Lunch", inn, "12:00", "13:00", guests: [bo, nora]),
+  ])
+  expect found_in(plan) == ["Nora and Bo, both: “Lunch” and “Tea” overlap by 20 min."]
+}
+
+test "a journey may take all of a gap, but not a minute more" {
+  lunch = outing("Lunch", inn, "12:00", "13:00")
+  expect found_in(plan_with([lunch, outing("Swim", spa, "13:15", "14:00")])).is_empty()
+  expect found_in(plan_with([lunch, outing("Tea", inn, "13:00", "14:00")])).is_empty()
+  expect found_in(plan_with([lunch, outing("Swim", spa, "13:14", "14:00")]))
+    == ["Nora, both: “Lunch” and “Swim” are 14 min apart, but Inn to Spa takes 15 min."]
+}
+
+test "a journey needs a travel time, unless there are six hours for it" {
+  swim = outing("Swim", spa, "08:00", "09:00")
+  expect found_in(plan_with([swim, outing("Vows", pier, "15:00", "16:00")])).is_empty()
+  expect found_in(plan_with([swim, outing("Vows", pier, "14:59", "16:00")]))
+    == ["Nora, both: “Swim” and “Vows” need a travel time from Spa to Pier."]
+}
+
+test "a long event is compared with each one inside it, and with the next" {
+  plan = plan_with([
+    outing("Fair", inn, "10:00", "16:00"),
+    outing("Tea", inn, "10:00", "11:00"),
+    outing("Lunch", inn, "12:00", "13:30"),
+    outing("Vows", pier, "16:10", "17:00"),
+  ])
+  expect found_in(plan) == [
+    "Nora, both: “Fair” and “Tea” overlap by 1 hr.",
+    "Nora, both: “Fair” and “Lunch” overlap by 1 hr 30 min.",
+    "Nora, both: “Fair” and “Vows” are 10 min apart, but Inn to Pier takes 30 min.",
+  ]
+}
+
+test "a real day can be impossible while its pretend day looks fine" {
+  plan = plan_with([cruise(), outing("Nightcap", inn, "21:10", "22:00")])
+  expect found_in(plan)
+    == ["Nora, real: “Cruise” and “Nightcap” are 10 min apart, but Pier to Inn takes 30 min."]
+}
+
+test "a pretend day can clash while its real day is fine, until the reveal" {
+  var long_drinks = cruise()
+  long_drinks.covers[0].story.when.ends = clock("00:30")
+  var plan = plan_with([long_drinks, outing("Stars", pier, "22:00", "23:00")])
+  expect found_in(plan) == ["Nora, pretend: “Drinks” and “Stars” overlap by 1 hr."]
+  plan.events[0].stage = :revealed
+  expect found_in(plan).is_empty()
+}
+
+test "a reader really has to get to their cover, where the others go straight to the surprise" {
+  plan = plan_with([cruise(), outing("Crabbing", pier, "15:00", "16:45", guests: [nora, bo])])
+  expect found_in(plan) == [
+    "Nora, real: “Crabbing” and the lead-in to “Cruise” are 15 min apart, but Pier to Inn takes 30 min.",
+    "Nora, pretend: “Crabbing” and “Drinks” are 15 min apart, but Pier to Inn takes 30 min.",
+  ]
+}

@@ -176,3 +176,30 @@ test "a planner mends a cover as the form advises, and later reveals the surpris
     expect saved_event(ann, id, event_id).stage is :published
   })
 }
+
+test "a problem is shown on both events, before publishing, and as it's mended" with test_tabs {
+  play(() => {
+    (ann, id) = anns_weekend()
+    _ = (publish(ann, id, lunch()), publish(ann, id, cruise()))
+    _ = ann.send(Server.events.add(id, Details {
+      real: saturday("Nightcap", inn, "21:10", "22:00"),
+      guests: [nora, sam],
+    }))
+
+    tab = ann.open_tab("/plan/{id}")
+    problem =
+      "Nora (real day): “Cruise” and “Nightcap” are 10 min apart, but Pier to Inn takes 30 min."
+    expect tab.texts(css(".problem")) == [problem, problem]
+    expect tab.texts(css(".stats dd")) == ["3", "2 of 3", "1", "1"]
+
+    tab.click("Publish Nightcap")
+    expect tab.has_text(css("dialog"), problem)
+    tab.click("Publish anyway")
+    tab.click("Edit Nightcap")
+    expect tab.texts(css(".problem")) == [problem]
+    tab.type("Event starts", "21:30")
+    expect tab.count(css(".problem")) == 0
+    tab.click("Save")
+    expect tab.texts(css(".stats dd")) == ["3", "3 of 3", "1", "0"]
+  })
+}

@@ -5,12 +5,14 @@ import widgets/dialog
 import widgets/menus
 import ../../share/event { Event }
 import ../../share/plan { Plan }
+import ../../share/problems { Problem }
 import ../../share/wording
 import ../../src/events
 import ./agenda { Fact, Slot, ThingsToBring }
 import ./cover_fields { handover }
+import ./problem_list { ProblemList, whose }
 
-pub view EventCard(id: Text, plan: Plan, planned: Event) {
+pub view EventCard(id: Text, plan: Plan, planned: Event, found: List<Problem>) {
   live real = planned.details.real
 
   <Slot when={@real.when} class.draft={planned.stage is :draft}>
@@ -22,12 +24,13 @@ pub view EventCard(id: Text, plan: Plan, planned: Event) {
       } else if not planned.details.covers.is_empty() {
         <span class="badge hidden-from">"Surprise"</span>
       }
-      <EventButtons id={id} planned={planned}/>
+      <EventButtons id={id} planned={planned} warning={found.first().map(it => "{whose(plan, it)}: {it.text}")}/>
     </div>
     <Fact icon={icons.map_pin}>{plan.atlas.name(@real.place)}</Fact>
     <Fact icon={icons.users} class="who">{plan.names(planned.details.everyone())}</Fact>
     <ThingsToBring things={@real.bring}/>
     <CoverNotes plan={plan} planned={planned}/>
+    <ProblemList plan={plan} found={found}/>
   </Slot>
 }
 
@@ -42,9 +45,17 @@ pub view CoverNotes(plan: Plan, planned: Event) {
   }
 }
 
-view EventButtons(id: Text, planned: Event) {
+view EventButtons(id: Text, planned: Event, warning: Text?) {
   live decision = calls.deciding_on(planned)
   live title = planned.details.real.title
+
+  fn publish() {
+    if warning is some(detail) {
+      if not await dialog.confirm("Publish with a problem?", detail: detail, accept: "Publish anyway") { return }
+    }
+
+    await Server.events.set_stage(id, @decision.seen, :published)
+  }
 
   fn delete() {
     if await dialog.confirm(
@@ -62,7 +73,7 @@ view EventButtons(id: Text, planned: Event) {
       <button
         class="small"
         aria-label="Publish {@title}"
-        on.click={await Server.events.set_stage(id, @decision.seen, :published)}
+        on.click={await publish()}
       >
         "Publish"
       </button>

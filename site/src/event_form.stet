@@ -3,13 +3,15 @@ import editing { Draft }
 import icons { Icon }
 import router
 import ../../share/cover { Cover }
-import ../../share/event { Details }
+import ../../share/event { Details, Event }
 import ../../share/guest { GuestId }
 import ../../share/plan { Plan }
+import ../../share/problems { Problem }
 import ./cover_fields { CoverFields }
 import ./event_fields { GuestPicker, ListingFields }
+import ./problem_list { ProblemList }
 
-pub view EventFields(id: Text, plan: Plan, edit details: Draft<Details>, submit: Str) {
+pub view EventFields(id: Text, plan: Plan, saved: Event?, edit details: Draft<Details>, submit: Str) {
   live readers = @details.covers.flat_map(it => it.readers.value() else [])
   live taken = (@details.guests.value() else []) + @readers
   live left_out = plan.guests.map(it => it.id).filter(it => not @taken.has(it))
@@ -73,8 +75,16 @@ pub view EventFields(id: Text, plan: Plan, edit details: Draft<Details>, submit:
       </div>
     </div>
   </div>
+  if @details.value() is some(typed) { <ProblemList plan={plan} found={problems_if_saved(plan, saved, typed)}/> }
   <footer>
     <button type="button" on.click={router.push("/plan/{id}")}>"Cancel"</button>
     <button class="primary">{submit}</button>
   </footer>
+}
+
+fn problems_if_saved(take plan: Plan, saved: Event?, details: Details) -> List<Problem> {
+  event_id = saved?.id else plan.new_id()
+  plan.events.retain(it => it.id != event_id)
+  plan.events.push(Event { id: event_id, details, stage: saved?.stage else :draft })
+  problems.in_plan(plan).filter(it => it.involves(event_id))
 }

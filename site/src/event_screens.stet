@@ -27,7 +27,7 @@ view NewEventScreen(id: Text) at "/plan/{id}/new-event" in PlannerLayout {
       router.push("/plan/{id}")
     }
   >
-    <EventFields id={id} plan={@plan} details={edit @draft} submit="Save draft"/>
+    <EventFields id={id} plan={@plan} saved={none} details={edit @draft} submit="Save draft"/>
   </form>
 }
 
@@ -67,6 +67,6 @@ view EventEditor(id: Text, plan: Plan, saved: Event) {
       router.push("/plan/{id}")
     }
   >
-    <EventFields id={id} plan={plan} details={edit @draft} submit="Save"/>
+    <EventFields id={id} plan={plan} saved={saved} details={edit @draft} submit="Save"/>
   </form>
 }

@@ -1,11 +1,13 @@
 // Starting a weekend, and reading, renaming or deleting its plan.
 import calls { Edit, Seen }
+import time
 import server/backend { Tx, User }
 import server/private_rows { Private }
 import ../share/cover
 import ../share/plan { Heading, Plan }
 import ./access
 import ./plan_rules
+import ./sample
 import ./state { State }
 
 const max_weekends = 20
@@ -23,13 +25,23 @@ export query get(user: User, db: State, id: Text) -> Plan { access.own_plan(db, 
 
 // Returns the new weekend's id.
 export mutation start(user: User, edit db: State, edit tx: Tx, heading: Heading) -> Text {
+  add(edit db, edit tx, user, Plan { heading })
+}
+
+// The sample wedding is on the Saturday four weeks after this one.
+export mutation start_sample(user: User, edit db: State, edit tx: Tx) -> Text {
+  saturday = time.date(tx.now).monday().plus_days(4 * 7 + 5) else panic("the calendar has ended")
+  add(edit db, edit tx, user, sample.wedding(saturday))
+}
+
+fn add(edit db: State, edit tx: Tx, user: User, plan: Plan) -> Text {
   if access.planned_by(db, user).size >= max_weekends {
     fail calls.invalid("You can plan up to {max_weekends} weekends. Delete one first.")
   }
 
   id = tx.new_id()
   if db.plans.has(id) { panic("a new id is in use") }
-  save(edit db, user, id, Plan { heading })
+  save(edit db, user, id, plan)
   id
 }
 

@@ -1,5 +1,6 @@
 // The first screen lists someone's weekends.
 import locale
+import router
 import ../../share/plan { Heading }
 import ../../src/account
 import ../../src/itineraries
@@ -32,6 +33,15 @@ view HomeScreen() at "/" in MemberLayout {
   <section>
     <header>
       <h2>"You're planning"</h2>
+      <button
+        class="ghost"
+        on.click={
+          id = await Server.weekends.start_sample()
+          router.push("/plan/{id}")
+        }
+      >
+        "Try a sample"
+      </button>
       <button on.click={@is_starting = true}>"Plan a weekend"</button>
     </header>
     if @planned.is_empty() {

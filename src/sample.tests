@@ -1,0 +1,28 @@
+import test_tabs { css }
+import server/scenarios
+import ./account { joined }
+import ./main { play }
+
+test "the sample has one problem, and Nora is in on just one surprise" with scenarios, test_tabs {
+  play(() => {
+    tab = joined("ann").open_tab("/")
+    tab.click("Try a sample")
+    expect tab.is_visible("Saturday, April 3, 2027")
+    expect tab.texts(css(".stats dd")) == ["8", "9 of 10", "3", "1"]
+
+    tab.click("Guests")
+    tab.click("See Nora's itinerary")
+    expect tab.texts(css(".slot h3")) == [
+      "Welcome lunch",
+      "Spa afternoon",
+      "Manicure, then supper outside",
+      "Hair and makeup",
+      "The ceremony",
+      "Rosa's 80th birthday toast",
+      "Dinner and dancing",
+      "Coffee and a river walk",
+      "Farewell brunch",
+    ]
+    expect tab.texts(css(".secret strong")) == ["Don't tell Rosa!"]
+  })
+}

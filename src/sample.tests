@@ -11,6 +11,9 @@ test "the sample has one problem, and Nora is in on just one surprise" with scen
     expect tab.texts(css(".stats dd")) == ["8", "9 of 10", "3", "1"]
 
     tab.click("Guests")
+    expect tab.texts(css("tbody tr > :nth-child(3)")) == ["6", "8", "6", "10", "8", "8", "8", "7"]
+    expect tab.texts(css("tbody tr > :nth-child(4)")).filter(it => not it.is_blank())
+      == ["Sunset cruise, Hot-air balloon", "Rosa's 80th birthday toast", "Sunset cruise"]
     tab.click("See Nora's itinerary")
     expect tab.texts(css(".slot h3")) == [
       "Welcome lunch",

@@ -26,9 +26,11 @@ pub view EventCard(id: Text, plan: Plan, planned: Event, found: List<Problem>) {
       }
       <EventButtons id={id} planned={planned} warning={found.first().map(it => "{whose(plan, it)}: {it.text}")}/>
     </div>
-    <Fact icon={icons.map_pin}>{plan.atlas.name(@real.place)}</Fact>
-    <Fact icon={icons.users} class="who">{plan.names(planned.details.everyone())}</Fact>
-    <ThingsToBring things={@real.bring}/>
+    <div class="facts">
+      <Fact icon={icons.map_pin}>{plan.atlas.name(@real.place)}</Fact>
+      <Fact icon={icons.users} class="who">{plan.names(planned.details.everyone())}</Fact>
+      <ThingsToBring things={@real.bring}/>
+    </div>
     <CoverNotes plan={plan} planned={planned}/>
     <ProblemList plan={plan} found={found}/>
   </Slot>

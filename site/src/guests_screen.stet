@@ -10,9 +10,18 @@ import ../../src/weekends
 import ./guest_forms { GuestButtons, NewGuestForm }
 import ./planner_layout { PlannerLayout }
 
-data GuestRow { guest: Guest }
+data GuestRow { guest: Guest, events: Int, surprises: Text }
 
 pub GuestRow is fields.Fields
+
+fn row_for(plan: Plan, guest: Guest) -> GuestRow {
+  hidden = plan.events.filter(event => event.standing_covers().any(it => it.readers.has(guest.id)))
+  GuestRow {
+    guest,
+    events: plan.events.count(event => event.details.everyone().has(guest.id)),
+    surprises: hidden.map(event => Text(event.details.real.title)).join(", "),
+  }
+}
 
 view GuestsScreen(id: Text) at "/plan/{id}/guests" in PlannerLayout {
   live plan = await Server.weekends.get(id)
@@ -44,9 +53,11 @@ view GuestTable(id: Text, plan: Plan) {
   live columns = [
     data_table.column("guest.contact.name", "Name"),
     data_table.column("guest.contact.email", "Email"),
+    data_table.column("events", "Events"),
+    data_table.column("surprises", "Doesn't know about", cell_class: "wrap"),
     data_table.actions_column("Actions", width: 220),
   ]
-  live rows = plan.guests.map(guest => GuestRow { guest })
+  live rows = plan.guests.map(guest => row_for(plan, guest))
   live table =
     data_table.table(@rows, row => "{row.guest.id}", @columns, default_sort: "guest.contact.name")
 
@@ -58,10 +69,10 @@ view GuestTable(id: Text, plan: Plan) {
       empty="Nobody yet. Start with the happy couple."
     >
       view cell(row, field) {
-        if field == "actions" {
-          <GuestButtons id={id} guest={row.guest}/>
-        } else {
-          "{@table.cell_text(row, field)}"
+        match field {
+          "actions" => <GuestButtons id={id} guest={row.guest}/>
+          "guest.contact.email" if row.guest.contact.email.is_blank() => <span class="muted">"None, so print theirs"</span>
+          else => "{@table.cell_text(row, field)}"
         }
       }
     </data_table.Table>

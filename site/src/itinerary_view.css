@@ -10,6 +10,7 @@
   text-align: center;
 }
 .title-card > :global(svg) { width: 1.75rem; height: 1.75rem; color: var(--primary-text) }
+.title-card > * { margin: 0 }
 .title-card h1 { font-size: clamp(2.2rem, 7vw, 3.2rem); color: var(--primary-text) }
 .for { font: italic 1.2rem var(--font-heading) }
 .note { white-space: pre-line }

@@ -17,7 +17,7 @@ view PlacesScreen(id: Text) at "/plan/{id}/places" in PlannerLayout {
   <header>
     <hgroup><h1>"Places"</h1><p>"Guests only see the places on their own itineraries."</p></hgroup>
   </header>
-  <div class="columns">
+  <div class="columns" style.column-gap="3rem">
     <div class="stack">
       if @plan.atlas.places.is_empty() {
         <p class="empty">"Add the hotel, the venue and any secret spots."</p>
@@ -28,8 +28,10 @@ view PlacesScreen(id: Text) at "/plan/{id}/places" in PlannerLayout {
       <NewPlaceForm id={id}/>
     </div>
     <div class="wide stack">
-      <h2>"Travel times"</h2>
-      <p class="muted">"Door to door, either way. Leave blank the journeys that nobody makes."</p>
+      <hgroup>
+        <h2>"Travel times"</h2>
+        <p>"Door to door, either way. Each is saved as you leave its box. Skip any that nobody needs."</p>
+      </hgroup>
       <TravelTable id={id} map={@plan.atlas}/>
     </div>
   </div>

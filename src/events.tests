@@ -203,3 +203,31 @@ test "a problem is shown on both events, before publishing, and as it's mended" 
     expect tab.texts(css(".stats dd")) == ["3", "3 of 3", "1", "0"]
   })
 }
+
+test "the chart draws each guest's real and pretend day to scale" with test_tabs {
+  play(() => {
+    (ann, id) = anns_weekend()
+    tab = ann.open_tab("/plan/{id}/checks")
+    expect tab.is_visible("Add an event, and its guests' days appear here.")
+
+    var brunch = Details { ..lunch(), guests: [sam, bo] }
+    brunch.real.when.day.day = 13
+    nightcap = Details { real: saturday("Nightcap", inn, "21:15", "21:45"), guests: [nora] }
+    for details in [cruise(), nightcap, brunch] { _ = publish(ann, id, details) }
+    tab.reload()
+    expect tab.texts(css(".names")) == ["Nora", "Bo"]
+    expect tab.texts(css(".real .bar")) == ["Cruise", "Nightcap", "Cruise"]
+    expect tab.texts(css(".pretend .bar")) == ["Drinks", "Nightcap"]
+    expect tab.texts(css(".bar.troubled")) == ["Cruise", "Nightcap"]
+      and tab.count(css(".problem")) == 1
+
+    // The chart runs from 5 to 10, so an hour is 20%.
+    expect tab.texts(css(".ruler small")) == ["5:00 pm", "7:00 pm", "9:00 pm"]
+    expect tab.attribute(css(".track .lead-in"), "style") == "left: 0%; width: 20%;"
+    expect tab.attribute(css(".real .bar.hushed"), "style") == "left: 20%; width: 60%;"
+    expect tab.attribute(css(".pretend .bar.hushed"), "style") == "left: 0%; width: 40%;"
+
+    tab.click("Sunday, Jun 13")
+    expect tab.texts(css(".names")) == ["Sam and Bo"] and tab.texts(css(".bar")) == ["Lunch"]
+  })
+}

@@ -3,6 +3,7 @@
 import calls { CallError }
 import site
 import ./account_screen
+import ./checks_screen
 import ./event_screens
 import ./guests_screen
 import ./home_screen

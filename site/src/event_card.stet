@@ -24,7 +24,11 @@ pub view EventCard(id: Text, plan: Plan, planned: Event, found: List<Problem>) {
       } else if not planned.details.covers.is_empty() {
         <span class="badge hidden-from">"Surprise"</span>
       }
-      <EventButtons id={id} planned={planned} warning={found.first().map(it => "{whose(plan, it)}: {it.text}")}/>
+      <EventButtons
+        id={id}
+        planned={planned}
+        warning={found.first().map(it => "{whose(plan, it)}: {it.text}")}
+      />
     </div>
     <div class="facts">
       <Fact icon={icons.map_pin}>{plan.atlas.name(@real.place)}</Fact>
@@ -53,7 +57,13 @@ view EventButtons(id: Text, planned: Event, warning: Text?) {
 
   fn publish() {
     if warning is some(detail) {
-      if not await dialog.confirm("Publish with a problem?", detail: detail, accept: "Publish anyway") { return }
+      if not await dialog.confirm(
+        "Publish with a problem?",
+        detail: detail,
+        accept: "Publish anyway",
+      ) {
+        return
+      }
     }
 
     await Server.events.set_stage(id, @decision.seen, :published)
@@ -72,11 +82,7 @@ view EventButtons(id: Text, planned: Event, warning: Text?) {
 
   <div class="row end">
     if planned.stage is :draft {
-      <button
-        class="small"
-        aria-label="Publish {@title}"
-        on.click={await publish()}
-      >
+      <button class="small" aria-label="Publish {@title}" on.click={await publish()}>
         "Publish"
       </button>
     }

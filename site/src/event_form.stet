@@ -11,7 +11,13 @@ import ./cover_fields { CoverFields }
 import ./event_fields { GuestPicker, ListingFields }
 import ./problem_list { ProblemList }
 
-pub view EventFields(id: Text, plan: Plan, saved: Event?, edit details: Draft<Details>, submit: Str) {
+pub view EventFields(
+  id: Text,
+  plan: Plan,
+  saved: Event?,
+  edit details: Draft<Details>,
+  submit: Str,
+) {
   live readers = @details.covers.flat_map(it => it.readers.value() else [])
   live taken = (@details.guests.value() else []) + @readers
   live left_out = plan.guests.map(it => it.id).filter(it => not @taken.has(it))
@@ -75,7 +81,9 @@ pub view EventFields(id: Text, plan: Plan, saved: Event?, edit details: Draft<De
       </div>
     </div>
   </div>
-  if @details.value() is some(typed) { <ProblemList plan={plan} found={problems_if_saved(plan, saved, typed)}/> }
+  if @details.value() is some(typed) {
+    <ProblemList plan={plan} found={problems_if_saved(plan, saved, typed)}/>
+  }
   <footer>
     <button type="button" on.click={router.push("/plan/{id}")}>"Cancel"</button>
     <button class="primary">{submit}</button>

@@ -71,7 +71,9 @@ view GuestTable(id: Text, plan: Plan) {
       view cell(row, field) {
         match field {
           "actions" => <GuestButtons id={id} guest={row.guest}/>
-          "guest.contact.email" if row.guest.contact.email.is_blank() => <span class="muted">"None, so print theirs"</span>
+          "guest.contact.email" if row.guest.contact.email.is_blank() => <span class="muted">
+            "None, so print theirs"
+          </span>
           else => "{@table.cell_text(row, field)}"
         }
       }

@@ -30,7 +30,9 @@ view PlacesScreen(id: Text) at "/plan/{id}/places" in PlannerLayout {
     <div class="wide stack">
       <hgroup>
         <h2>"Travel times"</h2>
-        <p>"Door to door, either way. Each is saved as you leave its box. Skip any that nobody needs."</p>
+        <p>
+          "Door to door, either way. Each is saved as you leave its box. Skip any that nobody needs."
+        </p>
       </hgroup>
       <TravelTable id={id} map={@plan.atlas}/>
     </div>

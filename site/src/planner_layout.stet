@@ -13,6 +13,9 @@ pub view PlannerLayout(id: Text, children: view()) at "/plan/{id}" in Layout {
         <a href="/plan/{id}" aria-current={current_if("")}>
           <Icon name={icons.calendar_heart}/>"Schedule"
         </a>
+        <a href="/plan/{id}/checks" aria-current={current_if("checks")}>
+          <Icon name={icons.chart_gantt}/>"Checks"
+        </a>
         <a href="/plan/{id}/surprises" aria-current={current_if("surprises")}>
           <Icon name={icons.gift}/>"Surprises"
         </a>

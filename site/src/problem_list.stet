@@ -9,6 +9,8 @@ pub fn whose(plan: Plan, problem: Problem) -> Text {
 
 pub view ProblemList(plan: Plan, found: [Problem]) {
   for i, problem in found key i {
-    <div class="alert warning problem"><p><strong>"{whose(plan, problem)}: "</strong>{problem.text}</p></div>
+    <div class="alert warning problem">
+      <p><strong>"{whose(plan, problem)}: "</strong>{problem.text}</p>
+    </div>
   }
 }

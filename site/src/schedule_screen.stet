@@ -28,11 +28,20 @@ view ScheduleScreen(id: Text) at "/plan/{id}" in PlannerLayout {
       <a class="button primary" href="/plan/{id}/new-event"><Icon name={icons.plus}/>"New event"</a>
     }
   </header>
-  if @plan.events.is_empty() { <FirstSteps id={id} plan={@plan}/> } else { <Totals plan={@plan} problem_count={@found.size}/> }
+  if @plan.events.is_empty() {
+    <FirstSteps id={id} plan={@plan}/>
+  } else {
+    <Totals plan={@plan} problem_count={@found.size}/>
+  }
   for day in agenda.distinct_days(@in_order.map(it => it.details.real.when.day)) key day {
     <Day day={day} wedding_day={@plan.heading.wedding_day}>
       for planned in @in_order if planned.details.real.when.day == day {
-        <EventCard id={id} plan={@plan} planned={planned} found={@found.filter(it => it.involves(planned.id))}/>
+        <EventCard
+          id={id}
+          plan={@plan}
+          planned={planned}
+          found={@found.filter(it => it.involves(planned.id))}
+        />
       }
     </Day>
   }
@@ -47,8 +56,14 @@ view ScheduleScreen(id: Text) at "/plan/{id}" in PlannerLayout {
 view Totals(plan: Plan, problem_count: Int) {
   <dl class="stats">
     <div><dt>"Guests"</dt><dd>"{plan.guests.size}"</dd></div>
-    <div><dt>"Events published"</dt><dd>"{plan.events.count(it => it.stage is not :draft)} of {plan.events.size}"</dd></div>
-    <div><dt>"Surprises to come"</dt><dd>"{plan.events.count(it => not it.standing_covers().is_empty())}"</dd></div>
+    <div>
+      <dt>"Events published"</dt>
+      <dd>"{plan.events.count(it => it.stage is not :draft)} of {plan.events.size}"</dd>
+    </div>
+    <div>
+      <dt>"Surprises to come"</dt>
+      <dd>"{plan.events.count(it => not it.standing_covers().is_empty())}"</dd>
+    </div>
     <div><dt>"Problems"</dt><dd class.warning={problem_count > 0}>"{problem_count}"</dd></div>
   </dl>
 }

@@ -37,3 +37,7 @@ pub fn invitations_for(db: State, user: User) -> List<Text> {
   address = db.emails.get(user.id) else return []
   db.plans.all_with_key(it => it.guest_email, address).keys()
 }
+
+pub fn packed_by(db: State, user: User, id: Str) -> List<Text> {
+  db.packed.get((id, user.id)) else []
+}

@@ -9,6 +9,7 @@ import ./account { joined, signed_in }
 import ./events
 import ./fixtures { bo, enter_small_plan, inn, nora, publish, saturday, saved_event, small_plan }
 import ./main { play }
+import ./packing
 import ./people { invited }
 import ./places
 import ./guests
@@ -85,5 +86,6 @@ fn use_every_route(user: TestClient, name: Str) {
     guests: [bo, nora],
   })))
 
+  user.send(Server.packing.set_packed("Hat", id, true))
   user.send(Server.events.delete(id, Seen.of(saved_event(user, id, dropped))))
 }

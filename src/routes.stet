@@ -6,6 +6,7 @@ import ./account_mail
 import ./events
 import ./guests
 import ./itineraries
+import ./packing
 import ./people
 import ./places
 import ./reset
@@ -25,6 +26,7 @@ pub fn add(edit router: backend.Router) {
   events.add_routes(edit router)
   guests.add_routes(edit router)
   itineraries.add_routes(edit router)
+  packing.add_routes(edit router)
   people.add_routes(edit router)
   places.add_routes(edit router)
   reset.add_routes(edit router)

@@ -34,6 +34,9 @@ pub type State {
 
   // By the weekend's id. A plan's owner is its planner, and only access.stet can look inside one.
   pub plans: store.Table<Text, Private<Plan>, store.InMemory, PlanIndexes> = store.Table(),
+
+  // By weekend and user. These are the things that a guest has ticked, as `name_key` gives them.
+  pub packed: store.Table<(Text, Text), List<Text>> = store.Table(),
 }
 
 pub State is store.Tables
@@ -59,7 +62,7 @@ pub State is saved_state.Stored {
   // This runs after every change, whichever mutation, job or sign-up made it. If a rule is broken,
   // nothing is saved.
   fn rules(before: State, after: State, edit tx: saved_state.Tx) {
-    State { names, emails, plans } = after
+    State { names, emails, plans, packed } = after
 
     only_own_name = names.all_changes(before.names, (member_id, _, _) => member_id == tx.user_id)
     tx.guard_rule(
@@ -76,6 +79,15 @@ pub State is saved_state.Stored {
       and plans.all_new_values(before.plans, stored => stored.owner, id => id == tx.user_id)
     kept_own_plans = tx.keeps_rule("only its planner can change a plan", only_own_plans)
     proved require kept_own_plans
+
+    only_own_ticks = packed.all_changes(
+      before.packed,
+      (key, _, ticks) => key.1 == tx.user_id or (ticks is none and not plans.has(key.0)),
+    )
+    tx.guard_rule(
+      "only a guest can change their ticks, until the weekend is deleted",
+      only_own_ticks,
+    )
 
     nothing_spoiled = plans.all_changes(before.plans, (_, old_row, new_row) => {
       (some(was), some(now)) = (old_row, new_row) else return true

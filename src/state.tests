@@ -15,6 +15,7 @@ fn is_allowed(user_id: Str, role: Int = 0, make_edit: fn(edit State)) -> Bool {
   var before = State {}
   before.plans.insert("1", Private("ann", anns_plan()))
   before.emails.insert("ann", "ann@example.com")
+  before.packed.insert(("1", "bo"), ["coat"])
   var after = copy before, tx = saved_state.fake_tx(user_id, Moment.epoch(), role)
   make_edit(edit after)
   saved_state.run_rules(before, after, edit tx)
@@ -60,4 +61,13 @@ test "a plan's events, places and guests agree" {
   twins.guests[1].contact.email = "nora@example.com"
   lost.atlas.places.clear()
   expect not may_save(twins) and not may_save(lost)
+}
+
+test "only a guest can change their ticks, until the weekend is deleted" {
+  expect is_allowed("bo", current => current.packed.put(("1", "bo"), []))
+  expect not is_allowed("ann", current => current.packed.remove(("1", "bo")))
+  expect is_allowed("ann", current => {
+    current.plans.remove("1")
+    current.packed.remove(("1", "bo"))
+  })
 }

@@ -56,6 +56,7 @@ export mutation delete(user: User, edit db: State, seen: Seen<Weekend>) {
   id = seen.value.id
   seen.check_unchanged(Weekend { id, heading: access.own_plan(db, user, id).heading })
   db.plans.remove(id)
+  for key in db.packed.all().under(id).keys() { db.packed.remove(key) }
 }
 
 // Every mutation saves its plan with this.

@@ -3,15 +3,20 @@ import browser
 import icons { Icon }
 import ../../share/guest { GuestId }
 import ../../src/itineraries
+import ../../src/packing
 import ./itinerary_view { ItineraryView }
 import ./layout { MemberLayout }
+import ./packing_list { PackingList }
 import ./planner_layout { PlannerLayout }
 
 view ItineraryScreen(id: Text) at "/weekend/{id}" in MemberLayout {
   live mine = await Server.itineraries.mine(id)
+  live things = await Server.packing.list(id)
 
   <title>{@mine.heading.title}</title>
-  <ItineraryView shown={@mine}/>
+  <ItineraryView shown={@mine}>
+    if not @things.is_empty() { <PackingList id={id} things={@things}/> }
+  </ItineraryView>
 }
 
 view PreviewScreen(id: Text, guest_id: GuestId) at "/plan/{id}/guests/{guest_id}" in PlannerLayout {

@@ -1,0 +1,40 @@
+import test_tabs { css }
+import server/scenarios
+import ../share/event { Details }
+import ./account { joined }
+import ./fixtures { anns_weekend, bo, cruise, inn, nora, publish, saturday }
+import ./main { play }
+
+with scenarios
+
+test "a guest's things are listed once each, and their ticks are their own" with test_tabs {
+  play(() => {
+    (ann, id) = anns_weekend()
+    walk = Details {
+      real: saturday("Walk", inn, "09:00", "10:00", bring: ["Boots", "coat"]),
+      guests: [nora, bo],
+    }
+
+    for details in [cruise(), walk] { _ = publish(ann, id, details) }
+
+    tab = joined("nora").open_tab("/weekend/{id}")
+    tab.click(css("summary"))
+    expect tab.texts(css(".packing label")) == ["Boots", "coat"]
+    expect tab.texts(css(".packing small")) == ["Walk", "Walk · Drinks"]
+    for thing in ["Boots", "coat", "Boots"] { tab.click(thing) }
+    tab.reload()
+    tab.click(css("summary"))
+    expect tab.is_visible("1 of 2 packed") and tab.is_checked("coat")
+    expect joined("bo").send(Server.packing.list(id)).map(it => it.is_packed) == [false, false]
+  })
+}
+
+test "nobody can tick a thing that isn't on their own list" {
+  play(() => {
+    (ann, id) = anns_weekend()
+    _ = publish(ann, id, cruise())
+    ticking = Server.packing.set_packed("Coat", id, true)
+    expect joined("sam").send(ticking) fails e and e.message == "That's no longer on your list."
+    expect joined("cy").send(ticking) fails e and e.kind is :not_found
+  })
+}

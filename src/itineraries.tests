@@ -1,5 +1,6 @@
 import calls { Edit, Seen }
-import test_tabs { css, open_tab }
+import test_tabs { css, open_blank_tab, open_tab }
+import time
 import server/scenarios { becomes_true }
 import ../share/event { Details }
 import ../share/guest { Contact }
@@ -68,5 +69,28 @@ test "an itinerary follows its address, and only the planner can preview one" {
     _ = ann.send(Server.guests.update(id, bo, change))
     expect stranger.send(Server.itineraries.mine(id)).guest_name == "Bo"
     expect guest.send(Server.itineraries.mine(id)) fails e and e.kind is :not_found
+  })
+}
+
+test "a guest is told what's on now and next, by the clock where they are" with test_tabs {
+  play(() => {
+    (ann, id) = anns_weekend()
+    for shown in [
+      saturday("Tea", inn, "17:00", "18:02"),
+      saturday("Vows", pier, "19:30", "20:00"),
+    ] {
+      var today = Details { real: shown, guests: [nora] }
+      today.real.when.day = time.Date { year: 2027, month: 3, day: 1 }
+      _ = publish(ann, id, today)
+    }
+
+    // A scene starts at 09:00 UTC, which is 18:00 in Tokyo.
+    tab = open_blank_tab()
+    tab.set_time_zone("Asia/Tokyo")
+    tab.visit("/weekend/{id}")
+    join_by_form(tab, "nora")
+    expect tab.texts(css(".up-next p")) == ["Now: Tea at Inn", "In 1 hr 30 min: Vows at Pier"]
+    scenarios.wait(130s)
+    expect tab.texts(css(".up-next p")) == ["In 1 hr 28 min: Vows at Pier"]
   })
 }

@@ -18,13 +18,16 @@ pub data Entry {
   bring: List<Text>,
   journey: Journey?,
   secrets: List<Secret>,
-  replaces: Text?,  // After a reveal, this is the title of the story that they had been told.
+  replaces: OldStory?,
 }
+
+// What a guest had been told before the reveal. They may be at its place by now.
+pub data OldStory { title: Text, journey: Journey? }
 
 // A cover story, as it's told to someone who is in on the surprise and has to play along.
 pub data Secret { kept_from: List<Text>, title: Text, place: Text, when: Hours }
 
-// The way here from the day's previous entry.
+// The way to an entry from somewhere else, such as the day's previous one.
 pub data Journey { from: Text, minutes: Minutes }
 
 pub fn for_address(plan: Plan, address: Str) -> Itinerary? {
@@ -43,7 +46,7 @@ pub fn of_guest(plan: Plan, reader: Guest) -> Itinerary {
 }
 
 // What one guest is told about an event.
-data Version { shown: Listing, covers_to_keep: List<Cover> = [], replaces: Text? = none }
+data Version { shown: Listing, covers_to_keep: List<Cover> = [], replaces: Listing? = none }
 
 fn version_for(event: Event, reader: GuestId) -> Version? {
   claim if event.stage is :revealed and event.details.story_for(reader) is not none {
@@ -53,7 +56,7 @@ fn version_for(event: Event, reader: GuestId) -> Version? {
   if event.stage is :draft { return none }
   if event.details.story_for(reader) is some(story) {
     if event.stage is :published { return Version { shown: story } }
-    return Version { shown: event.details.real, replaces: story.title }
+    return Version { shown: event.details.real, replaces: story }
   }
 
   if not event.details.guests.has(reader) { return none }
@@ -74,9 +77,16 @@ fn lay_out(told: [Version], map: Atlas, guests: [Guest]) -> List<Entry> {
       venue: map.venue(shown.place) else panic("a place that's in use can't be removed"),
       note: shown.note,
       bring: shown.bring,
-      journey: if previous is some(earlier) { journey_between(map, earlier, shown) } else { none },
+      journey: if previous is some(earlier) and earlier.when.day == shown.when.day {
+        journey_between(map, earlier, shown)
+      } else {
+        none
+      },
       secrets: version.covers_to_keep.map(it => secret_of(it, map, guests)),
-      replaces: version.replaces,
+      replaces: version.replaces.map(story => OldStory {
+        title: story.title,
+        journey: journey_between(map, story, shown),
+      }),
     })
 
     previous = shown
@@ -95,6 +105,6 @@ fn secret_of(told: Cover, map: Atlas, guests: [Guest]) -> Secret {
 }
 
 fn journey_between(map: Atlas, earlier: Listing, later: Listing) -> Journey? {
-  if earlier.when.day != later.when.day or earlier.place == later.place { return none }
+  if earlier.place == later.place { return none }
   Journey { from: map.name(earlier.place), minutes: try map.travel(earlier.place, later.place) }
 }

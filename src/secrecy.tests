@@ -129,7 +129,8 @@ test "a reveal reaches Nora's open screen, frees Bo to talk, and outlasts a rest
     kill()
     start([])
     hers.reload()
-    expect hers.texts(css(".surprise")) == ["Surprise! Forget “Drinks”."]
+    expect hers.texts(css(".surprise"))
+      == ["Surprise! Forget “Drinks”. If you're at Inn, leave by 5:30 pm."]
     expect hers.texts(css(".when")) == ["6:00 pm to 9:00 pm"]
     expect joined("sam").send(Server.itineraries.mine(id)).entries.is_empty()
   })

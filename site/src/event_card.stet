@@ -27,7 +27,7 @@ pub view EventCard(id: Text, plan: Plan, planned: Event, found: List<Problem>) {
       <EventButtons
         id={id}
         planned={planned}
-        warning={found.first().map(it => "{whose(plan, it)}: {it.text}")}
+        warning={if found is [first, ..] { "{whose(plan, first)}: {first.text}" } else { none }}
       />
     </div>
     <div class="facts">

@@ -67,6 +67,6 @@ view EventEditor(id: Text, plan: Plan, saved: Event) {
       router.push("/plan/{id}")
     }
   >
-    <EventFields id={id} plan={plan} saved={saved} details={edit @draft} submit="Save"/>
+    <EventFields id={id} plan={plan} saved={copy saved} details={edit @draft} submit="Save"/>
   </form>
 }

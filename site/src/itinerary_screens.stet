@@ -8,6 +8,7 @@ import ./itinerary_view { ItineraryView }
 import ./layout { MemberLayout }
 import ./packing_list { PackingList }
 import ./planner_layout { PlannerLayout }
+import ./up_next { UpNext }
 
 view ItineraryScreen(id: Text) at "/weekend/{id}" in MemberLayout {
   live mine = await Server.itineraries.mine(id)
@@ -15,6 +16,7 @@ view ItineraryScreen(id: Text) at "/weekend/{id}" in MemberLayout {
 
   <title>{@mine.heading.title}</title>
   <ItineraryView shown={@mine}>
+    <UpNext entries={@mine.entries}/>
     if not @things.is_empty() { <PackingList id={id} things={@things}/> }
   </ItineraryView>
 }

@@ -2,7 +2,7 @@
 import icons { Icon }
 import locale
 import ../../share/wording
-import ../../src/itinerary { Entry, Itinerary, Secret }
+import ../../src/itinerary { Entry, Itinerary, Journey, Secret }
 import ./agenda { Day, Fact, Slot, ThingsToBring }
 
 // `children` go between the title and the first day.
@@ -30,16 +30,18 @@ pub view ItineraryView(shown: Itinerary, children: view()) {
 
 view EntryCard(entry: Entry) {
   if entry.journey is some(journey) {
-    leave_by = wording.clock_time(entry.when.start() - journey.minutes)
     <p class="journey muted">
       <Icon name={icons.route}/>
-      "Leave {journey.from} by {leave_by}. It's {wording.length(journey.minutes)} away."
+      "Leave {journey.from} by {leave_by(entry, journey)}. It's {wording.length(journey.minutes)} away."
     </p>
   }
   <Slot when={entry.when} class.revealed={entry.replaces is not none}>
     if entry.replaces is some(story) {
       <p class="surprise" role="status">
-        <Icon name={icons.party_popper}/><strong>"Surprise! "</strong>"Forget “{story}”."
+        <Icon name={icons.party_popper}/><strong>"Surprise! "</strong>"Forget “{story.title}”."
+        if story.journey is some(journey) {
+          " If you're at {journey.from}, leave by {leave_by(entry, journey)}."
+        }
       </p>
     }
     <h3>{entry.title}</h3>
@@ -51,6 +53,10 @@ view EntryCard(entry: Entry) {
     if not entry.note.is_blank() { <p class="note">{entry.note}</p> }
     for i, secret in entry.secrets key i { <SecretNote secret={secret}/> }
   </Slot>
+}
+
+fn leave_by(entry: Entry, journey: Journey) -> Text {
+  wording.clock_time(entry.when.start() - journey.minutes)
 }
 
 view SecretNote(secret: Secret) {

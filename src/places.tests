@@ -1,6 +1,7 @@
 import test_tabs { css }
 import server/scenarios
 import ./account { joined }
+import ./fixtures { anns_weekend, cruise, publish }
 import ./main { play }
 import ./weekends { nora_and_sam }
 
@@ -58,3 +59,15 @@ test "a journey takes as long either way, and a stale screen can't overwrite it"
 }
 
 pub fn retimed(was: Minutes?, now: Minutes?) -> Edit<Minutes?> { Edit.of(was, now) }
+
+test "a travel time that would make a reader late is put back, with the reason" with test_tabs {
+  play(() => {
+    (ann, id) = anns_weekend()
+    _ = publish(ann, id, cruise())
+    tab = ann.open_tab("/plan/{id}/places")
+    tab.type("Minutes between Inn and Pier", "75")
+    tab.press("enter")
+    expect tab.has_text(css(".toast"), "wouldn't work for Nora. They'd reach Pier 15 min late.")
+    expect tab.value("Minutes between Inn and Pier") == "30"
+  })
+}

@@ -48,7 +48,7 @@ pub view ListingFields(edit shown: Draft<Listing>, places: [Place], prefix: Str)
     <span>"Things to bring"</span>
     <MultiSelect
       aria-label="{prefix} things to bring"
-      placeholder="Type one, and press Enter"
+      placeholder="Type, then Enter"
       allows_custom={true}
       options={[]}
       no_options=""

@@ -1,3 +1,4 @@
+.icon { min-width: 2.25rem; margin-inline: 0 }
 .editor { text-align: start; white-space: normal }
 
 @media (min-width: 44rem) {

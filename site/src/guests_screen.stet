@@ -53,7 +53,7 @@ view GuestTable(id: Text, plan: Plan) {
   live columns = [
     data_table.column("guest.contact.name", "Name"),
     data_table.column("guest.contact.email", "Email"),
-    data_table.column("events", "Events"),
+    data_table.column("events", "Events", cell_class: "wide-only"),
     data_table.column("surprises", "Doesn't know about", cell_class: "wrap"),
     data_table.actions_column("Actions", width: 220),
   ]

@@ -25,6 +25,6 @@ view PackingRow(id: Text, thing: Thing) {
       />
       {thing.name}
     </label>
-    <small class="muted end">{thing.needed_for.join(" · ")}</small>
+    <small class="muted">{thing.needed_for.join(" · ")}</small>
   </li>
 }

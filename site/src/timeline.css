@@ -29,5 +29,14 @@ small { color: var(--muted-foreground) }
 .lead-in { background: repeating-linear-gradient(135deg, var(--hush) 0 1px, var(--hush-tint) 1px 6px) }
 .troubled { outline: 2px solid light-dark(#c2700a, #f0b254); outline-offset: -1px }
 
+/* Bars that clash lie over each other, so they have to be seen through. */
+.bar.troubled { opacity: .8 }
+
 .legend { gap: .5rem 1.5rem; color: var(--muted-foreground) }
 .legend i { display: inline-block; width: 1.4rem; height: .9rem; margin-inline-end: .4rem; border-radius: .2rem; vertical-align: -.1rem }
+
+@media (max-width: 40rem) {
+  .chart { --names: 0rem }
+  .people { grid-template-columns: 1fr; gap: .3rem }
+  .names { position: sticky; left: 0; justify-self: start; max-width: 75vw }
+}

@@ -2,6 +2,7 @@
 import editing { Draft }
 import fields
 import extra/data_table
+import widgets/toasts
 import ../../share/atlas { Atlas, Minutes, PlaceId }
 import ../../src/places
 
@@ -58,7 +59,13 @@ view MinutesForm(id: Text, journey: Journey) {
   <form
     edits={edit @draft}
     key="{journey.from}-{journey.to}"
-    on.submit={await Server.places.set_travel(id, journey.from, journey.to, form)}
+    on.submit={
+      // A cell is too narrow for a refusal, and mustn't go on showing a time that wasn't saved.
+      await Server.places.set_travel(id, journey.from, journey.to, form) catch refusal {
+        toasts.show(refusal.message, kind: :error, duration: 20s)
+        form.reset()
+      }
+    }
   >
     <input
       inputmode="numeric"

@@ -147,9 +147,15 @@ test "a planner mends a cover as the form advises, and later reveals the surpris
     tab.type("Cover 1 is told to", "no")
     tab.click(role(:option, "Nora"))
     tab.type("Cover 1 name", "Drinks")
-    tab.type("Cover 1 place", "Inn")
+    tab.type("Cover 1 place", "Spa")
     tab.type("Cover 1 starts", "18:00")
     tab.type("Cover 1 ends", "19:00")
+    expect tab.has_text(css(".verdict"), "It needs a travel time between Spa and Pier.")
+    tab.type("Travel time in minutes", "5")
+    tab.click("Save travel time")
+    expect tab.has_text(css(".verdict"), "They'd reach Pier 5 min late.")
+
+    tab.type("Cover 1 place", "Inn")
     faults = "They'd reach Pier 30 min late. It has to start by 5:30 pm. It doesn't tell them to bring: Coat."
     expect tab.texts(css(".verdict")) == [faults]
     tab.click("Save")

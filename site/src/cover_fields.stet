@@ -1,16 +1,19 @@
 // One cover story in an event's form, with the server's own test of it run as the planner types.
+import calls { Edit }
 import editing { Draft }
 import icons { Icon }
-import ../../share/atlas { Atlas }
+import ../../share/atlas { Atlas, Minutes, PlaceId }
 import ../../share/cover { Cover }
 import ../../share/guest { GuestId }
 import ../../share/listing { Listing }
 import ../../share/plan { Plan }
 import ../../share/wording { clock_time }
+import ../../src/places
 import ./event_fields { GuestPicker, ListingFields }
 
 // `real` is none until the event's own fields have been filled in.
 pub view CoverFields(
+  id: Text,
   edit told: Draft<Cover>,
   label: Str,
   plan: Plan,
@@ -41,6 +44,9 @@ pub view CoverFields(
     <ListingFields shown={edit @told.story} places={plan.atlas.places} prefix={label}/>
     if real is some(truth) and @told.story.value() is some(story) {
       <Verdict map={plan.atlas} story={story} real={truth}/>
+      if plan.atlas.travel(story.place, truth.place) is none {
+        <TravelPrompt id={id} from={story.place} to={truth.place}/>
+      }
       missing = cover.missing_things(story, truth)
       if not missing.is_empty() {
         <div>
@@ -72,6 +78,29 @@ view Verdict(map: Atlas, story: Listing, real: Listing) {
       {@faults.join(" ")}
     }
   </p>
+}
+
+// Saves a missing travel time from here, so that she needn't leave a half-written event.
+view TravelPrompt(id: Text, from: PlaceId, to: PlaceId) {
+  var minutes: Minutes? = none
+
+  fn save() {
+    _ = await Server.places.set_travel(id, from, to, Edit.of(none, @minutes))
+  }
+
+  <div class="row">
+    <input
+      aria-label="Travel time in minutes"
+      placeholder="Minutes"
+      inputmode="numeric"
+      style.width="7rem"
+      value={edit @minutes}
+      on.keydown.enter.prevent={await save()}
+    />
+    <button type="button" disabled={@minutes is none} on.click={await save()}>
+      "Save travel time"
+    </button>
+  </div>
 }
 
 // Tells the planner how to get a working cover's readers to the real event.

@@ -59,6 +59,7 @@ pub view EventFields(
     <div class="stack">
       for i, told in @details.covers {
         <CoverFields
+          id={id}
           told={edit @details.covers[i]}
           label="Cover {i + 1}"
           plan={plan}

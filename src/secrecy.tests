@@ -126,6 +126,7 @@ test "a reveal reaches Nora's open screen, frees Bo to talk, and outlasts a rest
       3s,
       () => hers.texts(css(".slot h3")) == ["Cruise"] and his.count(css(".secret")) == 0,
     )
+    expect hers.is_visible("A surprise for you: Cruise") and his.count(css(".news")) == 0
     kill()
     start([])
     hers.reload()

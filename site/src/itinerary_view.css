@@ -16,7 +16,7 @@
 .note { white-space: pre-line }
 .journey { display: flex; gap: .5rem; align-items: center; margin-inline-start: 8.25rem }
 .journey > :global(svg) { flex: none }
-.revealed { border-color: var(--gold); background: var(--blush) }
+.revealed { scroll-margin-top: 7rem; border-color: var(--gold); background: var(--blush) }
 .surprise { display: flex; flex-wrap: wrap; gap: .4rem; align-items: center; color: var(--primary-text) }
 .surprise strong { font: italic 600 1.5rem var(--font-heading) }
 

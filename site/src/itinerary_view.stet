@@ -22,20 +22,20 @@ pub view ItineraryView(shown: Itinerary, children: view()) {
   for day in agenda.distinct_days(shown.entries.map(entry => entry.when.day)) key day {
     <Day day={day} wedding_day={shown.heading.wedding_day}>
       for i, entry in shown.entries key i {
-        if entry.when.day == day { <EntryCard entry={entry}/> }
+        if entry.when.day == day { <EntryCard entry={entry} position={i}/> }
       }
     </Day>
   }
 }
 
-view EntryCard(entry: Entry) {
+view EntryCard(entry: Entry, position: Int) {
   if entry.journey is some(journey) {
     <p class="journey muted">
       <Icon name={icons.route}/>
       "Leave {journey.from} by {leave_by(entry, journey)}. It's {wording.length(journey.minutes)} away."
     </p>
   }
-  <Slot when={entry.when} class.revealed={entry.replaces is not none}>
+  <Slot when={entry.when} id="entry-{position}" class.revealed={entry.replaces is not none}>
     if entry.replaces is some(story) {
       <p class="surprise" role="status">
         <Icon name={icons.party_popper}/><strong>"Surprise! "</strong>"Forget “{story.title}”."

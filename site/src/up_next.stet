@@ -1,4 +1,5 @@
 // A guest's current and next events. This goes by their device's clock, which is at the wedding.
+import icons { Icon }
 import locale
 import time
 import ../../share/hours { Minute, minutes_a_day }
@@ -23,6 +24,14 @@ pub view UpNext(entries: [Entry]) {
     }
   }
 
+  // A revealed event's own card may be far down the page.
+  for i, entry in entries key i {
+    if entry.replaces is not none and @now < entry.when.end() {
+      <a class="card news not-printed" href="#entry-{i}">
+        <Icon name={icons.party_popper}/>"A surprise for you: {entry.title}"
+      </a>
+    }
+  }
   if @current is not none or @next is not none {
     <div class="card up-next not-printed">
       if @current is some(entry) {

@@ -26,6 +26,14 @@ pub fn Atlas.name(self, id: PlaceId) -> Text { @venue(id)?.name else "a place th
 // Returns none if the planner hasn't entered this journey. It's never worked out by way of a third
 // place, since that might be a secret one, and its times would then show on a guest's screen.
 pub fn Atlas.travel(self, from: PlaceId, to: PlaceId) -> Minutes? {
+  claim if from != to and result is some(minutes) {
+    any route in @routes {
+      route.minutes == minutes
+        and min(route.a, route.b) == min(from, to)
+        and max(route.a, route.b) == max(from, to)
+    }
+  }
+
   if from == to { return 0 }
   @routes.first_where(route => route.joins(from, to))?.minutes
 }

@@ -33,6 +33,9 @@ pub fn stops(plan: Plan, guest: GuestId, side: Side) -> List<Stop> {
 }
 
 fn stop_at(event: Event, guest: GuestId, side: Side) -> Stop? {
+  claim (result is not none)
+    == (event.details.guests.has(guest) or event.details.covers.any(it => it.readers.has(guest)))
+
   (real, story) = (event.details.real, event.details.story_for(guest))
   if story is none and not event.details.guests.has(guest) { return none }
 

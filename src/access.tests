@@ -3,11 +3,14 @@ import server/access_test { Customer }
 import server/scenarios { TestClient, anonymous }
 import server/two_worlds
 import ../share/atlas { Venue }
+import ../share/cover { Cover }
 import ../share/event { Details }
 import ../share/guest { Contact }
 import ./account { joined, signed_in }
 import ./events
-import ./fixtures { bo, enter_small_plan, inn, nora, publish, saturday, saved_event, small_plan }
+import ./fixtures {
+  bo, cruise, sam, enter_small_plan, inn, nora, publish, saturday, saved_event, small_plan,
+}
 import ./main { play }
 import ./packing
 import ./people { invited }
@@ -25,8 +28,7 @@ test "each route keeps users apart" with scenarios {
 }
 
 // The test above lets a `:shared` route send anything. This one plays a scene twice, changing only
-// a secret, and fails if any route then sends an outsider something different. Copy it for each
-// thing that your app hides, such as a private title or a bid.
+// a secret, and fails if any route then sends an outsider something different.
 test "only staff can tell what a member's email address is" with scenarios {
   set_time_limit(5m)
   two_worlds.run(play, worlds => {
@@ -72,6 +74,10 @@ fn use_every_route(user: TestClient, name: Str) {
 
   themselves = Contact { name: "Aunt {name}", email: "{name}@example.com" }
   _ = user.send(Server.guests.update(id, nora, Edit.of(plan.guests[0].contact, themselves)))
+  var surprise = Details { ..cruise(), guests: [] }
+  surprise.covers[0].readers.push(sam)
+  surprise.covers.push(Cover { ..cruise().covers[0], id: 2, readers: [bo] })
+  user.send(Server.events.delete(id, Seen.of(saved_event(user, id, publish(user, id, surprise)))))
   user.send(Server.places.remove(id, Seen.of(plan.atlas.places[2])))
   user.send(Server.guests.remove(id, Seen.of(plan.guests[1])))
 
@@ -80,12 +86,11 @@ fn use_every_route(user: TestClient, name: Str) {
     guests: [nora, bo],
   }
 
-  (kept, dropped) = (publish(user, id, lunch), publish(user, id, lunch))
+  kept = publish(user, id, lunch)
   _ = user.send(Server.events.update(id, kept, Edit.of(lunch, Details {
     ..lunch,
     guests: [bo, nora],
   })))
 
   user.send(Server.packing.set_packed("Hat", id, true))
-  user.send(Server.events.delete(id, Seen.of(saved_event(user, id, dropped))))
 }

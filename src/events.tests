@@ -237,3 +237,15 @@ test "the chart draws each guest's real and pretend day to scale" with test_tabs
     expect tab.texts(css(".names")) == ["Sam and Bo"] and tab.texts(css(".bar")) == ["Lunch"]
   })
 }
+
+test "a reveal that's sent again after a crash or a disk fault goes through once" {
+  play(() => {
+    (ann, id) = anns_weekend()
+    event_id = publish(ann, id, cruise())
+    revealing = Server.events.set_stage(id, Seen.of(saved_event(ann, id, event_id)), :revealed)
+    same_call = ann.with_header("idempotency-key", "the-reveal")
+    _ = simulate(() => same_call.post_call(revealing))
+    same_call.send(revealing)
+    expect saved_event(ann, id, event_id).stage is :revealed
+  })
+}

@@ -32,6 +32,11 @@ pub data Journey { from: Text, minutes: Minutes }
 
 pub fn for_address(plan: Plan, address: Str) -> Itinerary? {
   claim (result is not none) == plan.guests.any(it => it.has_email(address))
+  claim if result is some(shown) {
+    any it in plan.guests {
+      it.has_email(address) and identical(shown, of_guest(plan, it))
+    }
+  }
 
   of_guest(plan, try plan.guests.first_where(it => it.has_email(address)))
 }
@@ -49,7 +54,12 @@ pub fn of_guest(plan: Plan, reader: Guest) -> Itinerary {
 data Version { shown: Listing, covers_to_keep: List<Cover> = [], replaces: Listing? = none }
 
 fn version_for(event: Event, reader: GuestId) -> Version? {
-  claim if event.stage is :revealed and event.details.story_for(reader) is not none {
+  // An empty itinerary would keep every secret, so these say what a reader does get.
+  claim if event.details.story_for(reader) is some(told) and event.stage is :published {
+    result?.shown == told
+  }
+
+  claim if event.details.story_for(reader) is not none and event.stage is :revealed {
     result?.shown == event.details.real
   }
 
@@ -66,10 +76,10 @@ fn version_for(event: Event, reader: GuestId) -> Version? {
 // This is given no events but the guest's versions, so the order and the journeys can't hint at
 // more.
 fn lay_out(told: [Version], map: Atlas, guests: [Guest]) -> List<Entry> {
+  in_order =
+    told.sorted_by(it => (it.shown.when.start(), it.shown.when.end(), Text(it.shown.title)))
   var entries = List<Entry>(), previous: Listing? = none
-  for version in told.sorted_by(
-    it => (it.shown.when.start(), it.shown.when.end(), Text(it.shown.title))
-  ) {
+  for version in in_order {
     shown = version.shown
     entries.push(Entry {
       title: shown.title,

@@ -1,0 +1,87 @@
+#!/usr/bin/env node
+// Enters the largest weekend that's allowed into the built server, checks that one more of each
+// thing is refused, and reads a guest's itinerary from it.
+import assert from "node:assert/strict";
+import { spawn } from "node:child_process";
+import { setTimeout as sleep } from "node:timers/promises";
+
+const { PROGRAM, URL: base } = process.env;
+const account = { email: "ann@example.com", password: "a-long-password" };
+let cookie = "";
+
+async function call(name, args) {
+  const reply = await fetch(`${base}/_calls/${name}`, {
+    method: "POST",
+    headers: {
+      "content-type": "application/json",
+      "idempotency-key": crypto.randomUUID(),
+      origin: base,
+      cookie,
+    },
+    body: JSON.stringify(args),
+  });
+  cookie ||= reply.headers.getSetCookie().map((line) => line.split(";")[0]).join("; ");
+  const text = await reply.text();
+  if (!reply.ok) throw new Error(`${name}: ${reply.status} ${text}`);
+  return text && JSON.parse(text);
+}
+
+async function waitForServer() {
+  for (let tries = 0; tries < 300; tries++) {
+    if (await fetch(`${base}/healthz`).then((reply) => reply.ok, () => false)) return;
+    await sleep(100);
+  }
+  throw new Error("The server didn't start.");
+}
+
+async function fillTo(limit, add) {
+  const ids = [];
+  for (let n = 0; n < limit; n++) ids.push(await add(n));
+  await assert.rejects(add(limit), new RegExp(`up to ${limit} `));
+  return ids;
+}
+
+function listing(title, place, n) {
+  const hour = String(n % 24).padStart(2, "0");
+  const day = `2027-06-${10 + Math.floor(n / 24)}`;
+  const when = { day, starts: `${hour}:00`, ends: `${hour}:45` };
+  return { title, place, when, note: "x".repeat(1000), bring: ["Coat"] };
+}
+
+async function enterWeekend() {
+  const heading = { title: "A big one", wedding_day: "2027-06-12" };
+  const id = await call("weekends/start", { heading });
+  const places = await fillTo(30, (n) => call("places/add", { id, venue: { name: `Place ${n}` } }));
+  for (const from of places) {
+    for (const to of places.filter((other) => other > from)) {
+      await call("places/set_travel", { id, from, to, change: { now: 10 } });
+    }
+  }
+
+  const [reader, ...guests] = await fillTo(250, (n) => {
+    const email = n === 0 ? account.email : `guest${n}@example.com`;
+    return call("guests/add", { id, contact: { name: `Guest ${n}`, email } });
+  });
+  await fillTo(100, (n) => {
+    const place = places[n % places.length];
+    const covers = [{ id: 1, readers: [reader], story: listing(`Cover ${n}`, place, n) }];
+    const real = listing(`Secret ${n}`, place, n);
+    return call("events/add", { id, details: { real, guests, covers } });
+  });
+  for (const seen of (await call("weekends/get", { id })).events) {
+    await call("events/set_stage", { id, seen, stage: "published" });
+  }
+  return id;
+}
+
+const env = { ...process.env, ADMIN_EMAIL: account.email, ADMIN_PASSWORD: account.password };
+const server = spawn(PROGRAM, { env, stdio: "ignore", timeout: 300_000 });
+try {
+  await waitForServer();
+  await call("account/sign_in", account);
+  const { entries } = await call("itineraries/mine", { id: await enterWeekend() });
+  const covers = Array.from({ length: 100 }, (_, n) => `Cover ${n}`);
+  assert.deepEqual(entries.map((entry) => entry.title), covers);
+} finally {
+  server.kill();
+}

@@ -9,7 +9,7 @@ import ../share/guest { Contact }
 import ./account { joined, signed_in }
 import ./events
 import ./fixtures {
-  bo, cruise, sam, enter_small_plan, inn, nora, publish, saturday, saved_event, small_plan,
+  bo, cruise, move_to, sam, enter_small_plan, inn, nora, publish, saturday, saved_event, small_plan,
 }
 import ./main { play }
 import ./packing
@@ -77,7 +77,9 @@ fn use_every_route(user: TestClient, name: Str) {
   var surprise = Details { ..cruise(), guests: [] }
   surprise.covers[0].readers.push(sam)
   surprise.covers.push(Cover { ..cruise().covers[0], id: 2, readers: [bo] })
-  user.send(Server.events.delete(id, Seen.of(saved_event(user, id, publish(user, id, surprise)))))
+  event_id = publish(user, id, surprise)
+  move_to(user, id, event_id, :revealed)
+  user.send(Server.events.delete(id, Seen.of(saved_event(user, id, event_id))))
   user.send(Server.places.remove(id, Seen.of(plan.atlas.places[2])))
   user.send(Server.guests.remove(id, Seen.of(plan.guests[1])))
 

@@ -10,6 +10,19 @@ test "the sample has one problem, and Nora is in on just one surprise" with scen
     expect tab.is_visible("Saturday, April 3, 2027")
     expect tab.texts(css(".stats dd")) == ["8", "9 of 10", "3", "1"]
 
+    tab.click("Surprises")
+    expect tab.texts(css("article hgroup > *")) == [
+      "For Nora and Sam",
+      "Sunset cruise",
+      "Friday, Apr 2 at 6:30 pm, Lantern Pier",
+      "For Rosa",
+      "Rosa's 80th birthday toast",
+      "Saturday, Apr 3 at 5:00 pm, Orchard Barn",
+      "For Nora",
+      "Hot-air balloon",
+      "Sunday, Apr 4 at 9:00 am, Skylark Meadow",
+    ]
+
     tab.click("Guests")
     expect tab.texts(css("tbody tr > :nth-child(3)")) == ["6", "8", "6", "10", "8", "8", "8", "7"]
     expect tab.texts(css("tbody tr > :nth-child(4)")).filter(it => not it.is_blank())
@@ -27,5 +40,15 @@ test "the sample has one problem, and Nora is in on just one surprise" with scen
       "Farewell brunch",
     ]
     expect tab.texts(css(".secret strong")) == ["Don't tell Rosa!"]
+  })
+}
+
+test "clicking and typing at random never breaks a planner's screen" with scenarios, test_tabs {
+  set_time_limit(2m)
+  play(() => {
+    tab = joined("ann").open_tab("/")
+    tab.click("Try a sample")
+    tab.click(each("Checks", "Surprises", "Guests", "Places", "New event", "Edit Sunset cruise"))
+    tab.run_random_steps(40)
   })
 }

@@ -6,6 +6,8 @@
   asked before she publishes an event that has one.
 - **What if a cover story ends long before the surprise?** Its reader would have gone home. So it's
   refused: a cover has to be under way at the moment when its reader must set off.
+- **What if a hidden edit breaks a cover?** Mending the cover would change its reader's screen, so
+  the edit is refused, and the planner decides what to change in the same form.
 - **Can the planner be surprised?** Not in her own weekend. It has one planner, who sees all of it.
 
 ## Rules that always hold
@@ -24,7 +26,8 @@
   real event. The story looks just like an ordinary event.
 - Editing a hidden detail leaves an unsuspecting guest's screens exactly as they were.
 - No guest sees a draft, or an event that they aren't going to.
-- An edit can't move a guest from a published cover story to the real event. That takes Reveal.
+- An edit can't move a guest from a published cover story to the real event. To tell just that guest,
+  the planner has to take two steps, as by making the event a draft first.
 
 ### Cover stories
 - A cover story is accepted only if it gets its reader to the real place on time, allowing for
@@ -36,4 +39,27 @@
 ### The plan
 - Nobody is given two versions of one event.
 - Every event is at one of the weekend's places, and is for people on its guest list.
+- An account's email address never changes.
 - No two guests of a weekend have the same email address.
+
+## Other rules that people will notice
+- An event can have several covers, each with its own readers. One Reveal ends them all.
+- Only a published surprise can be revealed, and never by the clock. It can be hidden again if its
+  covers still work, and it can't be given new readers until it is.
+- Guests aren't told who else is going to an event, since a cover would need a made-up list. Those
+  who are in on a surprise are told whom it's kept from, and what each is expecting.
+- On a reader's real day, a surprise runs from the start of the cover, at its place, to the end of
+  the real event. Once it's revealed, only the real event counts.
+- The checks treat drafts as if they were published.
+- A journey takes as long in both directions, and is never worked out by way of a third place. One
+  with no travel time is a problem, unless there are six hours or more for it.
+- Things to bring match if they differ only in case, or in spaces at their ends.
+- Times are those on the wedding's clocks, with no allowance for the clocks changing. "Now" and
+  "next" go by the guest's device. An end that's before its start is on the next day.
+- A place can't be removed while an event or a cover uses it. A guest who's removed leaves every
+  event, and a cover goes with its last reader.
+- Two guests can't have the same name, and nor can two places.
+- Guests aren't mailed, or asked to accept. The planner shares one link, and the weekend is also on
+  the home screen of anyone whose address she lists. She can print an itinerary for anyone.
+- One person can plan 20 weekends. Each can have 250 guests, 30 places and 100 events, and an event
+  can have 6 covers.

@@ -39,6 +39,7 @@
 ### The plan
 - Nobody is given two versions of one event.
 - Every event is at one of the weekend's places, and is for people on its guest list.
+- A deleted weekend takes its guests' packing lists with it.
 - An account's email address never changes.
 - No two guests of a weekend have the same email address.
 

@@ -178,6 +178,9 @@ test "a planner mends a cover as the form advises, and later reveals the surpris
     tab.click("Reveal it")
     scenarios.wait(45s)
     expect tab.is_visible("Revealed") and saved_event(ann, id, event_id).stage is :revealed
+    tab.click("Schedule")
+    expect tab.texts(css(".stats dd")) == ["3", "1 of 1", "0", "0"]
+    tab.click("Surprises")
     tab.click("Hide Cruise again")
     expect saved_event(ann, id, event_id).stage is :published
   })

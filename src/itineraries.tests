@@ -94,3 +94,17 @@ test "a guest is told what's on now and next, by the clock where they are" with 
     expect tab.texts(css(".up-next p")) == ["In 1 hr 28 min: Vows at Pier"]
   })
 }
+
+test "nobody is told to set off in the morning from where they were last night" {
+  play(() => {
+    (ann, id) = anns_weekend()
+    var bonfire = saturday("Bonfire", pier, "20:00", "23:00")
+    bonfire.when.day.day = 11
+    for real in [bonfire, saturday("Hair", inn, "09:00", "10:00")] {
+      _ = publish(ann, id, Details { real, guests: [nora] })
+    }
+
+    entries = joined("nora").send(Server.itineraries.mine(id)).entries
+    expect entries.size == 2 and entries[1].journey is none
+  })
+}

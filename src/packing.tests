@@ -4,6 +4,7 @@ import ../share/event { Details }
 import ./account { joined }
 import ./fixtures { anns_weekend, bo, cruise, inn, nora, publish, saturday }
 import ./main { play }
+import ./weekends
 
 with scenarios
 
@@ -36,5 +37,15 @@ test "nobody can tick a thing that isn't on their own list" {
     ticking = Server.packing.set_packed("Coat", id, true)
     expect joined("sam").send(ticking) fails e and e.message == "That's no longer on your list."
     expect joined("cy").send(ticking) fails e and e.kind is :not_found
+  })
+}
+
+test "a weekend can be deleted after its guests have started packing" {
+  play(() => {
+    ((ann, id), bride) = (anns_weekend(), joined("nora"))
+    _ = publish(ann, id, cruise())
+    bride.send(Server.packing.set_packed("Coat", id, true))
+    ann.send(Server.weekends.delete(calls.Seen.of(ann.send(Server.weekends.planned())[0])))
+    expect bride.send(Server.packing.list(id)) fails e and e.kind is :not_found
   })
 }

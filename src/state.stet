@@ -109,6 +109,12 @@ pub State is saved_state.Stored {
     kept_covers = checks.keeps_rule("every cover story works", covers_work)
     proved require kept_covers
 
+    no_ticks_left = after.plans.all_changes(
+      before.plans,
+      (id, _, row) => row is not none or after.packed.count_under(id) == 0,
+    )
+    checks.guard_rule("a deleted weekend leaves no ticks behind", no_ticks_left)
+
     is_consistent = after.plans.all_changes(before.plans, (_, _, row) => {
       stored = row else return true
       stored.read(private_rows.read_as(stored.owner)) is some(plan)

@@ -5,6 +5,11 @@ import ./fixtures { bo, cruise, inn, nora, pier, plan_with }
 
 fn anns_plan() -> Plan { plan_with([cruise()]) }
 
+fn delete_weekend(edit current: State) {
+  current.plans.remove("1")
+  current.packed.remove(("1", "bo"))
+}
+
 fn may_save(changed: Plan) -> Bool {
   is_allowed("ann", current => current.plans.put("1", Private("ann", changed)))
 }
@@ -29,10 +34,10 @@ test "only staff can set someone else's name" {
 }
 
 test "only its planner can change a plan" {
-  expect is_allowed("ann", current => current.plans.remove("1"))
+  expect is_allowed("ann", delete_weekend)
   expect is_allowed("bo", current => current.plans.put("2", Private("bo", anns_plan())))
-  expect not is_allowed("bo", current => current.plans.remove("1"))
-  expect not is_allowed("bo", Role.admin.rank(), current => current.plans.remove("1"))
+  expect not is_allowed("bo", delete_weekend)
+  expect not is_allowed("bo", Role.admin.rank(), delete_weekend)
   expect not is_allowed("bo", current => current.plans.put("1", Private("bo", anns_plan())))
   expect not is_allowed("bo", current => current.plans.put("2", Private("ann", anns_plan())))
 }
@@ -66,8 +71,9 @@ test "a plan's events, places and guests agree" {
 test "only a guest can change their ticks, until the weekend is deleted" {
   expect is_allowed("bo", current => current.packed.put(("1", "bo"), []))
   expect not is_allowed("ann", current => current.packed.remove(("1", "bo")))
-  expect is_allowed("ann", current => {
-    current.plans.remove("1")
-    current.packed.remove(("1", "bo"))
-  })
+  expect is_allowed("ann", delete_weekend)
+}
+
+test "a deleted weekend leaves no ticks behind" {
+  expect not is_allowed("ann", current => current.plans.remove("1"))
 }

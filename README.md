@@ -26,8 +26,8 @@ address under Guests, and join with that in another browser.
   is edited, or when a draft or an event that they aren't going to is added, edited or deleted. It's
   the same as if their cover story were true (src/secrecy.stet).
 - **A guest's day passes the check exactly when there's time for each journey in it,** and then
-  nothing in it overlaps. Which hours and places make up a real or pretend day, and the warnings
-  that the planner is shown, are only tested.
+  nothing in it overlaps. A journey with no travel time counts as six hours. Which hours and places
+  make up a real or pretend day, and the warnings that the planner is shown, are only tested.
 
 ## What's only tested
 - That no other call or screen gives a surprise away, and that editing a secret place or its travel

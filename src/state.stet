@@ -32,7 +32,7 @@ pub type State {
   // By user id. This is the address that the account was confirmed with, as `email_key` gives it.
   pub emails: store.Table<Text, Text> = store.Table(),
 
-  // By the weekend's id. A plan's owner is its planner, and only access.stet can look inside one.
+  // By the weekend's id. A plan's owner is its planner, and queries open one through access.stet.
   pub plans: store.Table<Text, Private<Plan>, store.InMemory, PlanIndexes> = store.Table(),
 
   // By weekend and user. These are the things that a guest has ticked, as `name_key` gives them.
@@ -49,7 +49,7 @@ pub const store_options: saved_state.Options = saved_state.Options {
     token_transport: :cookie,
     names: :confirmed_emails,
     // So that an admin who leaves can be removed by another. Any admin can then demote or disable
-    // the rest, so say that in your README.
+    // the rest.
     top_role: Role.admin.rank(),
   },
 }

@@ -34,16 +34,43 @@ pub fn Atlas.travel(self, from: PlaceId, to: PlaceId) -> Minutes? {
     }
   }
 
+  claim if from == to { result == 0 }
+
   if from == to { return 0 }
   @routes.first_where(route => route.joins(from, to))?.minutes
 }
 
 pub fn Atlas.set_travel(edit self, from: PlaceId, to: PlaceId, minutes: Minutes?) {
+  claim if from != to {
+    @travel(from, to) == minutes and @travel(to, from) == minutes
+  }
+
+  claim @has_other_times_of(old self, from, to)
+  claim identical(@places, old @places)
+
   @routes.retain(route => not route.joins(from, to))
   if minutes is some(known) { @routes.push(Route { a: from, b: to, minutes: known }) }
 }
 
+// Every journey takes as long as it did, apart from the one between these two places.
+pub spec fn Atlas.has_other_times_of(self, was: Atlas, from: PlaceId, to: PlaceId) -> Bool {
+  every a: PlaceId {
+    every b: PlaceId {
+      (a, b) == (from, to) or (a, b) == (to, from) or @travel(a, b) == was.travel(a, b)
+    }
+  }
+}
+
 pub fn Atlas.remove(edit self, id: PlaceId) {
+  claim @differs_only_at(old self, id)
+
   @places.retain(place => place.id != id)
   @routes.retain(route => route.a != id and route.b != id)
+}
+
+// The other places are as they were, and so are the journeys between them.
+pub spec fn Atlas.differs_only_at(self, was: Atlas, id: PlaceId) -> Bool {
+  (every a: PlaceId { a == id or identical(@venue(a), was.venue(a)) }) and every a: PlaceId {
+    every b: PlaceId { a == id or b == id or @travel(a, b) == was.travel(a, b) }
+  }
 }

@@ -39,6 +39,12 @@ pub fn works(map: Atlas, story: Listing, real: Listing) -> Bool {
       and story.when.start() + minutes <= real.when.start()
   }
 
+  // Nor are they by std's calendar, which shares none of our sums. Seconds don't count.
+  claim if result and map.travel(story.place, real.place) is some(minutes) {
+    story.when.day.at(story.when.starts).ms() + minutes * 60_000
+      < real.when.day.at(real.when.starts).ms() + 60_000
+  }
+
   timing(map, story, real) is :on_time(_) and missing_things(story, real).is_empty()
 }
 

@@ -45,3 +45,20 @@ test "a story can run past midnight into its surprise, but can't be on the wrong
   expect faults_of(drinks(inn, "23:00", "00:30"), real: stars).is_empty()
   expect faults_of(drinks(pier, "00:00", "00:30"), real: stars).size == 1
 }
+
+test "a journey over the end of a month or a year is timed to the minute" {
+  (eve, morning) = each(
+    ("2027-12-31", "2028-01-01"),
+    ("2028-02-29", "2028-03-01"),
+    ("1969-12-31", "1970-01-01"),
+    ("9998-12-31", "9999-01-01"),
+  )
+
+  var stars = saturday("Stars", pier, "00:15", "01:00"), story = drinks(inn, "23:45", "00:30")
+  story.when.day = time.Date.parse(eve) else never
+  stars.when.day = time.Date.parse(morning) else never
+  expect faults_of(story, real: stars).is_empty()
+  story.when.starts.minute = 46
+  expect faults_of(story, real: stars)
+    == ["They'd reach Pier 1 min late. It has to start by 11:45 pm."]
+}

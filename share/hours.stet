@@ -15,15 +15,24 @@ fn minute_of_day(clock: time.TimeOfDay) -> Int { clock.hour * 60 + clock.minute 
 pub fn midnight(day: time.Date) -> Minute { day.day_number() * minutes_a_day }
 
 pub fn minute_at(day: time.Date, clock: time.TimeOfDay) -> Minute {
+  // It's the minute that std's calendar puts this date and time in.
+  claim result == day.at(clock).ms().floor_div(60_000)
+
   midnight(day) + minute_of_day(clock)
 }
 
-pub fn Hours.start(self) -> Minute { minute_at(@day, @starts) }
+pub fn Hours.start(self) -> Minute {
+  claim result == @day.at(@starts).ms().floor_div(60_000)
+
+  minute_at(@day, @starts)
+}
 
 pub fn Hours.ends_next_day(self) -> Bool { minute_of_day(@ends) < minute_of_day(@starts) }
 
 pub fn Hours.end(self) -> Minute {
+  // It's the first time after the start that the clocks show `ends`.
   claim @start() < result < @start() + minutes_a_day
+  claim result.floor_mod(1440) == @ends.hour * 60 + @ends.minute
 
   minute_at(@day, @ends) + if @ends_next_day() { minutes_a_day } else { 0 }
 }

@@ -14,6 +14,7 @@ const no_such_weekend =
 // Returns the whole plan, with its secrets, to its planner alone.
 pub fn own_plan(db: State, user: User, id: Str) -> Plan {
   claim succeeds == (db.plans.row(id) is some(row) and row.owner == user.id)
+  claim if succeeds { identical(db.saved_plan(id), some(result)) }
 
   stored = db.plans.get(id) else fail calls.not_found(no_such_weekend)
   stored.read(private_rows.read_as(user.id)) else fail calls.not_found(no_such_weekend)

@@ -60,6 +60,16 @@ export mutation set_travel(
   to: PlaceId,
   change: Edit<Minutes?>,
 ) -> Minutes? {
+  // What's saved is the time that was typed, in both directions, and no other journey changes.
+  claim if succeeds {
+    (old db).saved_plan(id) is some(was)
+      and db.saved_plan(id) is some(now)
+      and change.over(was.atlas.travel(from, to)) returns typed
+      and now.atlas.travel(from, to) == typed
+      and now.atlas.travel(to, from) == typed
+      and now.atlas.has_other_times_of(was.atlas, from, to)
+  }
+
   var plan = access.own_plan(db, user, id)
   if position(plan.atlas, from) == position(plan.atlas, to) {
     fail calls.invalid("Choose two different places.")

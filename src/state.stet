@@ -41,6 +41,12 @@ pub type State {
 
 pub State is store.Tables
 
+// How a claim reads a saved plan. Code can't call this.
+pub spec fn State.saved_plan(self, id: Str) -> Plan? {
+  stored = try @plans.row(id)
+  stored.read(private_rows.read_as(stored.owner))
+}
+
 pub const database = saved_state.Database<State>.new()
 
 // Users sign in with an email address that they've shown is theirs. Their session is in a cookie.

@@ -61,6 +61,9 @@ export mutation delete(user: User, edit db: State, seen: Seen<Weekend>) {
 
 // Every mutation saves its plan with this.
 pub fn save(edit db: State, user: User, id: Str, plan: Plan) {
+  claim succeeds == plan_rules.covers_work(plan)
+  claim if succeeds { identical(db.saved_plan(id), some(plan)) }
+
   if not plan_rules.covers_work(plan) { fail calls.invalid(explain_covers(plan)) }
   db.plans.put(id, Private(user.id, plan))
 }

@@ -1,9 +1,13 @@
 // Whether one guest can get through their weekend, as it really is and as they believe it to be.
+part proofs/day_check
+
 import time
 import ./atlas { Atlas, PlaceId }
+import ./cover
 import ./event { Event, EventId }
 import ./guest { GuestId }
 import ./hours { Minute }
+import ./listing { Listing }
 import ./plan { Plan }
 
 pub type Side = real | pretend
@@ -25,6 +29,7 @@ pub data Stop {
 
 // Drafts count too, so that the planner hears of trouble before her guests can.
 pub fn stops(plan: Plan, guest: GuestId, side: Side) -> List<Stop> {
+  claim is_permutation(result, plan.events.filter_map(it => stop_at(it, guest, side)))
   claim every i in 0..result.size {
     every j in i..result.size { result[i].start <= result[j].start }
   }
@@ -35,6 +40,15 @@ pub fn stops(plan: Plan, guest: GuestId, side: Side) -> List<Stop> {
 fn stop_at(event: Event, guest: GuestId, side: Side) -> Stop? {
   claim (result is not none)
     == (event.details.guests.has(guest) or event.details.covers.any(it => it.readers.has(guest)))
+
+  claim if result is some(stop) {
+    truth = event.details.real
+    stop.event == event.id and match (event.details.story_for(guest), event.stage, side) {
+      (none, _, _) | (_, :revealed, _) => stop.runs(from: truth, to: truth)
+      (some(told), _, :pretend) => stop.runs(from: told, to: told)
+      (some(told), _, :real) => stop.runs(from: told, to: truth)
+    }
+  }
 
   (real, story) = (event.details.real, event.details.story_for(guest))
   if story is none and not event.details.guests.has(guest) { return none }
@@ -54,6 +68,13 @@ fn stop_at(event: Event, guest: GuestId, side: Side) -> Stop? {
   }
 }
 
+// It starts when and where one listing does, and ends when and where the other does.
+spec fn Stop.runs(self, from: Listing, to: Listing) -> Bool {
+  (@day, @start, @first_place) == (from.when.day, from.when.start(), from.place)
+    and (@main_start, @end, @last_place) == (to.when.start(), to.when.end(), to.place)
+    and @title == to.title
+}
+
 // After a break of this many minutes, such as a night's sleep, a journey needn't have been timed.
 const long_break = 6 * 60
 
@@ -61,6 +82,12 @@ pub type Trouble = clash | untimed | too_far(minutes: Int)
 pub data Conflict { earlier: Stop, later: Stop, trouble: Trouble }
 
 fn trouble_between(map: Atlas, earlier: Stop, later: Stop) -> Trouble? {
+  spec journey = map.travel(earlier.last_place, later.first_place)
+  claim (result is none) == can_make_it(map, earlier, later)
+  claim (result is some(:clash)) == (later.start < earlier.end)
+  claim if result is some(:untimed) { journey is none }
+  claim if result is some(:too_far(needed)) { journey is some(timed) and timed == needed }
+
   gap = later.start - earlier.end
   if gap < 0 { return :clash }
   match map.travel(earlier.last_place, later.first_place) {
@@ -79,10 +106,21 @@ pub fn conflicts(map: Atlas, in_order: [Stop]) -> List<Conflict> {
   claim result.is_empty()
     == every i in 1..in_order.size { can_make_it(map, in_order[i - 1], in_order[i]) }
 
+  // It finds each impossible journey from one stop to the next, and every two stops that overlap.
+  claim every i in 0..in_order.size { has_conflicts_of(result, map, in_order, i) }
+
+  // It makes nothing up.
+  claim every it in result {
+    in_order.has(it.earlier)
+      and in_order.has(it.later)
+      and trouble_between(map, it.earlier, it.later) == it.trouble
+  }
+
   var found = List<Conflict>()
   for i, earlier in in_order {
     invariant found.is_empty()
       == every k in 1..min(i + 1, in_order.size) { can_make_it(map, in_order[k - 1], in_order[k]) }
+    invariant every k in 0..i { has_conflicts_of(found, map, in_order, k) }
 
     found.append(conflicts_after(map, earlier, in_order[i + 1..]))
   }
@@ -90,8 +128,28 @@ pub fn conflicts(map: Atlas, in_order: [Stop]) -> List<Conflict> {
   found
 }
 
+// Any trouble between stop `i` and a later one is listed, if it overlaps all those between them.
+spec fn has_conflicts_of(found: [Conflict], map: Atlas, day: [Stop], i: Int) -> Bool {
+  require 0 <= i < day.size
+
+  every j in i + 1..day.size {
+    if (every k in i + 1..j { day[k].start < day[i].end })
+        and trouble_between(map, day[i], day[j]) is some(trouble) {
+      found.has(Conflict { earlier: day[i], later: day[j], trouble })
+    }
+  }
+}
+
 fn conflicts_after(map: Atlas, earlier: Stop, rest: [Stop]) -> List<Conflict> {
   claim result.is_empty() == (rest.is_empty() or can_make_it(map, earlier, rest[0]))
+  claim every it in result { it.earlier == earlier and rest.has(it.later) }
+  claim every it in result { trouble_between(map, it.earlier, it.later) == it.trouble }
+  claim every k in 0..rest.size {
+    if (every skipped in 0..k { rest[skipped].start < earlier.end })
+        and trouble_between(map, earlier, rest[k]) is some(kind) {
+      result.has(Conflict { earlier, later: rest[k], trouble: kind })
+    }
+  }
 
   var found = List<Conflict>()
   for later in rest {
@@ -101,14 +159,4 @@ fn conflicts_after(map: Atlas, earlier: Stop, rest: [Stop]) -> List<Conflict> {
   }
 
   found
-}
-
-// A guest whose day passes the check is never due in two places at once.
-pub proof fn a_clear_day_has_no_overlap(plan: Plan, guest: GuestId, side: Side) {
-  spec day = stops(plan, guest, side)
-  claim if conflicts(plan.atlas, day).is_empty() {
-    every i in 0..day.size {
-      every j in i + 1..day.size { day[i].end <= day[j].start }
-    }
-  }
 }

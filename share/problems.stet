@@ -1,8 +1,10 @@
 // Every guest's conflicts, in words, with the guests who have the same one listed together.
+part proofs/problems
+
 import ./atlas { Atlas }
 import ./day_check { Conflict, Side }
 import ./event { EventId }
-import ./guest { GuestId }
+import ./guest { Guest, GuestId }
 import ./plan { Plan }
 import ./wording { length }
 
@@ -16,9 +18,31 @@ pub data Problem {
 pub fn Problem.involves(self, event: EventId) -> Bool { @events.0 == event or @events.1 == event }
 
 pub fn in_plan(plan: Plan) -> List<Problem> {
+  // Listing guests together loses none of their problems.
+  claim every guest in plan.guests {
+    every problem in for_guest(plan, guest.id) {
+      any it in result { it.is_like(problem) and it.guests.has(guest.id) }
+    }
+  }
+
+  // Nobody is named in a warning that isn't theirs.
+  claim every it in result {
+    not it.guests.is_empty() and every id in it.guests {
+      any problem in for_guest(plan, id) { it.is_like(problem) }
+    }
+  }
+
   var guests_with = Map<Problem, List<GuestId>>()
-  for guest in plan.guests {
-    for problem in for_guest(plan, guest.id) {
+  for done, guest in plan.guests {
+    invariant lists_all(guests_with, plan, plan.guests[..done])
+    invariant lists_only_theirs(guests_with, plan)
+
+    theirs = for_guest(plan, guest.id)
+    for at, problem in theirs {
+      invariant lists_all(guests_with, plan, plan.guests[..done])
+      invariant lists_only_theirs(guests_with, plan)
+      invariant every it in theirs[..at] { guests_with.get(it) is some(ids) and ids.has(guest.id) }
+
       guests_with.get_or_insert(problem, []).push(guest.id)
     }
   }
@@ -27,10 +51,35 @@ pub fn in_plan(plan: Plan) -> List<Problem> {
 }
 
 fn for_guest(plan: Plan, guest: GuestId) -> List<Problem> {
+  claim every side: Side {
+    every conflict in day_check.conflicts(plan.atlas, day_check.stops(plan, guest, side)) {
+      any it in result { it.tells_of(conflict, side) }
+    }
+  }
+
+  claim every it in result {
+    every side: Side {
+      if it.only_on is none or it.only_on == side {
+        any conflict in day_check.conflicts(plan.atlas, day_check.stops(plan, guest, side)) {
+          it.tells_of(conflict, side)
+        }
+      }
+    }
+  }
+
   real = day_check.conflicts(plan.atlas, day_check.stops(plan, guest, :real))
   pretend = day_check.conflicts(plan.atlas, day_check.stops(plan, guest, :pretend))
   var found = real.map(it => describe(plan.atlas, it, if pretend.has(it) { none } else { :real }))
-  for it in pretend {
+  for at, it in pretend {
+    invariant found.size >= real.size
+    invariant every i in 0..real.size {
+      found[i].tells_of(real[i], :real) and (not pretend.has(real[i]) or found[i].only_on is none)
+    }
+
+    invariant every conflict in pretend[..at] {
+      any said in found { said.tells_of(conflict, :pretend) }
+    }
+
     if not real.has(it) { found.push(describe(plan.atlas, it, :pretend)) }
   }
 
@@ -38,6 +87,9 @@ fn for_guest(plan: Plan, guest: GuestId) -> List<Problem> {
 }
 
 fn describe(map: Atlas, conflict: Conflict, only_on: Side?) -> Problem {
+  claim result.events == (conflict.earlier.event, conflict.later.event)
+  claim result.only_on == only_on
+
   Conflict { earlier, later, trouble } = conflict
   lead_in = if later.start < later.main_start { "the lead-in to " } else { "" }
   both = "“{earlier.title}” and {lead_in}“{later.title}”"
@@ -50,4 +102,14 @@ fn describe(map: Atlas, conflict: Conflict, only_on: Side?) -> Problem {
   }
 
   Problem { events: (earlier.event, later.event), text, only_on }
+}
+
+spec fn Problem.is_like(self, other: Problem) -> Bool {
+  @events == other.events and @text == other.text and @only_on == other.only_on
+}
+
+// It names the conflict's two events, and doesn't say that it's only on the other day.
+spec fn Problem.tells_of(self, conflict: Conflict, side: Side) -> Bool {
+  @events == (conflict.earlier.event, conflict.later.event)
+    and (@only_on is none or @only_on == side)
 }

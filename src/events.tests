@@ -213,6 +213,23 @@ test "a problem is shown on both events, before publishing, and as it's mended" 
   })
 }
 
+test "every problem is on the checks screen, and on just the events that have it" with test_tabs {
+  play(() => {
+    (ann, id) = anns_weekend()
+    nightcap = Details { real: saturday("Nightcap", inn, "21:10", "22:00"), guests: [nora] }
+    tea = Details { real: saturday("Tea", inn, "12:40", "14:00"), guests: [nora, sam, bo] }
+    for details in [lunch(), tea, cruise(), nightcap] { _ = publish(ann, id, details) }
+
+    clash = "Nora and Sam: “Lunch” and “Tea” overlap by 20 min."
+    rush =
+      "Nora (real day): “Cruise” and “Nightcap” are 10 min apart, but Pier to Inn takes 30 min."
+    tab = ann.open_tab("/plan/{id}")
+    expect tab.texts(css(".problem")) == [clash, clash, rush, rush]
+    tab.click("Checks")
+    expect tab.texts(css(".problem")) == [clash, rush] and tab.count(css(".alert.success")) == 0
+  })
+}
+
 test "the chart draws each guest's real and pretend day to scale" with test_tabs {
   play(() => {
     (ann, id) = anns_weekend()

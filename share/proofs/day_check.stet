@@ -1,0 +1,59 @@
+// What the check of a day means for its guest.
+part of day_check
+
+// A guest whose day passes the check is never due in two places at once.
+pub proof fn a_clear_day_has_no_overlap(plan: Plan, guest: GuestId, side: Side) {
+  spec day = stops(plan, guest, side)
+  claim if conflicts(plan.atlas, day).is_empty() {
+    every i in 0..day.size {
+      every j in i + 1..day.size { day[i].end <= day[j].start }
+    }
+  }
+}
+
+// Any two stops that overlap are reported, however many others start between them.
+pub proof fn every_overlap_is_a_clash(plan: Plan, guest: GuestId, side: Side) {
+  spec day = stops(plan, guest, side)
+  claim every i in 0..day.size {
+    every j in i + 1..day.size {
+      if day[j].start < day[i].end {
+        conflicts(plan.atlas, day).has(Conflict { earlier: day[i], later: day[j], trouble: :clash })
+      }
+    }
+  }
+}
+
+// Whatever stops are made of, a guest whose real day passes isn't going to two real events at once.
+pub proof fn a_clear_real_day_double_books_nobody(plan: Plan, guest: GuestId, a: Event, b: Event) {
+  require can_attend(plan, guest, a) and can_attend(plan, guest, b) and a.id != b.id
+
+  spec first = a.details.real.when
+  spec second = b.details.real.when
+  claim if conflicts(plan.atlas, stops(plan, guest, :real)).is_empty() {
+    first.end() <= second.start() or second.end() <= first.start()
+  }
+
+  a_clear_day_has_no_overlap(plan, guest, :real)
+  a_real_day_spans(plan, guest, a)
+  a_real_day_spans(plan, guest, b)
+}
+
+// The guest is going to it, and its covers work, as they do in any saved plan.
+spec fn can_attend(plan: Plan, guest: GuestId, event: Event) -> Bool {
+  plan.events.has(event)
+    and (event.details.guests.has(guest) or event.details.story_for(guest) is not none)
+    and (event.stage is :revealed or every told in event.details.covers {
+      cover.works(plan.atlas, told.story, event.details.real)
+    })
+}
+
+proof fn a_real_day_spans(plan: Plan, guest: GuestId, event: Event) {
+  require can_attend(plan, guest, event)
+
+  spec when = event.details.real.when
+  claim any stop in stops(plan, guest, :real) {
+    stop.event == event.id and stop.start <= when.start() and stop.end == when.end()
+  }
+
+  prove stop_at(event, guest, :real) is some(stop) and stops(plan, guest, :real).has(stop)
+}

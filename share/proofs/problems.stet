@@ -1,0 +1,44 @@
+// Proofs that the planner's warnings are exactly her guests' conflicts. Nothing calls them.
+part of problems
+
+// Each conflict on either of a guest's days is in a warning that names them and both events.
+pub fn every_conflict_is_a_warning(plan: Plan, guest: Guest, side: Side) -> ProofOnly<Bool> {
+  claim result
+
+  if not plan.guests.has(guest) { return proof_only(true) }
+  found = day_check.conflicts(plan.atlas, day_check.stops(plan, guest.id, side))
+  _ = for_guest(plan, guest.id)  // so that the proof knows that this returns
+  warnings = in_plan(plan)
+  proof_only(
+    every conflict in found {
+      any it in warnings { it.tells_of(conflict, side) and it.guests.has(guest.id) }
+    }
+  )
+}
+
+// A guest who's named in a warning does have that conflict, on each day that it says.
+pub fn every_warning_is_a_conflict(plan: Plan, guest: GuestId, side: Side) -> ProofOnly<Bool> {
+  claim result
+
+  found = day_check.conflicts(plan.atlas, day_check.stops(plan, guest, side))
+  warnings = in_plan(plan)
+  proof_only(
+    every it in warnings {
+      if it.guests.has(guest) and (it.only_on is none or it.only_on == side) {
+        any conflict in found { it.tells_of(conflict, side) }
+      }
+    }
+  )
+}
+
+spec fn lists_all(guests_with: Map<Problem, List<GuestId>>, plan: Plan, done: [Guest]) -> Bool {
+  every guest in done {
+    every it in for_guest(plan, guest.id) { guests_with.get(it) is some(ids) and ids.has(guest.id) }
+  }
+}
+
+spec fn lists_only_theirs(guests_with: Map<Problem, List<GuestId>>, plan: Plan) -> Bool {
+  every problem, ids in guests_with {
+    not ids.is_empty() and every id in ids { for_guest(plan, id).has(problem) }
+  }
+}

@@ -18,6 +18,9 @@ fn Route.joins(self, from: PlaceId, to: PlaceId) -> Bool {
 pub data Atlas { places: List<Place> = [], routes: List<Route> = [] }
 
 pub fn Atlas.venue(self, id: PlaceId) -> Venue? {
+  claim (result is none) == every place in @places { place.id != id }
+  claim if result is some(found) { any place in @places { place.id == id and place.venue == found } }
+
   @places.first_where(place => place.id == id)?.venue
 }
 

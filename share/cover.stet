@@ -31,7 +31,7 @@ pub fn missing_things(story: Listing, real: Listing) -> List<Text> {
 }
 
 pub fn works(map: Atlas, story: Listing, real: Listing) -> Bool {
-  claim result == (gets_there(map, story, real) and lists_everything(story, real))
+  claim result == (gets_there(map, story, real) and lists_everything(story.bring, real))
 
   // Someone who believes the story, and only turns up as it starts, is never late.
   claim if result {
@@ -54,9 +54,9 @@ spec fn gets_there(map: Atlas, story: Listing, real: Listing) -> Bool {
     and story.when.start() + minutes <= real.when.start() <= story.when.end() + minutes
 }
 
-spec fn lists_everything(story: Listing, real: Listing) -> Bool {
+pub spec fn lists_everything(things: [Text], real: Listing) -> Bool {
   every needed in real.bring {
-    any listed in story.bring { unicode.name_key(listed) == unicode.name_key(needed) }
+    any listed in things { unicode.name_key(listed) == unicode.name_key(needed) }
   }
 }
 

@@ -1,12 +1,13 @@
 // All that a guest is ever sent about a weekend. It has no ids and no lists of who else is going,
 // since those would differ between an ordinary event and a cover story.
-import ../share/atlas { Atlas, Minutes, Venue }
+import ../share/atlas { Atlas, Minutes, PlaceId, Venue }
 import ../share/cover { Cover }
 import ../share/event { Event }
 import ../share/guest { Guest, GuestId }
 import ../share/hours { Hours }
 import ../share/listing { Listing }
 import ../share/plan { Heading, Plan }
+import ./plan_rules
 
 pub data Itinerary { heading: Heading, guest_name: Text, entries: List<Entry> }
 
@@ -42,12 +43,50 @@ pub fn for_address(plan: Plan, address: Str) -> Itinerary? {
 }
 
 pub fn of_guest(plan: Plan, reader: Guest) -> Itinerary {
+  claim result.heading == plan.heading and result.guest_name == reader.contact.name
+
+  // It has an entry for each thing that they're told, and no others, earliest first.
+  claim result.entries.size == plan.events.count(event => told_to(event, reader.id) is not none)
+  claim every event in plan.events {
+    if told_to(event, reader.id) is some(listing) {
+      any entry in result.entries { entry.shows(listing, plan.atlas) }
+    }
+  }
+
+  claim every entry in result.entries {
+    any event in plan.events {
+      told_to(event, reader.id) is some(listing) and entry.shows(listing, plan.atlas)
+    }
+  }
+
+  claim every i in 1..result.entries.size {
+    result.entries[i - 1].when.start() <= result.entries[i].when.start()
+  }
+
   told = plan.events.filter_map(event => version_for(event, reader.id))
   Itinerary {
     heading: plan.heading,
     guest_name: reader.contact.name,
     entries: lay_out(told, plan.atlas, plan.guests),
   }
+}
+
+// Which listing of an event a guest should be reading, if any.
+pub spec fn told_to(event: Event, guest: GuestId) -> Listing? {
+  match (event.stage, event.details.story_for(guest)) {
+    (:draft, _) => none
+    (:published, some(story)) => story
+    (:revealed, some(_)) => event.details.real
+    (_, none) => if event.details.guests.has(guest) { event.details.real } else { none }
+  }
+}
+
+pub spec fn Entry.shows(self, listing: Listing, map: Atlas) -> Bool {
+  @title == listing.title
+    and @when == listing.when
+    and identical(map.venue(listing.place), some(@venue))
+    and @note == listing.note
+    and @bring == listing.bring
 }
 
 // What one guest is told about an event.
@@ -63,6 +102,8 @@ fn version_for(event: Event, reader: GuestId) -> Version? {
     result?.shown == event.details.real
   }
 
+  claim identical(result?.shown, told_to(event, reader))
+
   if event.stage is :draft { return none }
   if event.details.story_for(reader) is some(story) {
     if event.stage is :published { return Version { shown: story } }
@@ -76,10 +117,24 @@ fn version_for(event: Event, reader: GuestId) -> Version? {
 // This is given no events but the guest's versions, so the order and the journeys can't hint at
 // more.
 fn lay_out(told: [Version], map: Atlas, guests: [Guest]) -> List<Entry> {
+  claim result.size == told.size
+  claim every it in told {
+    any entry in result { entry.shows(it.shown, map) }
+  }
+
+  claim every entry in result {
+    any it in told { entry.shows(it.shown, map) }
+  }
+
+  claim every i in 1..result.size { result[i - 1].when.start() <= result[i].when.start() }
+
   in_order =
     told.sorted_by(it => (it.shown.when.start(), it.shown.when.end(), Text(it.shown.title)))
   var entries = List<Entry>(), previous: Listing? = none
-  for version in in_order {
+  for at, version in in_order {
+    invariant entries.size == at
+    invariant every i in 0..at { entries[i].shows(in_order[i].shown, map) }
+
     shown = version.shown
     entries.push(Entry {
       title: shown.title,
@@ -117,4 +172,27 @@ fn secret_of(told: Cover, map: Atlas, guests: [Guest]) -> Secret {
 fn journey_between(map: Atlas, earlier: Listing, later: Listing) -> Journey? {
   if earlier.place == later.place { return none }
   Journey { from: map.name(earlier.place), minutes: try map.travel(earlier.place, later.place) }
+}
+
+// A reader who believes their itinerary, and nothing else, isn't late for the real event or without
+// something that they need. This is only here for its claim.
+pub fn gets_its_reader_there(plan: Plan, reader: Guest, event: Event, story: Listing) -> Itinerary {
+  require plan_rules.covers_work(plan)  // as in any saved plan
+  require plan.events.has(event) and event.stage is :published
+  require event.details.story_for(reader.id) == story
+
+  claim any entry in result.entries { entry.leads_to(event.details.real, story.place, plan.atlas) }
+
+  made = of_guest(plan, reader)
+  prove identical(told_to(event, reader.id), some(story))
+  prove cover.works(plan.atlas, story, event.details.real)
+  prove any entry in made.entries { entry.shows(story, plan.atlas) }
+  made
+}
+
+spec fn Entry.leads_to(self, real: Listing, from: PlaceId, map: Atlas) -> Bool {
+  identical(map.venue(from), some(@venue))
+    and map.travel(from, real.place) is some(minutes)
+    and @when.start() + minutes <= real.when.start() <= @when.end() + minutes
+    and cover.lists_everything(@bring, real)
 }

@@ -19,7 +19,9 @@ pub data Atlas { places: List<Place> = [], routes: List<Route> = [] }
 
 pub fn Atlas.venue(self, id: PlaceId) -> Venue? {
   claim (result is none) == every place in @places { place.id != id }
-  claim if result is some(found) { any place in @places { place.id == id and place.venue == found } }
+  claim if result is some(found) {
+    any place in @places { place.id == id and place.venue == found }
+  }
 
   @places.first_where(place => place.id == id)?.venue
 }

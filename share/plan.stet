@@ -1,7 +1,7 @@
 // Everything that a planner has entered for one weekend. Only she is ever sent one of these.
 import json { Json }
 import time
-import ./atlas { Atlas }
+import ./atlas { Atlas, PlaceId }
 import ./event { Event }
 import ./guest { Guest, GuestId }
 
@@ -43,4 +43,10 @@ pub fn Plan.names(self, ids: [GuestId]) -> Text {
 pub fn Plan.remove_guest(edit self, id: GuestId) {
   @guests.retain(guest => guest.id != id)
   for edit event in @events { event.details.remove_guest(id) }
+}
+
+// Nothing has changed but one place, its travel times and the count of ids.
+pub spec fn Plan.differs_only_at(self, was: Plan, place: PlaceId) -> Bool {
+  identical(self, Plan { ..was, atlas: @atlas, last_id: @last_id })
+    and @atlas.differs_only_at(was.atlas, place)
 }

@@ -1,5 +1,7 @@
 // All that a guest is ever sent about a weekend. It has no ids and no lists of who else is going,
 // since those would differ between an ordinary event and a cover story.
+part proofs/itinerary
+
 import ../share/atlas { Atlas, Minutes, PlaceId, Venue }
 import ../share/cover { Cover }
 import ../share/event { Event }
@@ -8,6 +10,7 @@ import ../share/hours { Hours }
 import ../share/listing { Listing }
 import ../share/plan { Heading, Plan }
 import ./plan_rules
+import ./secrecy
 
 pub data Itinerary { heading: Heading, guest_name: Text, entries: List<Entry> }
 
@@ -63,7 +66,7 @@ pub fn of_guest(plan: Plan, reader: Guest) -> Itinerary {
     result.entries[i - 1].when.start() <= result.entries[i].when.start()
   }
 
-  told = plan.events.filter_map(event => version_for(event, reader.id))
+  told = versions_for(plan.events, reader.id)
   Itinerary {
     heading: plan.heading,
     guest_name: reader.contact.name,
@@ -91,6 +94,10 @@ pub spec fn Entry.shows(self, listing: Listing, map: Atlas) -> Bool {
 
 // What one guest is told about an event.
 data Version { shown: Listing, covers_to_keep: List<Cover> = [], replaces: Listing? = none }
+
+fn versions_for(events: [Event], reader: GuestId) -> List<Version> {
+  events.filter_map(event => version_for(event, reader))
+}
 
 fn version_for(event: Event, reader: GuestId) -> Version? {
   // An empty itinerary would keep every secret, so these say what a reader does get.
@@ -128,36 +135,36 @@ fn lay_out(told: [Version], map: Atlas, guests: [Guest]) -> List<Entry> {
 
   claim every i in 1..result.size { result[i - 1].when.start() <= result[i].when.start() }
 
-  in_order =
-    told.sorted_by(it => (it.shown.when.start(), it.shown.when.end(), Text(it.shown.title)))
-  var entries = List<Entry>(), previous: Listing? = none
-  for at, version in in_order {
-    invariant entries.size == at
-    invariant every i in 0..at { entries[i].shows(in_order[i].shown, map) }
+  in_order = earliest_first(told)
+  List.filled_by(in_order.size, at => entry_at(in_order, at, map, guests))
+}
 
-    shown = version.shown
-    entries.push(Entry {
-      title: shown.title,
-      when: shown.when,
-      venue: map.venue(shown.place) else panic("a place that's in use can't be removed"),
-      note: shown.note,
-      bring: shown.bring,
-      journey: if previous is some(earlier) and earlier.when.day == shown.when.day {
-        journey_between(map, earlier, shown)
-      } else {
-        none
-      },
-      secrets: version.covers_to_keep.map(it => secret_of(it, map, guests)),
-      replaces: version.replaces.map(story => OldStory {
-        title: story.title,
-        journey: journey_between(map, story, shown),
-      }),
-    })
+fn earliest_first(told: [Version]) -> List<Version> {
+  told.sorted_by(it => (it.shown.when.start(), it.shown.when.end(), Text(it.shown.title)))
+}
 
-    previous = shown
+fn entry_at(in_order: [Version], at: Size, map: Atlas, guests: [Guest]) -> Entry {
+  require at < in_order.size
+  claim result.shows(in_order[at].shown, map)
+
+  Version { shown, covers_to_keep, replaces } = in_order[at]
+  Entry {
+    title: shown.title,
+    when: shown.when,
+    venue: map.venue(shown.place) else panic("a place that's in use can't be removed"),
+    note: shown.note,
+    bring: shown.bring,
+    journey: if at > 0 and in_order[at - 1].shown.when.day == shown.when.day {
+      journey_between(map, in_order[at - 1].shown, shown)
+    } else {
+      none
+    },
+    secrets: covers_to_keep.map(it => secret_of(it, map, guests)),
+    replaces: replaces.map(story => OldStory {
+      title: story.title,
+      journey: journey_between(map, story, shown),
+    }),
   }
-
-  entries
 }
 
 fn secret_of(told: Cover, map: Atlas, guests: [Guest]) -> Secret {
@@ -172,27 +179,4 @@ fn secret_of(told: Cover, map: Atlas, guests: [Guest]) -> Secret {
 fn journey_between(map: Atlas, earlier: Listing, later: Listing) -> Journey? {
   if earlier.place == later.place { return none }
   Journey { from: map.name(earlier.place), minutes: try map.travel(earlier.place, later.place) }
-}
-
-// A reader who believes their itinerary, and nothing else, isn't late for the real event or without
-// something that they need. This is only here for its claim.
-pub fn gets_its_reader_there(plan: Plan, reader: Guest, event: Event, story: Listing) -> Itinerary {
-  require plan_rules.covers_work(plan)  // as in any saved plan
-  require plan.events.has(event) and event.stage is :published
-  require event.details.story_for(reader.id) == story
-
-  claim any entry in result.entries { entry.leads_to(event.details.real, story.place, plan.atlas) }
-
-  made = of_guest(plan, reader)
-  prove identical(told_to(event, reader.id), some(story))
-  prove cover.works(plan.atlas, story, event.details.real)
-  prove any entry in made.entries { entry.shows(story, plan.atlas) }
-  made
-}
-
-spec fn Entry.leads_to(self, real: Listing, from: PlaceId, map: Atlas) -> Bool {
-  identical(map.venue(from), some(@venue))
-    and map.travel(from, real.place) is some(minutes)
-    and @when.start() + minutes <= real.when.start() <= @when.end() + minutes
-    and cover.lists_everything(@bring, real)
 }

@@ -10,6 +10,8 @@ import ./weekends
 const max_places = 30
 
 export mutation add(user: User, edit db: State, id: Text, venue: Venue) -> PlaceId {
+  claim if succeeds { changes_only(old db, db, id, place: result) }
+
   var plan = access.own_plan(db, user, id)
   if plan.atlas.places.size >= max_places {
     fail calls.invalid("A weekend can have up to {max_places} places.")
@@ -29,6 +31,8 @@ export mutation update(
   place_id: PlaceId,
   change: Edit<Venue>,
 ) -> Venue {
+  claim if succeeds { changes_only(old db, db, id, place: place_id) }
+
   var plan = access.own_plan(db, user, id)
   at = position(plan.atlas, place_id)
   place = Place { id: place_id, venue: change.over(plan.atlas.places[at].venue) }
@@ -39,6 +43,8 @@ export mutation update(
 }
 
 export mutation remove(user: User, edit db: State, id: Text, seen: Seen<Place>) {
+  claim if succeeds { changes_only(old db, db, id, place: seen.value.id) }
+
   var plan = access.own_plan(db, user, id)
   place = seen.value
   seen.check_unchanged(plan.atlas.places[position(plan.atlas, place.id)])
@@ -60,6 +66,9 @@ export mutation set_travel(
   to: PlaceId,
   change: Edit<Minutes?>,
 ) -> Minutes? {
+  claim if succeeds { changes_only(old db, db, id, place: from) }
+  claim if succeeds { changes_only(old db, db, id, place: to) }
+
   // What's saved is the time that was typed, in both directions, and no other journey changes.
   claim if succeeds {
     (old db).saved_plan(id) is some(was)
@@ -79,6 +88,13 @@ export mutation set_travel(
   plan.atlas.set_travel(from, to, minutes)
   weekends.save(edit db, user, id, plan)
   minutes
+}
+
+// The saved plan is as it was, apart from this place and its travel times.
+spec fn changes_only(before: State, after: State, id: Str, place: PlaceId) -> Bool {
+  before.saved_plan(id) is some(was)
+    and after.saved_plan(id) is some(now)
+    and now.differs_only_at(was, place)
 }
 
 fn position(map: Atlas, id: PlaceId) -> Size {

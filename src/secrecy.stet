@@ -1,5 +1,6 @@
 // Proofs that an itinerary gives nothing away. Each function makes one, changes something that its
 // guest mustn't know, and makes it again. Nothing calls them.
+import ../share/atlas { PlaceId }
 import ../share/event { Details, Event }
 import ../share/guest { Guest }
 import ../share/plan { Plan }
@@ -53,4 +54,36 @@ fn is_sent_to(event: Event, reader: Guest) -> Bool {
   is_going =
     event.details.guests.has(reader.id) or event.details.covers.any(it => it.readers.has(reader.id))
   is_going and event.stage is not :draft
+}
+
+// A place that a guest hasn't been told of can be added, renamed, moved or removed, and any of its
+// travel times can change.
+pub fn hides_a_secret_place(
+  plan: Plan,
+  reader: Guest,
+  place: PlaceId,
+  edited: Plan,
+) -> ProofOnly<Bool> fails nothing {
+  proved require is_secret_from(plan, reader, place)
+  proved require edited.differs_only_at(plan, place)
+  claim result
+
+  before = itinerary.of_guest(plan, reader)
+  after = itinerary.of_guest(edited, reader)
+  proof itinerary.same_itinerary(plan, edited, reader, place)
+  proof_only(identical(before, after))
+}
+
+// While they believe a cover, a guest only knows of its place. Otherwise they may know of any that
+// an event of theirs uses.
+pub spec fn is_secret_from(plan: Plan, reader: Guest, place: PlaceId) -> Bool {
+  every event in plan.events {
+    if event.stage is :published and event.details.story_for(reader.id) is some(story) {
+      story.place != place
+    } else {
+      not is_sent_to(event, reader)
+        or (event.details.real.place != place
+          and every told in event.details.covers { told.story.place != place })
+    }
+  }
 }

@@ -1,0 +1,87 @@
+// Proofs that need to see how an itinerary is laid out. Nothing calls them.
+part of itinerary
+
+// A reader who believes their itinerary, and nothing else, isn't late for the real event or without
+// something that they need. This is only here for its claim.
+pub fn gets_its_reader_there(plan: Plan, reader: Guest, event: Event, story: Listing) -> Itinerary {
+  require plan_rules.covers_work(plan)  // as in any saved plan
+  require plan.events.has(event) and event.stage is :published
+  require event.details.story_for(reader.id) == story
+
+  claim any entry in result.entries { entry.leads_to(event.details.real, story.place, plan.atlas) }
+
+  made = of_guest(plan, reader)
+  prove identical(told_to(event, reader.id), some(story))
+  prove cover.works(plan.atlas, story, event.details.real)
+  prove any entry in made.entries { entry.shows(story, plan.atlas) }
+  made
+}
+
+spec fn Entry.leads_to(self, real: Listing, from: PlaceId, map: Atlas) -> Bool {
+  identical(map.venue(from), some(@venue))
+    and map.travel(from, real.place) is some(minutes)
+    and @when.start() + minutes <= real.when.start() <= @when.end() + minutes
+    and cover.lists_everything(@bring, real)
+}
+
+spec fn Version.avoids(self, place: PlaceId) -> Bool {
+  @shown.place != place
+    and @replaces?.place != place
+    and every it in @covers_to_keep { it.story.place != place }
+}
+
+proof fn same_entry(
+  in_order: [Version],
+  at: Size,
+  a: Atlas,
+  b: Atlas,
+  guests: [Guest],
+  place: PlaceId,
+) {
+  require at < in_order.size and b.differs_only_at(a, place)
+  require every it in in_order { it.avoids(place) }
+
+  claim if entry_at(in_order, at, a, guests) returns x
+      and entry_at(in_order, at, b, guests) returns y {
+    identical(x, y)
+  }
+
+  prove in_order[at].avoids(place) and (at == 0 or in_order[at - 1].avoids(place))
+
+  map_same(
+    in_order[at].covers_to_keep,
+    it => secret_of(it, a, guests),
+    it => secret_of(it, b, guests),
+  )
+}
+
+proof fn same_layout(told: [Version], a: Atlas, b: Atlas, guests: [Guest], place: PlaceId) {
+  require b.differs_only_at(a, place) and every it in told { it.avoids(place) }
+
+  claim if lay_out(told, a, guests) returns x and lay_out(told, b, guests) returns y {
+    identical(x, y)
+  }
+
+  if lay_out(told, a, guests) returns one
+      and lay_out(told, b, guests) returns other
+      and earliest_first(told) returns in_order {
+    prove every it in in_order { it.avoids(place) }
+    prove every at in 0..in_order.size { identical(one[at], other[at]) } by {
+      same_entry(in_order, at, a, b, guests, place)
+    }
+  }
+}
+
+pub proof fn same_itinerary(a: Plan, b: Plan, reader: Guest, place: PlaceId) {
+  require b.differs_only_at(a, place) and secrecy.is_secret_from(a, reader, place)
+
+  claim if of_guest(a, reader) returns x and of_guest(b, reader) returns y { identical(x, y) }
+
+  prove every event in a.events {
+    if version_for(event, reader.id) returns some(it) { it.avoids(place) }
+  }
+
+  if versions_for(a.events, reader.id) returns told {
+    same_layout(told, a.atlas, b.atlas, a.guests, place)
+  }
+}

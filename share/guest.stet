@@ -16,5 +16,11 @@ pub data Guest { key id: GuestId, contact: Contact }
 pub fn email_key(address: Str) -> Text { address.trim().lower_ascii() }
 
 pub fn Guest.has_email(self, address: Str) -> Bool {
-  not address.is_blank() and email_key(@contact.email) == email_key(address)
+  // Two addresses only match if they differ in nothing but case and the spaces around them.
+  claim if result { @contact.email.trim().equals_no_case_ascii(address.trim()) }
+
+  // Nobody is taken for a guest who has no address.
+  claim if @contact.email.is_blank() { not result }
+
+  not @contact.email.is_blank() and email_key(@contact.email) == email_key(address)
 }

@@ -38,6 +38,14 @@ test "two guests can't share a name or an address, though several may have no ad
   })
 }
 
+test "an address that's only an unusual space is no address, so two guests can have it" {
+  play(() => {
+    ((ann, id), email) = (anns_weekend(), each("\u{a0}", "\u{b}"))
+    for name in ["Gran", "Gramps"] { _ = ann.send(Server.guests.add(id, Contact { name, email })) }
+    expect ann.send(Server.weekends.get(id)).guests.size == 5
+  })
+}
+
 test "a guest is added once, whatever the network does" with test_tabs {
   play(() => {
     (ann, id) = anns_weekend()

@@ -33,7 +33,7 @@ pub fn spoiled_for(before: Plan, after: Plan) -> List<GuestId> {
 }
 
 pub fn is_consistent(plan: Plan) -> Bool {
-  addresses = plan.guests.map(it => email_key(it.contact.email)).filter(it => not it.is_empty())
+  addresses = plan.guests.map(it => email_key(it.contact.email)).filter(it => not it.is_blank())
   Set.of(addresses).size == addresses.size and plan.events.all(it => fits_in(plan, it.details))
 }
 

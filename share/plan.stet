@@ -29,6 +29,13 @@ pub fn Plan.new_id(edit self) -> Int {
 
 pub fn Plan.guest(self, id: GuestId) -> Guest? { @guests.first_where(guest => guest.id == id) }
 
+pub fn Plan.guest_with(self, address: Str) -> Guest? {
+  claim (result is none) == every it in @guests { not it.has_email(address) }
+  claim if result is some(found) { @guests.has(found) and found.has_email(address) }
+
+  @guests.first_where(it => it.has_email(address))
+}
+
 // Names some guests in the guest list's order, as in "Nora, Sam and Bo".
 pub fn Plan.names(self, ids: [GuestId]) -> Text {
   names = @guests.filter(guest => ids.has(guest.id)).map(guest => Text(guest.contact.name))

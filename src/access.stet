@@ -3,12 +3,13 @@
 import calls
 import server/backend { User }
 import server/private_rows
+import ../share/guest { Guest }
 import ../share/plan { Plan }
 import ./itinerary { Itinerary }
 import ./state { State }
 
 // A stranger is told the same whether or not the weekend exists.
-const no_such_weekend =
+pub const no_such_weekend =
   "We can't find that weekend. Are you signed in with the address that your planner has?"
 
 // Returns the whole plan, with its secrets, to its planner alone.
@@ -22,11 +23,33 @@ pub fn own_plan(db: State, user: User, id: Str) -> Plan {
 
 // The ids of the weekends that the user is planning.
 pub fn planned_by(db: State, user: User) -> List<Text> {
+  claim every id: Text { result.has(id) == (db.plans.row(id)?.owner == user.id) }
+  claim every i in 1..result.size { result[i - 1] < result[i] }
+
   db.plans.all_with_key(it => it.planner, user.id).keys()
+}
+
+// Who the user is on a weekend's guest list, going by the address that they've confirmed.
+pub spec fn as_guest(db: State, user: User, id: Str) -> Guest? {
+  (address, plan) = (try db.emails.row(user.id), try db.saved_plan(id))
+  plan.guest_with(address)
+}
+
+pub spec fn is_invited(db: State, user: User, id: Str) -> Bool {
+  as_guest(db, user, id) is not none
+}
+
+pub spec fn is_own_itinerary(db: State, user: User, id: Str, sent: Itinerary) -> Bool {
+  db.saved_plan(id) is some(plan)
+    and as_guest(db, user, id) is some(reader)
+    and identical(sent, itinerary.of_guest(plan, reader))
 }
 
 // This is a guest's only way into a plan, and all that comes out is their itinerary.
 pub fn own_itinerary(db: State, user: User, id: Str) -> Itinerary {
+  claim succeeds == is_invited(db, user, id)
+  claim if succeeds { is_own_itinerary(db, user, id, result) }
+
   address = db.emails.get(user.id) else fail calls.not_found(no_such_weekend)
   stored = db.plans.get(id) else fail calls.not_found(no_such_weekend)
   whole = stored.read(private_rows.read_as(stored.owner)) else never
@@ -35,6 +58,15 @@ pub fn own_itinerary(db: State, user: User, id: Str) -> Itinerary {
 
 // The ids of the weekends whose guest lists have the user's address.
 pub fn invitations_for(db: State, user: User) -> List<Text> {
+  claim every id: Text {
+    result.has(id)
+      == (db.emails.row(user.id) is some(own)
+        and db.saved_plan(id) is some(plan)
+        and state.lists_address(plan, own))
+  }
+
+  claim every i in 1..result.size { result[i - 1] < result[i] }
+
   address = db.emails.get(user.id) else return []
   db.plans.all_with_key(it => it.guest_email, address).keys()
 }

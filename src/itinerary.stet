@@ -42,7 +42,7 @@ pub fn for_address(plan: Plan, address: Str) -> Itinerary? {
     }
   }
 
-  of_guest(plan, try plan.guests.first_where(it => it.has_email(address)))
+  of_guest(plan, try plan.guest_with(address))
 }
 
 pub fn of_guest(plan: Plan, reader: Guest) -> Itinerary {

@@ -17,12 +17,25 @@ pub data PlanIndexes { planner: store.Index<Text>, guest_email: store.Index<Text
 
 pub PlanIndexes is store.Indexes<Text, Private<Plan>> {
   fn add_keys(edit self, _id: Text, stored: Private<Plan>) {
+    claim every key: Text {
+      @planner.has(key) == ((old @planner).has(key) or key == stored.owner)
+    }
+
+    claim every key: Text {
+      @guest_email.has(key)
+        == ((old @guest_email).has(key) or lists_address(stored.read_for_index(@guest_email), key))
+    }
+
     @planner.add(stored.owner)
     addresses = stored.read_for_index(@guest_email).guests.map(it => email_key(it.contact.email))
     for address in addresses {
       if not address.is_empty() { @guest_email.add(address) }
     }
   }
+}
+
+pub spec fn lists_address(plan: Plan, key: Str) -> Bool {
+  not key.is_empty() and any it in plan.guests { email_key(it.contact.email) == key }
 }
 
 pub type State {

@@ -16,12 +16,35 @@ pub data Weekend { key id: Text, heading: Heading }
 
 // The weekends that the user is planning, earliest first.
 export query planned(user: User, db: State) -> List<Weekend> {
-  access.planned_by(db, user)
-    .map(id => Weekend { id, heading: access.own_plan(db, user, id).heading })
-    .sorted_by(weekend => weekend.heading.wedding_day)
+  claim if succeeds {
+    every it in result { db.plans.row(it.id)?.owner == user.id }
+  }
+
+  earliest_first(own_weekends(db, user, access.planned_by(db, user)))
 }
 
-export query get(user: User, db: State, id: Text) -> Plan { access.own_plan(db, user, id) }
+pub fn own_weekends(db: State, user: User, ids: [Text]) -> List<Weekend> {
+  claim succeeds == every id in ids { db.plans.row(id)?.owner == user.id }
+  claim if succeeds { are_headings_of(db, ids, result) }
+
+  ids.map(id => Weekend { id, heading: access.own_plan(db, user, id).heading })
+}
+
+pub spec fn are_headings_of(db: State, ids: [Text], listed: [Weekend]) -> Bool {
+  listed.size == ids.size and every i, it in listed {
+    it.id == ids[i] and db.saved_plan(it.id) is some(plan) and plan.heading == it.heading
+  }
+}
+
+pub fn earliest_first(listed: [Weekend]) -> List<Weekend> {
+  listed.sorted_by(weekend => weekend.heading.wedding_day)
+}
+
+export query get(user: User, db: State, id: Text) -> Plan {
+  claim succeeds == (db.plans.row(id)?.owner == user.id)
+
+  access.own_plan(db, user, id)
+}
 
 // Returns the new weekend's id.
 export mutation start(user: User, edit db: State, edit tx: Tx, heading: Heading) -> Text {

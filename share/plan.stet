@@ -48,6 +48,14 @@ pub fn Plan.names(self, ids: [GuestId]) -> Text {
 }
 
 pub fn Plan.remove_guest(edit self, id: GuestId) {
+  claim @events.size == old @events.size
+  claim every at, event in @events {
+    was = (old @events)[at]
+    event.id == was.id
+      and event.stage == was.stage
+      and event.details.guests == was.details.guests.filter(it => it != id)
+  }
+
   @guests.retain(guest => guest.id != id)
   for edit event in @events { event.details.remove_guest(id) }
 }
@@ -56,4 +64,11 @@ pub fn Plan.remove_guest(edit self, id: GuestId) {
 pub spec fn Plan.differs_only_at(self, was: Plan, place: PlaceId) -> Bool {
   identical(self, Plan { ..was, atlas: @atlas, last_id: @last_id })
     and @atlas.differs_only_at(was.atlas, place)
+}
+
+// Nothing has changed but the event at this position.
+pub spec fn Plan.differs_only_by(self, was: Plan, at: Int, event: Event) -> Bool {
+  identical(self, Plan { ..was, events: @events })
+    and 0 <= at < was.events.size
+    and identical(@events, was.events.with_item_at(at, event))
 }

@@ -31,6 +31,18 @@ export mutation update(
   event_id: EventId,
   change: Edit<Details>,
 ) -> Details {
+  // It saves what was typed, and leaves the event's stage and the rest of the plan alone.
+  claim if succeeds {
+    (old db).saved_plan(id) is some(was)
+      and db.saved_plan(id) is some(now)
+      and any at, event in was.events {
+        event.id == event_id
+          and change.over(event.details) returns typed
+          and identical(typed, result)
+          and now.differs_only_by(was, at, Event { ..event, details: typed })
+      }
+  }
+
   var plan = access.own_plan(db, user, id)
   at = position(plan, event_id)
   details = change.over(plan.events[at].details)
@@ -44,6 +56,29 @@ export mutation update(
 }
 
 export mutation set_stage(user: User, edit db: State, id: Text, seen: Seen<Event>, stage: Stage) {
+  // It moves the very event that the planner was looking at, and changes nothing else in the plan.
+  claim if succeeds {
+    (old db).saved_plan(id) is some(was)
+      and db.saved_plan(id) is some(now)
+      and any at, event in was.events {
+        event == seen.value and now.differs_only_by(was, at, Event { ..event, stage })
+      }
+  }
+
+  // Its planner can always reveal a published surprise, if her screen is up to date.
+  claim if (old db).plans.row(id)?.owner == user.id and (old db).saved_plan(id) is some(was) {
+    event = seen.value
+    is_current = was.events.first_where(it => it.id == event.id) == event
+    is_surprise = event.stage is :published and not event.details.covers.is_empty()
+    if stage is :revealed and is_current and is_surprise and plan_rules.covers_work(was) {
+      succeeds
+    }
+  }
+
+  claim if succeeds and stage is :revealed {
+    seen.value.stage is not :draft and not seen.value.details.covers.is_empty()
+  }
+
   var plan = access.own_plan(db, user, id)
   at = position(plan, seen.value.id)
   seen.check_unchanged(plan.events[at])

@@ -1,7 +1,7 @@
 // What has to be true of every plan that's saved. `State` enforces these.
 import ../share/atlas { Atlas }
 import ../share/cover
-import ../share/event { Details, Event }
+import ../share/event { Details, Event, EventId }
 import ../share/guest { GuestId, email_key }
 import ../share/plan { Plan }
 
@@ -21,6 +21,16 @@ fn is_covered(map: Atlas, event: Event) -> Bool {
 
 // The guests who were reading a cover story, and would now read the real event with no reveal.
 pub fn spoiled_for(before: Plan, after: Plan) -> List<GuestId> {
+  claim if result.is_empty() {
+    every was in before.events {
+      if after.events.first_where(it => it.id == was.id) is some(now)
+          and was.stage is :published
+          and now.stage is :published {
+        every guest in now.details.guests { was.details.story_for(guest) is none }
+      }
+    }
+  }
+
   var spoiled = List<GuestId>()
   for was in before.events {
     now = after.events.first_where(it => it.id == was.id) else continue
@@ -30,6 +40,32 @@ pub fn spoiled_for(before: Plan, after: Plan) -> List<GuestId> {
   }
 
   spoiled
+}
+
+// Nobody who's newly told the truth about an unrevealed event was reading its cover. Unlike
+// `spoiled_for`, this doesn't take a consistent plan for granted, so it can be proved of any rows.
+pub spec fn lets_no_reader_in(before: Plan, after: Plan) -> Bool {
+  every now in after.events {
+    now.stage is not :published or every guest in now.details.guests {
+      (any was in before.events { was.id == now.id and was.details.guests.has(guest) })
+        or every was in before.events {
+          was.id != now.id or was.stage is not :published or was.details.story_for(guest) is none
+        }
+    }
+  }
+}
+
+// If a change reveals an event, that one was published, and nothing else in the plan has changed.
+pub fn reveals_one_at_most(before: Plan, after: Plan) -> Bool {
+  at = after.events.find_where(it => it.stage is :revealed and not is_revealed(before, it.id))
+    else return true
+  var undone = copy after
+  undone.events[at].stage = :published
+  undone == before
+}
+
+fn is_revealed(plan: Plan, id: EventId) -> Bool {
+  plan.events.any(it => it.id == id and it.stage is :revealed)
 }
 
 pub fn is_consistent(plan: Plan) -> Bool {

@@ -137,6 +137,17 @@ test "a reveal reaches Nora's open screen, frees Bo to talk, and outlasts a rest
   })
 }
 
+test "revealing one of two surprises leaves the other hidden, though they're just alike" {
+  play(() => {
+    ((ann, id), chosen) = (anns_weekend(), each(0, 1))
+    twins = [publish(ann, id, cruise()), publish(ann, id, cruise())]
+    move_to(ann, id, twins[chosen], :revealed)
+    expect saved_event(ann, id, twins[1 - chosen]).stage is :published
+    expect joined("nora").send(Server.itineraries.mine(id)).entries.map(it => it.title)
+      == ["Drinks", "Cruise"]
+  })
+}
+
 test "a surprise isn't revealed just because its day has passed" {
   play(() => {
     (ann, id) = anns_weekend()

@@ -116,6 +116,24 @@ pub State is saved_state.Stored {
     })
 
     tx.guard_rule("an edit can't move a guest from a cover to the real event", nothing_spoiled)
+    if not tx.skips_proof {
+      proved require every id: Text {
+        if before.saved_plan(id) is some(was) and after.saved_plan(id) is some(now) {
+          plan_rules.lets_no_reader_in(was, now)
+        }
+      }
+    }
+
+    one_reveal = plans.all_changes(before.plans, (_, old_row, new_row) => {
+      (some(was), some(now)) = (old_row, new_row) else return true
+      reader = private_rows.read_as(was.owner)
+      (some(old_plan), some(new_plan)) = (was.read(reader), now.read(reader)) else return false
+      plan_rules.reveals_one_at_most(old_plan, new_plan)
+    })
+
+    kept_one_reveal =
+      tx.keeps_rule("a reveal opens one surprise, and does nothing else", one_reveal)
+    proved require kept_one_reveal
   }
 
   // These hold of every saved plan, and a release tests them on the plans that it starts with.

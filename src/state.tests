@@ -60,6 +60,15 @@ test "an edit can't move a guest from a cover to the real event" {
   expect not may_save(plan_with([Details { ..cruise(), guests: [nora], covers: [] }]))
 }
 
+test "a reveal opens one surprise, and does nothing else" {
+  var revealed = anns_plan(), both = plan_with([cruise(), cruise()])
+  revealed.events[0].stage = :revealed
+  for edit event in both.events { event.stage = :revealed }
+  expect may_save(revealed) and not may_save(both)
+  revealed.events[0].details.real.title = "Voyage"
+  expect not may_save(revealed)
+}
+
 test "a plan's events, places and guests agree" {
   expect not may_save(plan_with([Details { ..cruise(), guests: [bo, each(bo, 99)] }]))
   var twins = anns_plan(), lost = anns_plan()

@@ -1,10 +1,16 @@
 // Proofs about what a signed-in guest is sent. They call the exports themselves, before and after
 // an edit, and compare refusals as well as results. Nothing calls them.
+import calls { Edit, Seen }
 import server/backend { User }
+import ../share/atlas { Minutes, Place, PlaceId, Venue }
+import ../share/event { Details, Event, EventId, Stage }
 import ./access
+import ./events
 import ./itineraries
 import ./itinerary
 import ./packing
+import ./places
+import ./secrecy { is_hidden_edit, is_secret_from, is_sent_to }
 import ./state { State }
 import ./weekends
 
@@ -26,11 +32,121 @@ spec fn is_unnoticed(before: State, after: State, id: Str, guest: User) -> Bool 
     and identical(now.heading, was.heading)
     and identical(now.guests, was.guests)
     and if access.as_guest(before, guest, id) is some(reader) {
-      if itinerary.of_guest(was, reader) returns x and itinerary.of_guest(now, reader) returns y {
-        identical(x, y)
-      }
+      itinerary.is_same_in(was, now, reader)
     }
 }
+
+// ## A hidden edit goes unnoticed
+
+pub type PlaceEdit =
+  | add(Venue)
+  | update(PlaceId, Edit<Venue>)
+  | remove(Seen<Place>)
+  | time_from(PlaceId, to: PlaceId, Edit<Minutes?>)
+  | time_to(PlaceId, from: PlaceId, Edit<Minutes?>)
+
+// A guest doesn't notice any change to a place that they haven't been told of. This returns it.
+pub fn edit_a_place(
+  edit db: State,
+  planner: User,
+  id: Text,
+  call: PlaceEdit,
+  guest: User,
+) -> PlaceId {
+  claim if succeeds and (old db).saved_plan(id) is some(was) {
+    is_hidden = if access.as_guest(old db, guest, id) is some(reader) {
+      is_secret_from(was, reader, result)
+    }
+
+    if is_hidden { is_unnoticed(old db, db, id, guest) }
+  }
+
+  match call {
+    :add(venue) => places.add(planner, edit db, id, venue)
+    :update(place_id, change) => {
+      _ = places.update(planner, edit db, id, place_id, change)
+      place_id
+    }
+    :remove(seen) => {
+      places.remove(planner, edit db, id, seen)
+      seen.value.id
+    }
+    :time_from(from, to, change) => {
+      _ = places.set_travel(planner, edit db, id, from, to, change)
+      from
+    }
+    :time_to(to, from, change) => {
+      _ = places.set_travel(planner, edit db, id, from, to, change)
+      to
+    }
+  }
+}
+
+// A guest doesn't notice an edit that leaves them the same cover, or one to an event that they
+// aren't sent.
+pub fn edit_an_event(
+  edit db: State,
+  planner: User,
+  id: Text,
+  event_id: EventId,
+  change: Edit<Details>,
+  guest: User,
+) -> Details {
+  claim if succeeds and (old db).saved_plan(id) is some(was) {
+    is_hidden = if access.as_guest(old db, guest, id) is some(reader) {
+      every event in was.events {
+        event.id != event_id or is_hidden_edit(event, Event { ..event, details: result }, reader)
+      }
+    }
+
+    if is_hidden { is_unnoticed(old db, db, id, guest) }
+  }
+
+  events.update(planner, edit db, id, event_id, change)
+}
+
+// A new event is a draft, so nobody notices it.
+pub fn add_an_event(edit db: State, planner: User, id: Text, details: Details, guest: User) {
+  claim if succeeds { is_unnoticed(old db, db, id, guest) }
+
+  _ = events.add(planner, edit db, id, details)
+}
+
+// Publishing, revealing or hiding an event makes no difference to a guest who isn't going to it.
+pub fn move_an_event(
+  edit db: State,
+  planner: User,
+  id: Text,
+  seen: Seen<Event>,
+  stage: Stage,
+  guest: User,
+) {
+  claim if succeeds and (old db).saved_plan(id) is some(was) {
+    is_hidden = if access.as_guest(old db, guest, id) is some(reader) {
+      every event in was.events {
+        event.id != seen.value.id or is_hidden_edit(event, Event { ..event, stage }, reader)
+      }
+    }
+
+    if is_hidden { is_unnoticed(old db, db, id, guest) }
+  }
+
+  events.set_stage(planner, edit db, id, seen, stage)
+}
+
+pub fn delete_an_event(edit db: State, planner: User, id: Text, seen: Seen<Event>, guest: User) {
+  claim if succeeds and (old db).saved_plan(id) is some(was) {
+    is_hidden = if access.as_guest(old db, guest, id) is some(reader) {
+      every event in was.events { event.id != seen.value.id or not is_sent_to(event, reader) }
+    }
+
+    if is_hidden { is_unnoticed(old db, db, id, guest) }
+  }
+
+  events.delete(planner, edit db, id, seen)
+}
+
+// ## After an unnoticed edit, each of a guest's calls gets the same reply
 
 pub fn same_itinerary(
   before: State,

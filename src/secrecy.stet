@@ -50,7 +50,7 @@ pub fn hides_other_events(take plan: Plan, reader: Guest, at: Size) -> ProofOnly
   proof_only(identical(before, after))
 }
 
-fn is_sent_to(event: Event, reader: Guest) -> Bool {
+pub fn is_sent_to(event: Event, reader: Guest) -> Bool {
   is_going =
     event.details.guests.has(reader.id) or event.details.covers.any(it => it.readers.has(reader.id))
   is_going and event.stage is not :draft
@@ -70,7 +70,7 @@ pub fn hides_a_secret_place(
 
   before = itinerary.of_guest(plan, reader)
   after = itinerary.of_guest(edited, reader)
-  proof itinerary.same_itinerary(plan, edited, reader, place)
+  proof itinerary.ignores_a_secret_place(plan, edited, reader, place)
   proof_only(identical(before, after))
 }
 
@@ -86,4 +86,21 @@ pub spec fn is_secret_from(plan: Plan, reader: Guest, place: PlaceId) -> Bool {
           and every told in event.details.covers { told.story.place != place })
     }
   }
+}
+
+// They read the same cover story before and after, or they're sent neither version.
+pub spec fn is_hidden_edit(was: Event, now: Event, reader: Guest) -> Bool {
+  (not is_sent_to(was, reader) and not is_sent_to(now, reader))
+    or (was.stage is :published
+      and now.stage is :published
+      and was.details.story_for(reader.id) is some(story)
+      and identical(now.details.story_for(reader.id), some(story)))
+}
+
+pub spec fn tells_the_same(was: Plan, now: Plan, reader: Guest) -> Bool {
+  identical(now, Plan { ..was, events: now.events })
+    and now.events.size == was.events.size
+    and every at, event in was.events {
+      identical(event, now.events[at]) or is_hidden_edit(event, now.events[at], reader)
+    }
 }

@@ -72,10 +72,17 @@ proof fn same_layout(told: [Version], a: Atlas, b: Atlas, guests: [Guest], place
   }
 }
 
-pub proof fn same_itinerary(a: Plan, b: Plan, reader: Guest, place: PlaceId) {
+// The two plans give this guest the very same itinerary.
+pub spec fn is_same_in(a: Plan, b: Plan, reader: Guest) -> Bool {
+  if of_guest(a, reader) returns x and of_guest(b, reader) returns y { identical(x, y) }
+}
+
+pub proof fn ignores_a_secret_place(a: Plan, b: Plan, reader: Guest, place: PlaceId) {
+  about is_same_in(a, b, reader), secrecy.is_secret_from(a, reader, place)
+
   require b.differs_only_at(a, place) and secrecy.is_secret_from(a, reader, place)
 
-  claim if of_guest(a, reader) returns x and of_guest(b, reader) returns y { identical(x, y) }
+  claim is_same_in(a, b, reader)
 
   prove every event in a.events {
     if version_for(event, reader.id) returns some(it) { it.avoids(place) }
@@ -84,4 +91,25 @@ pub proof fn same_itinerary(a: Plan, b: Plan, reader: Guest, place: PlaceId) {
   if versions_for(a.events, reader.id) returns told {
     same_layout(told, a.atlas, b.atlas, a.guests, place)
   }
+}
+
+pub proof fn ignores_hidden_edits(a: Plan, b: Plan, reader: Guest) {
+  about is_same_in(a, b, reader)
+
+  require secrecy.tells_the_same(a, b, reader)
+
+  claim is_same_in(a, b, reader)
+
+  same_versions(a.events, b.events, reader.id)
+}
+
+proof fn same_versions(a: [Event], b: [Event], reader: GuestId) {
+  require a.size == b.size
+  require every at in 0..a.size {
+    identical(version_for(a[at], reader), version_for(b[at], reader))
+  }
+
+  claim identical(versions_for(a, reader), versions_for(b, reader))
+
+  if a.size > 0 { same_versions(a[..a.size - 1], b[..b.size - 1], reader) }
 }

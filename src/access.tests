@@ -32,13 +32,19 @@ test "each route keeps users apart" with scenarios {
 test "only staff can tell what a member's email address is" with scenarios {
   set_time_limit(5m)
   two_worlds.run(play, worlds => {
-    (admin, (member, _)) = (signed_in("admin"), invited("bo"))
+    (admin, (member, _)) = (signed_in("admin"), invited("cy"))
     _ = worlds.secretly_either(
       owner: admin,
       outsiders: [member, anonymous()],
       () => admin.post_call(Server.people.invite("Ann", "ann@example.com", :member)),
       () => admin.post_call(Server.people.invite("Ann", "amy@example.com", :member)),
     )
+
+    use_every_route(member, "cy")
+
+    // Nor can a planner find out who has an account by putting them on her guest list.
+    id = enter_small_plan(member)
+    _ = member.send(Server.guests.add(id, Contact { name: "Ann", email: "ann@example.com" }))
   })
 }
 

@@ -1,11 +1,13 @@
-// The proofs are about one function. These tests are about the whole server, and the screens.
+// The proofs are about the exports that they name. These tests are about every route, and the
+// screens.
 import calls { Edit, Seen }
 import test_tabs { css }
 import server/scenarios { TestClient, anonymous, becomes_true, kill, start, wait }
 import server/two_worlds
 import ../share/atlas { Venue }
 import ../share/cover { Cover }
-import ./account { joined, signed_in }
+import ../share/guest { Contact }
+import ./account { joined, mailed_code, signed_in }
 import ./events
 import ./fixtures {
   anns_weekend, bo, cruise, inn, move_to, nora, pier, publish, sam, saturday, saved_event,
@@ -15,6 +17,7 @@ import ./itineraries
 import ./main { play }
 import ./places { retimed }
 import ./guests
+import ./reset
 
 with scenarios
 
@@ -47,6 +50,35 @@ fn change_everything_hidden(ann: TestClient, id: Str, event_id: Int) {
     real: saturday("Encore", cave, "08:00", "09:00"),
     guests: [nora],
   }))
+
+  // Gran is flying in as a surprise, and the rehearsal for that is called off.
+  gran = ann.send(Server.guests.add(id, Contact { name: "Nan" }))
+  _ = ann.send(Server.guests.update(id, gran, Edit.of(Contact { name: "Nan" }, secret_guest)))
+  rehearsal = publish(ann, id, Details {
+    real: saturday("Rehearsal", cave, "11:00", "12:00"),
+    guests: [gran],
+  })
+
+  ann.send(Server.events.delete(id, Seen.of(saved_event(ann, id, rehearsal))))
+}
+
+const secret_guest = Contact { name: "Gran", email: "gran@example.com" }
+
+fn real_drinks() -> Details { Details { real: cruise().covers[0].story, guests: [nora] } }
+
+// Sends the calls that two_worlds can't make up. Each guess is right in just one of the worlds
+// below, so a refusal that depended on the plan would differ. They're tried with every id in use.
+fn send_guesses(outsider: TestClient, id: Str) {
+  for guessed in 7..=14 {
+    drinks = Event { id: guessed, details: real_drinks(), stage: :published }
+    _ = outsider.post_call(Server.events.add(id, Details { ..massage(), guests: [guessed] }))
+    _ = outsider.post_call(Server.events.update(id, guessed, Edit.of(real_drinks(), massage())))
+    _ = outsider.post_call(Server.events.set_stage(id, Seen.of(drinks), :revealed))
+    _ = outsider.post_call(Server.events.delete(id, Seen.of(drinks)))
+    _ = outsider.post_call(Server.guests.update(id, guessed, Edit.of(secret_guest, secret_guest)))
+  }
+
+  _ = outsider.post_call(Server.guests.add(id, secret_guest))
 }
 
 fn massage() -> Details {
@@ -79,28 +111,26 @@ test "no call tells Nora whether her drinks are real, or a cover for something e
   set_time_limit(5m)
   two_worlds.run(play, worlds => {
     ((ann, id), bride) = (anns_weekend(), joined("nora"))
+    outsiders = [bride, signed_in("admin"), anonymous()]
     _ = worlds.secretly_either(
       owner: ann,
-      outsiders: [bride, signed_in("admin"), anonymous()],
+      outsiders: outsiders,
       () => {
         change_everything_hidden(ann, id, publish(ann, id, cruise()))
         publish_massage(ann, id)
       },
       () => {
-        _ = publish(ann, id, Details { real: cruise().covers[0].story, guests: [nora] })
+        _ = publish(ann, id, real_drinks())
         publish_massage(ann, id)
       },
     )
 
-    // The test can't make up these calls by itself.
-    guess = Event { id: 7, details: cruise(), stage: :published }
-    _ = bride.post_call(Server.events.add(id, cruise()))
-    _ = bride.post_call(Server.events.update(id, guess.id, Edit.of(cruise(), massage())))
-    _ = bride.post_call(Server.events.set_stage(id, Seen.of(guess), :revealed))
-    _ = bride.post_call(Server.events.delete(id, Seen.of(guess)))
-    herself = small_plan().guests[0].contact
-    _ = bride.post_call(Server.guests.add(id, herself))
-    _ = bride.post_call(Server.guests.update(id, nora, Edit.of(herself, herself)))
+    for outsider in outsiders { send_guesses(outsider, id) }
+
+    // The test only copies a call that has worked, and this one needs a mailed code.
+    (_, since) = (joined("sam"), scenarios.checkpoint())
+    anonymous().send(Server.reset.send_link("sam@example.com"))
+    anonymous().send(Server.reset.set_password(mailed_code("sam", since), "another-password"))
   })
 }
 

@@ -70,7 +70,18 @@ fn is_revealed(plan: Plan, id: EventId) -> Bool {
 
 pub fn is_consistent(plan: Plan) -> Bool {
   addresses = plan.guests.map(it => email_key(it.contact.email)).filter(it => not it.is_blank())
-  Set.of(addresses).size == addresses.size and plan.events.all(it => fits_in(plan, it.details))
+  Set.of(addresses).size == addresses.size
+    and has_distinct_ids(plan)
+    and plan.events.all(it => fits_in(plan, it.details))
+}
+
+// Two guests with one id would read each other's events, and Reveal couldn't tell two events apart.
+fn has_distinct_ids(plan: Plan) -> Bool {
+  [
+    plan.guests.map(it => it.id),
+    plan.events.map(it => it.id),
+    plan.atlas.places.map(it => it.id),
+  ].all(ids => Set.of(ids).size == ids.size)
 }
 
 fn fits_in(plan: Plan, details: Details) -> Bool {

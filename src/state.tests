@@ -77,6 +77,14 @@ test "a plan's events, places and guests agree" {
   expect not may_save(twins) and not may_save(lost)
 }
 
+test "no two guests, events or places have the same id" {
+  var guests = anns_plan(), events = anns_plan(), places = anns_plan()
+  guests.guests[1].id = bo
+  events.events.push(anns_plan().events[0])
+  places.atlas.places[1].id = pier
+  expect not may_save(guests) and not may_save(events) and not may_save(places)
+}
+
 test "only a guest can change their ticks, until the weekend is deleted" {
   expect is_allowed("bo", current => current.packed.put(("1", "bo"), []))
   expect not is_allowed("ann", current => current.packed.remove(("1", "bo")))

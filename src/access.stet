@@ -16,6 +16,7 @@ pub const no_such_weekend =
 pub fn own_plan(db: State, user: User, id: Str) -> Plan {
   claim succeeds == (db.plans.row(id) is some(row) and row.owner == user.id)
   claim if succeeds { identical(db.saved_plan(id), some(result)) }
+  claim if fails refusal { identical(refusal, calls.not_found(no_such_weekend)) }
 
   stored = db.plans.get(id) else fail calls.not_found(no_such_weekend)
   stored.read(private_rows.read_as(user.id)) else fail calls.not_found(no_such_weekend)
@@ -49,6 +50,7 @@ pub spec fn is_own_itinerary(db: State, user: User, id: Str, sent: Itinerary) ->
 pub fn own_itinerary(db: State, user: User, id: Str) -> Itinerary {
   claim succeeds == is_invited(db, user, id)
   claim if succeeds { is_own_itinerary(db, user, id, result) }
+  claim if fails refusal { identical(refusal, calls.not_found(no_such_weekend)) }
 
   address = db.emails.get(user.id) else fail calls.not_found(no_such_weekend)
   stored = db.plans.get(id) else fail calls.not_found(no_such_weekend)

@@ -205,7 +205,6 @@ pub fn same_invitations(before: State, after: State, id: Str, guest: User) -> Pr
 
   (a, b) = (access.invitations_for(before, guest), access.invitations_for(after, guest))
   proof same_members_sorted(a, b, (x, y) => x < y)
-  prove identical(a, b)
   one = reply(() => itineraries.invited_to(before, guest, a))
   other = reply(() => itineraries.invited_to(after, guest, b))
   prove identical(one, other)

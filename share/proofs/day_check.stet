@@ -34,8 +34,8 @@ pub proof fn a_clear_real_day_double_books_nobody(plan: Plan, guest: GuestId, a:
   }
 
   a_clear_day_has_no_overlap(plan, guest, :real)
-  a_real_day_spans(plan, guest, a)
-  a_real_day_spans(plan, guest, b)
+  a_real_day_spans(plan, guest, a)  // One stop has the whole of this event,
+  a_real_day_spans(plan, guest, b)  // and another has the whole of this one.
 }
 
 // The guest is going to it, and its covers work, as they do in any saved plan.
@@ -54,6 +54,4 @@ proof fn a_real_day_spans(plan: Plan, guest: GuestId, event: Event) {
   claim any stop in stops(plan, guest, :real) {
     stop.event == event.id and stop.start <= when.start() and stop.end == when.end()
   }
-
-  prove stop_at(event, guest, :real) is some(stop) and stops(plan, guest, :real).has(stop)
 }

@@ -11,7 +11,6 @@ pub fn gets_its_reader_there(plan: Plan, reader: Guest, event: Event, story: Lis
   claim any entry in result.entries { entry.leads_to(event.details.real, story.place, plan.atlas) }
 
   made = of_guest(plan, reader)
-  prove identical(told_to(event, reader.id), some(story))
   prove cover.works(plan.atlas, story, event.details.real)
   prove any entry in made.entries { entry.shows(story, plan.atlas) }
   made
@@ -45,14 +44,6 @@ proof fn same_entry(
       and entry_at(in_order, at, b, guests) returns y {
     identical(x, y)
   }
-
-  prove in_order[at].avoids(place) and (at == 0 or in_order[at - 1].avoids(place))
-
-  map_same(
-    in_order[at].covers_to_keep,
-    it => secret_of(it, a, guests),
-    it => secret_of(it, b, guests),
-  )
 }
 
 proof fn same_layout(told: [Version], a: Atlas, b: Atlas, guests: [Guest], place: PlaceId) {
@@ -83,10 +74,6 @@ pub proof fn ignores_a_secret_place(a: Plan, b: Plan, reader: Guest, place: Plac
   require b.differs_only_at(a, place) and secrecy.is_secret_from(a, reader, place)
 
   claim is_same_in(a, b, reader)
-
-  prove every event in a.events {
-    if version_for(event, reader.id) returns some(it) { it.avoids(place) }
-  }
 
   if versions_for(a.events, reader.id) returns told {
     same_layout(told, a.atlas, b.atlas, a.guests, place)

@@ -9,6 +9,9 @@
 - **What if a hidden edit breaks a cover?** Mending the cover would change its reader's screen, so
   the edit is refused, and the planner decides what to change in the same form.
 - **Can the planner be surprised?** Not in her own weekend. It has one planner, who sees all of it.
+- **Should two edits be able to spoil a surprise?** Each save is judged by itself. So the planner can
+  take a reader off an event and then add them as an ordinary guest, or move their email address to
+  a guest who's in on it, and isn't warned.
 
 ## Rules that always hold
 
@@ -24,10 +27,13 @@
 ### Surprises
 - Until a surprise is revealed, a guest who has a cover story sees that story and nothing of the
   real event. The story looks just like an ordinary event.
-- Editing a hidden detail leaves an unsuspecting guest's screens exactly as they were.
-- No guest sees a draft, or an event that they aren't going to.
+- Editing a hidden detail leaves an unsuspecting guest's screens exactly as they were. That includes
+  the name, address and travel times of a place that they haven't been told of.
+- No guest sees a draft, or an event that they aren't going to. Every other event is on their
+  itinerary once, as its cover or as it really is.
 - An edit can't move a guest from a published cover story to the real event. To tell just that guest,
   the planner has to take two steps, as by making the event a draft first.
+- Reveal opens one surprise, and changes nothing else. No edit reveals one.
 
 ### Cover stories
 - A cover story is accepted only if it gets its reader to the real place on time, allowing for
@@ -37,11 +43,15 @@
   a cover is refused, and a cover is never adjusted behind the planner's back.
 
 ### The plan
+- Every clash or impossible journey, on a guest's real day or their pretend one, is in the planner's
+  warnings.
+- No two guests, events or places of a weekend have the same id.
 - Nobody is given two versions of one event.
 - Every event is at one of the weekend's places, and is for people on its guest list.
 - A deleted weekend takes its guests' packing lists with it.
 - An account's email address never changes.
-- No two guests of a weekend have the same email address.
+- No two guests of a weekend have the same email address. One that's only spaces, of any kind, is
+  no address.
 
 ## Other rules that people will notice
 - An event can have several covers, each with its own readers. One Reveal ends them all.
@@ -56,7 +66,8 @@
   with no travel time is a problem, unless there are six hours or more for it.
 - Things to bring match if they differ only in case, or in spaces at their ends.
 - Times are those on the wedding's clocks, with no allowance for the clocks changing. "Now" and
-  "next" go by the guest's device. An end that's before its start is on the next day.
+  "next" go by the guest's device. An end that's before its start is on the next day. Seconds
+  don't count.
 - A place can't be removed while an event or a cover uses it. A guest who's removed leaves every
   event, and a cover goes with its last reader.
 - Two guests can't have the same name, and nor can two places.

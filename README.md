@@ -17,24 +17,71 @@ printed in the terminal, and press **Try a sample**. To be one of its guests, gi
 address under Guests, and join with that in another browser.
 
 ## What's proved
-- **Only its planner can change a plan,** in every mutation. The function that opens a whole plan
-  refuses anyone else.
-- **No mutation saves an unrevealed cover that's late, ends too soon or leaves out something to
-  bring,** and a cover with none of those faults passes that check. Turning dates into minutes, and
-  keeping the travel time that was typed, are only tested.
-- **The itinerary that's made for a guest doesn't change** when the real event behind their cover
-  is edited, or when a draft or an event that they aren't going to is added, edited or deleted. It's
-  the same as if their cover story were true (src/secrecy.stet).
-- **A guest's day passes the check exactly when there's time for each journey in it,** and then
-  nothing in it overlaps. A journey with no travel time counts as six hours. Which hours and places
-  make up a real or pretend day, and the warnings that the planner is shown, are only tested.
+Each proof is about calls that end without a panic, and takes the word of Stet's libraries for the
+store, the calendar and who is signed in. None covers a screen.
+
+**Who gets what** (src/access, itineraries, packing and state.stet)
+- Only its planner can change a plan, in every mutation. The function that opens a whole plan gives
+  anyone else the same refusal, whether or not the weekend exists.
+- Someone who asks for their itinerary gets one exactly when their account's address is on the guest
+  list, and it's the one for the guest with that address. That an account is given the address that
+  it confirmed is only tested.
+- Their packing list has all that their itinerary says to bring and nothing else, with their own
+  ticks. Saving a tick is only tested.
+- Their home screen is only sent weekends that they plan or are invited to.
+
+**Surprises stay hidden** (src/privacy, secrecy, events and state.stet)
+- These changes make no difference to what a guest is sent for their itinerary, packing list, ticks
+  or list of weekends, refusals included:
+  - editing a surprise, so long as they keep the same cover story
+  - adding, editing or deleting a draft
+  - editing, publishing, revealing or deleting an event that they aren't going to
+  - adding, editing or removing a place that they haven't been told of, or any of its travel times.
+
+  Changes to the guest list are only tested, and so is any other call that a guest can make.
+- A reader's itinerary is the same as if their cover story were true.
+- No one change, by any mutation, moves a reader from a published cover to the real event's guests.
+  The planner can still do that in two steps, or give their address to another guest.
+- Reveal opens the event that the planner chose, and changes nothing else in the plan. No mutation
+  can reveal two events, or reveal one as part of an edit. The mutation never refuses her a
+  published surprise whose latest version she has seen.
+
+**Covers work** (share/cover, hours and atlas.stet, and src/itinerary and places.stet)
+- No mutation saves an unrevealed cover that's late, ends too soon or leaves out something to bring,
+  and a cover with none of those faults passes that check.
+- The minutes that it goes by agree with the calendar, and an event ends when the clocks next show
+  its end time.
+- Saving a travel time keeps the number that was sent, in both directions, and changes no other.
+  Nor does adding, editing or removing a place change a journey between two others.
+- An itinerary has one entry for each published or revealed event that its guest is going to, and no
+  others, earliest first. The entry has the title, place, hours, details and things to bring of
+  their cover until the reveal, and otherwise of the real event. So a reader's entry gets them there
+  on time, and lists all that they need. The journeys and the "Don't tell" notes around the entries
+  are only tested.
+
+**Days are checked** (share/day_check and problems.stet, and share/proofs/)
+- Both of a guest's days have each event that they're going to, drafts included. The pretend day has
+  their cover's hours and place. On the real day, a surprise runs from the cover's start and place
+  to the real event's end and place. Anything else, or anything revealed, is as it really is.
+- A day passes exactly when there's time for each journey in it, where one with no travel time
+  counts as six hours. Each impossible journey from one event to the next is found, and so is every
+  overlap. Nobody whose real day passes is going to two real events at once.
+- Each of those is in the planner's list of warnings, with its guest and both events, and no warning
+  names a guest who doesn't have it. A warning's words, and where it's drawn, are only tested.
+
+## What's checked on every save, and not proved
+These are the other rules in src/state.stet, and src/state.tests breaks each of them.
+- Every event is at one of the weekend's places, for people on its guest list, and gives nobody two
+  versions. Making an itinerary would panic if its place were missing.
+- No two guests have the same address, and no two guests, events or places the same id.
+- An account's address never changes, and only staff can set someone else's name.
+- Only a guest can change their ticks, and a deleted weekend leaves none behind.
 
 ## What's only tested
-- That no other call or screen gives a surprise away, and that editing a secret place or its travel
-  times doesn't. src/secrecy.tests compares the replies that a guest gets with a surprise and
-  without one. How long a reply takes isn't covered.
-- The other rules in src/state.stet, which are also checked on every save. One is that an edit can't
-  move a guest from a cover to the real event.
+- That no other call or screen gives a surprise away. src/secrecy.tests compares what a guest, an
+  admin and a visitor are sent by each of the app's calls, with a surprise and without one. How long
+  a reply takes, and when the page is told to refresh, aren't covered.
+- The limits on a weekend's size, and that a new event is saved as it was typed.
 - Accounts, and everything on the screens, including stale ones, lost replies and restarts.
 
 ## Finding your way

@@ -108,3 +108,20 @@ test "nobody is told to set off in the morning from where they were last night" 
     expect entries.size == 2 and entries[1].journey is none
   })
 }
+
+test "a guest is told when to leave for a party after midnight, and not when to leave it for brunch"
+    with test_tabs {
+  play(() => {
+    (ann, id) = anns_weekend()
+    var party = saturday("Party", pier, "00:15", "02:00")
+    var brunch = saturday("Brunch", inn, "11:00", "12:00")
+    party.when.day.day = 13
+    brunch.when.day.day = 13
+    for real in [saturday("Dinner", inn, "19:00", "23:45"), party, brunch] {
+      _ = publish(ann, id, Details { real, guests: [nora] })
+    }
+
+    expect joined("nora").open_tab("/weekend/{id}").texts(css(".journey"))
+      == ["Leave Inn by 11:45 pm. It's 30 min away."]
+  })
+}

@@ -66,6 +66,11 @@ pub fn of_guest(plan: Plan, reader: Guest) -> Itinerary {
     result.entries[i - 1].when.start() <= result.entries[i].when.start()
   }
 
+  // Each says how to get there from the one before.
+  claim every i in 1..result.entries.size {
+    result.entries[i].follows(result.entries[i - 1], plan.atlas)
+  }
+
   told = versions_for(plan.events, reader.id)
   Itinerary {
     heading: plan.heading,
@@ -90,6 +95,25 @@ pub spec fn Entry.shows(self, listing: Listing, map: Atlas) -> Bool {
     and identical(map.venue(listing.place), some(@venue))
     and @note == listing.note
     and @bring == listing.bring
+}
+
+// It has the journey between their two places, if that's been timed and no night comes first.
+spec fn Entry.follows(self, previous: Entry, map: Atlas) -> Bool {
+  any from in map.places {
+    any to in map.places {
+      from.venue == previous.venue and to.venue == @venue and match map.travel(from.id, to.id) {
+        some(minutes)
+          if from.id != to.id and not is_night(previous.when.end(), @when.start() - minutes) =>
+            @journey is some(way) and way.from == previous.venue.name and way.minutes == minutes
+        else => @journey is none
+      }
+    }
+  }
+}
+
+// A night lasts six hours or more, and the clocks reach 5 am during it.
+spec fn is_night(from: Int, until: Int) -> Bool {
+  until - from >= 360 and (from - 300).floor_div(1440) < (until - 300).floor_div(1440)
 }
 
 // What one guest is told about an event.
@@ -134,6 +158,7 @@ fn lay_out(told: [Version], map: Atlas, guests: [Guest]) -> List<Entry> {
   }
 
   claim every i in 1..result.size { result[i - 1].when.start() <= result[i].when.start() }
+  claim every i in 1..result.size { result[i].follows(result[i - 1], map) }
 
   in_order = earliest_first(told)
   List.filled_by(in_order.size, at => entry_at(in_order, at, map, guests))

@@ -64,6 +64,8 @@
 - The checks treat drafts as if they were published.
 - A journey takes as long in both directions, and is never worked out by way of a third place. One
   with no travel time is a problem, unless there are six hours or more for it.
+- An itinerary says when to leave each event for the next, if that journey has been timed, unless a
+  night comes first. A night is a wait of six hours or more in which the clocks reach 5 am.
 - Things to bring match if they differ only in case, or in spaces at their ends.
 - Times are those on the wedding's clocks, with no allowance for the clocks changing. "Now" and
   "next" go by the guest's device. An end that's before its start is on the next day. Seconds

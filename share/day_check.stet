@@ -76,7 +76,7 @@ spec fn Stop.runs(self, from: Listing, to: Listing) -> Bool {
 }
 
 // After a break of this many minutes, such as a night's sleep, a journey needn't have been timed.
-const long_break = 6 * 60
+pub const long_break = 6 * 60
 
 pub type Trouble = clash | untimed | too_far(minutes: Int)
 pub data Conflict { earlier: Stop, later: Stop, trouble: Trouble }

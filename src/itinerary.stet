@@ -4,9 +4,10 @@ part proofs/itinerary
 
 import ../share/atlas { Atlas, Minutes, PlaceId, Venue }
 import ../share/cover { Cover }
+import ../share/day_check { long_break }
 import ../share/event { Event }
 import ../share/guest { Guest, GuestId }
-import ../share/hours { Hours }
+import ../share/hours { Hours, minutes_a_day }
 import ../share/listing { Listing }
 import ../share/plan { Heading, Plan }
 import ./plan_rules
@@ -31,7 +32,7 @@ pub data OldStory { title: Text, journey: Journey? }
 // A cover story, as it's told to someone who is in on the surprise and has to play along.
 pub data Secret { kept_from: List<Text>, title: Text, place: Text, when: Hours }
 
-// The way to an entry from somewhere else, such as the day's previous one.
+// The way to an entry from somewhere else, such as the previous one.
 pub data Journey { from: Text, minutes: Minutes }
 
 pub fn for_address(plan: Plan, address: Str) -> Itinerary? {
@@ -97,17 +98,18 @@ pub spec fn Entry.shows(self, listing: Listing, map: Atlas) -> Bool {
     and @bring == listing.bring
 }
 
-// It has the journey between their two places, if that's been timed and no night comes first.
 spec fn Entry.follows(self, previous: Entry, map: Atlas) -> Bool {
-  any from in map.places {
-    any to in map.places {
-      from.venue == previous.venue and to.venue == @venue and match map.travel(from.id, to.id) {
-        some(minutes)
-          if from.id != to.id and not is_night(previous.when.end(), @when.start() - minutes) =>
-            @journey is some(way) and way.from == previous.venue.name and way.minutes == minutes
-        else => @journey is none
-      }
-    }
+  any from: PlaceId {
+    any to: PlaceId { @has_journey(previous, map, from, to) }
+  }
+}
+
+// It has the journey between their two places, if that's been timed and no night comes first.
+spec fn Entry.has_journey(self, previous: Entry, map: Atlas, from: PlaceId, to: PlaceId) -> Bool {
+  map.venue(from) == previous.venue and map.venue(to) == @venue and match map.travel(from, to) {
+    some(minutes) if from != to and not is_night(previous.when.end(), @when.start() - minutes) =>
+      @journey is some(way) and way.from == previous.venue.name and way.minutes == minutes
+    else => @journey is none
   }
 }
 
@@ -171,6 +173,11 @@ fn earliest_first(told: [Version]) -> List<Version> {
 fn entry_at(in_order: [Version], at: Size, map: Atlas, guests: [Guest]) -> Entry {
   require at < in_order.size
   claim result.shows(in_order[at].shown, map)
+  claim every previous: Entry {
+    if at > 0 and previous.shows(in_order[at - 1].shown, map) {
+      result.has_journey(previous, map, in_order[at - 1].shown.place, in_order[at].shown.place)
+    }
+  }
 
   Version { shown, covers_to_keep, replaces } = in_order[at]
   Entry {
@@ -179,11 +186,7 @@ fn entry_at(in_order: [Version], at: Size, map: Atlas, guests: [Guest]) -> Entry
     venue: map.venue(shown.place) else panic("a place that's in use can't be removed"),
     note: shown.note,
     bring: shown.bring,
-    journey: if at > 0 and in_order[at - 1].shown.when.day == shown.when.day {
-      journey_between(map, in_order[at - 1].shown, shown)
-    } else {
-      none
-    },
+    journey: if at > 0 { next_journey(map, in_order[at - 1].shown, shown) } else { none },
     secrets: covers_to_keep.map(it => secret_of(it, map, guests)),
     replaces: replaces.map(story => OldStory {
       title: story.title,
@@ -200,6 +203,16 @@ fn secret_of(told: Cover, map: Atlas, guests: [Guest]) -> Secret {
     when: told.story.when,
   }
 }
+
+// Nobody sets off in the morning from where they were last night.
+fn next_journey(map: Atlas, earlier: Listing, later: Listing) -> Journey? {
+  way = try journey_between(map, earlier, later)
+  (free_from, set_off) = (earlier.when.end(), later.when.start() - way.minutes)
+  last_dawn = set_off - (set_off - dawn).floor_mod(minutes_a_day)
+  if free_from < last_dawn and set_off - free_from >= long_break { none } else { way }
+}
+
+const dawn = 5 * 60
 
 fn journey_between(map: Atlas, earlier: Listing, later: Listing) -> Journey? {
   if earlier.place == later.place { return none }

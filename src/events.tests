@@ -269,3 +269,38 @@ test "a reveal that's sent again after a crash or a disk fault goes through once
     expect saved_event(ann, id, event_id).stage is :revealed
   })
 }
+
+// Nora can't get from her swim to the vows in time. The photos come between them.
+fn swim_photos_and_vows() -> (Details, Details, Details) {
+  (
+    Details { real: saturday("Swim", inn, "10:00", "11:00"), guests: [nora] },
+    Details { real: saturday("Photos", pier, "11:05", "11:15"), guests: [nora] },
+    Details { real: saturday("Vows", pier, "11:20", "12:00"), guests: [nora] },
+  )
+}
+
+const late_for_vows = "Nora: “Swim” and “Vows” are 20 min apart, but Inn to Pier takes 30 min."
+
+test "a draft between two events doesn't hide the impossible journey that guests are shown"
+    with test_tabs {
+  play(() => {
+    ((ann, id), (swim, photos, vows)) = (anns_weekend(), swim_photos_and_vows())
+    _ = (publish(ann, id, swim), ann.send(Server.events.add(id, photos)), publish(ann, id, vows))
+    tab = ann.open_tab("/plan/{id}/checks")
+    expect tab.texts(css(".problem"))
+      == ["Nora: “Swim” and “Photos” are 5 min apart, but Inn to Pier takes 30 min.", late_for_vows]
+    expect tab.texts(css(".bar.troubled")) == ["Swim", "Photos", "Vows"]
+  })
+}
+
+test "the planner is asked before she publishes an impossible journey with a draft in it"
+    with test_tabs {
+  play(() => {
+    ((ann, id), (swim, photos, vows)) = (anns_weekend(), swim_photos_and_vows())
+    _ = publish(ann, id, swim)
+    for draft in [photos, vows] { _ = ann.send(Server.events.add(id, draft)) }
+    tab = ann.open_tab("/plan/{id}")
+    tab.click("Publish Vows")
+    expect tab.is_visible("Publish with a problem?") and tab.has_text(css("dialog"), late_for_vows)
+  })
+}

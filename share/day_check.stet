@@ -25,6 +25,7 @@ pub data Stop {
   end: Minute,
   last_place: PlaceId,
   is_secret: Bool,
+  is_draft: Bool,
 }
 
 // Drafts count too, so that the planner hears of trouble before her guests can.
@@ -50,6 +51,8 @@ fn stop_at(event: Event, guest: GuestId, side: Side) -> Stop? {
     }
   }
 
+  claim if result is some(stop) { stop.is_draft == (event.stage is :draft) }
+
   (real, story) = (event.details.real, event.details.story_for(guest))
   if story is none and not event.details.guests.has(guest) { return none }
 
@@ -65,6 +68,7 @@ fn stop_at(event: Event, guest: GuestId, side: Side) -> Stop? {
     end: main.when.end(),
     last_place: main.place,
     is_secret: story is not none and event.stage is not :revealed,
+    is_draft: event.stage is :draft,
   }
 }
 

@@ -16,6 +16,22 @@ pub fn every_conflict_is_a_warning(plan: Plan, guest: Guest, side: Side) -> Proo
   )
 }
 
+// So is each conflict on the days that they have for now, which leave out the drafts.
+pub fn no_draft_hides_a_conflict(plan: Plan, guest: Guest, side: Side) -> ProofOnly<Bool> {
+  claim result
+
+  if not plan.guests.has(guest) { return proof_only(true) }
+  published = day_check.stops(plan, guest.id, side).filter(it => not it.is_draft)
+  found = day_check.conflicts(plan.atlas, published)
+  _ = for_guest(plan, guest.id)  // so that the proof knows that this returns
+  warnings = in_plan(plan)
+  proof_only(
+    every conflict in found {
+      any it in warnings { it.tells_of(conflict, side) and it.guests.has(guest.id) }
+    }
+  )
+}
+
 // A guest who's named in a warning does have that conflict, on each day that it says.
 pub fn every_warning_is_a_conflict(plan: Plan, guest: GuestId, side: Side) -> ProofOnly<Bool> {
   claim result

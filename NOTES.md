@@ -61,7 +61,7 @@
   who are in on a surprise are told whom it's kept from, and what each is expecting.
 - On a reader's real day, a surprise runs from the start of the cover, at its place, to the end of
   the real event. Once it's revealed, only the real event counts.
-- The checks treat drafts as if they were published.
+- Each day is checked twice: as if every draft were published, and as if none were.
 - A journey takes as long in both directions, and is never worked out by way of a third place. One
   with no travel time is a problem, unless there are six hours or more for it.
 - An itinerary says when to leave each event for the next, if that journey has been timed, unless a

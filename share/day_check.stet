@@ -105,6 +105,20 @@ spec fn can_make_it(map: Atlas, earlier: Stop, later: Stop) -> Bool {
   earlier.end + (map.travel(earlier.last_place, later.first_place) else 360) <= later.start
 }
 
+// A day has to work both with its drafts and without them, which is how its guest has it for now.
+pub fn all_conflicts(map: Atlas, in_order: [Stop]) -> List<Conflict> {
+  claim every it: Conflict {
+    result.has(it)
+      == (conflicts(map, in_order).has(it)
+        or conflicts(map, in_order.filter(stop => not stop.is_draft)).has(it))
+  }
+
+  with_drafts = conflicts(map, in_order)
+  without = conflicts(map, in_order.filter(stop => not stop.is_draft))
+  listed = Set.of(with_drafts)
+  with_drafts + without.filter(it => not listed.has(it))
+}
+
 // Compares each stop with those that it overlaps, and with the first one after those.
 pub fn conflicts(map: Atlas, in_order: [Stop]) -> List<Conflict> {
   claim result.is_empty()

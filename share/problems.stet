@@ -52,7 +52,7 @@ pub fn in_plan(plan: Plan) -> List<Problem> {
 
 fn for_guest(plan: Plan, guest: GuestId) -> List<Problem> {
   claim every side: Side {
-    every conflict in day_check.conflicts(plan.atlas, day_check.stops(plan, guest, side)) {
+    every conflict in day_check.all_conflicts(plan.atlas, day_check.stops(plan, guest, side)) {
       any it in result { it.tells_of(conflict, side) }
     }
   }
@@ -60,15 +60,15 @@ fn for_guest(plan: Plan, guest: GuestId) -> List<Problem> {
   claim every it in result {
     every side: Side {
       if it.only_on is none or it.only_on == side {
-        any conflict in day_check.conflicts(plan.atlas, day_check.stops(plan, guest, side)) {
+        any conflict in day_check.all_conflicts(plan.atlas, day_check.stops(plan, guest, side)) {
           it.tells_of(conflict, side)
         }
       }
     }
   }
 
-  real = day_check.conflicts(plan.atlas, day_check.stops(plan, guest, :real))
-  pretend = day_check.conflicts(plan.atlas, day_check.stops(plan, guest, :pretend))
+  real = day_check.all_conflicts(plan.atlas, day_check.stops(plan, guest, :real))
+  pretend = day_check.all_conflicts(plan.atlas, day_check.stops(plan, guest, :pretend))
   var found = real.map(it => describe(plan.atlas, it, if pretend.has(it) { none } else { :real }))
   for at, it in pretend {
     invariant found.size >= real.size

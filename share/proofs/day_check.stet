@@ -21,6 +21,15 @@ pub proof fn every_overlap_is_a_clash(plan: Plan, guest: GuestId, side: Side) {
       }
     }
   }
+
+  prove every i in 0..day.size {
+    every j in i + 1..day.size {
+      if day[j].start < day[i].end {
+        trouble_between(plan.atlas, day[i], day[j]) is some(:clash)
+          and every k in i + 1..j { day[k].start < day[i].end }
+      }
+    }
+  }
 }
 
 // Whatever stops are made of, a guest whose real day passes isn't going to two real events at once.

@@ -7,8 +7,22 @@ pub fn every_conflict_is_a_warning(plan: Plan, guest: Guest, side: Side) -> Proo
 
   if not plan.guests.has(guest) { return proof_only(true) }
   found = day_check.conflicts(plan.atlas, day_check.stops(plan, guest.id, side))
-  _ = for_guest(plan, guest.id)  // so that the proof knows that this returns
+  checked = day_check.all_conflicts(plan.atlas, day_check.stops(plan, guest.id, side))
+  prove every conflict in found { checked.has(conflict) }
+  theirs = for_guest(plan, guest.id)
+  prove every conflict in checked {
+    any it in theirs { it.tells_of(conflict, side) }
+  }
+
   warnings = in_plan(plan)
+  prove every problem in theirs {
+    any it in warnings { it.is_like(problem) and it.guests.has(guest.id) }
+  }
+
+  prove every conflict in checked {
+    any it in warnings { it.tells_of(conflict, side) and it.guests.has(guest.id) }
+  }
+
   proof_only(
     every conflict in found {
       any it in warnings { it.tells_of(conflict, side) and it.guests.has(guest.id) }
@@ -23,8 +37,22 @@ pub fn no_draft_hides_a_conflict(plan: Plan, guest: Guest, side: Side) -> ProofO
   if not plan.guests.has(guest) { return proof_only(true) }
   published = day_check.stops(plan, guest.id, side).filter(it => not it.is_draft)
   found = day_check.conflicts(plan.atlas, published)
-  _ = for_guest(plan, guest.id)  // so that the proof knows that this returns
+  checked = day_check.all_conflicts(plan.atlas, day_check.stops(plan, guest.id, side))
+  prove every conflict in found { checked.has(conflict) }
+  theirs = for_guest(plan, guest.id)
+  prove every conflict in checked {
+    any it in theirs { it.tells_of(conflict, side) }
+  }
+
   warnings = in_plan(plan)
+  prove every problem in theirs {
+    any it in warnings { it.is_like(problem) and it.guests.has(guest.id) }
+  }
+
+  prove every conflict in checked {
+    any it in warnings { it.tells_of(conflict, side) and it.guests.has(guest.id) }
+  }
+
   proof_only(
     every conflict in found {
       any it in warnings { it.tells_of(conflict, side) and it.guests.has(guest.id) }
@@ -36,7 +64,7 @@ pub fn no_draft_hides_a_conflict(plan: Plan, guest: Guest, side: Side) -> ProofO
 pub fn every_warning_is_a_conflict(plan: Plan, guest: GuestId, side: Side) -> ProofOnly<Bool> {
   claim result
 
-  found = day_check.conflicts(plan.atlas, day_check.stops(plan, guest, side))
+  found = day_check.all_conflicts(plan.atlas, day_check.stops(plan, guest, side))
   warnings = in_plan(plan)
   proof_only(
     every it in warnings {

@@ -21,7 +21,7 @@ view ChecksScreen(id: Text, edit day: time.Date? = none) at "/plan/{id}/checks" 
   <title>"Checks"</title>
   <hgroup>
     <h1>"Real days and pretend days"</h1>
-    <p>"Both are checked for every guest, with drafts included."</p>
+    <p>"Both are checked for every guest, with and without the drafts."</p>
   </hgroup>
   if @chosen is some(shown) {
     <div class="stack">

@@ -10,7 +10,7 @@ import ../../share/wording
 import ../../src/events
 import ./agenda { Fact, Slot, ThingsToBring }
 import ./cover_fields { handover }
-import ./problem_list { ProblemList, whose }
+import ./problem_list { ProblemList, problems_if_saved, whose }
 
 pub view EventCard(id: Text, plan: Plan, planned: Event, found: List<Problem>) {
   live real = planned.details.real
@@ -24,11 +24,7 @@ pub view EventCard(id: Text, plan: Plan, planned: Event, found: List<Problem>) {
       } else if not planned.details.covers.is_empty() {
         <span class="badge hidden-from">"Surprise"</span>
       }
-      <EventButtons
-        id={id}
-        planned={planned}
-        warning={if found is [first, ..] { "{whose(plan, first)}: {first.text}" } else { none }}
-      />
+      <EventButtons id={id} plan={plan} planned={planned}/>
     </div>
     <div class="facts">
       <Fact icon={icons.map_pin}>{plan.atlas.name(@real.place)}</Fact>
@@ -51,15 +47,15 @@ pub view CoverNotes(plan: Plan, planned: Event) {
   }
 }
 
-view EventButtons(id: Text, planned: Event, warning: Text?) {
+view EventButtons(id: Text, plan: Plan, planned: Event) {
   live decision = calls.deciding_on(planned)
   live title = planned.details.real.title
 
   fn publish() {
-    if warning is some(detail) {
+    if problems_if_saved(plan, Event { ..planned, stage: :published }) is [first, ..] {
       if not await dialog.confirm(
         "Publish with a problem?",
-        detail: detail,
+        detail: "{whose(plan, first)}: {first.text}",
         accept: "Publish anyway",
       ) {
         return

@@ -6,10 +6,9 @@ import ../../share/cover { Cover }
 import ../../share/event { Details, Event }
 import ../../share/guest { GuestId }
 import ../../share/plan { Plan }
-import ../../share/problems { Problem }
 import ./cover_fields { CoverFields }
 import ./event_fields { GuestPicker, ListingFields }
-import ./problem_list { ProblemList }
+import ./problem_list { ProblemList, problems_if_saved }
 
 pub view EventFields(
   id: Text,
@@ -83,17 +82,15 @@ pub view EventFields(
     </div>
   </div>
   if @details.value() is some(typed) {
-    <ProblemList plan={plan} found={problems_if_saved(plan, saved, typed)}/>
+    edited = Event {
+      id: saved?.id else (plan.last_id + 1),
+      details: typed,
+      stage: saved?.stage else :draft,
+    }
+    <ProblemList plan={plan} found={problems_if_saved(plan, edited)}/>
   }
   <footer>
     <button type="button" on.click={router.push("/plan/{id}")}>"Cancel"</button>
     <button class="primary">{submit}</button>
   </footer>
-}
-
-fn problems_if_saved(take plan: Plan, saved: Event?, details: Details) -> List<Problem> {
-  event_id = saved?.id else plan.new_id()
-  plan.events.retain(it => it.id != event_id)
-  plan.events.push(Event { id: event_id, details, stage: saved?.stage else :draft })
-  problems.in_plan(plan).filter(it => it.involves(event_id))
 }

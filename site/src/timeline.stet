@@ -26,7 +26,7 @@ fn rows_on(plan: Plan, day: time.Date) -> Map<Lanes, List<GuestId>> {
 
 fn bars(plan: Plan, guest: GuestId, side: day_check.Side, day: time.Date) -> List<Bar> {
   stops = day_check.stops(plan, guest, side)
-  conflicts = day_check.conflicts(plan.atlas, stops)
+  conflicts = day_check.all_conflicts(plan.atlas, stops)
   stops.filter(stop => stop.day == day).map(stop => Bar {
     stop,
     has_problem: conflicts.any(it => it.earlier == stop or it.later == stop),

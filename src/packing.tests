@@ -2,7 +2,7 @@ import test_tabs { css }
 import server/scenarios
 import ../share/event { Details }
 import ./account { joined }
-import ./fixtures { anns_weekend, bo, cruise, inn, nora, publish, saturday }
+import ./fixtures { anns_weekend, bo, cruise, inn, move_to, nora, publish, saturday }
 import ./main { play }
 import ./weekends
 
@@ -47,5 +47,22 @@ test "a weekend can be deleted after its guests have started packing" {
     bride.send(Server.packing.set_packed("Coat", id, true))
     ann.send(Server.weekends.delete(calls.Seen.of(ann.send(Server.weekends.planned())[0])))
     expect bride.send(Server.packing.list(id)) fails e and e.kind is :not_found
+  })
+}
+
+test "a tick is still there when its event comes back from being a draft" {
+  play(() => {
+    ((ann, id), bride) = (anns_weekend(), joined("nora"))
+    walk = Details {
+      real: saturday("Walk", inn, "09:00", "10:00", bring: ["Boots"]),
+      guests: [nora],
+    }
+
+    (event_id, _) = (publish(ann, id, cruise()), publish(ann, id, walk))
+    bride.send(Server.packing.set_packed("Coat", id, true))
+    move_to(ann, id, event_id, :draft)
+    bride.send(Server.packing.set_packed("Boots", id, true))
+    move_to(ann, id, event_id, :published)
+    expect bride.send(Server.packing.list(id)).map(it => it.is_packed) == [true, true]
   })
 }

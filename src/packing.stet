@@ -36,6 +36,14 @@ export query list(user: User, db: State, id: Text) -> List<Thing> {
 export mutation set_packed(user: User, edit db: State, thing: Text, id: Text, is_packed: Bool) {
   claim if succeeds { access.is_invited(old db, user, id) }
 
+  // It sets that one tick. The others stay, unless there are more than any list has room for.
+  claim if succeeds {
+    (was, now) = (access.packed_by(old db, user, id), access.packed_by(db, user, id))
+    now.has(unicode.name_key(thing)) == is_packed and every other: Text {
+      other == unicode.name_key(thing) or was.size >= 4000 or now.has(other) == was.has(other)
+    }
+  }
+
   var listed = things(db, user, id)
   edit found =
     listed.get(unicode.name_key(thing)) else fail calls.invalid("That's no longer on your list.")

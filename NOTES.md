@@ -67,6 +67,8 @@
 - An itinerary says when to leave each event for the next, if that journey has been timed, unless a
   night comes first. A night is a wait of six hours or more in which the clocks reach 5 am.
 - Things to bring match if they differ only in case, or in spaces at their ends.
+- A guest's tick is kept while its thing is off their list, as when its event is back in draft. Such
+  ticks are only dropped once they have 4,000 in all.
 - Times are those on the wedding's clocks, with no allowance for the clocks changing. "Now" and
   "next" go by the guest's device. An end that's before its start is on the next day. Seconds
   don't count.

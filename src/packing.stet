@@ -6,6 +6,10 @@ import ./access
 import ./itinerary { Entry }
 import ./state { State }
 
+// A tick is kept while its thing is off the list, since that may come back. This is twice as many
+// things as the longest list has.
+const max_ticks = 4000
+
 pub data Thing { key name: Text, needed_for: List<Text> = [], is_packed: Bool }
 
 // Lists each thing once, in the order that it's first needed.
@@ -36,7 +40,7 @@ export query list(user: User, db: State, id: Text) -> List<Thing> {
 export mutation set_packed(user: User, edit db: State, thing: Text, id: Text, is_packed: Bool) {
   claim if succeeds { access.is_invited(old db, user, id) }
 
-  // It sets that one tick. The others stay, unless there are more than any list has room for.
+  // It sets that one tick. The others stay, unless thousands have built up.
   claim if succeeds {
     (was, now) = (access.packed_by(old db, user, id), access.packed_by(db, user, id))
     now.has(unicode.name_key(thing)) == is_packed and every other: Text {
@@ -44,11 +48,15 @@ export mutation set_packed(user: User, edit db: State, thing: Text, id: Text, is
     }
   }
 
-  var listed = things(db, user, id)
-  edit found =
-    listed.get(unicode.name_key(thing)) else fail calls.invalid("That's no longer on your list.")
-  found.is_packed = is_packed
-  db.packed.put((id, user.id), listed.filter((_, it) => it.is_packed).keys())
+  (listed, key) = (things(db, user, id), unicode.name_key(thing))
+  if not listed.has(key) { fail calls.invalid("That's no longer on your list.") }
+  var ticks = worth_keeping(access.packed_by(db, user, id), listed).filter(it => it != key)
+  if is_packed { ticks.push(key) }
+  db.packed.put((id, user.id), ticks)
+}
+
+fn worth_keeping(ticks: [Text], listed: Map<Text, Thing>) -> List<Text> {
+  ticks.filter(it => ticks.size < max_ticks or listed.has(it))
 }
 
 fn things(db: State, user: User, id: Str) -> Map<Text, Thing> {

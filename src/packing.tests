@@ -66,3 +66,10 @@ test "a tick is still there when its event comes back from being a draft" {
     expect bride.send(Server.packing.list(id)).map(it => it.is_packed) == [true, true]
   })
 }
+
+test "ticks for things that have left the list can't build up for ever" {
+  listed = Map.of(["7"], name => (Text(name), Thing { name, is_packed: true }))
+  ticks: List<Text> = List.filled_by(4000, n => "{n}")
+  expect worth_keeping(ticks[..3999], listed).size == 3999
+  expect worth_keeping(ticks, listed) == ["7"]
+}

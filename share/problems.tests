@@ -74,3 +74,10 @@ test "a reader really has to get to their cover, where the others go straight to
     "Nora, pretend: “Crabbing” and “Drinks” are 15 min apart, but Pier to Inn takes 30 min.",
   ]
 }
+
+test "an event that's over before a surprise starts isn't said to overlap it" {
+  expect found_in(plan_with([cruise(), outing("Tea", inn, "17:05", "17:20")])) == [
+    "Nora, real: The lead-in to “Cruise” and “Tea” overlap by 15 min.",
+    "Nora, pretend: “Drinks” and “Tea” overlap by 15 min.",
+  ]
+}

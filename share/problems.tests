@@ -81,3 +81,27 @@ test "an event that's over before a surprise starts isn't said to overlap it" {
     "Nora, pretend: “Drinks” and “Tea” overlap by 15 min.",
   ]
 }
+
+test "a clash names just the parts of a surprise that it's with, and counts their minutes" {
+  times: List<Text> = ["16:30", "17:00", "17:30", "18:00", "19:00", "21:00", "22:00"]
+  for i, starts in times {
+    for ends in times[i + 1..] {
+      tea = outing("Tea", inn, starts, ends)
+      (before, during) = (shared(tea, "17:00", "18:00"), shared(tea, "18:00", "21:00"))
+      clashes = in_plan(plan_with([cruise(), tea]))
+        .filter(it => it.only_on is some(:real) and it.text.contains("overlap"))
+      expect clashes.size == min(before + during, 1)
+      for it in clashes {
+        expect it.text.ends_with(" overlap by {length(before + during)}.")
+        expect it.text.contains("lead-in to “Cruise”") == (during == 0)
+        expect it.text.contains("“Cruise” with its lead-in") == (before > 0 and during > 0)
+      }
+    }
+  }
+}
+
+// How many of an event's minutes are between these two times.
+fn shared(details: Details, starts: Str, ends: Str) -> Int {
+  (own, other) = (details.real.when, saturday("Other", inn, starts, ends).when)
+  max(0, min(own.end(), other.end()) - max(own.start(), other.start()))
+}

@@ -2,9 +2,10 @@
 part proofs/problems
 
 import ./atlas { Atlas }
-import ./day_check { Conflict, Side }
+import ./day_check { Conflict, Side, Stop }
 import ./event { EventId }
 import ./guest { Guest, GuestId }
+import ./hours { Minute }
 import ./plan { Plan }
 import ./wording { length }
 
@@ -95,13 +96,23 @@ fn describe(map: Atlas, conflict: Conflict, only_on: Side?) -> Problem {
   both = "“{earlier.title}” and {lead_in}“{later.title}”"
   journey = "{map.name(earlier.last_place)} to {map.name(later.first_place)}"
   text = match trouble {
-    :clash => "{both} overlap by {length(min(earlier.end, later.end) - later.start)}."
+    :clash => {
+      (from, to) = (later.start, min(earlier.end, later.end))
+      (first, second) = (part_of(earlier, from, to, "The"), part_of(later, from, to, "the"))
+      "{first} and {second} overlap by {length(to - from)}."
+    }
     :untimed => "{both} need a travel time from {journey}."
     :too_far(minutes) =>
       "{both} are {length(later.start - earlier.end)} apart, but {journey} takes {length(minutes)}."
   }
 
   Problem { events: (earlier.event, later.event), text, only_on }
+}
+
+// Names the part of a stop that's between two times.
+fn part_of(stop: Stop, from: Minute, to: Minute, article: Str) -> Text {
+  if to <= stop.main_start { return "{article} lead-in to “{stop.title}”" }
+  if from < stop.main_start { "“{stop.title}” with its lead-in" } else { "“{stop.title}”" }
 }
 
 spec fn Problem.is_like(self, other: Problem) -> Bool {

@@ -1,6 +1,6 @@
 #!/usr/bin/env node
 // Enters the largest weekend that's allowed into the built server, checks that one more of each
-// thing is refused, and reads a guest's itinerary from it.
+// thing is refused, and reads a guest's itinerary from it. Then times saves with the longest lists.
 import assert from "node:assert/strict";
 import { spawn } from "node:child_process";
 import { setTimeout as sleep } from "node:timers/promises";
@@ -74,6 +74,27 @@ async function enterWeekend() {
   return id;
 }
 
+// The quickest of a few small saves, in a weekend where each event has six covers.
+async function timeToSave(events, things) {
+  const id = await call("weekends/start", { heading: { title: "Lists", wedding_day: "2027-06-12" } });
+  const place = await call("places/add", { id, venue: { name: "Inn" } });
+  const addGuest = (name) => call("guests/add", { id, contact: { name } });
+  const bring = Array.from({ length: things }, (_, n) => "Ệ".repeat(58) + n);
+  const real = { ...listing("Secret", place, 0), note: "", bring };
+  const story = { ...real, bring: bring.map((thing) => thing.toLowerCase()) };
+  const covers = [];
+  for (let n = 0; n < 6; n++) covers.push({ id: n, readers: [await addGuest(`Reader ${n}`)], story });
+  for (let n = 0; n < events; n++) await call("events/add", { id, details: { real, covers } });
+
+  let quickest = Infinity;
+  for (let n = 0; n < 9; n++) {
+    const began = performance.now();
+    await addGuest(`Guest ${n}`);
+    quickest = Math.min(quickest, performance.now() - began);
+  }
+  return Math.ceil(quickest);
+}
+
 const env = { ...process.env, ADMIN_EMAIL: account.email, ADMIN_PASSWORD: account.password };
 const server = spawn(PROGRAM, { env, stdio: "ignore", timeout: 300_000 });
 try {
@@ -82,6 +103,10 @@ try {
   const { entries } = await call("itineraries/mine", { id: await enterWeekend() });
   const covers = Array.from({ length: 100 }, (_, n) => `Cover ${n}`);
   assert.deepEqual(entries.map((entry) => entry.title), covers);
+
+  // Everyone's saves wait for this one, so the same things mustn't cost more in longer lists.
+  const [short, long] = [await timeToSave(50, 2), await timeToSave(5, 20)];
+  assert(long < 3 * short, `A save takes ${long} ms with long lists, and ${short} ms with short.`);
 } finally {
   server.kill();
 }

@@ -24,10 +24,10 @@ pub fn timing(map: Atlas, story: Listing, real: Listing) -> Timing {
   :on_time(set_off)
 }
 
-pub fn is_same_thing(a: Str, b: Str) -> Bool { unicode.name_key(a) == unicode.name_key(b) }
-
+// Every save runs this for every cover, and a name's key is slow to make.
 pub fn missing_things(story: Listing, real: Listing) -> List<Text> {
-  real.bring.filter(needed => not story.bring.any(listed => is_same_thing(listed, needed)))
+  listed = story.bring.map(thing => unicode.name_key(thing))
+  real.bring.filter(needed => not listed.has(unicode.name_key(needed)))
 }
 
 pub fn works(map: Atlas, story: Listing, real: Listing) -> Bool {

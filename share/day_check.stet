@@ -114,9 +114,10 @@ pub fn all_conflicts(map: Atlas, in_order: [Stop]) -> List<Conflict> {
   }
 
   with_drafts = conflicts(map, in_order)
-  without = conflicts(map, in_order.filter(stop => not stop.is_draft))
+  published = in_order.filter(stop => not stop.is_draft)
+  if published == in_order { return with_drafts }
   listed = Set.of(with_drafts)
-  with_drafts + without.filter(it => not listed.has(it))
+  with_drafts + conflicts(map, published).filter(it => not listed.has(it))
 }
 
 // Compares each stop with those that it overlaps, and with the first one after those.

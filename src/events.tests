@@ -304,3 +304,24 @@ test "the planner is asked before she publishes an impossible journey with a dra
     expect tab.is_visible("Publish with a problem?") and tab.has_text(css("dialog"), late_for_vows)
   })
 }
+
+test "a half-written event is still there after a trip to add its place" with test_tabs {
+  play(() => {
+    (ann, id) = anns_weekend()
+    tab = ann.open_tab("/plan/{id}/new-event")
+    tab.type("Event name", "Rave")
+    tab.type("Event starts", "22:00")
+    tab.type("Event ends", "02:00")
+    tab.click("Add everyone else")
+    tab.click("Places")
+    tab.type("New place", "Cave")
+    for control in ["Add place", "Schedule", "New event"] { tab.click(control) }
+    expect tab.value("Event name") == "Rave"
+
+    tab.type("Event place", "Cave")
+    tab.click("Save draft")
+    expect tab.texts(css(".who")) == ["Nora, Sam and Bo"]
+    tab.click("New event")
+    expect tab.value("Event name") == ""
+  })
+}

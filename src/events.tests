@@ -1,6 +1,6 @@
-import test_tabs { css, role }
+import test_tabs { BrowserTab, css, role }
 import server/scenarios
-import ./account { joined }
+import ./account { joined, sign_in_by_form }
 import ./fixtures {
   anns_weekend, bo, clock, cruise, move_to, inn, nora, pier, publish, sam, saturday, saved_event,
   small_plan,
@@ -323,5 +323,62 @@ test "a half-written event is still there after a trip to add its place" with te
     expect tab.texts(css(".who")) == ["Nora, Sam and Bo"]
     tab.click("New event")
     expect tab.value("Event name") == ""
+  })
+}
+
+// Changes each kind of field in an event's form.
+fn fill_in_a_cover(tab: BrowserTab) {
+  tab.type("Event name", "Rave")
+  tab.type("Event things to bring", "Whistle,")
+  tab.click("Add everyone else")
+  tab.click("Add a cover story")
+  tab.type("Cover 1 is told to", "no")
+  tab.click(role(:option, "Nora"))
+  tab.type("Cover 1 place", "Spa")
+  tab.type("Cover 1 starts", "11:00")
+  tab.type("Cover 1 details", "A quiet one.")
+}
+
+test "both event forms keep every kind of field, however she leaves and returns" with test_tabs {
+  play(() => {
+    (ann, id) = anns_weekend()
+    _ = publish(ann, id, lunch())
+    (tab, link) = (ann.open_tab("/plan/{id}"), each("New event", "Edit Lunch"))
+    tab.click(link)
+    fill_in_a_cover(tab)
+    match each("reload", "back", "link") {
+      "reload" => tab.reload()
+      "back" => {
+        tab.click("Guests")
+        tab.back()
+      }
+      else => for control in ["Guests", "Schedule", link] { tab.click(control) }
+    }
+
+    expect ["Event name", "Cover 1 starts", "Cover 1 details"].map(it => tab.value(it))
+      == ["Rave", "11:00", "A quiet one."]
+    expect tab.has_text(css(".truth"), "Whistle") and tab.has_text(css(".truth"), "Bo")
+    expect tab.has_text(css(".cover"), "Nora") and not tab.has_text(css(".truth"), "Nora")
+  })
+}
+
+test "Cancel forgets what was typed, and so does signing out" with test_tabs {
+  play(() => {
+    (ann, id) = anns_weekend()
+    _ = publish(ann, id, lunch())
+    (tab, link) = (ann.open_tab("/plan/{id}"), each("New event", "Edit Lunch"))
+    tab.click(link)
+    fill_in_a_cover(tab)
+    if each(true, false) {
+      tab.click("Cancel")
+    } else {
+      tab.set_allowed(:dialogs, true)
+      tab.click("Sign out")
+      sign_in_by_form(tab, "ann", "a-password")
+      tab.click("Plan Nora & Sam")
+    }
+
+    tab.click(link)
+    expect tab.value("Event name") != "Rave" and not tab.screen().contains("Rave")
   })
 }

@@ -72,6 +72,7 @@
 - Times are those on the wedding's clocks, with no allowance for the clocks changing. "Now" and
   "next" go by the guest's device. An end that's before its start is on the next day. Seconds
   don't count.
+- A half-written event stays on the planner's device until she saves it, cancels it or signs out.
 - A place can't be removed while an event or a cover uses it. A guest who's removed leaves every
   event, and a cover goes with its last reader.
 - Two guests can't have the same name, and nor can two places.

@@ -16,8 +16,8 @@ import ./schedule_screen
 import ./surprises_screen
 import ./welcome { Welcome }
 
-// The page's settings, which an ordinary app leaves as they are.
-const config = site.Config {}
+// A half-written surprise mustn't stay on a device that its planner has borrowed.
+const config = site.Config { erase_unsent_at_sign_out: true }
 
 // This takes a screen's place if there's no such address, or if a query that the screen awaits is
 // refused.

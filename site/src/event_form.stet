@@ -1,7 +1,6 @@
 // What's inside an event's form: the real event, and then its cover stories.
 import editing { Draft }
 import icons { Icon }
-import router
 import ../../share/cover { Cover }
 import ../../share/event { Details, Event }
 import ../../share/guest { GuestId }
@@ -10,13 +9,7 @@ import ./cover_fields { CoverFields }
 import ./event_fields { GuestPicker, ListingFields }
 import ./problem_list { ProblemList, problems_if_saved }
 
-pub view EventFields(
-  id: Text,
-  plan: Plan,
-  saved: Event?,
-  edit details: Draft<Details>,
-  submit: Str,
-) {
+pub view EventFields(id: Text, plan: Plan, saved: Event?, edit details: Draft<Details>) {
   live readers = @details.covers.flat_map(it => it.readers.value() else [])
   live taken = (@details.guests.value() else []) + @readers
   live left_out = plan.guests.map(it => it.id).filter(it => not @taken.has(it))
@@ -89,8 +82,4 @@ pub view EventFields(
     }
     <ProblemList plan={plan} found={problems_if_saved(plan, edited)}/>
   }
-  <footer>
-    <button type="button" on.click={router.push("/plan/{id}")}>"Cancel"</button>
-    <button class="primary">{submit}</button>
-  </footer>
 }

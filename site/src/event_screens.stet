@@ -1,4 +1,5 @@
 // The screens that add an event and edit one.
+import drafts
 import editing { Draft }
 import router
 import ../../share/event { Details, Event, EventId }
@@ -27,7 +28,20 @@ view NewEventScreen(id: Text) at "/plan/{id}/new-event" in PlannerLayout {
       router.push("/plan/{id}")
     }
   >
-    <EventFields id={id} plan={@plan} saved={none} details={edit @draft} submit="Save draft"/>
+    <drafts.Autosave name="a new event"/>
+    <EventFields id={id} plan={@plan} saved={none} details={edit @draft}/>
+    <footer>
+      <button
+        type="button"
+        on.click={
+          form.reset()
+          router.push("/plan/{id}")
+        }
+      >
+        "Cancel"
+      </button>
+      <button class="primary">"Save draft"</button>
+    </footer>
   </form>
 }
 
@@ -67,6 +81,19 @@ view EventEditor(id: Text, plan: Plan, saved: Event) {
       router.push("/plan/{id}")
     }
   >
-    <EventFields id={id} plan={plan} saved={copy saved} details={edit @draft} submit="Save"/>
+    <drafts.Autosave name="an event"/>
+    <EventFields id={id} plan={plan} saved={copy saved} details={edit @draft}/>
+    <footer>
+      <button
+        type="button"
+        on.click={
+          form.reset()
+          router.push("/plan/{id}")
+        }
+      >
+        "Cancel"
+      </button>
+      <button class="primary">"Save"</button>
+    </footer>
   </form>
 }

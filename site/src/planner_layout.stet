@@ -1,4 +1,5 @@
 // The frame around a planner's screens.
+import drafts
 import icons { Icon }
 import router
 import ../../src/account
@@ -27,7 +28,10 @@ pub view PlannerLayout(id: Text, children: view()) at "/plan/{id}" in Layout {
         </a>
       </nav>
     }
-    <main class="flow">children()</main>
+    <main class="flow">
+      children()
+      <drafts.UnsavedDrafts/>
+    </main>
   </Frame>
 }
 

@@ -382,3 +382,20 @@ test "Cancel forgets what was typed, and so does signing out" with test_tabs {
     expect tab.value("Event name") != "Rave" and not tab.screen().contains("Rave")
   })
 }
+
+test "a revealed surprise can be hidden again, however it has lost its covers" with test_tabs {
+  play(() => {
+    (ann, id) = anns_weekend()
+    event_id = publish(ann, id, cruise())
+    move_to(ann, id, event_id, :revealed)
+    if each(true, false) {
+      ann.send(Server.guests.remove(id, Seen.of(small_plan().guests[0])))
+    } else {
+      uncovered = Details { ..cruise(), covers: [] }
+      _ = ann.send(Server.events.update(id, event_id, Edit.of(cruise(), uncovered)))
+    }
+
+    ann.open_tab("/plan/{id}/surprises").click("Hide Cruise again")
+    expect saved_event(ann, id, event_id).stage is :published
+  })
+}

@@ -14,7 +14,7 @@ import ./planner_layout { PlannerLayout }
 view SurprisesScreen(id: Text) at "/plan/{id}/surprises" in PlannerLayout {
   live plan = await Server.weekends.get(id)
   live surprises = @plan.events
-    .filter(it => not it.details.covers.is_empty())
+    .filter(it => it.stage is :revealed or not it.details.covers.is_empty())
     .sorted_by(it => it.details.real.when.start())
 
   <title>"Surprises"</title>

@@ -44,6 +44,13 @@ export query mine(user: User, db: State, id: Text) -> Itinerary {
 export query preview(user: User, db: State, id: Text, guest_id: GuestId) -> Itinerary {
   claim if succeeds { db.plans.row(id)?.owner == user.id }
 
+  // She prints this for them, so it's the very itinerary that they'd be sent.
+  claim if succeeds {
+    db.saved_plan(id) is some(saved) and any it in saved.guests {
+      it.id == guest_id and identical(result, itinerary.of_guest(saved, it))
+    }
+  }
+
   plan = access.own_plan(db, user, id)
   reader = plan.guest(guest_id) else fail calls.not_found("That guest has been removed.")
   itinerary.of_guest(plan, reader)

@@ -19,6 +19,12 @@ pub fn Guest.has_email(self, address: Str) -> Bool {
   // Two addresses only match if they differ in nothing but case and the spaces around them.
   claim if result { @contact.email.trim().equals_no_case_ascii(address.trim()) }
 
+  // Any two that differ only in those ways do match.
+  claim if not @contact.email.is_blank()
+      and @contact.email.trim().lower_ascii() == address.trim().lower_ascii() {
+    result
+  }
+
   // Nobody is taken for a guest who has no address.
   claim if @contact.email.is_blank() { not result }
 

@@ -24,9 +24,28 @@ pub fn Details.everyone(self) -> List<GuestId> { @guests + @readers() }
 pub fn Details.places(self) -> List<PlaceId> { [@real.place] + @covers.map(it => it.story.place) }
 
 pub fn Details.remove_guest(edit self, id: GuestId) {
+  claim @tells_others_the_same(old self, id)
+
   @guests.retain(other => other != id)
   for edit told in @covers { told.readers.retain(other => other != id) }
   @covers.retain(it => not it.readers.is_empty())
+}
+
+// Everyone but this guest has the story that they had, or is still told the truth.
+pub spec fn Details.tells_others_the_same(self, was: Details, id: GuestId) -> Bool {
+  identical(@real, was.real)
+    and (every other: GuestId { other == id or @guests.has(other) == was.guests.has(other) })
+    and @has_stories_of(was, but: id)
+    and was.has_stories_of(self, but: id)
+}
+
+spec fn Details.has_stories_of(self, other: Details, but: GuestId) -> Bool {
+  every told in other.covers {
+    every reader in told.readers {
+      reader == but
+        or any it in @covers { it.readers.has(reader) and identical(it.story, told.story) }
+    }
+  }
 }
 
 // The covers that are still meant to be believed.

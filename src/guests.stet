@@ -40,6 +40,17 @@ export mutation update(
 }
 
 export mutation remove(user: User, edit db: State, id: Text, seen: Seen<Guest>) {
+  // Nobody else loses an event or a cover story, or gains one.
+  claim if succeeds {
+    (old db).saved_plan(id) is some(was)
+      and db.saved_plan(id) is some(now)
+      and now.events.size == was.events.size
+      and every at, event in now.events {
+        event.stage == was.events[at].stage
+          and event.details.tells_others_the_same(was.events[at].details, seen.value.id)
+      }
+  }
+
   var plan = access.own_plan(db, user, id)
   seen.check_unchanged(plan.guests[position(plan, seen.value.id)])
   plan.remove_guest(seen.value.id)

@@ -33,3 +33,10 @@ test "a reader's next journey starts from their cover, and from the real place a
   plan.events[1].stage = :revealed
   expect entries_for(plan, nora)[1].journey == Journey { from: "Pier", minutes: 40 }
 }
+
+test "a guest who's in on it is warned about every reader of a shared story" {
+  var details = cruise()
+  details.covers[0].readers = [sam, nora]
+  expect entries_for(plan_with([details]), bo)[0].secrets.map(it => it.kept_from.join(", "))
+    == ["Nora, Sam"]
+}

@@ -74,17 +74,18 @@ pub fn hides_a_secret_place(
   proof_only(identical(before, after))
 }
 
-// While they believe a cover, a guest only knows of its place. Otherwise they may know of any that
-// an event of theirs uses.
+// A reader knows of their own cover's place, and of the real one after the reveal. A guest who's in
+// on it knows of the real one, and of each cover's until then.
 pub spec fn is_secret_from(plan: Plan, reader: Guest, place: PlaceId) -> Bool {
   every event in plan.events {
-    if event.stage is :published and event.details.story_for(reader.id) is some(story) {
-      story.place != place
-    } else {
-      not is_sent_to(event, reader)
-        or (event.details.real.place != place
-          and every told in event.details.covers { told.story.place != place })
-    }
+    not is_sent_to(event, reader)
+      or if event.details.story_for(reader.id) is some(story) {
+        story.place != place and (event.stage is :published or event.details.real.place != place)
+      } else {
+        event.details.real.place != place
+          and (event.stage is :revealed
+            or every told in event.details.covers { told.story.place != place })
+      }
   }
 }
 

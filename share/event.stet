@@ -24,6 +24,7 @@ pub fn Details.everyone(self) -> List<GuestId> { @guests + @readers() }
 pub fn Details.places(self) -> List<PlaceId> { [@real.place] + @covers.map(it => it.story.place) }
 
 pub fn Details.remove_guest(edit self, id: GuestId) {
+  claim @guests == (old @guests).filter(it => it != id)
   claim @tells_others_the_same(old self, id)
 
   @guests.retain(other => other != id)

@@ -54,7 +54,10 @@ pub fn Plan.remove_guest(edit self, id: GuestId) {
     event.id == was.id
       and event.stage == was.stage
       and event.details.guests == was.details.guests.filter(it => it != id)
-      and event.details.tells_others_the_same(was.details, id)
+  }
+
+  claim every at, event in @events {
+    event.details.tells_others_the_same((old @events)[at].details, id)
   }
 
   @guests.retain(guest => guest.id != id)

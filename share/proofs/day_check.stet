@@ -42,9 +42,9 @@ pub proof fn a_clear_real_day_double_books_nobody(plan: Plan, guest: GuestId, a:
     first.end() <= second.start() or second.end() <= first.start()
   }
 
-  a_clear_day_has_no_overlap(plan, guest, :real)
-  a_real_day_spans(plan, guest, a)  // One stop has the whole of this event,
-  a_real_day_spans(plan, guest, b)  // and another has the whole of this one.
+  a_clear_day_has_no_overlap(plan, guest, :real)  // No two stops overlap.
+  a_real_day_spans(plan, guest, a)                // One stop has the whole of this event,
+  a_real_day_spans(plan, guest, b)                // and another has the whole of this one.
 }
 
 // The guest is going to it, and its covers work, as they do in any saved plan.

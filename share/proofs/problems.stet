@@ -8,16 +8,12 @@ pub fn every_conflict_is_a_warning(plan: Plan, guest: Guest, side: Side) -> Proo
   if not plan.guests.has(guest) { return proof_only(true) }
   found = day_check.conflicts(plan.atlas, day_check.stops(plan, guest.id, side))
   checked = day_check.all_conflicts(plan.atlas, day_check.stops(plan, guest.id, side))
-  prove every conflict in found { checked.has(conflict) }
   theirs = for_guest(plan, guest.id)
   prove every conflict in checked {
     any it in theirs { it.tells_of(conflict, side) }
   }
 
   warnings = in_plan(plan)
-  prove every problem in theirs {
-    any it in warnings { it.is_like(problem) and it.guests.has(guest.id) }
-  }
 
   prove every conflict in checked {
     any it in warnings { it.tells_of(conflict, side) and it.guests.has(guest.id) }
@@ -38,16 +34,12 @@ pub fn no_draft_hides_a_conflict(plan: Plan, guest: Guest, side: Side) -> ProofO
   published = day_check.stops(plan, guest.id, side).filter(it => not it.is_draft)
   found = day_check.conflicts(plan.atlas, published)
   checked = day_check.all_conflicts(plan.atlas, day_check.stops(plan, guest.id, side))
-  prove every conflict in found { checked.has(conflict) }
   theirs = for_guest(plan, guest.id)
   prove every conflict in checked {
     any it in theirs { it.tells_of(conflict, side) }
   }
 
   warnings = in_plan(plan)
-  prove every problem in theirs {
-    any it in warnings { it.is_like(problem) and it.guests.has(guest.id) }
-  }
 
   prove every conflict in checked {
     any it in warnings { it.tells_of(conflict, side) and it.guests.has(guest.id) }

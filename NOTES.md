@@ -1,6 +1,15 @@
 # Notes
 
 ## Open questions
+The first two can spoil a surprise or make its guest late, so settle them before a release.
+
+- **Should two edits be able to spoil a surprise?** Each save is judged by itself. Removing a cover
+  takes its readers off the event, even after the reveal, and a later "Add everyone else" shows them
+  the real one. The planner can also move a reader's address to a guest who's in on it. She isn't
+  warned of any of these. An event could instead remember whom it has been kept from, and ask.
+- **Should a cover be refused if its reader can't get to it?** A cover is judged from its own start.
+  If an earlier event would make its reader late for both it and the surprise, the form still says
+  "This works", with a warning below. Refusing it would also mean refusing edits to ordinary events.
 - **Should a clash stop an event from being published?** The brief says that days are "checked", and
   only covers are "accepted". So a clash or an impossible journey is a warning, and the planner is
   asked before she publishes an event that has one.
@@ -9,9 +18,14 @@
 - **What if a hidden edit breaks a cover?** Mending the cover would change its reader's screen, so
   the edit is refused, and the planner decides what to change in the same form.
 - **Can the planner be surprised?** Not in her own weekend. It has one planner, who sees all of it.
-- **Should two edits be able to spoil a surprise?** Each save is judged by itself. So the planner can
-  take a reader off an event and then add them as an ordinary guest, or move their email address to
-  a guest who's in on it, and isn't warned.
+- **Who takes a reader from their cover to the real place?** Only the planner is told when to set
+  off. Guests who are in on it could be told too, or each cover could name an escort.
+- **Should a weekend have a time zone?** It has none. On the night that the clocks go forward, a cover
+  can be accepted that's up to an hour late.
+- **Should guests have to accept an invitation?** Anyone can join and put a weekend of any name on
+  anyone's home screen. It doesn't say who planned it, and its guest can't remove it.
+- **Should an account have a quota?** One can store about 120 MB. A save of the largest weekend takes
+  about 0.3 s, and other people's saves wait for it.
 
 ## Rules that always hold
 
@@ -44,7 +58,7 @@
 
 ### The plan
 - Every clash or impossible journey, on a guest's real day or their pretend one, is in the planner's
-  warnings.
+  warnings. No draft hides one.
 - No two guests, events or places of a weekend have the same id.
 - Nobody is given two versions of one event.
 - Every event is at one of the weekend's places, and is for people on its guest list.
@@ -55,8 +69,8 @@
 
 ## Other rules that people will notice
 - An event can have several covers, each with its own readers. One Reveal ends them all.
-- Only a published surprise can be revealed, and never by the clock. It can be hidden again if its
-  covers still work, and it can't be given new readers until it is.
+- Only a published surprise can be revealed, and never by the clock. It can be hidden again, or taken
+  back to draft, if its covers still work, and it can't be given new readers until it is.
 - Guests aren't told who else is going to an event, since a cover would need a made-up list. Those
   who are in on a surprise are told whom it's kept from, and what each is expecting.
 - On a reader's real day, a surprise runs from the start of the cover, at its place, to the end of

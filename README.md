@@ -27,7 +27,8 @@ store, the calendar and who is signed in. None covers a screen.
   list, and it's the one for the guest with that address. That an account is given the address that
   it confirmed is only tested.
 - Their packing list has all that their itinerary says to bring and nothing else, with their own
-  ticks. Saving a tick is only tested.
+  ticks. Ticking a thing saves that tick, and changes no other unless they have 4,000.
+- The itinerary that a planner previews or prints is the one that its guest is sent.
 - Their home screen is only sent weekends that they plan or are invited to.
 
 **Surprises stay hidden** (src/privacy, secrecy, events and state.stet)
@@ -38,7 +39,8 @@ store, the calendar and who is signed in. None covers a screen.
   - editing, publishing, revealing or deleting an event that they aren't going to
   - adding, editing or removing a place that they haven't been told of, or any of its travel times.
 
-  Changes to the guest list are only tested, and so is any other call that a guest can make.
+  Removing a guest leaves everyone else their events and covers. That changes to the guest list go
+  unnoticed is otherwise only tested, and so is any other call that a guest can make.
 - A reader's itinerary is the same as if their cover story were true.
 - No one change, by any mutation, moves a reader from a published cover to the real event's guests.
   The planner can still do that in two steps, or give their address to another guest.
@@ -55,9 +57,10 @@ store, the calendar and who is signed in. None covers a screen.
   Nor does adding, editing or removing a place change a journey between two others.
 - An itinerary has one entry for each published or revealed event that its guest is going to, and no
   others, earliest first. The entry has the title, place, hours, details and things to bring of
-  their cover until the reveal, and otherwise of the real event. So a reader's entry gets them there
-  on time, and lists all that they need. The journeys and the "Don't tell" notes around the entries
-  are only tested.
+  their cover until the reveal, and otherwise of the real event. So a reader's entry lists all that
+  they need, and if they're there when it starts, there's time to take them to the real event.
+- Each entry has the journey from the one before, if that's been timed and no night comes first. The
+  "leave by" time, the journey from a revealed cover and the "Don't tell" notes are only tested.
 
 **Days are checked** (share/day_check and problems.stet, and share/proofs/)
 - Both of a guest's days have each event that they're going to, drafts included. The pretend day has
@@ -66,8 +69,9 @@ store, the calendar and who is signed in. None covers a screen.
 - A day passes exactly when there's time for each journey in it, where one with no travel time
   counts as six hours. Each impossible journey from one event to the next is found, and so is every
   overlap. Nobody whose real day passes is going to two real events at once.
-- Each of those is in the planner's list of warnings, with its guest and both events, and no warning
-  names a guest who doesn't have it. A warning's words, and where it's drawn, are only tested.
+- Each of those, on a day with its drafts or without them, is in the planner's list of warnings, with
+  its guest and both events. No warning names a guest who doesn't have it. A warning's words, where
+  it's drawn and the question before publishing are only tested.
 
 ## What's checked on every save, and not proved
 These are the other rules in src/state.stet, and src/state.tests breaks each of them.

@@ -1,38 +1,15 @@
 # Notes
 
 ## Open questions
-The first two can spoil a surprise or make its guest late, so settle them before a release.
-
-- **Should two edits be able to spoil a surprise?** Each save is judged by itself. Removing a cover
-  takes its readers off the event, even after the reveal, and a later "Add everyone else" shows them
-  the real one. The planner can also move a reader's address to a guest who's in on it. She isn't
-  warned of any of these. An event could instead remember whom it has been kept from, and ask.
-- **Should a cover be refused if its reader can't get to it?** A cover is judged from its own start.
-  If an earlier event would make its reader late for both it and the surprise, the form still says
-  "This works", with a warning below. Refusing it would also mean refusing edits to ordinary events.
-- **Should a clash stop an event from being published?** The brief says that days are "checked", and
-  only covers are "accepted". So a clash or an impossible journey is a warning, and the planner is
-  asked before she publishes an event that has one.
-- **What if a cover story ends long before the surprise?** Its reader would have gone home. So it's
-  refused: a cover has to be under way at the moment when its reader must set off.
-- **What if a hidden edit breaks a cover?** Mending the cover would change its reader's screen, so
-  the edit is refused, and the planner decides what to change in the same form.
-- **Can the planner be surprised?** Not in her own weekend. It has one planner, who sees all of it.
 - **Who takes a reader from their cover to the real place?** Only the planner is told when to set
   off. Guests who are in on it could be told too, or each cover could name an escort.
-- **Should a weekend have a time zone?** It has none. On the night that the clocks go forward, a cover
-  can be accepted that's up to an hour late.
-- **Should guests have to accept an invitation?** Anyone can join and put a weekend of any name on
-  anyone's home screen. It doesn't say who planned it, and its guest can't remove it.
-- **Should an account have a quota?** One can store about 120 MB. A save of the largest weekend takes
-  about 0.3 s, and other people's saves wait for it.
 
 ## Rules that always hold
 
 ### Who may see and do what
 - A visitor can only join or sign in.
-- Anyone with an account can start a weekend, and is its **planner**. Only she can see or change its
-  plan, publish its events and reveal its surprises.
+- Anyone with an account can start a weekend, and is its one **planner**. Only she can see or change
+  its plan, publish its events and reveal its surprises.
 - A **guest** is whoever has confirmed an email address that's on the guest list. They can read
   their own itinerary and tick off their own packing list, and nothing else.
 - Anyone else can't tell that the weekend exists. That includes the site's staff and admins, who
@@ -52,8 +29,9 @@ The first two can spoil a surprise or make its guest late, so settle them before
 ### Cover stories
 - A cover story is accepted only if it gets its reader to the real place on time, allowing for
   travel. If the travel time hasn't been entered, it isn't accepted.
+- A cover story is accepted only if it lasts until its reader sets off.
 - A cover story is accepted only if it lists everything that its reader needs to bring.
-- Both stay true until the reveal. A change to the real event or to a travel time that would break
+- These stay true until the reveal. A change to the real event or to a travel time that would break
   a cover is refused, and a cover is never adjusted behind the planner's back.
 
 ### The plan
@@ -75,6 +53,8 @@ The first two can spoil a surprise or make its guest late, so settle them before
   who are in on a surprise are told whom it's kept from, and what each is expecting.
 - On a reader's real day, a surprise runs from the start of the cover, at its place, to the end of
   the real event. Once it's revealed, only the real event counts.
+- A clash or an impossible journey is a warning, and blocks nothing. The planner is asked before she
+  publishes an event that has one.
 - Each day is checked twice: as if every draft were published, and as if none were.
 - A journey takes as long in both directions, and is never worked out by way of a third place. One
   with no travel time is a problem, unless there are six hours or more for it.

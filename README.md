@@ -16,6 +16,15 @@ These need Node 22.15 or later, and the tests need Chromium. Create an account w
 printed in the terminal, and press **Try a sample**. To be one of its guests, give them an email
 address under Guests, and join with that in another browser.
 
+## Limits
+- **A weekend has one planner,** who sees all of it, so she can't be surprised in it.
+- **There are no time zones.** Times are those on the wedding's clocks. On the night that those go
+  forward, a cover can be accepted that's up to an hour late.
+- **There are no invitations.** Anyone can join and put a weekend of any name on anyone's home screen.
+  It doesn't say who planned it, and its guest can't remove it.
+- **There are no quotas.** One account can store about 120 MB. A save of the largest weekend takes
+  about 0.3 s, and other people's saves wait for it.
+
 ## What's proved
 Each proof is about calls that end without a panic, and takes the word of Stet's libraries for the
 store, the calendar and who is signed in. None covers a screen.

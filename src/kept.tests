@@ -1,0 +1,61 @@
+// A surprise is only given to someone that it's kept from once the planner has agreed to that.
+import calls { Edit, Seen }
+import server/scenarios { TestClient }
+import ../share/event { Details, EventId }
+import ../share/guest { Contact, GuestId }
+import ./account { joined }
+import ./events
+import ./fixtures { anns_weekend, bo, cruise, nora, publish, saved_event, small_plan }
+import ./guests
+import ./itineraries
+import ./main { play }
+import ./weekends
+
+with scenarios
+
+fn save_event(planner: TestClient, id: Str, event_id: EventId, details: Details) {
+  change = Edit.of(saved_event(planner, id, event_id).details, details)
+  _ = planner.send(Server.events.update(id, event_id, change))
+}
+
+fn save_address(planner: TestClient, id: Str, guest_id: GuestId, email: Str) {
+  was = planner.send(Server.weekends.get(id)).guest(guest_id)?.contact else never
+  _ = planner.send(Server.guests.update(id, guest_id, Edit.of(was, Contact { ..was, email })))
+}
+
+fn uncovered(told: List<GuestId>) -> Details { Details { real: cruise().real, guests: told } }
+
+fn titles(reader: TestClient, id: Str) -> List<Text> {
+  reader.send(Server.itineraries.mine(id)).entries.map(it => it.title)
+}
+
+test "removing a cover doesn't let a later edit show its reader the surprise" {
+  play(() => {
+    (ann, id) = anns_weekend()
+    event_id = publish(ann, id, cruise())
+    save_event(ann, id, event_id, uncovered([bo]))
+    expect save_event(ann, id, event_id, uncovered([bo, nora])) fails e and e.code == "would_tell"
+    expect titles(joined("nora"), id).is_empty()
+  })
+}
+
+test "a reader's address can't just be given to a guest who's in on it" {
+  play(() => {
+    (ann, id) = anns_weekend()
+    _ = publish(ann, id, cruise())
+    save_address(ann, id, nora, "")
+    expect save_address(ann, id, bo, "NORA@example.com") fails e and e.code == "would_tell"
+    expect titles(joined("nora"), id) fails e and e.kind is :not_found
+  })
+}
+
+test "a reader who's removed and added again can't just be added to the surprise" {
+  play(() => {
+    (ann, id) = anns_weekend()
+    event_id = publish(ann, id, cruise())
+    ann.send(Server.guests.remove(id, Seen.of(small_plan().guests[0])))
+    again = ann.send(Server.guests.add(id, Contact { name: "Nora B", email: "nora@example.com" }))
+    expect save_event(ann, id, event_id, uncovered([bo, again])) fails e and e.code == "would_tell"
+    expect titles(joined("nora"), id).is_empty()
+  })
+}

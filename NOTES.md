@@ -22,6 +22,9 @@
   the name, address and travel times of a place that they haven't been told of.
 - No guest sees a draft, or an event that they aren't going to. Every other event is on their
   itinerary once, as its cover or as it really is.
+- Once a guest has been a reader of a published event, it's **kept from** that guest, and from each
+  address that they have then or later. For each, that lasts until they're given the real event,
+  whatever becomes of the cover or the guest, and through any spell as a draft.
 - An edit can't move a guest from a published cover story to the real event. To tell just that guest,
   the planner has to take two steps, as by making the event a draft first.
 - Reveal opens one surprise, and changes nothing else. No edit reveals one.
@@ -74,3 +77,9 @@
   the home screen of anyone whose address she lists. She can print an itinerary for anyone.
 - One person can plan 20 weekends. Each can have 250 guests, 30 places and 100 events, and an event
   can have 6 covers.
+- A weekend remembers up to 500 addresses that its events are kept from, and refuses a save that would
+  need more. Each counts once, and stops counting when no event is kept from it.
+- A reveal gives an event to those who are going, at the addresses that they have then. It's still
+  kept from anyone else, in case it's hidden again. A deleted event is kept from nobody.
+- In a weekend that was saved before plans remembered this, an event starts out kept from those who
+  are reading its published covers.

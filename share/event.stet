@@ -49,6 +49,19 @@ spec fn Details.has_stories_of(self, other: Details, but: GuestId) -> Bool {
   }
 }
 
+// Whether this guest's itinerary has the real event.
+pub fn Event.is_given_to(self, id: GuestId) -> Bool {
+  match @stage {
+    :draft => false
+    :published => @details.guests.has(id)
+    :revealed => @details.guests.has(id) or @details.covers.any(it => it.readers.has(id))
+  }
+}
+
+pub fn Event.shows_cover_to(self, id: GuestId) -> Bool {
+  @stage is :published and @details.covers.any(it => it.readers.has(id))
+}
+
 // The covers that are still meant to be believed.
 pub fn Event.standing_covers(self) -> List<Cover> {
   if @stage is :revealed { [] } else { @details.covers }

@@ -15,6 +15,10 @@ pub data Guest { key id: GuestId, contact: Contact }
 // that could have separate accounts are never taken for one.
 pub fn email_key(address: Str) -> Text { address.trim().lower_ascii() }
 
+pub fn Guest.address(self) -> Text? {
+  if @contact.email.is_blank() { none } else { email_key(@contact.email) }
+}
+
 pub fn Guest.has_email(self, address: Str) -> Bool {
   // Two addresses only match if they differ in nothing but case and the spaces around them.
   claim if result { @contact.email.trim().equals_no_case_ascii(address.trim()) }

@@ -1,9 +1,11 @@
 // Everything that a planner has entered for one weekend. Only she is ever sent one of these.
 import json { Json }
 import time
+import server/store
 import ./atlas { Atlas, PlaceId }
 import ./event { Event }
 import ./guest { Guest, GuestId }
+import ./kept { Kept }
 
 // A form shows the message that follows each `where`.
 pub type Name = Text
@@ -17,9 +19,33 @@ pub data Plan {
   guests: List<Guest> = [],
   events: List<Event> = [],
   last_id: Int = 0,
+  kept: Kept = Kept {},
 }
 
 pub Plan is Json
+
+pub Plan is store.Row {
+  version = 2
+
+  fn upgrade(take old: PlanV1) -> Plan { old.upgraded() }
+}
+
+// A plan as it was first saved, which didn't remember whom its events are kept from.
+data PlanV1 {
+  heading: Heading,
+  atlas: Atlas = Atlas {},
+  guests: List<Guest> = [],
+  events: List<Event> = [],
+  last_id: Int = 0,
+}
+
+pub PlanV1 is store.Row
+
+fn PlanV1.upgraded(self) -> Plan {
+  PlanV1 { heading, atlas, guests, events, last_id } = self
+  plan = Plan { heading, atlas, guests, events, last_id }
+  Plan { ..plan, kept: kept.after_save(plan) }
+}
 
 // Ids count up, so they're never sent to a guest, who could count the gaps.
 pub fn Plan.new_id(edit self) -> Int {

@@ -8,6 +8,7 @@ import ../share/cover { Cover }
 import ../share/event { Details, Event, EventId, Stage }
 import ../share/guest { Contact, Guest }
 import ../share/hours { Hours }
+import ../share/kept
 import ../share/listing { Listing, Things }
 import ../share/plan { Plan }
 import ./account { joined }
@@ -68,6 +69,7 @@ pub fn plan_with(all_details: [Details]) -> Plan {
     plan.events.push(Event { id: 10 + i, details, stage: :published })
   }
 
+  plan.kept = kept.after_save(plan)
   plan
 }
 

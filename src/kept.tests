@@ -5,7 +5,7 @@ import ../share/event { Details, EventId }
 import ../share/guest { Contact, GuestId }
 import ./account { joined }
 import ./events
-import ./fixtures { anns_weekend, bo, cruise, nora, publish, saved_event, small_plan }
+import ./fixtures { anns_weekend, bo, cruise, move_to, nora, publish, sam, saved_event, small_plan }
 import ./guests
 import ./itineraries
 import ./main { play }
@@ -57,5 +57,32 @@ test "a reader who's removed and added again can't just be added to the surprise
     again = ann.send(Server.guests.add(id, Contact { name: "Nora B", email: "nora@example.com" }))
     expect save_event(ann, id, event_id, uncovered([bo, again])) fails e and e.code == "would_tell"
     expect titles(joined("nora"), id).is_empty()
+  })
+}
+
+test "a weekend remembers 500 addresses, however many events are kept from each" {
+  set_time_limit(2m)
+  play(() => {
+    (ann, id) = anns_weekend()
+    both = [publish(ann, id, cruise()), publish(ann, id, cruise())]
+    for n in 2..=500 { save_address(ann, id, nora, "nora{n}@example.com") }
+    expect save_address(ann, id, nora, "nora501@example.com") fails e
+      and e.message.contains("up to 500 ")
+    var for_two = cruise()
+    for_two.covers[0].readers.push(sam)
+    expect save_event(ann, id, both[0], for_two) fails e and e.message.contains("up to 500 ")
+    draft = ann.send(Server.events.add(id, for_two))
+    expect move_to(ann, id, draft, :published) fails e and e.message.contains("up to 500 ")
+
+    // None of these needs another.
+    save_address(ann, id, nora, "NORA2@example.com")
+    save_address(ann, id, bo, "bo2@example.com")
+    move_to(ann, id, both[0], :revealed)
+
+    for it in both {
+      ann.send(Server.events.delete(id, Seen.of(saved_event(ann, id, it))))
+    }
+
+    move_to(ann, id, draft, :published)
   })
 }

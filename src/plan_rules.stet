@@ -55,11 +55,12 @@ pub spec fn lets_no_reader_in(before: Plan, after: Plan) -> Bool {
   }
 }
 
-// If a change reveals an event, that one was published, and nothing else in the plan has changed.
+// If a change reveals an event, that one was published, and nothing else in the plan has changed
+// but whom its events are kept from.
 pub fn reveals_one_at_most(before: Plan, after: Plan) -> Bool {
   at = after.events.find_where(it => it.stage is :revealed and not is_revealed(before, it.id))
     else return true
-  var undone = copy after
+  var undone = Plan { ..after, kept: before.kept }
   undone.events[at].stage = :published
   undone == before
 }

@@ -4,6 +4,7 @@ import time
 import server/backend { Tx, User }
 import server/private_rows { Private }
 import ../share/cover
+import ../share/kept
 import ../share/plan { Heading, Plan }
 import ./access
 import ./plan_rules
@@ -11,6 +12,7 @@ import ./sample
 import ./state { State }
 
 const max_weekends = 20
+const max_kept_addresses = 500
 
 pub data Weekend { key id: Text, heading: Heading }
 
@@ -84,11 +86,19 @@ export mutation delete(user: User, edit db: State, seen: Seen<Weekend>) {
 
 // Every mutation saves its plan with this.
 pub fn save(edit db: State, user: User, id: Str, plan: Plan) {
-  claim succeeds == plan_rules.covers_work(plan)
-  claim if succeeds { identical(db.saved_plan(id), some(plan)) }
+  spec saved = Plan { ..plan, kept: kept.after_save(plan) }
+  claim succeeds == (plan_rules.covers_work(plan) and saved.kept.addresses.size <= 500)
+  claim if succeeds { identical(db.saved_plan(id), some(saved)) }
 
   if not plan_rules.covers_work(plan) { fail calls.invalid(explain_covers(plan)) }
-  db.plans.put(id, Private(user.id, plan))
+  remembered = kept.after_save(plan)
+  if remembered.addresses.size > max_kept_addresses {
+    fail calls.invalid(
+      "A weekend can keep its surprises from up to {max_kept_addresses} email addresses, counting old ones."
+    )
+  }
+
+  db.plans.put(id, Private(user.id, Plan { ..plan, kept: remembered }))
 }
 
 fn explain_covers(plan: Plan) -> Text {

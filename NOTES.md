@@ -25,8 +25,9 @@
 - Once a guest has been a reader of a published event, it's **kept from** that guest, and from each
   address that they have then or later. For each, that lasts until they're given the real event,
   whatever becomes of the cover or the guest, and through any spell as a draft.
-- An edit can't move a guest from a published cover story to the real event. To tell just that guest,
-  the planner has to take two steps, as by making the event a draft first.
+- No series of saves gives an unrevealed event to a guest or address that it's kept from, unless the
+  planner agreed to tell that guest that event. She agrees to the address that they have then, so
+  she's asked again if that has changed since.
 - Reveal opens one surprise, and changes nothing else. No edit reveals one.
 
 ### Cover stories

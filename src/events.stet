@@ -2,6 +2,7 @@
 import calls { Edit, Seen }
 import server/backend { User }
 import ../share/event { Details, Event, EventId, Stage }
+import ../share/kept { Telling }
 import ../share/plan { Plan }
 import ./access
 import ./plan_rules
@@ -30,6 +31,7 @@ export mutation update(
   id: Text,
   event_id: EventId,
   change: Edit<Details>,
+  agreed: List<Telling> = [],
 ) -> Details {
   // It saves what was typed, and leaves the event's stage and the rest of the plan alone.
   claim if succeeds {
@@ -48,14 +50,19 @@ export mutation update(
   details = change.over(plan.events[at].details)
   check_details(plan, details)
   check_can_hide(plan.events[at], details)
-  before = copy plan
   plan.events[at].details = details
-  check_is_unspoiled(before, plan)
-  weekends.save(edit db, user, id, plan)
+  weekends.save(edit db, user, id, plan, agreed)
   details
 }
 
-export mutation set_stage(user: User, edit db: State, id: Text, seen: Seen<Event>, stage: Stage) {
+export mutation set_stage(
+  user: User,
+  edit db: State,
+  id: Text,
+  seen: Seen<Event>,
+  stage: Stage,
+  agreed: List<Telling> = [],
+) {
   // It moves the very event that the planner was looking at, and changes nothing else in the plan.
   claim if succeeds {
     (old db).saved_plan(id) is some(was)
@@ -84,7 +91,7 @@ export mutation set_stage(user: User, edit db: State, id: Text, seen: Seen<Event
   seen.check_unchanged(plan.events[at])
   if stage is :revealed { check_can_reveal(plan.events[at]) }
   plan.events[at].stage = stage
-  weekends.save(edit db, user, id, plan)
+  weekends.save(edit db, user, id, plan, agreed)
 }
 
 export mutation delete(user: User, edit db: State, id: Text, seen: Seen<Event>) {
@@ -118,13 +125,6 @@ fn check_details(plan: Plan, details: Details) {
       fail calls.invalid("{guest.contact.name} is listed twice, and can only be told one story.")
     }
   }
-}
-
-fn check_is_unspoiled(before: Plan, after: Plan) {
-  spoiled = plan_rules.spoiled_for(before, after)
-  if spoiled.is_empty() { return }
-  advice = "If you mean to tell them, take the event back to draft first."
-  fail calls.invalid("That would spoil the surprise for {after.names(spoiled)}. {advice}")
 }
 
 fn check_can_reveal(event: Event) {

@@ -3,6 +3,7 @@ import calls { Edit, Seen }
 import unicode
 import server/backend { User }
 import ../share/guest { Contact, Guest, GuestId }
+import ../share/kept { Telling }
 import ../share/plan { Plan }
 import ./access
 import ./state { State }
@@ -29,13 +30,14 @@ export mutation update(
   id: Text,
   guest_id: GuestId,
   change: Edit<Contact>,
+  agreed: List<Telling> = [],
 ) -> Contact {
   var plan = access.own_plan(db, user, id)
   at = position(plan, guest_id)
   guest = Guest { id: guest_id, contact: change.over(plan.guests[at].contact) }
   check_is_distinct(plan, guest)
   plan.guests[at] = guest
-  weekends.save(edit db, user, id, plan)
+  weekends.save(edit db, user, id, plan, agreed)
   guest.contact
 }
 

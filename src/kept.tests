@@ -1,8 +1,10 @@
 // A surprise is only given to someone that it's kept from once the planner has agreed to that.
 import calls { Edit, Seen }
+import tasks
 import server/scenarios { TestClient }
 import ../share/event { Details, EventId }
 import ../share/guest { Contact, GuestId }
+import ../share/kept { Telling }
 import ./account { joined }
 import ./events
 import ./fixtures { anns_weekend, bo, cruise, move_to, nora, publish, sam, saved_event, small_plan }
@@ -13,9 +15,15 @@ import ./weekends
 
 with scenarios
 
-fn save_event(planner: TestClient, id: Str, event_id: EventId, details: Details) {
+fn save_event(
+  planner: TestClient,
+  id: Str,
+  event_id: EventId,
+  details: Details,
+  agreed: List<Telling> = [],
+) {
   change = Edit.of(saved_event(planner, id, event_id).details, details)
-  _ = planner.send(Server.events.update(id, event_id, change))
+  _ = planner.send(Server.events.update(id, event_id, change, agreed))
 }
 
 fn save_address(planner: TestClient, id: Str, guest_id: GuestId, email: Str) {
@@ -84,5 +92,44 @@ test "a weekend remembers 500 addresses, however many events are kept from each"
     }
 
     move_to(ann, id, draft, :published)
+  })
+}
+
+test "agreement counts for just its own guest, event and address" {
+  play(() => {
+    (ann, id) = anns_weekend()
+    (event_id, other) = (publish(ann, id, cruise()), publish(ann, id, cruise()))
+    hers = Telling { event: event_id, guest: nora, address: "nora@example.com" }
+    wrong = [Telling { ..hers, event: other }, Telling { ..hers, guest: sam }]
+    expect save_event(ann, id, event_id, uncovered([nora]), wrong) fails e
+      and e.code == "would_tell"
+    save_address(ann, id, nora, "new@example.com")
+    expect save_event(ann, id, event_id, uncovered([nora]), [hers]) fails e
+      and e.code == "would_tell"
+    save_event(ann, id, event_id, uncovered([nora]), [
+      Telling { ..hers, address: "new@example.com" },
+    ])
+
+    // She knows, but whoever reads her old address doesn't.
+    expect save_address(ann, id, nora, "nora@example.com") fails e and e.code == "would_tell"
+  })
+}
+
+test "of two changes at once that would spoil a surprise between them, just one is saved" {
+  play(() => {
+    (ann, id) = anns_weekend()
+    event_id = publish(ann, id, cruise())
+    save_address(ann, id, nora, "")
+    (his, with_sam) = (small_plan().guests[1].contact, Details { ..cruise(), guests: [bo, sam] })
+    simulate(only: [], () => {
+      replies = tasks.map_index(2, i => if i == 0 {
+        ann.post_call(Server.events.update(id, event_id, Edit.of(cruise(), with_sam)))
+      } else {
+        hers = Contact { ..his, email: "nora@example.com" }
+        ann.post_call(Server.guests.update(id, sam, Edit.of(his, hers)))
+      })
+
+      expect replies.map(reply => reply.status()).sorted() == [200, 400]
+    })
   })
 }

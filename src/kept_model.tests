@@ -5,8 +5,9 @@ import sim
 import server/scenarios { TestClient }
 import ../share/event { Details, EventId, Stage }
 import ../share/guest { Contact, Guest, GuestId }
+import ../share/kept { Telling }
 import ./events
-import ./fixtures { anns_weekend, cruise, move_to, publish, small_plan }
+import ./fixtures { anns_weekend, cruise, publish, saved_event, small_plan }
 import ./guests
 import ./itineraries
 import ./main { play }
@@ -73,14 +74,16 @@ table title_for(stage: Stage, seat: Seat) -> Text? {
 }
 
 // Catches up with a save, and returns whom it gave an unrevealed event that was kept from them.
-fn Model.catch_up(edit self) -> List<(EventId, Person)> {
-  var told = List<(EventId, Person)>()
+fn Model.catch_up(edit self) -> List<Telling> {
+  var told = List<Telling>()
   for party in copy @parties {
     for person in Person.all {
       title = title_for(party.stage, party.seats[Int(person)])
       pairs = @names(person).map(whom => (party.id, whom))
       if title == "Cruise" and party.stage is :published and pairs.any(it => @kept.has(it)) {
-        told.push((party.id, person))
+        account = @mailboxes[Int(person)].account
+        address: Text? = if account.is_empty() { none } else { "{account}@example.com" }
+        told.push(Telling { event: party.id, guest: @ids[Int(person)], address })
       }
 
       is_kept = title == "Drinks" or @kept.has((party.id, :guest(@ids[Int(person)])))
@@ -133,16 +136,19 @@ fn Model.details(self, outing: Outing) -> Details {
   details
 }
 
-fn send(ann: TestClient, id: Str, step: Step, was: Model, now: Model) {
+fn send(ann: TestClient, id: Str, step: Step, was: Model, now: Model, agreed: List<Telling>) {
   match step {
     :seat(outing, _, _) => {
       change = Edit.of(was.details(outing), now.details(outing))
-      _ = ann.send(Server.events.update(id, now.parties[Int(outing)].id, change))
+      _ = ann.send(Server.events.update(id, now.parties[Int(outing)].id, change, agreed))
     }
-    :move(outing, stage) => move_to(ann, id, now.parties[Int(outing)].id, stage)
+    :move(outing, stage) => {
+      seen = Seen.of(saved_event(ann, id, now.parties[Int(outing)].id))
+      ann.send(Server.events.set_stage(id, seen, stage, agreed))
+    }
     :readdress(person, _) => {
       change = Edit.of(was.guest(person).contact, now.guest(person).contact)
-      _ = ann.send(Server.guests.update(id, now.guest(person).id, change))
+      _ = ann.send(Server.guests.update(id, now.guest(person).id, change, agreed))
     }
     :remove_and_add(person) => {
       ann.send(Server.guests.remove(id, Seen.of(was.guest(person))))
@@ -151,7 +157,7 @@ fn send(ann: TestClient, id: Str, step: Step, was: Model, now: Model) {
   }
 }
 
-test "in any series of saves, just those that would spoil a surprise are refused" (_run: u8)
+test "in any series of saves, just those that would spoil a surprise need agreement" (_run: u8)
     with scenarios {
   set_time_limit(2m)
   play(() => {
@@ -170,14 +176,15 @@ test "in any series of saves, just those that would spoil a surprise are refused
     for _ in 0..300 {
       step = draw_step()
       var next = model.after(step) else continue
-      if not next.catch_up().is_empty() {
-        before = ann.send(Server.weekends.get(id))
-        expect send(ann, id, step, model, next) fails e and e.message.contains("would spoil")
+      told = next.catch_up()
+      for unasked in told {
+        (before, rest) = (ann.send(Server.weekends.get(id)), told.filter(it => it != unasked))
+        expect send(ann, id, step, model, next, rest) fails e and e.message.contains("would spoil")
         expect ann.send(Server.weekends.get(id)) == before
-        continue
       }
 
-      send(ann, id, step, model, next)
+      if not told.is_empty() and sim.one_of([true, false]) { continue }  // She cancels.
+      send(ann, id, step, model, next, told)
       model = next
     }
 

@@ -18,6 +18,7 @@ import ./privacy  // so that its claims are proved
 import ./routes
 import ./secrecy  // so that its claims are proved
 import ./state { database }
+import ./weekends
 
 // Nothing else can look inside a saved plan.
 claim never uses private_rows.read_as except [
@@ -26,6 +27,9 @@ claim never uses private_rows.read_as except [
   state.State.rules,
   state.State.invariants,
 ]
+
+// Nothing else can save a plan, so no mutation can tell a guest without the planner's agreement.
+claim never uses private_rows.Private.new except [weekends.save]
 
 fn main() {
   system.private_file_modes()  // so that this machine's other users can't read what it saves

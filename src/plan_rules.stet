@@ -3,6 +3,7 @@ import ../share/atlas { Atlas }
 import ../share/cover
 import ../share/event { Details, Event, EventId }
 import ../share/guest { GuestId, email_key }
+import ../share/kept
 import ../share/plan { Plan }
 
 pub fn covers_work(plan: Plan) -> Bool {
@@ -19,41 +20,8 @@ fn is_covered(map: Atlas, event: Event) -> Bool {
   event.standing_covers().all(it => cover.works(map, it.story, event.details.real))
 }
 
-// The guests who were reading a cover story, and would now read the real event with no reveal.
-pub fn spoiled_for(before: Plan, after: Plan) -> List<GuestId> {
-  claim if result.is_empty() {
-    every was in before.events {
-      if after.events.first_where(it => it.id == was.id) is some(now)
-          and was.stage is :published
-          and now.stage is :published {
-        every guest in now.details.guests { was.details.story_for(guest) is none }
-      }
-    }
-  }
-
-  var spoiled = List<GuestId>()
-  for was in before.events {
-    now = after.events.first_where(it => it.id == was.id) else continue
-    if was.stage is :published and now.stage is :published {
-      spoiled.append(was.details.readers().filter(reader => now.details.guests.has(reader)))
-    }
-  }
-
-  spoiled
-}
-
-// Nobody who's newly told the truth about an unrevealed event was reading its cover. Unlike
-// `spoiled_for`, this doesn't take a consistent plan for granted, so it can be proved of any rows.
-pub spec fn lets_no_reader_in(before: Plan, after: Plan) -> Bool {
-  every now in after.events {
-    now.stage is not :published or every guest in now.details.guests {
-      (any was in before.events { was.id == now.id and was.details.guests.has(guest) })
-        or every was in before.events {
-          was.id != now.id or was.stage is not :published or was.details.story_for(guest) is none
-        }
-    }
-  }
-}
+// Its events are kept from their readers, and from nobody who has been given them.
+pub fn remembers_readers(plan: Plan) -> Bool { plan.kept == kept.after_save(plan) }
 
 // If a change reveals an event, that one was published, and nothing else in the plan has changed
 // but whom its events are kept from.

@@ -69,7 +69,7 @@ test "an edit can't let a reader in on a published surprise" {
     event_id = publish(ann, id, cruise())
     uncovered = Details { ..cruise(), guests: [bo, nora], covers: [] }
     expect ann.send(Server.events.update(id, event_id, Edit.of(cruise(), uncovered))) fails e
-      and e.message.contains("spoil the surprise for Nora")
+      and e.message == "That would spoil a surprise. Nora (Nora@example.com) would see “Cruise”."
     expect ann.send(Server.events.add(id, Details { ..cruise(), guests: [nora] })) fails e
       and e.message.contains("Nora is listed twice")
 

@@ -108,22 +108,6 @@ pub State is saved_state.Stored {
       only_own_ticks,
     )
 
-    nothing_spoiled = plans.all_changes(before.plans, (_, old_row, new_row) => {
-      (some(was), some(now)) = (old_row, new_row) else return true
-      reader = private_rows.read_as(was.owner)
-      (some(old_plan), some(new_plan)) = (was.read(reader), now.read(reader)) else return false
-      plan_rules.spoiled_for(old_plan, new_plan).is_empty()
-    })
-
-    tx.guard_rule("an edit can't move a guest from a cover to the real event", nothing_spoiled)
-    if not tx.skips_proof {
-      proved require every id: Text {
-        if before.saved_plan(id) is some(was) and after.saved_plan(id) is some(now) {
-          plan_rules.lets_no_reader_in(was, now)
-        }
-      }
-    }
-
     one_reveal = plans.all_changes(before.plans, (_, old_row, new_row) => {
       (some(was), some(now)) = (old_row, new_row) else return true
       reader = private_rows.read_as(was.owner)
@@ -145,6 +129,17 @@ pub State is saved_state.Stored {
 
     kept_covers = checks.keeps_rule("every cover story works", covers_work)
     proved require kept_covers
+
+    remembers_readers = after.plans.all_changes(before.plans, (_, _, row) => {
+      stored = row else return true
+      stored.read(private_rows.read_as(stored.owner)) is some(plan)
+        and plan_rules.remembers_readers(plan)
+    })
+
+    checks.guard_rule(
+      "an event is kept from its readers, and not from its guests",
+      remembers_readers,
+    )
 
     no_ticks_left = after.plans.all_changes(
       before.plans,

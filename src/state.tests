@@ -1,6 +1,7 @@
 // These tests break each rule in `State.rules` on purpose. The mutations never do, so nothing else
 // would notice if a rule were weakened or removed.
 import ../share/event { Details }
+import ../share/kept { Kept }
 import ./fixtures { bo, cruise, inn, nora, pier, plan_with }
 
 fn anns_plan() -> Plan { plan_with([cruise()]) }
@@ -55,15 +56,21 @@ test "every cover story works" {
   expect not may_save(slower)
 }
 
-test "an edit can't move a guest from a cover to the real event" {
-  expect may_save(plan_with([Details { ..cruise(), covers: [] }]))
-  expect not may_save(plan_with([Details { ..cruise(), guests: [nora], covers: [] }]))
+test "an event is kept from its readers, and not from its guests" {
+  var edited = anns_plan()
+  edited.events[0].details.covers = []
+  expect may_save(edited)
+  edited.events[0].details.guests = [nora]
+  expect not may_save(edited)
+  expect not may_save(Plan { ..anns_plan(), kept: Kept {} })
 }
 
 test "a reveal opens one surprise, and does nothing else" {
   var revealed = anns_plan(), both = plan_with([cruise(), cruise()])
   revealed.events[0].stage = :revealed
   for edit event in both.events { event.stage = :revealed }
+  revealed.kept = Kept {}
+  both.kept = Kept {}
   expect may_save(revealed) and not may_save(both)
   revealed.events[0].details.real.title = "Voyage"
   expect not may_save(revealed)
@@ -81,6 +88,7 @@ test "no two guests, events or places have the same id" {
   var guests = anns_plan(), events = anns_plan(), places = anns_plan()
   guests.guests[1].id = bo
   events.events.push(anns_plan().events[0])
+  events.kept = kept.after_save(events)
   places.atlas.places[1].id = pier
   expect not may_save(guests) and not may_save(events) and not may_save(places)
 }

@@ -4,7 +4,7 @@ import time
 import server/backend { Tx, User }
 import server/private_rows { Private }
 import ../share/cover
-import ../share/kept
+import ../share/kept { Telling }
 import ../share/plan { Heading, Plan }
 import ./access
 import ./plan_rules
@@ -84,10 +84,13 @@ export mutation delete(user: User, edit db: State, seen: Seen<Weekend>) {
   for key in db.packed.all().under(id).keys() { db.packed.remove(key) }
 }
 
-// Every mutation saves its plan with this.
-pub fn save(edit db: State, user: User, id: Str, plan: Plan) {
+// Every mutation saves its plan with this. `agreed` is whom the planner has agreed to tell what.
+pub fn save(edit db: State, user: User, id: Str, plan: Plan, agreed: [Telling] = []) {
   spec saved = Plan { ..plan, kept: kept.after_save(plan) }
-  claim succeeds == (plan_rules.covers_work(plan) and saved.kept.addresses.size <= 500)
+  claim succeeds
+    == (plan_rules.covers_work(plan)
+      and saved.kept.addresses.size <= 500
+      and every it in kept.tellings(plan) { agreed.has(it) })
   claim if succeeds { identical(db.saved_plan(id), some(saved)) }
 
   if not plan_rules.covers_work(plan) { fail calls.invalid(explain_covers(plan)) }
@@ -96,6 +99,12 @@ pub fn save(edit db: State, user: User, id: Str, plan: Plan) {
     fail calls.invalid(
       "A weekend can keep its surprises from up to {max_kept_addresses} email addresses, counting old ones."
     )
+  }
+
+  unasked = kept.tellings(plan).filter(it => not agreed.has(it))
+  if not unasked.is_empty() {
+    fail calls.invalid("That would spoil a surprise. {kept.describe(plan, unasked)}")
+      .with_code(kept.would_tell)
   }
 
   db.plans.put(id, Private(user.id, Plan { ..plan, kept: remembered }))

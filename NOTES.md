@@ -53,6 +53,9 @@
 - An event can have several covers, each with its own readers. One Reveal ends them all.
 - Only a published surprise can be revealed, and never by the clock. It can be hidden again, or taken
   back to draft, if its covers still work, and it can't be given new readers until it is.
+- Before an edit, a Publish or a change of address gives an unrevealed event to someone that it's kept
+  from, the planner is asked about each guest and event. "Tell them" saves it. "Cancel" saves
+  nothing, and keeps what she typed. Neither a reveal nor saving a draft asks this.
 - Guests aren't told who else is going to an event, since a cover would need a made-up list. Those
   who are in on a surprise are told whom it's kept from, and what each is expecting.
 - On a reader's real day, a surprise runs from the start of the cover, at its place, to the end of

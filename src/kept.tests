@@ -1,7 +1,8 @@
 // A surprise is only given to someone that it's kept from once the planner has agreed to that.
 import calls { Edit, Seen }
 import tasks
-import server/scenarios { TestClient }
+import test_tabs { BrowserTab, css, role }
+import server/scenarios { TestClient, kill, start, wait }
 import ../share/event { Details, EventId }
 import ../share/guest { Contact, GuestId }
 import ../share/kept { Telling }
@@ -131,5 +132,151 @@ test "of two changes at once that would spoil a surprise between them, just one 
 
       expect replies.map(reply => reply.status()).sorted() == [200, 400]
     })
+  })
+}
+
+// ## The planner's screens
+
+fn pick(tab: BrowserTab, name: Str) {
+  tab.type("Guests who are told this", name)
+  tab.click(role(:option, name))
+}
+
+fn question(tab: BrowserTab) -> List<Text> { tab.texts(css("[role=alertdialog] p")) }
+
+fn cancel(tab: BrowserTab) { tab.click(css("[role=alertdialog] button", text: "Cancel")) }
+
+const about_nora = "Nora (Nora@example.com) would see “Cruise”."
+
+test "an edit asks before it tells a guest, and Cancel keeps what she typed" with test_tabs {
+  play(() => {
+    ((ann, id), bride) = (anns_weekend(), joined("nora"))
+    tab = ann.open_tab("/plan/{id}/events/{publish(ann, id, cruise())}")
+    for control in ["Remove Cover 1", "Save", "Edit Cruise"] { tab.click(control) }
+    pick(tab, "Nora")
+    tab.click("Save")
+    expect question(tab) == [about_nora]
+    cancel(tab)
+    expect titles(bride, id).is_empty() and tab.has_text(css(".truth"), "Nora")
+    expect tab.count(css(".form-error")) == 0
+
+    tab.click("Save")
+    tab.set_network(each(:ok, :lost_reply(1)))
+    tab.click("Tell them")
+    wait(45s)
+    expect titles(bride, id) == ["Cruise"]
+    tab.click("Edit Cruise")
+    tab.type("Event name", "Voyage")
+    tab.click("Save")
+    expect question(tab).is_empty() and titles(bride, id) == ["Voyage"]
+  })
+}
+
+test "publishing asks about a reader from before a spell as a draft, and a restart" with test_tabs {
+  play(() => {
+    (ann, id) = anns_weekend()
+    event_id = publish(ann, id, cruise())
+    move_to(ann, id, event_id, :draft)
+    save_event(ann, id, event_id, uncovered([bo, nora]))
+    kill()
+    start([])
+    tab = ann.open_tab("/plan/{id}")
+    tab.click("Publish Cruise")
+    expect question(tab) == [about_nora]
+    cancel(tab)
+    expect saved_event(ann, id, event_id).stage is :draft
+    for control in ["Publish Cruise", "Tell them"] { tab.click(control) }
+    expect titles(joined("nora"), id) == ["Cruise"]
+  })
+}
+
+test "an event that has only ever been a draft is kept from nobody" with test_tabs {
+  play(() => {
+    (ann, id) = anns_weekend()
+    save_event(ann, id, ann.send(Server.events.add(id, cruise())), uncovered([bo, nora]))
+    ann.open_tab("/plan/{id}").click("Publish Cruise")
+    expect titles(joined("nora"), id) == ["Cruise"]
+  })
+}
+
+test "changing an address asks about each event that's kept from it" with test_tabs {
+  play(() => {
+    ((ann, id), bride) = (anns_weekend(), joined("nora"))
+    var fireworks = cruise()
+    fireworks.real.title = "Fireworks"
+    _ = (publish(ann, id, cruise()), publish(ann, id, fireworks))
+    tab = ann.open_tab("/plan/{id}/guests")
+    for (name, email) in [("Nora", ""), ("Bo", "bo2@example.com"), ("Bo", "NORA@example.com")] {
+      tab.click("Edit {name}")
+      tab.type("Guest's email", email)
+      tab.click("Save")
+    }
+
+    expect question(tab)
+      == ["Bo (NORA@example.com) would see “Cruise”. Bo (NORA@example.com) would see “Fireworks”."]
+    cancel(tab)
+    expect tab.value("Guest's email") == "NORA@example.com"
+    expect titles(bride, id) fails e and e.kind is :not_found
+    for control in ["Save", "Tell them"] { tab.click(control) }
+    expect titles(bride, id) == ["Cruise", "Fireworks"] and tab.count(css("dialog")) == 0
+  })
+}
+
+test "a screen that's out of date asks too" with test_tabs {
+  play(() => {
+    (ann, id) = anns_weekend()
+    event_id = publish(ann, id, cruise())
+    tab = ann.open_tab("/plan/{id}/events/{event_id}")
+    pick(tab, "Sam")
+    tab.set_network(:offline)
+    tab.click("Save")
+    for email in ["new@example.com", ""] { save_address(ann, id, nora, email) }
+    save_address(ann, id, sam, "nora@example.com")
+    tab.set_network(:ok)
+    wait(10s)
+    expect question(tab) == ["Sam (nora@example.com) would see “Cruise”."]
+
+    // By the time that she answers, the question is out of date as well.
+    save_address(ann, id, sam, "new@example.com")
+    tab.click("Tell them")
+    latest = "Sam (new@example.com) would see “Cruise”."
+    expect tab.has_text(css(".form-error"), latest)
+    expect saved_event(ann, id, event_id).details == cruise()
+    tab.click("Save")
+    expect question(tab) == [latest]
+  })
+}
+
+test "telling Sam leaves Nora's screens as they were, and is no leave to tell her" with test_tabs {
+  play(() => {
+    ((ann, id), bride) = (anns_weekend(), joined("nora"))
+    save_address(ann, id, sam, "")
+    var for_two = cruise()
+    for_two.covers[0].readers.push(sam)
+    event_id = publish(ann, id, for_two)
+    hers = [bride.open_tab("/weekend/{id}"), bride.open_tab("/")]
+    (screens, plan) = (hers.map(it => it.screen()), ann.send(Server.weekends.get(id)))
+    his = Telling { event: event_id, guest: sam, address: none }
+    expect save_event(ann, id, event_id, uncovered([bo, nora, sam]), [his]) fails e
+      and e.message.ends_with(about_nora)
+    expect ann.send(Server.weekends.get(id)) == plan
+
+    tab = ann.open_tab("/plan/{id}/events/{event_id}")
+    tab.press_in("Cover 1 is told to", "backspace")  // This takes off the last reader.
+    pick(tab, "Sam")
+    tab.click("Save")
+    expect question(tab) == ["Sam would see “Cruise”."]
+    always(
+      () => hers.map(it => it.screen()) == screens,
+      () => {
+        tab.click("Tell them")
+        wait(10s)
+      },
+    )
+
+    for it in hers { it.reload() }
+    expect hers.map(it => it.screen()) == screens
+    tab.visit("/plan/{id}/guests/{sam}")
+    expect tab.texts(css(".slot h3")) == ["Cruise"]
   })
 }

@@ -11,6 +11,7 @@ import ../../src/events
 import ./agenda { Fact, Slot, ThingsToBring }
 import ./cover_fields { handover }
 import ./problem_list { ProblemList, problems_if_saved, whose }
+import ./telling { save_or_ask }
 
 pub view EventCard(id: Text, plan: Plan, planned: Event, found: List<Problem>) {
   live real = planned.details.real
@@ -62,7 +63,13 @@ view EventButtons(id: Text, plan: Plan, planned: Event) {
       }
     }
 
-    await Server.events.set_stage(id, @decision.seen, :published)
+    _ = await save_or_ask(
+      id,
+      agreed => await Server.events.set_stage(id, @decision.seen, :published, agreed),
+      (edit latest) => for edit it in latest.events {
+        if it.id == planned.id { it.stage = :published }
+      },
+    )
   }
 
   fn delete() {

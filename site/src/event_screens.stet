@@ -1,6 +1,8 @@
 // The screens that add an event and edit one.
+import calls { Edit }
 import drafts
 import editing { Draft }
+import form_state
 import router
 import ../../share/event { Details, Event, EventId }
 import ../../share/plan { Plan }
@@ -8,6 +10,7 @@ import ../../src/events
 import ../../src/weekends
 import ./event_form { EventFields }
 import ./planner_layout { PlannerLayout }
+import ./telling { save_or_ask }
 
 view NewEventScreen(id: Text) at "/plan/{id}/new-event" in PlannerLayout {
   live plan = await Server.weekends.get(id)
@@ -62,6 +65,18 @@ view EditEventScreen(
 view EventEditor(id: Text, plan: Plan, saved: Event) {
   var draft = Draft.of(saved.details)
 
+  fn save(change: Edit<Details>) {
+    is_saved = await save_or_ask(
+      id,
+      agreed => _ = await Server.events.update(id, saved.id, change, agreed),
+      (edit latest) => for edit it in latest.events {
+        if it.id == saved.id { it.details = form_state.typed(change) }
+      },
+    )
+
+    if is_saved { router.push("/plan/{id}") }
+  }
+
   <hgroup>
     <h1>{saved.details.real.title}</h1>
     <p>
@@ -72,15 +87,7 @@ view EventEditor(id: Text, plan: Plan, saved: Event) {
       }
     </p>
   </hgroup>
-  <form
-    class="event-form"
-    edits={edit @draft}
-    key={saved.id}
-    on.submit={
-      await Server.events.update(id, saved.id, form)
-      router.push("/plan/{id}")
-    }
-  >
+  <form class="event-form" edits={edit @draft} key={saved.id} on.submit={await save(form)}>
     <drafts.Autosave name="an event"/>
     <EventFields id={id} plan={plan} saved={copy saved} details={edit @draft}/>
     <footer>

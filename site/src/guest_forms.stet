@@ -1,11 +1,13 @@
 // Adding, editing and removing a guest.
-import calls
+import calls { Edit }
 import editing { Draft }
+import form_state
 import icons { Icon }
 import widgets/dialog
-import ../../share/guest { Guest }
+import ../../share/guest { Contact, Guest }
 import ../../src/guests
 import ./layout { Field }
+import ./telling { save_or_ask }
 
 pub view NewGuestForm(id: Text) {
   <form
@@ -60,15 +62,20 @@ pub view GuestButtons(id: Text, guest: Guest) {
 view GuestEditor(id: Text, guest: Guest, on.close) {
   var draft = Draft.of(guest.contact)
 
+  fn save(change: Edit<Contact>) {
+    is_saved = await save_or_ask(
+      id,
+      agreed => _ = await Server.guests.update(id, guest.id, change, agreed),
+      (edit latest) => for edit it in latest.guests {
+        if it.id == guest.id { it.contact = form_state.typed(change) }
+      },
+    )
+
+    if is_saved { await on.close() }
+  }
+
   <dialog.Dialog class="editor" aria-label="Edit a guest" on.close={on.close()}>
-    <form
-      edits={edit @draft}
-      key={guest.id}
-      on.submit={
-        await Server.guests.update(id, guest.id, form)
-        on.close()
-      }
-    >
+    <form edits={edit @draft} key={guest.id} on.submit={await save(form)}>
       <h2>"Edit a guest"</h2>
       <Field label="Guest's name" value={edit @draft.name} required/>
       <Field label="Guest's email" type="email" value={edit @draft.email}/>

@@ -1,0 +1,35 @@
+// The question that comes before a save that would spoil a surprise.
+import calls { CallError }
+import widgets/dialog
+import ../../share/kept { Telling }
+import ../../share/plan { Plan }
+import ../../src/weekends
+
+// Calls `save` with nobody to tell. If the server needs her agreement, this asks, and calls it
+// again. `change` makes the same change to the latest plan, since her screen may be stale. Returns
+// false if she cancels.
+pub fn save_or_ask(
+  id: Text,
+  save: fn(List<Telling>) fails CallError,
+  change: fn(edit Plan),
+) -> Bool {
+  await save([]) catch refusal {
+    if refusal.code != kept.would_tell { fail refusal }
+    var plan = await Server.weekends.get(id)
+    change(edit plan)
+    told = kept.tellings(plan)
+    if not told.is_empty() and not await ask(plan, told) { return false }
+    await save(told)
+  }
+
+  true
+}
+
+fn ask(plan: Plan, told: List<Telling>) -> Bool {
+  await dialog.confirm(
+    "Spoil the surprise?",
+    detail: kept.describe(plan, told),
+    accept: "Tell them",
+    is_destructive: true,
+  )
+}

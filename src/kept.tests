@@ -3,7 +3,7 @@ import calls { Edit, Seen }
 import tasks
 import test_tabs { BrowserTab, css, role }
 import server/scenarios { TestClient, kill, start, wait }
-import ../share/event { Details, EventId }
+import ../share/event { Details, EventId, Stage }
 import ../share/guest { Contact, GuestId }
 import ../share/kept { Telling }
 import ./account { joined }
@@ -278,5 +278,51 @@ test "telling Sam leaves Nora's screens as they were, and is no leave to tell he
     expect hers.map(it => it.screen()) == screens
     tab.visit("/plan/{id}/guests/{sam}")
     expect tab.texts(css(".slot h3")) == ["Cruise"]
+  })
+}
+
+test "Add everyone else leaves out a former reader, even of an event that's back in draft"
+    with test_tabs {
+  play(() => {
+    (ann, id) = anns_weekend()
+    event_id = publish(ann, id, cruise())
+    save_event(ann, id, event_id, uncovered([bo]))
+    move_to(ann, id, event_id, each(Stage.published, :draft))
+    rosa = ann.send(Server.guests.add(id, Contact { name: "Rosa" }))
+    tab = ann.open_tab("/plan/{id}/events/{event_id}")
+    for control in ["Add everyone else", "Save"] { tab.click(control) }
+    expect saved_event(ann, id, event_id).details.guests == [bo, sam, rosa]
+  })
+}
+
+test "Add everyone else leaves out a new guest with a reader's address, who can still be picked"
+    with test_tabs {
+  play(() => {
+    (ann, id) = anns_weekend()
+    event_id = publish(ann, id, cruise())
+    ann.send(Server.guests.remove(id, Seen.of(small_plan().guests[0])))
+    _ = ann.send(Server.guests.add(id, Contact { name: "Nora B", email: "nora@example.com" }))
+    tab = ann.open_tab("/plan/{id}/events/{event_id}")
+    tab.click("Add everyone else")
+    expect not tab.has_text(css(".truth"), "Nora B") and tab.is_disabled("Add everyone else")
+    pick(tab, "Nora B")
+    tab.click("Save")
+    expect question(tab) == ["Nora B (nora@example.com) would see “Cruise”."]
+  })
+}
+
+test "Add everyone else adds a former reader to another event, or after the reveal" with test_tabs {
+  play(() => {
+    (ann, id) = anns_weekend()
+    (surprise, ordinary) = (publish(ann, id, cruise()), publish(ann, id, uncovered([bo, sam])))
+    var for_sam = cruise()
+    for_sam.covers[0].readers = [sam]
+    save_event(ann, id, surprise, for_sam)
+    move_to(ann, id, surprise, :revealed)
+    for event_id in [ordinary, surprise] {
+      tab = ann.open_tab("/plan/{id}/events/{event_id}")
+      for control in ["Add everyone else", "Save"] { tab.click(control) }
+      expect saved_event(ann, id, event_id).details.guests.has(nora)
+    }
   })
 }

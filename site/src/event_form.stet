@@ -12,7 +12,7 @@ import ./problem_list { ProblemList, problems_if_saved }
 pub view EventFields(id: Text, plan: Plan, saved: Event?, edit details: Draft<Details>) {
   live readers = @details.covers.flat_map(it => it.readers.value() else [])
   live taken = (@details.guests.value() else []) + @readers
-  live left_out = plan.guests.map(it => it.id).filter(it => not @taken.has(it))
+  live left_out = may_know(plan, saved).filter(it => not @taken.has(it))
 
   // The name, the place and the details start blank, so that nothing secret is copied by accident.
   fn add_cover() {
@@ -82,4 +82,12 @@ pub view EventFields(id: Text, plan: Plan, saved: Event?, edit details: Draft<De
     }
     <ProblemList plan={plan} found={problems_if_saved(plan, edited)}/>
   }
+}
+
+// Everyone but those whom an unrevealed event is kept from.
+fn may_know(plan: Plan, saved: Event?) -> List<GuestId> {
+  plan.guests.filter_map(guest => {
+    is_kept = saved is some(event) and event.stage is not :revealed and plan.kept.events_from(guest).has(event.id)
+    if is_kept { none } else { guest.id }
+  })
 }

@@ -6,6 +6,7 @@ import ./fixtures {
   small_plan,
 }
 import ./guests
+import ./itineraries
 import ./main { play }
 import ./places
 
@@ -397,5 +398,19 @@ test "a revealed surprise can be hidden again, however it has lost its covers" w
 
     ann.open_tab("/plan/{id}/surprises").click("Hide Cruise again")
     expect saved_event(ann, id, event_id).stage is :published
+  })
+}
+
+test "removing a revealed surprise's cover leaves it on its reader's itinerary" with test_tabs {
+  play(() => {
+    (ann, id) = anns_weekend()
+    event_id = publish(ann, id, cruise())
+    move_to(ann, id, event_id, :revealed)
+    tab = ann.open_tab("/plan/{id}/events/{event_id}")
+    for control in ["Remove Cover 1", "Save"] { tab.click(control) }
+    expect tab.address() == "/plan/{id}"
+    entries = joined("nora").send(Server.itineraries.mine(id)).entries
+    expect entries.map(it => "{it.title} at {it.venue.name}") == ["Cruise at Pier"]
+    expect entries[0].when.starts == clock("18:00")
   })
 }

@@ -1,5 +1,6 @@
 import test_tabs { BrowserTab, css, role }
 import server/scenarios
+import ../share/cover { Cover }
 import ./account { joined, sign_in_by_form }
 import ./fixtures {
   anns_weekend, bo, clock, cruise, move_to, inn, nora, pier, publish, sam, saturday, saved_event,
@@ -412,5 +413,45 @@ test "removing a revealed surprise's cover leaves it on its reader's itinerary" 
     entries = joined("nora").send(Server.itineraries.mine(id)).entries
     expect entries.map(it => "{it.title} at {it.venue.name}") == ["Cruise at Pier"]
     expect entries[0].when.starts == clock("18:00")
+  })
+}
+
+test "whichever covers are removed, their readers become guests just if it's revealed"
+    with test_tabs {
+  play(() => {
+    (ann, id) = anns_weekend()
+    var details = Details { ..cruise(), guests: [] }
+    details.covers.push(Cover { ..cruise().covers[0], id: 2, readers: [sam, bo] })
+    tab = ann.open_tab("/plan/{id}")
+    orders: List<List<Int>> = [[0], [1], [0, 0], [1, 0]]
+    for stage in Stage.all {
+      for order in orders {
+        event_id = publish(ann, id, details)
+        move_to(ann, id, event_id, stage)
+        tab.visit("/plan/{id}/events/{event_id}")
+        var expected = copy details
+        for at in order {
+          tab.click("Remove Cover {at + 1}")
+          removed = expected.covers.remove(at)
+          if stage is :revealed { expected.guests += removed.readers }
+        }
+
+        tab.click("Save")
+        expect saved_event(ann, id, event_id).details == expected
+      }
+    }
+  })
+}
+
+test "a revealed cover's reader can still be taken off the event" with test_tabs {
+  play(() => {
+    (ann, id) = anns_weekend()
+    event_id = publish(ann, id, cruise())
+    move_to(ann, id, event_id, :revealed)
+    tab = ann.open_tab("/plan/{id}/events/{event_id}")
+    tab.click("Remove Cover 1")
+    tab.press_in("Guests who are told this", "backspace")  // This takes off the last guest.
+    tab.click("Save")
+    expect saved_event(ann, id, event_id).details.everyone() == [bo]
   })
 }

@@ -57,6 +57,8 @@
   from, the planner is asked about each guest and event. "Tell them" saves it. "Cancel" saves
   nothing, and keeps what she typed. Neither a reveal nor saving a draft asks this.
 - "Add everyone else" leaves out those whom an unrevealed event is kept from. She can pick them by name.
+- Removing a cover in the form moves its readers to the real event's guests if that's been revealed
+  by then, and otherwise takes them off the event.
 - Guests aren't told who else is going to an event, since a cover would need a made-up list. Those
   who are in on a surprise are told whom it's kept from, and what each is expecting.
 - On a reader's real day, a surprise runs from the start of the cover, at its place, to the end of

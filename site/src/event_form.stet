@@ -22,6 +22,15 @@ pub view EventFields(id: Text, plan: Plan, saved: Event?, edit details: Draft<De
     @details.covers.push(told)
   }
 
+  // After the reveal its readers have the real event, and they're still going to that.
+  fn remove_cover(cover_id: Int?) {
+    at = @details.covers.find_where(it => it.id.value() == cover_id) else return
+    going = @details.covers.remove(at).readers.value() else []
+    if saved?.stage is some(:revealed) {
+      @details.guests.set((@details.guests.value() else []) + going)
+    }
+  }
+
   // The usual way to plan a surprise is to add everyone, and then to pick who mustn't know.
   fn keep_from(chosen: [GuestId]) {
     @details.guests.set((@details.guests.value() else []).filter(it => not chosen.has(it)))
@@ -58,7 +67,7 @@ pub view EventFields(id: Text, plan: Plan, saved: Event?, edit details: Draft<De
           real={@details.real.value()}
           taken={@readers}
           on.choose={keep_from(value)}
-          on.remove={@details.covers.retain(it => it.id.value() != told.id.value())}
+          on.remove={remove_cover(told.id.value())}
         />
       }
       <div class="invitation stack">

@@ -4,7 +4,7 @@ import ../share/cover { Cover }
 import ./account { joined, sign_in_by_form }
 import ./fixtures {
   anns_weekend, bo, clock, cruise, move_to, inn, nora, pier, publish, sam, saturday, saved_event,
-  small_plan,
+  small_plan, spa,
 }
 import ./guests
 import ./itineraries
@@ -453,5 +453,28 @@ test "a revealed cover's reader can still be taken off the event" with test_tabs
     tab.press_in("Guests who are told this", "backspace")  // This takes off the last guest.
     tab.click("Save")
     expect saved_event(ann, id, event_id).details.everyone() == [bo]
+  })
+}
+
+const works_from_inn = "This works. Set off from Inn by 5:30 pm."
+
+test "a cover that its reader can't reach is a warning, and can still be saved" with test_tabs {
+  play(() => {
+    ((ann, id), ends) = (anns_weekend(), each("17:45", "17:16", "17:15"))
+    var details = cruise()
+    details.covers[0].story.when.starts = clock("17:30")
+    event_id = publish(ann, id, details)
+    _ = publish(ann, id, Details { real: saturday("Massage", spa, "16:00", ends), guests: [nora] })
+    tab = ann.open_tab("/plan/{id}/events/{event_id}")
+    if ends == "17:15" {
+      expect tab.texts(css(".verdict.success")) == [works_from_inn]
+    } else {
+      expect tab.texts(css(".verdict")) == ["Nora may not get here in time from “Massage”."]
+      expect tab.count(css(".verdict.warning")) == 1 and tab.count(css(".verdict.success")) == 0
+    }
+
+    tab.type("Event name", "Voyage")
+    tab.click("Save")
+    expect saved_event(ann, id, event_id).details.real.title == "Voyage"
   })
 }

@@ -478,3 +478,70 @@ test "a cover that its reader can't reach is a warning, and can still be saved" 
     expect saved_event(ann, id, event_id).details.real.title == "Voyage"
   })
 }
+
+test "a verdict warns just when that cover's reader can't come from an earlier event"
+    with test_tabs {
+  set_time_limit(2m)
+  play(() => {
+    (ann, id) = anns_weekend()
+    var details = cruise()
+    stroll = saturday("Stroll", pier, "17:00", "18:00", bring: ["Coat"])
+    details.covers.push(Cover { id: 2, readers: [sam], story: stroll })
+    event_id = publish(ann, id, details)
+    tab = ann.open_tab("/plan/{id}/events/{event_id}")
+    (stage, its_stage) = each((Stage.published, Stage.draft), (Stage.draft, Stage.published))
+    move_to(ann, id, event_id, stage)
+
+    // These are the minutes to each cover. A journey that hasn't been timed needs six hours.
+    for (place, minutes) in [(inn, [0, 30]), (spa, [15, 360]), (pier, [30, 0])] {
+      for (ends, gap) in [("16:30", 30), ("16:31", 29), ("17:00", 0), ("17:01", -1)] {
+        for guest in [nora, sam, bo] {
+          nap = publish(ann, id, Details {
+            real: saturday("Nap", place, "15:00", ends),
+            guests: [guest],
+          })
+
+          move_to(ann, id, nap, its_stage)
+          tab.reload()
+          for at, (reader, name) in [(nora, "Nora"), (sam, "Sam")] {
+            (verdict, is_late) =
+              (tab.texts(css(".verdict"))[at], reader == guest and gap < minutes[at])
+            expect verdict.contains("This works") == not is_late
+            expect (verdict.contains(name) and verdict.contains("“Nap”")) == is_late
+          }
+
+          ann.send(Server.events.delete(id, Seen.of(saved_event(ann, id, nap))))
+        }
+      }
+    }
+  })
+}
+
+test "a verdict heeds either of a reader's days, after its own faults and until the reveal"
+    with test_tabs {
+  play(() => {
+    (ann, id) = anns_weekend()
+    (really_ends, said_to_end) = each(("17:10", "16:00"), ("16:00", "17:10"), ("17:10", "17:10"))
+    _ = publish(ann, id, Details {
+      real: saturday("Magic", inn, "15:00", really_ends),
+      covers: [
+        Cover { id: 1, readers: [nora, sam], story: saturday("Tea", inn, "15:00", said_to_end) },
+      ],
+    })
+
+    event_id = publish(ann, id, cruise())
+    tab = ann.open_tab("/plan/{id}/events/{event_id}")
+    tab.click("Add a cover story")  // The rest of the form needn't be complete.
+    tab.type("Cover 1 is told to", "Sam")
+    tab.click(role(:option, "Sam"))
+    expect tab.texts(css(".verdict")) == ["Nora and Sam may not get here in time from “Magic”."]
+    tab.type("Event things to bring", "Hat,")
+    expect tab.texts(css(".verdict.danger")) == ["It doesn't tell them to bring: Hat."]
+    expect tab.count(css(".verdict.warning")) == 0
+
+    tab.click("Cancel")
+    move_to(ann, id, event_id, :revealed)
+    tab.visit("/plan/{id}/events/{event_id}")
+    expect tab.texts(css(".verdict")) == [works_from_inn]
+  })
+}

@@ -65,6 +65,9 @@
   the real event. Once it's revealed, only the real event counts.
 - A clash or an impossible journey is a warning, and blocks nothing. The planner is asked before she
   publishes an event that has one.
+- If either of a reader's days has one between an earlier event and their unrevealed cover, that
+  cover's verdict is a warning, which names the reader and the event. The cover is still accepted, and
+  any faults of its own are shown instead. An event is earlier unless it starts after the cover does.
 - Each day is checked twice: as if every draft were published, and as if none were.
 - A journey takes as long in both directions, and is never worked out by way of a third place. One
   with no travel time is a problem, unless there are six hours or more for it.

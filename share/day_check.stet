@@ -120,6 +120,21 @@ pub fn all_conflicts(map: Atlas, in_order: [Stop]) -> List<Conflict> {
   with_drafts + conflicts(map, published).filter(it => not listed.has(it))
 }
 
+// The earlier events that a guest can't come from in time for this one, on either of their days.
+pub fn held_up_by(plan: Plan, guest: GuestId, event: EventId) -> List<EventId> {
+  claim every earlier: EventId {
+    result.has(earlier) == any side: Side {
+      any it in all_conflicts(plan.atlas, stops(plan, guest, side)) {
+        it.earlier.event == earlier and it.later.event == event
+      }
+    }
+  }
+
+  found = all_conflicts(plan.atlas, stops(plan, guest, :real))
+    + all_conflicts(plan.atlas, stops(plan, guest, :pretend))
+  found.filter(it => it.later.event == event).map(it => it.earlier.event)
+}
+
 // Compares each stop with those that it overlaps, and with the first one after those.
 pub fn conflicts(map: Atlas, in_order: [Stop]) -> List<Conflict> {
   claim result.is_empty()

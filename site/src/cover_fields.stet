@@ -4,12 +4,14 @@ import editing { Draft }
 import icons { Icon }
 import ../../share/atlas { Atlas, Minutes, PlaceId }
 import ../../share/cover { Cover }
+import ../../share/event { Details, Event, EventId, Stage }
 import ../../share/guest { GuestId }
 import ../../share/listing { Listing }
 import ../../share/plan { Plan }
 import ../../share/wording { clock_time }
 import ../../src/places
 import ./event_fields { GuestPicker, ListingFields }
+import ./problem_list { delays_if_saved }
 
 // `real` is none until the event's own fields have been filled in.
 pub view CoverFields(
@@ -17,6 +19,8 @@ pub view CoverFields(
   edit told: Draft<Cover>,
   label: Str,
   plan: Plan,
+  event_id: EventId,
+  stage: Stage,
   real: Listing?,
   taken: [GuestId],
   on.choose: List<GuestId>,
@@ -43,7 +47,10 @@ pub view CoverFields(
     />
     <ListingFields shown={edit @told.story} places={plan.atlas.places} prefix={label}/>
     if real is some(truth) and @told.story.value() is some(story) {
-      <Verdict map={plan.atlas} story={story} real={truth}/>
+      // The event's other covers are left out, since they may be half written.
+      alone = Cover { id: 0, readers: @told.readers.value() else [], story }
+      edited = Event { id: event_id, details: Details { real: truth, covers: [alone] }, stage }
+      <Verdict map={plan.atlas} story={story} real={truth} delays={delays_if_saved(plan, edited)}/>
       if plan.atlas.travel(story.place, truth.place) is none {
         <TravelPrompt id={id} from={story.place} to={truth.place}/>
       }
@@ -63,19 +70,23 @@ pub view CoverFields(
   </div>
 }
 
-view Verdict(map: Atlas, story: Listing, real: Listing) {
+// A cover's own faults stop it from being saved. `delays` don't, since the other event could move.
+view Verdict(map: Atlas, story: Listing, real: Listing, delays: List<Text>) {
   live faults = cover.faults(map, story, real)
 
   <p
     class="alert verdict"
-    class.success={@faults.is_empty()}
+    class.success={@faults.is_empty() and delays.is_empty()}
+    class.warning={@faults.is_empty() and not delays.is_empty()}
     class.danger={not @faults.is_empty()}
     role="status"
   >
-    if @faults.is_empty() {
-      "This works. {handover(map, story, real)}"
-    } else {
+    if not @faults.is_empty() {
       {@faults.join(" ")}
+    } else if not delays.is_empty() {
+      {delays.join(" ")}
+    } else {
+      "This works. {handover(map, story, real)}"
     }
   </p>
 }

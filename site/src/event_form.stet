@@ -10,9 +10,13 @@ import ./event_fields { GuestPicker, ListingFields }
 import ./problem_list { ProblemList, problems_if_saved }
 
 pub view EventFields(id: Text, plan: Plan, saved: Event?, edit details: Draft<Details>) {
+  live event_id = saved?.id else (plan.last_id + 1)
+  live stage = saved?.stage else :draft
   live readers = @details.covers.flat_map(it => it.readers.value() else [])
   live taken = (@details.guests.value() else []) + @readers
-  live left_out = may_know(plan, saved).filter(it => not @taken.has(it))
+  live may_know =
+    plan.guests.filter(it => @stage is :revealed or not plan.kept.events_from(it).has(@event_id))
+  live left_out = @may_know.map(it => it.id).filter(it => not @taken.has(it))
 
   // The name, the place and the details start blank, so that nothing secret is copied by accident.
   fn add_cover() {
@@ -26,7 +30,7 @@ pub view EventFields(id: Text, plan: Plan, saved: Event?, edit details: Draft<De
   fn remove_cover(cover_id: Int?) {
     at = @details.covers.find_where(it => it.id.value() == cover_id) else return
     going = @details.covers.remove(at).readers.value() else []
-    if saved?.stage is some(:revealed) {
+    if @stage is :revealed {
       @details.guests.set((@details.guests.value() else []) + going)
     }
   }
@@ -64,6 +68,8 @@ pub view EventFields(id: Text, plan: Plan, saved: Event?, edit details: Draft<De
           told={edit @details.covers[i]}
           label="Cover {i + 1}"
           plan={plan}
+          event_id={@event_id}
+          stage={@stage}
           real={@details.real.value()}
           taken={@readers}
           on.choose={keep_from(value)}
@@ -84,19 +90,7 @@ pub view EventFields(id: Text, plan: Plan, saved: Event?, edit details: Draft<De
     </div>
   </div>
   if @details.value() is some(typed) {
-    edited = Event {
-      id: saved?.id else (plan.last_id + 1),
-      details: typed,
-      stage: saved?.stage else :draft,
-    }
+    edited = Event { id: @event_id, details: typed, stage: @stage }
     <ProblemList plan={plan} found={problems_if_saved(plan, edited)}/>
   }
-}
-
-// Everyone but those whom an unrevealed event is kept from.
-fn may_know(plan: Plan, saved: Event?) -> List<GuestId> {
-  plan.guests.filter_map(guest => {
-    is_kept = saved is some(event) and event.stage is not :revealed and plan.kept.events_from(guest).has(event.id)
-    if is_kept { none } else { guest.id }
-  })
 }

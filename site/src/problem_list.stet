@@ -1,4 +1,5 @@
 // Clashes and impossible journeys, as the planner's screens show them.
+import ../../share/day_check
 import ../../share/event { Event }
 import ../../share/plan { Plan }
 import ../../share/problems { Problem }
@@ -8,11 +9,27 @@ pub fn whose(plan: Plan, problem: Problem) -> Text {
   if problem.only_on is some(side) { "{names} ({side.name} day)" } else { names }
 }
 
-// The problems that an event would have, if it were added or took the place of the saved one.
-pub fn problems_if_saved(take plan: Plan, edited: Event) -> List<Problem> {
+// The plan as it would be if this event were added, or took the place of the saved one.
+fn with_event(take plan: Plan, edited: Event) -> Plan {
   plan.events.retain(it => it.id != edited.id)
   plan.events.push(edited)
-  problems.in_plan(plan).filter(it => it.involves(edited.id))
+  plan
+}
+
+pub fn problems_if_saved(plan: Plan, edited: Event) -> List<Problem> {
+  problems.in_plan(with_event(plan, edited)).filter(it => it.involves(edited.id))
+}
+
+// A sentence for each earlier event that would keep a reader from an unrevealed event's cover.
+pub fn delays_if_saved(plan: Plan, edited: Event) -> List<Text> {
+  if edited.stage is :revealed { return [] }
+  changed = with_event(plan, edited)
+  delays = edited.details.readers().map(it => (it, day_check.held_up_by(changed, it, edited.id)))
+  plan.events.filter_map(earlier => {
+    late = delays.filter(it => it.1.has(earlier.id)).map(it => it.0)
+    if late.is_empty() { return none }
+    "{plan.names(late)} may not get here in time from “{earlier.details.real.title}”."
+  })
 }
 
 pub view ProblemList(plan: Plan, found: [Problem]) {

@@ -90,15 +90,15 @@ pub fn Plan.remove_guest(edit self, id: GuestId) {
   for edit event in @events { event.details.remove_guest(id) }
 }
 
-// Nothing has changed but one place, its travel times and the count of ids.
+// Nothing that she has entered has changed but one place and its travel times.
 pub spec fn Plan.differs_only_at(self, was: Plan, place: PlaceId) -> Bool {
-  identical(self, Plan { ..was, atlas: @atlas, last_id: @last_id })
+  identical(self, Plan { ..was, atlas: @atlas, last_id: @last_id, kept: @kept })
     and @atlas.differs_only_at(was.atlas, place)
 }
 
-// Nothing has changed but the event at this position.
+// Nothing that she has entered has changed but the event at this position.
 pub spec fn Plan.differs_only_by(self, was: Plan, at: Int, event: Event) -> Bool {
-  identical(self, Plan { ..was, events: @events })
+  identical(self, Plan { ..was, events: @events, kept: @kept })
     and 0 <= at < was.events.size
     and identical(@events, was.events.with_item_at(at, event))
 }

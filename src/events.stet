@@ -45,6 +45,8 @@ export mutation update(
       }
   }
 
+  claim if succeeds { weekends.tells_only(old db, db, id, agreed) }
+
   var plan = access.own_plan(db, user, id)
   at = position(plan, event_id)
   details = change.over(plan.events[at].details)
@@ -77,20 +79,28 @@ export mutation set_stage(
     event = seen.value
     is_current = was.events.first_where(it => it.id == event.id) == event
     is_surprise = event.stage is :published and not event.details.covers.is_empty()
-    if stage is :revealed and is_current and is_surprise and plan_rules.covers_work(was) {
-      succeeds
-    }
+
+    // These are true of every saved plan.
+    is_valid = plan_rules.covers_work(was)
+      and was.events.all_distinct(it => it.id)
+      and was.kept.is_right_for(was)
+      and was.kept.addresses.size <= 500
+    if stage is :revealed and is_current and is_surprise and is_valid { succeeds }
   }
 
   claim if succeeds and stage is :revealed {
     seen.value.stage is not :draft and not seen.value.details.covers.is_empty()
   }
 
+  claim if succeeds { weekends.tells_only(old db, db, id, agreed) }
+
   var plan = access.own_plan(db, user, id)
   at = position(plan, seen.value.id)
   seen.check_unchanged(plan.events[at])
   if stage is :revealed { check_can_reveal(plan.events[at]) }
+  spec before = plan
   plan.events[at].stage = stage
+  proof kept.a_reveal_adds_nothing(before, plan, at)
   weekends.save(edit db, user, id, plan, agreed)
 }
 

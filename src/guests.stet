@@ -32,6 +32,8 @@ export mutation update(
   change: Edit<Contact>,
   agreed: List<Telling> = [],
 ) -> Contact {
+  claim if succeeds { weekends.tells_only(old db, db, id, agreed) }
+
   var plan = access.own_plan(db, user, id)
   at = position(plan, guest_id)
   guest = Guest { id: guest_id, contact: change.over(plan.guests[at].contact) }

@@ -137,6 +137,9 @@ fn version_for(event: Event, reader: GuestId) -> Version? {
 
   claim identical(result?.shown, told_to(event, reader))
 
+  // An event stops being kept from a guest just when they're sent it as it really is.
+  claim if not event.shows_cover_to(reader) { event.is_given_to(reader) == (result is not none) }
+
   if event.stage is :draft { return none }
   if event.details.story_for(reader) is some(story) {
     if event.stage is :published { return Version { shown: story } }

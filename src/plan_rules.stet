@@ -21,7 +21,11 @@ fn is_covered(map: Atlas, event: Event) -> Bool {
 }
 
 // Its events are kept from their readers, and from nobody who has been given them.
-pub fn remembers_readers(plan: Plan) -> Bool { plan.kept == kept.after_save(plan) }
+pub fn remembers_readers(plan: Plan) -> Bool {
+  claim if result { plan.kept.is_right_for(plan) }
+
+  plan.kept == kept.after_save(plan)
+}
 
 // If a change reveals an event, that one was published, and nothing else in the plan has changed
 // but whom its events are kept from.

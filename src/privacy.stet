@@ -4,6 +4,7 @@ import calls { Edit, Seen }
 import server/backend { User }
 import ../share/atlas { Minutes, Place, PlaceId, Venue }
 import ../share/event { Details, Event, EventId, Stage }
+import ../share/kept { Telling }
 import ./access
 import ./events
 import ./itineraries
@@ -83,13 +84,14 @@ pub fn edit_a_place(
 }
 
 // A guest doesn't notice an edit that leaves them the same cover, or one to an event that they
-// aren't sent.
+// aren't sent, whoever else it tells.
 pub fn edit_an_event(
   edit db: State,
   planner: User,
   id: Text,
   event_id: EventId,
   change: Edit<Details>,
+  agreed: List<Telling>,
   guest: User,
 ) -> Details {
   claim if succeeds and (old db).saved_plan(id) is some(was) {
@@ -102,7 +104,7 @@ pub fn edit_an_event(
     if is_hidden { is_unnoticed(old db, db, id, guest) }
   }
 
-  events.update(planner, edit db, id, event_id, change)
+  events.update(planner, edit db, id, event_id, change, agreed)
 }
 
 // A new event is a draft, so nobody notices it.
@@ -119,6 +121,7 @@ pub fn move_an_event(
   id: Text,
   seen: Seen<Event>,
   stage: Stage,
+  agreed: List<Telling>,
   guest: User,
 ) {
   claim if succeeds and (old db).saved_plan(id) is some(was) {
@@ -131,7 +134,7 @@ pub fn move_an_event(
     if is_hidden { is_unnoticed(old db, db, id, guest) }
   }
 
-  events.set_stage(planner, edit db, id, seen, stage)
+  events.set_stage(planner, edit db, id, seen, stage, agreed)
 }
 
 pub fn delete_an_event(edit db: State, planner: User, id: Text, seen: Seen<Event>, guest: User) {

@@ -99,7 +99,7 @@ pub spec fn is_hidden_edit(was: Event, now: Event, reader: Guest) -> Bool {
 }
 
 pub spec fn tells_the_same(was: Plan, now: Plan, reader: Guest) -> Bool {
-  identical(now, Plan { ..was, events: now.events })
+  identical(now, Plan { ..was, events: now.events, kept: now.kept })
     and now.events.size == was.events.size
     and every at, event in was.events {
       identical(event, now.events[at]) or is_hidden_edit(event, now.events[at], reader)

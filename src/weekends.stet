@@ -4,9 +4,11 @@ import time
 import server/backend { Tx, User }
 import server/private_rows { Private }
 import ../share/cover
+import ../share/guest { email_key }
 import ../share/kept { Telling }
 import ../share/plan { Heading, Plan }
 import ./access
+import ./itinerary
 import ./plan_rules
 import ./sample
 import ./state { State }
@@ -86,12 +88,16 @@ export mutation delete(user: User, edit db: State, seen: Seen<Weekend>) {
 
 // Every mutation saves its plan with this. `agreed` is whom the planner has agreed to tell what.
 pub fn save(edit db: State, user: User, id: Str, plan: Plan, agreed: [Telling] = []) {
+  // So no mutation can forget whom an event is kept from, or edit that.
+  proved require if db.saved_plan(id) is some(was) { identical(plan.kept, was.kept) }
+
   spec saved = Plan { ..plan, kept: kept.after_save(plan) }
   claim succeeds
     == (plan_rules.covers_work(plan)
       and saved.kept.addresses.size <= 500
       and every it in kept.tellings(plan) { agreed.has(it) })
   claim if succeeds { identical(db.saved_plan(id), some(saved)) }
+  claim if succeeds { tells_only(old db, db, id, agreed) }
 
   if not plan_rules.covers_work(plan) { fail calls.invalid(explain_covers(plan)) }
   remembered = kept.after_save(plan)
@@ -108,6 +114,26 @@ pub fn save(edit db: State, user: User, id: Str, plan: Plan, agreed: [Telling] =
   }
 
   db.plans.put(id, Private(user.id, Plan { ..plan, kept: remembered }))
+}
+
+// Of an unrevealed event that was kept from them, or from an account that can read their itinerary,
+// a guest has a cover story or nothing, unless the planner agreed to tell them.
+pub spec fn tells_only(before: State, after: State, id: Str, agreed: [Telling]) -> Bool {
+  (some(was), some(now)) = (before.saved_plan(id), after.saved_plan(id)) else return true
+  every event in now.events {
+    every guest in now.guests {
+      was_kept = was.kept.has_guest(guest.id, event.id) or any account: Text {
+        guest.has_email(account) and was.kept.has_address(email_key(account), event.id)
+      }
+
+      if was_kept
+          and event.stage is not :revealed
+          and itinerary.told_to(event, guest.id) is some(shown) {
+        event.details.story_for(guest.id) == shown
+          or agreed.has(Telling { event: event.id, guest: guest.id, address: guest.address() })
+      }
+    }
+  }
 }
 
 fn explain_covers(plan: Plan) -> Text {

@@ -7,6 +7,7 @@ import server/two_worlds
 import ../share/atlas { Venue }
 import ../share/cover { Cover }
 import ../share/guest { Contact }
+import ../share/kept { Telling }
 import ./account { joined, mailed_code, signed_in }
 import ./events
 import ./fixtures {
@@ -60,6 +61,25 @@ fn change_everything_hidden(ann: TestClient, id: Str, event_id: Int) {
   })
 
   ann.send(Server.events.delete(id, Seen.of(saved_event(ann, id, rehearsal))))
+  tell_others(ann, id, event_id)
+}
+
+// Cy is given a cover story, then the truth, and then the address of Sam, who's still a reader.
+fn tell_others(ann: TestClient, id: Str, event_id: Int) {
+  (cy, sams) = (Contact { name: "Cy" }, small_plan().guests[1].contact)
+  (cy_id, details) = (ann.send(Server.guests.add(id, cy)), saved_event(ann, id, event_id).details)
+  var covered = copy details, told = copy details
+  covered.covers[1].readers.push(cy_id)
+  told.guests.push(cy_id)
+  var agreed = Telling { event: event_id, guest: cy_id, address: none }
+  _ = ann.send(Server.events.update(id, event_id, Edit.of(details, covered)))
+  _ = ann.send(Server.events.update(id, event_id, Edit.of(covered, told), [agreed]))
+
+  agreed.address = "sam@example.com"
+  _ = ann.send(Server.guests.update(id, sam, Edit.of(sams, Contact { name: "Sam" })))
+  _ = ann.send(Server.guests.update(id, cy_id, Edit.of(cy, Contact { ..sams, name: "Cy" }), [
+    agreed,
+  ]))
 }
 
 const secret_guest = Contact { name: "Gran", email: "gran@example.com" }

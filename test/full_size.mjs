@@ -1,6 +1,7 @@
 #!/usr/bin/env node
 // Enters the largest weekend that's allowed into the built server, checks that one more of each
-// thing is refused, and reads a guest's itinerary from it. Then times saves with the longest lists.
+// thing is refused, reads a guest's itinerary from it, and tells every guest of a surprise. Then
+// times saves with the longest lists.
 import assert from "node:assert/strict";
 import { spawn } from "node:child_process";
 import { setTimeout as sleep } from "node:timers/promises";
@@ -74,6 +75,31 @@ async function enterWeekend() {
   return id;
 }
 
+// Keeps every event from all 250 guests and 500 long addresses, and then tells everyone of one.
+async function tellEveryone(id) {
+  const { guests, events } = await call("weekends/get", { id });
+  const everyone = guests.map((guest) => guest.id);
+  const hidden = ({ real, covers }) => ({ real, guests: [], covers: [{ ...covers[0], readers: everyone }] });
+  for (const { id: event_id, details } of events) {
+    await call("events/update", { id, event_id, change: { was: details, now: hidden(details) } });
+  }
+
+  const address = (n) => `${n}@${`${"x".repeat(60)}.`.repeat(4)}com`;
+  async function readdress(guest, email) {
+    const change = { was: guest.contact, now: { ...guest.contact, email } };
+    guest.contact = await call("guests/update", { id, guest_id: guest.id, change });
+  }
+  for (const guest of guests) await readdress(guest, address(guest.id));
+  await assert.rejects(readdress(guests[0], "one-more@example.com"), /up to 500 /);
+
+  const { id: event_id, details } = events[0];
+  const change = { was: hidden(details), now: { real: details.real, guests: everyone, covers: [] } };
+  const tell = (agreed) => call("events/update", { id, event_id, change, agreed });
+  const tellings = everyone.map((guest) => ({ event: event_id, guest, address: address(guest) }));
+  await assert.rejects(tell(tellings.slice(1)), /would_tell/);
+  await tell(tellings);
+}
+
 // The quickest of a few small saves, in a weekend where each event has six covers.
 async function timeToSave(events, things) {
   const id = await call("weekends/start", { heading: { title: "Lists", wedding_day: "2027-06-12" } });
@@ -100,9 +126,11 @@ const server = spawn(PROGRAM, { env, stdio: "ignore", timeout: 300_000 });
 try {
   await waitForServer();
   await call("account/sign_in", account);
-  const { entries } = await call("itineraries/mine", { id: await enterWeekend() });
+  const id = await enterWeekend();
+  const { entries } = await call("itineraries/mine", { id });
   const covers = Array.from({ length: 100 }, (_, n) => `Cover ${n}`);
   assert.deepEqual(entries.map((entry) => entry.title), covers);
+  await tellEveryone(id);
 
   // Everyone's saves wait for this one, so the same things mustn't cost more in longer lists.
   const [short, long] = [await timeToSave(50, 2), await timeToSave(5, 20)];

@@ -85,10 +85,6 @@ pub fn after_save(plan: Plan) -> Kept {
   guests = Map.of(plan.guests, it => (it.id, kept_from_guest(plan, it.id)))
   listed = plan.guests.map(it => (it.address(), it.id))
   known = plan.kept.addresses.keys() + listed.filter_map(it => it.0)
-  prove every it in plan.guests {
-    if it.address() is some(address) { known.has(address) }
-  }
-
   prove every address: Text {
     known.has(address)
       or every event_id: EventId { not is_kept_from_address(plan, event_id, address) }
@@ -173,10 +169,6 @@ fn kept_from_address(plan: Plan, address: Str, listed: [(Text?, GuestId)]) -> Li
 
   holders = listed.filter(it => it.0 == address).map(it => it.1)
   before = plan.kept.addresses.get(address) else []
-  prove every id: GuestId {
-    holders.has(id) == any it in plan.guests { it.id == id and it.address() == address }
-  }
-
   theirs = holders.flat_map(id => kept_from_guest(plan, id))
   prove every event_id: EventId {
     theirs.has(event_id) == any it in plan.guests {

@@ -14,38 +14,8 @@ pub proof fn a_reveal_adds_nothing(was: Plan, now: Plan, at: Size) {
     next.addresses.size <= was.kept.addresses.size
   }
 
-  if not is_reveal { return }
-  prove every event in now.events { event.stage is not :published or was.events.has(event) }
-  prove every event in was.events {
-    every guest in was.guests {
-      if event.is_given_to(guest.id) { not was.kept.has_guest(guest.id, event.id) }
-    }
-  }
-
-  prove every event in was.events {
-    every guest in was.guests {
-      if event.is_given_to(guest.id) and guest.address() is some(address) {
-        not is_kept_from_address(was, event.id, address)
-      }
-    }
-  }
-
-  prove every id: GuestId {
-    every event: EventId {
-      if is_kept_from_guest(now, event, id) { is_kept_from_guest(was, event, id) }
-    }
-  }
-
-  prove every address: Text {
-    every event: EventId {
-      if is_kept_from_address(now, event, address) { is_kept_from_address(was, event, address) }
-    }
-  }
-
-  if after_save(now) returns next {
-    prove every address, events in next.addresses { next.has_address(address, events[0]) }
+  if is_reveal and after_save(now) returns next {
     prove every address, events in next.addresses { was.kept.has_address(address, events[0]) }
-    prove every address in next.addresses.keys() { was.kept.addresses.keys().has(address) }
     pigeonhole(next.addresses.keys(), it => it, was.kept.addresses.keys())
   }
 }

@@ -19,7 +19,8 @@
 - Until a surprise is revealed, a guest who has a cover story sees that story and nothing of the
   real event. The story looks just like an ordinary event.
 - Editing a hidden detail leaves an unsuspecting guest's screens exactly as they were. That includes
-  the name, address and travel times of a place that they haven't been told of.
+  the name, address and travel times of a place that they haven't been told of. Telling someone else
+  leaves them as they were too.
 - No guest sees a draft, or an event that they aren't going to. Every other event is on their
   itinerary once, as its cover or as it really is.
 - Once a guest has been a reader of a published event, it's **kept from** that guest, and from each
@@ -28,7 +29,8 @@
 - No series of saves gives an unrevealed event to a guest or address that it's kept from, unless the
   planner agreed to tell that guest that event. She agrees to the address that they have then, so
   she's asked again if that has changed since.
-- Reveal opens one surprise, and changes nothing else. No edit reveals one.
+- Reveal opens one surprise, and changes nothing else that the planner has entered.
+  No edit reveals one.
 
 ### Cover stories
 - A cover story is accepted only if it gets its reader to the real place on time, allowing for

@@ -6,7 +6,8 @@ surprises and still get everyone there on time.
 The planner enters places, travel times and guests, and drafts events. Anyone who mustn't know gets a
 cover story, which is checked as she types. A chart shows each guest's real and pretend day, with
 any clashes and impossible journeys. Guests get their times, journeys and packing list, and those
-who are in on a surprise are told what story to keep to. When she presses Reveal, open screens change.
+who are in on a surprise are told what story to keep to. She's asked before a save would spoil one,
+and when she presses Reveal, open screens change.
 
     stet run --watch    # serves it at http://127.0.0.1:8081
     stet prove
@@ -43,7 +44,7 @@ store, the calendar and who is signed in. None covers a screen.
 **Surprises stay hidden** (src/privacy, secrecy, events and state.stet)
 - These changes make no difference to what a guest is sent for their itinerary, packing list, ticks
   or list of weekends, refusals included:
-  - editing a surprise, so long as they keep the same cover story
+  - editing a surprise, so long as they keep the same cover story, even if that tells someone else
   - adding, editing or deleting a draft
   - editing, publishing, revealing or deleting an event that they aren't going to
   - adding, editing or removing a place that they haven't been told of, or any of its travel times.
@@ -51,11 +52,19 @@ store, the calendar and who is signed in. None covers a screen.
   Removing a guest leaves everyone else their events and covers. That changes to the guest list go
   unnoticed is otherwise only tested, and so is any other call that a guest can make.
 - A reader's itinerary is the same as if their cover story were true.
-- No one change, by any mutation, moves a reader from a published cover to the real event's guests.
-  The planner can still do that in two steps, or give their address to another guest.
-- Reveal opens the event that the planner chose, and changes nothing else in the plan. No mutation
-  can reveal two events, or reveal one as part of an edit. The mutation never refuses her a
-  published surprise whose latest version she has seen.
+- Reveal opens the event that the planner chose, and changes nothing else that she has entered. No
+  mutation can reveal two events, or reveal one as part of an edit. In a plan that keeps the store's
+  rules, the mutation never refuses her a published surprise whose latest version she has seen.
+
+**Nobody is told by accident** (share/kept.stet, and src/weekends and main.stet)
+- Every mutation saves its plan through one function. That keeps a published event from its readers,
+  and from each address that they have then or later, until that guest or address is given the real
+  event. It keeps it from nobody else, and no mutation can forget any of them while the event exists.
+- No save puts an unrevealed event on the itinerary of a guest or address that it's kept from, unless
+  it comes with agreement for that guest, address and event. That the page only sends agreement after
+  "Tell them" is only tested.
+- That function refuses a save only if such agreement is missing, a cover doesn't work, or the
+  weekend would have to remember more than 500 addresses.
 
 **Covers work** (share/cover, hours and atlas.stet, and src/itinerary and places.stet)
 - No mutation saves an unrevealed cover that's late, ends too soon or leaves out something to bring,
@@ -81,12 +90,16 @@ store, the calendar and who is signed in. None covers a screen.
 - Each of those, on a day with its drafts or without them, is in the planner's list of warnings, with
   its guest and both events. No warning names a guest who doesn't have it. A warning's words, where
   it's drawn and the question before publishing are only tested.
+- The events that are found to hold up a reader are just the earlier ones that those checks find in
+  conflict with their surprise. Showing them in the cover's verdict is only tested.
 
 ## What's checked on every save, and not proved
 These are the other rules in src/state.stet, and src/state.tests breaks each of them.
 - Every event is at one of the weekend's places, for people on its guest list, and gives nobody two
   versions. Making an itinerary would panic if its place were missing.
 - No two guests have the same address, and no two guests, events or places the same id.
+- What a plan remembers is up to date: its published events are kept from their readers, and from
+  none of their guests.
 - An account's address never changes, and only staff can set someone else's name.
 - Only a guest can change their ticks, and a deleted weekend leaves none behind.
 
@@ -94,7 +107,8 @@ These are the other rules in src/state.stet, and src/state.tests breaks each of 
 - That no other call or screen gives a surprise away. src/secrecy.tests compares what a guest, an
   admin and a visitor are sent by each of the app's calls, with a surprise and without one. How long
   a reply takes, and when the page is told to refresh, aren't covered.
-- The limits on a weekend's size, and that a new event is saved as it was typed.
+- That a weekend which an earlier release saved keeps its surprises from their readers.
+- The other limits on a weekend's size, and that a new event is saved as it was typed.
 - Accounts, and everything on the screens, including stale ones, lost replies and restarts.
 
 ## Finding your way
@@ -112,6 +126,9 @@ chart scrolls and isn't an extra/zoomable, which would start it too small to rea
 
 ## Putting it online
 Stet's pages are experimental, and `stet doc KNOWN.pages` lists their known bugs.
+
+Back up DATA before an upgrade. A release from before plans remembered whom their events are kept from
+won't start on what this one has saved.
 
 For a hosting service, run `stet release --verify --target x86_64-linux-gnu` and then `stet deploy docker`, which adds a Dockerfile and out/backup. Ship everything in out/, and give it these settings. `stet doc DEPLOY BACKUPS` has the rest.
 - HOST=0.0.0.0 serves other machines, and PORT is 8080 by default. HOSTS lists the names that people call it by, separated by commas, such as notes.example.com or a router's nas.lan or nas.fritz.box. The server refuses any other, apart from an address or a local name such as localhost.

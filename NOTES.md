@@ -1,8 +1,7 @@
 # Notes
 
 ## Open questions
-- **Who takes a reader from their cover to the real place?** Only the planner is told when to set
-  off. Guests who are in on it could be told too, or each cover could name an escort.
+None.
 
 ## Rules that always hold
 
@@ -40,6 +39,15 @@
 - These stay true until the reveal. A change to the real event or to a travel time that would break
   a cover is refused, and a cover is never adjusted behind the planner's back.
 
+### Escorts
+- A cover can name one **escort**. At every stage, that's one of the guests who are told the real
+  event, and nobody escorts two covers of one event.
+- Setting off when an escort's step says gets its readers to the real place just as it starts.
+- An unrevealed cover at another place has an escort who can get there in time, or is in the
+  planner's warnings.
+- Readers learn nothing of any escort. Editing one, or any hidden detail, leaves an unsuspecting
+  guest's screens exactly as they were, even if that guest escorts someone else.
+
 ### The plan
 - Every clash or impossible journey, on a guest's real day or their pretend one, is in the planner's
   warnings. No draft hides one.
@@ -62,14 +70,30 @@
 - Removing a cover in the form moves its readers to the real event's guests if that's been revealed
   by then, and otherwise takes them off the event.
 - Guests aren't told who else is going to an event, since a cover would need a made-up list. Those
-  who are in on a surprise are told whom it's kept from, and what each is expecting.
+  who are in on a surprise are told whom it's kept from, what each is expecting, and who else is
+  escorting them.
+- An escort meets the readers at the cover's place. "Picks them up", the default, is at the time to set
+  off, and "There from the start" is at the cover's start. Both follow any later edit.
+- Taking an escort off the event in the form, making them a reader there, or removing them from the
+  guest list leaves that cover with none. The question before removing a guest says whom they were to
+  bring, at any stage.
+- While a surprise is published and unrevealed, its escort's itinerary has a step from the meeting to
+  the real start, even if that takes no time. It's under the meeting's day, before its event, and
+  counts as an entry at the cover's place. It has the cover's things to bring if they're there from the
+  start, and never the cover's details.
+- After the reveal, an escort's entry for the event says that their readers know, and when to leave
+  the cover's place, if that's another place and the journey has been timed.
 - On a reader's real day, a surprise runs from the start of the cover, at its place, to the end of
   the real event. Once it's revealed, only the real event counts.
-- A clash or an impossible journey is a warning, and blocks nothing. The planner is asked before she
-  publishes an event that has one.
-- If either of a reader's days has one between an earlier event and their unrevealed cover, that
-  cover's verdict is a warning, which names the reader and the event. The cover is still accepted, and
-  any faults of its own are shown instead. An event is earlier unless it starts after the cover does.
+- On both of an escort's days, it runs from the meeting's time and place instead, until the reveal. The
+  chart has it on the meeting's day.
+- A clash or an impossible journey is a warning, and blocks nothing. So is each unrevealed cover at
+  another place that has no escort, even in a draft. The planner is asked before she publishes an event
+  that has any, and is shown its first clash or journey, and every cover that lacks an escort.
+- If a reader or an escort can't come from an earlier event to an unrevealed cover, on either of their
+  days, its verdict is a warning, which names them and the event. An event is earlier unless it starts
+  after they're due at the cover. The verdict warns of a missing escort too. The cover is still
+  accepted, and any faults of its own are shown instead.
 - Each day is checked twice: as if every draft were published, and as if none were.
 - A journey takes as long in both directions, and is never worked out by way of a third place. One
   with no travel time is a problem, unless there are six hours or more for it.

@@ -7,7 +7,13 @@ import ./listing { Listing }
 import ./wording { clock_time, length }
 
 // What some guests are told in place of the real event. The id only tells a form's rows apart.
-pub data Cover { key id: Int, readers: List<GuestId>, story: Listing }
+pub data Cover { key id: Int, readers: List<GuestId>, story: Listing, escort: Escort? = none }
+
+// A guest who is in on the surprise. They meet the readers at the story's place, and bring them.
+pub data Escort { guest: GuestId, meets: Meets = :at_set_off }
+pub type Meets = at_set_off | at_start
+
+pub fn Cover.is_escorted_by(self, id: GuestId) -> Bool { @escort?.guest == id }
 
 // A reader turns up where and when their story says, and is taken on from there.
 pub type Timing =

@@ -21,6 +21,12 @@ pub fn Details.readers(self) -> List<GuestId> { @covers.flat_map(it => it.reader
 
 pub fn Details.everyone(self) -> List<GuestId> { @guests + @readers() }
 
+pub fn Details.escorts(self) -> List<GuestId> { @covers.filter_map(it => it.escort?.guest) }
+
+pub fn Details.is_in_on_it(self, id: GuestId) -> Bool {
+  @guests.has(id) and not @covers.any(it => it.readers.has(id))
+}
+
 pub fn Details.places(self) -> List<PlaceId> { [@real.place] + @covers.map(it => it.story.place) }
 
 pub fn Details.remove_guest(edit self, id: GuestId) {
@@ -28,7 +34,11 @@ pub fn Details.remove_guest(edit self, id: GuestId) {
   claim @tells_others_the_same(old self, id)
 
   @guests.retain(other => other != id)
-  for edit told in @covers { told.readers.retain(other => other != id) }
+  for edit told in @covers {
+    told.readers.retain(other => other != id)
+    if told.is_escorted_by(id) { told.escort = none }
+  }
+
   @covers.retain(it => not it.readers.is_empty())
 }
 

@@ -82,6 +82,7 @@ export mutation set_stage(
 
     // These are true of every saved plan.
     is_valid = plan_rules.covers_work(was)
+      and plan_rules.escorts_are_allowed(was)
       and was.events.all_distinct(it => it.id)
       and was.kept.is_right_for(was)
       and was.kept.addresses.size <= 500

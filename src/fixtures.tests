@@ -4,9 +4,9 @@ import calls { Seen }
 import time
 import server/scenarios { TestClient }
 import ../share/atlas { Atlas, Place, Route, Venue }
-import ../share/cover { Cover }
+import ../share/cover { Cover, Escort, Meets }
 import ../share/event { Details, Event, EventId, Stage }
-import ../share/guest { Contact, Guest }
+import ../share/guest { Contact, Guest, GuestId }
 import ../share/hours { Hours }
 import ../share/kept
 import ../share/listing { Listing, Things }
@@ -60,6 +60,12 @@ pub fn cruise() -> Details {
     guests: [bo],
     covers: [Cover { id: 1, readers: [nora], story: drinks }],
   }
+}
+
+// Gives an event's first cover this escort.
+pub fn escorted(take details: Details, guest: GuestId, meets: Meets = :at_set_off) -> Details {
+  details.covers[0].escort = Escort { guest, meets }
+  details
 }
 
 // The small plan, with these events published.

@@ -20,6 +20,28 @@ fn is_covered(map: Atlas, event: Event) -> Bool {
   event.standing_covers().all(it => cover.works(map, it.story, event.details.real))
 }
 
+pub fn escorts_are_allowed(plan: Plan) -> Bool {
+  // Each is told the real event and no story, and has just one of its covers.
+  claim result == every event in plan.events {
+    every told in event.details.covers {
+      if told.escort is some(escort) {
+        event.details.guests.has(escort.guest)
+          and event.details.story_for(escort.guest) is none
+          and event.details.covers.count(it => it.is_escorted_by(escort.guest)) == 1
+      }
+    }
+  }
+
+  plan.events.all(event => wrong_escort(event.details) is none)
+}
+
+// Finds an escort who isn't in on this event, or who has two of its covers.
+pub fn wrong_escort(details: Details) -> GuestId? {
+  details.escorts().first_where(id => {
+    not details.is_in_on_it(id) or details.covers.count(it => it.is_escorted_by(id)) != 1
+  })
+}
+
 // Its events are kept from their readers, and from nobody who has been given them.
 pub fn remembers_readers(plan: Plan) -> Bool {
   claim if result { plan.kept.is_right_for(plan) }

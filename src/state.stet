@@ -130,6 +130,16 @@ pub State is saved_state.Stored {
     kept_covers = checks.keeps_rule("every cover story works", covers_work)
     proved require kept_covers
 
+    escorts_are_allowed = after.plans.all_changes(before.plans, (_, _, row) => {
+      stored = row else return true
+      stored.read(private_rows.read_as(stored.owner)) is some(plan)
+        and plan_rules.escorts_are_allowed(plan)
+    })
+
+    kept_escorts =
+      checks.keeps_rule("an escort is in on the surprise, and has one cover", escorts_are_allowed)
+    proved require kept_escorts
+
     remembers_readers = after.plans.all_changes(before.plans, (_, _, row) => {
       stored = row else return true
       stored.read(private_rows.read_as(stored.owner)) is some(plan)

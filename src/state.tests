@@ -1,8 +1,9 @@
 // These tests break each rule in `State.rules` on purpose. The mutations never do, so nothing else
 // would notice if a rule were weakened or removed.
+import ../share/cover { Cover }
 import ../share/event { Details }
 import ../share/kept { Kept }
-import ./fixtures { bo, cruise, inn, nora, pier, plan_with }
+import ./fixtures { bo, cruise, escorted, inn, nora, pier, plan_with, sam }
 
 fn anns_plan() -> Plan { plan_with([cruise()]) }
 
@@ -54,6 +55,14 @@ test "every cover story works" {
   expect may_save(slower)
   slower.atlas.set_travel(inn, pier, 61)
   expect not may_save(slower)
+}
+
+test "an escort is in on the surprise, and has one cover" {
+  var details = escorted(cruise(), bo)
+  expect may_save(plan_with([details]))
+  expect not may_save(plan_with([escorted(cruise(), each(nora, sam, 99))]))
+  details.covers.push(Cover { ..details.covers[0], id: 2, readers: [sam] })
+  expect not may_save(plan_with([details]))
 }
 
 test "an event is kept from its readers, and not from its guests" {

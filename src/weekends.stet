@@ -94,12 +94,14 @@ pub fn save(edit db: State, user: User, id: Str, plan: Plan, agreed: [Telling] =
   spec saved = Plan { ..plan, kept: kept.after_save(plan) }
   claim succeeds
     == (plan_rules.covers_work(plan)
+      and plan_rules.escorts_are_allowed(plan)
       and saved.kept.addresses.size <= 500
       and every it in kept.tellings(plan) { agreed.has(it) })
   claim if succeeds { identical(db.saved_plan(id), some(saved)) }
   claim if succeeds { tells_only(old db, db, id, agreed) }
 
   if not plan_rules.covers_work(plan) { fail calls.invalid(explain_covers(plan)) }
+  if not plan_rules.escorts_are_allowed(plan) { fail calls.invalid(explain_escorts(plan)) }
   remembered = kept.after_save(plan)
   if remembered.addresses.size > max_kept_addresses {
     fail calls.invalid(
@@ -147,4 +149,18 @@ fn explain_covers(plan: Plan) -> Text {
   }
 
   panic("a cover that doesn't work has a fault")
+}
+
+fn explain_escorts(plan: Plan) -> Text {
+  for event in plan.events {
+    escort = plan_rules.wrong_escort(event.details) else continue
+    name = plan.names([escort])
+    if event.details.is_in_on_it(escort) {
+      return "{name} can only be the escort for one of an event's cover stories."
+    }
+
+    return "An escort has to be one of the guests who are told the real event."
+  }
+
+  panic("an escort who isn't allowed is on some event")
 }

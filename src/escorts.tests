@@ -1,0 +1,127 @@
+// Choosing an escort, and what the planner and her guests then see.
+import calls { Edit, Seen }
+import tasks
+import server/scenarios { TestClient }
+import ../share/atlas { Venue }
+import ../share/cover { Cover, Escort }
+import ../share/event { Details, EventId, Stage }
+import ../share/guest { Contact }
+import ./events
+import ./fixtures {
+  anns_weekend, bo, cruise, escorted, inn, move_to, nora, pier, publish, sam, saturday, saved_event,
+  small_plan, spa,
+}
+import ./guests
+import ./main { play }
+import ./places { retimed }
+import ./weekends
+
+with scenarios
+
+const rosa = 7
+const cruise_id = 8
+const sauna_id = 9
+
+// Bo and Rosa are in on Nora's cruise. He's at the spa until 17:15, which is 10 minutes from the
+// pier. Nobody is bringing Nora from the inn.
+fn without_an_escort() -> (TestClient, Text) {
+  (ann, id) = anns_weekend()
+  venue = small_plan().atlas.places[0].venue
+  _ = ann.send(Server.places.update(id, inn, Edit.of(venue, Venue {
+    ..venue,
+    address: "1 Mill Lane",
+  })))
+
+  _ = ann.send(Server.places.set_travel(id, spa, pier, retimed(none, 10)))
+  expect ann.send(Server.guests.add(id, Contact { name: "Rosa", email: "rosa@example.com" }))
+    == rosa
+  sauna = Details { real: saturday("Sauna", spa, "16:00", "17:15"), guests: [bo] }
+  expect publish(ann, id, Details { ..cruise(), guests: [bo, rosa], covers: [noras_cover()] })
+    == cruise_id
+  expect publish(ann, id, sauna) == sauna_id
+  (ann, id)
+}
+
+fn bo_picks_nora_up() -> (TestClient, Text) {
+  (ann, id) = without_an_escort()
+  change(ann, id, cruise_id, (edit it) => { it = escorted(it, bo) })
+  (ann, id)
+}
+
+fn change(ann: TestClient, id: Str, event_id: EventId, make_edit: fn(edit Details)) {
+  was = saved_event(ann, id, event_id).details
+  var now = copy was
+  make_edit(edit now)
+  _ = ann.send(Server.events.update(id, event_id, Edit.of(was, now)))
+}
+
+fn noras_cover() -> Cover {
+  drinks = saturday("Drinks", inn, "17:00", "19:00", bring: ["Coat", "Hat"])
+  Cover { id: 1, readers: [nora], story: drinks }
+}
+
+fn sams_cover() -> Cover {
+  Cover { id: 2, readers: [sam], story: saturday("Swim", spa, "17:00", "19:00", bring: ["Coat"]) }
+}
+
+// ## Choosing one
+
+test "at every stage, an escort has to be in on it, and can only have one cover" {
+  play(() => {
+    (ann, id) = bo_picks_nora_up()
+    move_to(ann, id, cruise_id, each(Stage.draft, Stage.published, Stage.revealed))
+    before = ann.send(Server.weekends.get(id))
+    for outsider in [nora, sam, 99] {
+      expect change(ann, id, cruise_id, (edit it) => { it = escorted(it, outsider) }) fails e
+        and e.message == "An escort has to be one of the guests who are told the real event."
+    }
+
+    expect change(ann, id, cruise_id, (edit it) => {
+      it.covers.push(Cover { ..sams_cover(), escort: it.covers[0].escort })
+    }) fails e and e.kind is :invalid
+
+    expect ann.send(Server.weekends.get(id)) == before
+  })
+}
+
+test "nobody can be given a second cover of a new event, or of one that has two already" {
+  play(() => {
+    (ann, id) = bo_picks_nora_up()
+    change(ann, id, cruise_id, (edit it) => it.covers.push(sams_cover()))
+    move_to(ann, id, cruise_id, each(Stage.draft, Stage.published, Stage.revealed))
+    var both = saved_event(ann, id, cruise_id).details
+    both.covers[1].escort = both.covers[0].escort
+    refusal = "Bo can only be the escort for one of an event's cover stories."
+    expect change(ann, id, cruise_id, (edit it) => { it = copy both }) fails e
+      and e.message == refusal
+    expect ann.send(Server.events.add(id, both)) fails e and e.message == refusal
+  })
+}
+
+test "removing a guest leaves their cover with no escort, and the others with theirs" {
+  play(() => {
+    (ann, id) = bo_picks_nora_up()
+    rosas = Cover { ..sams_cover(), escort: Escort { guest: rosa, meets: :at_start } }
+    change(ann, id, cruise_id, (edit it) => it.covers.push(rosas))
+    move_to(ann, id, cruise_id, each(Stage.draft, Stage.published, Stage.revealed))
+    ann.send(Server.guests.remove(id, Seen.of(small_plan().guests[2])))
+    expect saved_event(ann, id, cruise_id).details.covers == [noras_cover(), rosas]
+  })
+}
+
+test "a guest who is chosen and removed at the same time isn't left as an escort" {
+  play(() => {
+    (ann, id) = without_an_escort()
+    was = saved_event(ann, id, cruise_id).details
+    simulate(only: [], () => {
+      replies = tasks.map_index(2, i => if i == 0 {
+        ann.post_call(Server.events.update(id, cruise_id, Edit.of(was, escorted(was, bo))))
+      } else {
+        ann.post_call(Server.guests.remove(id, Seen.of(small_plan().guests[2])))
+      })
+
+      expect replies[1].status() == 200
+      expect saved_event(ann, id, cruise_id).details == Details { ..was, guests: [rosa] }
+    })
+  })
+}

@@ -30,6 +30,35 @@ pub fn timing(map: Atlas, story: Listing, real: Listing) -> Timing {
   :on_time(set_off)
 }
 
+// When an escort meets the readers, and when they all set off.
+pub data Trip { meet: Minute, set_off: Minute }
+
+// Returns none if there's no escort, or if the story's times don't work, as in a half-written form.
+pub fn Cover.trip(self, map: Atlas, real: Listing) -> Trip? {
+  claim (result is not none) == (@escort is not none and gets_there(map, @story, real))
+  claim if result is some(trip) { @has_times(trip, map, real) }
+
+  // The readers are there to be met, and nobody sets off before that.
+  claim if result is some(trip) {
+    @story.when.start() <= trip.meet <= trip.set_off <= @story.when.end()
+  }
+
+  meets = try @escort?.meets
+  :on_time(set_off) = timing(map, @story, real) else return none
+  Trip { meet: if meets is :at_start { @story.when.start() } else { set_off }, set_off }
+}
+
+// They meet when the planner chose, and reach the real place just as the event starts.
+pub spec fn Cover.has_times(self, trip: Trip, map: Atlas, real: Listing) -> Bool {
+  map.travel(@story.place, real.place) is some(minutes)
+    and trip.set_off + minutes == real.when.start()
+    and match @escort?.meets {
+      some(:at_set_off) => trip.meet == trip.set_off
+      some(:at_start) => trip.meet == @story.when.start()
+      none => false
+    }
+}
+
 // Every save runs this for every cover, and a name's key is slow to make.
 pub fn missing_things(story: Listing, real: Listing) -> List<Text> {
   listed = story.bring.map(thing => unicode.name_key(thing))

@@ -1,7 +1,8 @@
 // Choosing an escort, and what the planner and her guests then see.
 import calls { Edit, Seen }
 import tasks
-import server/scenarios { TestClient }
+import test_tabs { css }
+import server/scenarios { TestClient, becomes_true }
 import ../share/atlas { Venue }
 import ../share/cover { Cover, Escort }
 import ../share/event { Details, EventId, Stage }
@@ -123,5 +124,71 @@ test "a guest who is chosen and removed at the same time isn't left as an escort
       expect replies[1].status() == 200
       expect saved_event(ann, id, cruise_id).details == Details { ..was, guests: [rosa] }
     })
+  })
+}
+
+test "the planner chooses an escort and a meeting, and her screens show both" with test_tabs {
+  play(() => {
+    (ann, id) = without_an_escort()
+    tab = ann.open_tab("/plan/{id}/events/{cruise_id}")
+    note = "Nora: “Drinks” at Inn, 5:00 pm to 7:00 pm. Set off from Inn by 5:30 pm."
+    tab.type("Cover 1 escort", "Bo")
+    tab.click("Save")
+    expect tab.texts(css(".secret")) == ["{note} Bo picks them up at 5:30 pm."]
+
+    tab.click("Edit Cruise")
+    tab.type("Cover 1 when they meet", "There from the start")
+    tab.type("Cover 1 escort", "Rosa")
+    tab.reload()
+    for control in ["Save", "Surprises"] {
+      tab.click(control)
+      expect tab.texts(css(".secret")) == ["{note} Rosa is there from the start, at 5:00 pm."]
+    }
+
+    tab.visit("/plan/{id}/events/{cruise_id}")
+    tab.type("Cover 1 escort", "Nobody")
+    tab.click("Save")
+    expect tab.texts(css(".secret")) == [note]
+  })
+}
+
+test "the form offers those who are in on it, unless they have another cover" with test_tabs {
+  play(() => {
+    (ann, id) = bo_picks_nora_up()
+    change(ann, id, cruise_id, (edit it) => it.covers.push(sams_cover()))
+    tab = ann.open_tab("/plan/{id}/events/{cruise_id}")
+    expect tab.texts(css("[aria-label='Cover 1 escort'] option")) == ["Nobody", "Bo", "Rosa"]
+    expect tab.texts(css("[aria-label='Cover 2 escort'] option")) == ["Nobody", "Rosa"]
+  })
+}
+
+test "an escort who leaves the event while its form is open leaves their cover with none"
+    with test_tabs {
+  play(() => {
+    (ann, id) = without_an_escort()
+    tab = ann.open_tab("/plan/{id}/events/{cruise_id}")
+    tab.type("Cover 1 escort", "Rosa")
+    (is_saved, way) = (each(true, false), each("taken off", "made a reader", "removed"))
+    if is_saved {
+      for control in ["Save", "Edit Cruise"] { tab.click(control) }
+    }
+
+    match way {
+      "taken off" => tab.press_in("Guests who are told this", "backspace")
+      "made a reader" => {
+        tab.type("Cover 1 is told to", "Rosa")
+        tab.click(css("[role=option]", text: "Rosa"))
+      }
+      else =>
+        ann.send(Server.guests.remove(id, Seen.of(ann.send(Server.weekends.get(id)).guests[3])))
+    }
+
+    expect becomes_true(5s, () => tab.value("Cover 1 escort") == "")
+
+    // A form that has been edited stops once, to show what changed elsewhere.
+    if way == "removed" and not is_saved { tab.click("Save") }
+    tab.click("Save")
+    saved = saved_event(ann, id, cruise_id).details
+    expect tab.address() == "/plan/{id}" and saved.guests == [bo] and saved.covers[0].escort is none
   })
 }

@@ -1,4 +1,4 @@
-import test_tabs { BrowserTab, css, role }
+import test_tabs { BrowserTab, css }
 import server/scenarios
 import ../share/cover { Cover }
 import ./account { joined, sign_in_by_form }
@@ -147,7 +147,7 @@ test "a planner mends a cover as the form advises, and later reveals the surpris
     tab = ann.open_tab("/plan/{id}/events/{event_id}")
     tab.click("Add a cover story")
     tab.type("Cover 1 is told to", "no")
-    tab.click(role(:option, "Nora"))
+    tab.click(css("[role=option]", text: "Nora"))
     tab.type("Cover 1 name", "Drinks")
     tab.type("Cover 1 place", "Spa")
     tab.type("Cover 1 starts", "18:00")
@@ -335,7 +335,7 @@ fn fill_in_a_cover(tab: BrowserTab) {
   tab.click("Add everyone else")
   tab.click("Add a cover story")
   tab.type("Cover 1 is told to", "no")
-  tab.click(role(:option, "Nora"))
+  tab.click(css("[role=option]", text: "Nora"))
   tab.type("Cover 1 place", "Spa")
   tab.type("Cover 1 starts", "11:00")
   tab.type("Cover 1 details", "A quiet one.")
@@ -533,7 +533,7 @@ test "a verdict heeds either of a reader's days, after its own faults and until 
     tab = ann.open_tab("/plan/{id}/events/{event_id}")
     tab.click("Add a cover story")  // The rest of the form needn't be complete.
     tab.type("Cover 1 is told to", "Sam")
-    tab.click(role(:option, "Sam"))
+    tab.click(css("[role=option]", text: "Sam"))
     expect tab.texts(css(".verdict")) == ["Nora and Sam may not get here in time from “Magic”."]
     tab.type("Event things to bring", "Hat,")
     expect tab.texts(css(".verdict.danger")) == ["It doesn't tell them to bring: Hat."]

@@ -3,9 +3,9 @@ import calls { Edit }
 import editing { Draft }
 import icons { Icon }
 import ../../share/atlas { Atlas, Minutes, PlaceId }
-import ../../share/cover { Cover }
+import ../../share/cover { Cover, Escort }
 import ../../share/event { Details, Event, EventId, Stage }
-import ../../share/guest { GuestId }
+import ../../share/guest { Guest, GuestId }
 import ../../share/listing { Listing }
 import ../../share/plan { Plan }
 import ../../share/wording { clock_time }
@@ -23,6 +23,7 @@ pub view CoverFields(
   stage: Stage,
   real: Listing?,
   taken: [GuestId],
+  may_escort: [Guest],
   on.choose: List<GuestId>,
   on.remove,
 ) {
@@ -46,6 +47,7 @@ pub view CoverFields(
       on.choose={on.choose(value)}
     />
     <ListingFields shown={edit @told.story} places={plan.atlas.places} prefix={label}/>
+    <EscortFields escort={edit @told.escort} offered={may_escort} prefix={label}/>
     if real is some(truth) and @told.story.value() is some(story) {
       // The event's other covers are left out, since they may be half written.
       alone = Cover { id: 0, readers: @told.readers.value() else [], story }
@@ -66,6 +68,35 @@ pub view CoverFields(
           </button>
         </div>
       }
+    }
+  </div>
+}
+
+view EscortFields(edit escort: Draft<Escort?>, offered: [Guest], prefix: Str) {
+  <div class="columns escort">
+    <div>
+      <label>
+        "Escort"
+        <select
+          aria-label="{prefix} escort"
+          value={edit @escort.guest}
+          on.change={if @escort.guest.value() is none { @escort.set(none) }}
+        >
+          <option value="">"Nobody"</option>
+          for guest in offered { <option value={guest.id}>{guest.contact.name}</option> }
+        </select>
+      </label>
+    </div>
+    if @escort.is_on() {
+      <div>
+        <label>
+          "When they meet"
+          <select aria-label="{prefix} when they meet" value={edit @escort.meets}>
+            <option value="at_set_off">"Picks them up"</option>
+            <option value="at_start">"There from the start"</option>
+          </select>
+        </label>
+      </div>
     }
   </div>
 }

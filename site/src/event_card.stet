@@ -44,6 +44,13 @@ pub view CoverNotes(plan: Plan, planned: Event) {
       <strong>"{plan.names(told.readers)}: "</strong>
       "“{story.title}” at {plan.atlas.name(story.place)}, {wording.time_span(story.when)}. "
       {handover(plan.atlas, story, planned.details.real)}
+      if told.escort is some(escort) and told.trip(plan.atlas, planned.details.real) is some(trip) {
+        (name, meeting) = (plan.names([escort.guest]), wording.clock_time(trip.meet))
+        match escort.meets {
+          :at_set_off => " {name} picks them up at {meeting}."
+          :at_start => " {name} is there from the start, at {meeting}."
+        }
+      }
     </Fact>
   }
 }

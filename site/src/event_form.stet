@@ -3,7 +3,7 @@ import editing { Draft }
 import icons { Icon }
 import ../../share/cover { Cover }
 import ../../share/event { Details, Event }
-import ../../share/guest { GuestId }
+import ../../share/guest { Guest, GuestId }
 import ../../share/plan { Plan }
 import ./cover_fields { CoverFields }
 import ./event_fields { GuestPicker, ListingFields }
@@ -13,10 +13,29 @@ pub view EventFields(id: Text, plan: Plan, saved: Event?, edit details: Draft<De
   live event_id = saved?.id else (plan.last_id + 1)
   live stage = saved?.stage else :draft
   live readers = @details.covers.flat_map(it => it.readers.value() else [])
-  live taken = (@details.guests.value() else []) + @readers
+  live told_truth = @details.guests.value() else []
+  live taken = @told_truth + @readers
   live may_know =
     plan.guests.filter(it => @stage is :revealed or not plan.kept.events_from(it).has(@event_id))
   live left_out = @may_know.map(it => it.id).filter(it => not @taken.has(it))
+
+  // A guest can leave through either picker, or by a change that's made in another tab.
+  task drop_escorts_who_left {
+    restart on @told_truth
+
+    allowed = @told_truth
+    for edit told in @details.covers {
+      if told.escort.guest.value() is some(escort) and not allowed.has(escort) {
+        told.escort.set(none)
+      }
+    }
+  }
+
+  fn may_escort(told: Draft<Cover>) -> List<Guest> {
+    busy = @details.covers.filter_map(it => it.escort.guest.value())
+    in_on_it = plan.guests.filter(it => @told_truth.has(it.id))
+    in_on_it.filter(it => told.escort.guest.value() == it.id or not busy.has(it.id))
+  }
 
   // The name, the place and the details start blank, so that nothing secret is copied by accident.
   fn add_cover() {
@@ -72,6 +91,7 @@ pub view EventFields(id: Text, plan: Plan, saved: Event?, edit details: Draft<De
           stage={@stage}
           real={@details.real.value()}
           taken={@readers}
+          may_escort={may_escort(told)}
           on.choose={keep_from(value)}
           on.remove={remove_cover(told.id.value())}
         />

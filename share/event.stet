@@ -85,3 +85,12 @@ pub fn Details.story_for(self, reader: GuestId) -> Listing? {
 
   @covers.first_where(it => it.readers.has(reader))?.story
 }
+
+pub fn Details.cover_escorted_by(self, id: GuestId) -> Cover? {
+  claim (result is none) == every told in @covers { not told.is_escorted_by(id) }
+  claim if result is some(found) {
+    any told in @covers { told.escort?.guest == id and identical(told, found) }
+  }
+
+  @covers.first_where(it => it.is_escorted_by(id))
+}

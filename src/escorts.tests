@@ -192,3 +192,24 @@ test "an escort who leaves the event while its form is open leaves their cover w
     expect tab.address() == "/plan/{id}" and saved.guests == [bo] and saved.covers[0].escort is none
   })
 }
+
+test "the question before removing a guest says whom they were to bring" with test_tabs {
+  play(() => {
+    (ann, id) = bo_picks_nora_up()
+    magic = Details {
+      real: saturday("Magic", inn, "18:00", "19:00"),
+      guests: [bo],
+      covers: [sams_cover()],
+    }
+
+    _ = ann.send(Server.events.add(id, escorted(magic, bo)))
+    tab = ann.open_tab("/plan/{id}/guests")
+    tab.click("Remove Rosa")
+    expect not tab.has_text(css("dialog"), "to bring")
+    for control in ["Cancel", "Remove Bo"] { tab.click(control) }
+    expect tab.has_text(
+      css("dialog"),
+      "Bo was to bring Nora to “Cruise”. Bo was to bring Sam to “Magic”.",
+    )
+  })
+}

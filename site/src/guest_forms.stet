@@ -5,6 +5,7 @@ import form_state
 import icons { Icon }
 import widgets/dialog
 import ../../share/guest { Contact, Guest }
+import ../../share/plan { Plan }
 import ../../src/guests
 import ./layout { Field }
 import ./telling { save_or_ask }
@@ -24,13 +25,20 @@ pub view NewGuestForm(id: Text) {
   </form>
 }
 
-pub view GuestButtons(id: Text, guest: Guest) {
+pub view GuestButtons(id: Text, plan: Plan, guest: Guest) {
   live decision = calls.deciding_on(guest)
   live name = guest.contact.name
   var is_editing = false
 
   fn remove() {
-    detail = "They'll be taken off every event, and lose their itinerary."
+    var detail = "They'll be taken off every event, and lose their itinerary."
+    for event in plan.events {
+      told = event.details.cover_escorted_by(guest.id) else continue
+      detail.add(
+        " {@name} was to bring {plan.names(told.readers)} to “{event.details.real.title}”."
+      )
+    }
+
     if await dialog.confirm(
       "Remove {@name}?",
       detail: detail,

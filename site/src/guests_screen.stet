@@ -70,7 +70,7 @@ view GuestTable(id: Text, plan: Plan) {
     >
       view cell(row, field) {
         match field {
-          "actions" => <GuestButtons id={id} guest={row.guest}/>
+          "actions" => <GuestButtons id={id} plan={plan} guest={row.guest}/>
           "guest.contact.email" if row.guest.contact.email.is_blank() => <span class="muted">
             "None, so print theirs"
           </span>

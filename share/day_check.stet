@@ -13,8 +13,8 @@ import ./plan { Plan }
 pub type Side = real | pretend
 
 // A stretch of a guest's time. On their real day, a surprise takes them up from the start of its
-// cover story, since that's where they'll really go. So it can start at one place and end at
-// another.
+// cover story, since that's where they'll really go, and on both of an escort's days it does from
+// the meeting. So it can start at one place and end at another.
 pub data Stop {
   event: EventId,
   title: Text,
@@ -30,22 +30,28 @@ pub data Stop {
 
 // Drafts count too, so that the planner hears of trouble before her guests can.
 pub fn stops(plan: Plan, guest: GuestId, side: Side) -> List<Stop> {
-  claim is_permutation(result, plan.events.filter_map(it => stop_at(it, guest, side)))
+  claim is_permutation(result, plan.events.filter_map(it => stop_at(plan.atlas, it, guest, side)))
   claim every i in 0..result.size {
     every j in i..result.size { result[i].start <= result[j].start }
   }
 
-  plan.events.filter_map(it => stop_at(it, guest, side)).sorted_by(it => it.start)
+  plan.events.filter_map(it => stop_at(plan.atlas, it, guest, side)).sorted_by(it => it.start)
 }
 
-fn stop_at(event: Event, guest: GuestId, side: Side) -> Stop? {
+fn stop_at(map: Atlas, event: Event, guest: GuestId, side: Side) -> Stop? {
   claim (result is not none)
     == (event.details.guests.has(guest) or event.details.covers.any(it => it.readers.has(guest)))
 
   claim if result is some(stop) {
     truth = event.details.real
     stop.event == event.id and match (event.details.story_for(guest), event.stage, side) {
-      (none, _, _) | (_, :revealed, _) => stop.runs(from: truth, to: truth)
+      (_, :revealed, _) => stop.runs(from: truth, to: truth)
+      (none, _, _) => if event.details.cover_escorted_by(guest) is some(told)
+          and told.trip(map, truth) is some(trip) {
+        stop.runs_from(trip.meet, told.story.place, to: truth)
+      } else {
+        stop.runs(from: truth, to: truth)
+      }
       (some(told), _, :pretend) => stop.runs(from: told, to: told)
       (some(told), _, :real) => stop.runs(from: told, to: truth)
     }
@@ -58,7 +64,7 @@ fn stop_at(event: Event, guest: GuestId, side: Side) -> Stop? {
 
   believed = if event.stage is :revealed { real } else { story else real }
   main = if side is :real { real } else { believed }
-  Stop {
+  direct = Stop {
     event: event.id,
     title: main.title,
     day: believed.when.day,
@@ -70,11 +76,20 @@ fn stop_at(event: Event, guest: GuestId, side: Side) -> Stop? {
     is_secret: story is not none and event.stage is not :revealed,
     is_draft: event.stage is :draft,
   }
+
+  if story is not none or event.stage is :revealed { return direct }
+  escorted = event.details.cover_escorted_by(guest) else return direct
+  meeting = escorted.trip(map, real)?.meet else return direct
+  Stop { ..direct, day: hours.day_of(meeting), start: meeting, first_place: escorted.story.place }
 }
 
 // It starts when and where one listing does, and ends when and where the other does.
 spec fn Stop.runs(self, from: Listing, to: Listing) -> Bool {
-  (@day, @start, @first_place) == (from.when.day, from.when.start(), from.place)
+  @day == from.when.day and @runs_from(from.when.start(), from.place, to)
+}
+
+spec fn Stop.runs_from(self, start: Minute, place: PlaceId, to: Listing) -> Bool {
+  (@day.day_number(), @start, @first_place) == (start.floor_div(1440), start, place)
     and (@main_start, @end, @last_place) == (to.when.start(), to.when.end(), to.place)
     and @title == to.title
 }

@@ -14,6 +14,12 @@ fn minute_of_day(clock: time.TimeOfDay) -> Int { clock.hour * 60 + clock.minute 
 
 pub fn midnight(day: time.Date) -> Minute { day.day_number() * minutes_a_day }
 
+pub fn day_of(at: Minute) -> time.Date {
+  claim midnight(result) <= at < midnight(result) + 1440
+
+  time.Date.from_day_number(at.floor_div(minutes_a_day))
+}
+
 pub fn minute_at(day: time.Date, clock: time.TimeOfDay) -> Minute {
   // It's the minute that std's calendar puts this date and time in.
   claim result == day.at(clock).ms().floor_div(60_000)

@@ -1,7 +1,7 @@
 // Choosing an escort, and what the planner and her guests then see.
 import calls { Edit, Seen }
 import tasks
-import test_tabs { css }
+import test_tabs { BrowserTab, css }
 import server/scenarios { TestClient, becomes_true }
 import ../share/atlas { Venue }
 import ../share/cover { Cover, Escort }
@@ -9,8 +9,8 @@ import ../share/event { Details, EventId, Stage }
 import ../share/guest { Contact }
 import ./events
 import ./fixtures {
-  anns_weekend, bo, cruise, escorted, inn, move_to, nora, pier, publish, sam, saturday, saved_event,
-  small_plan, spa,
+  anns_weekend, bo, clock, cruise, escorted, inn, move_to, nora, pier, publish, sam, saturday,
+  saved_event, small_plan, spa,
 }
 import ./guests
 import ./main { play }
@@ -211,5 +211,75 @@ test "the question before removing a guest says whom they were to bring" with te
       css("dialog"),
       "Bo was to bring Nora to “Cruise”. Bo was to bring Sam to “Magic”.",
     )
+  })
+}
+
+// ## What the planner sees
+
+fn end_sauna_at(ann: TestClient, id: Str, ends: Str) {
+  change(ann, id, sauna_id, (edit it) => { it.real.when.ends = clock(ends) })
+}
+
+fn warnings(desk: BrowserTab, id: Str) -> List<Text> {
+  desk.visit("/plan/{id}/checks")
+  desk.texts(css(".problem"))
+}
+
+fn verdicts(desk: BrowserTab, id: Str) -> List<Text> {
+  desk.visit("/plan/{id}/events/{cruise_id}")
+  desk.texts(css(".verdict"))
+}
+
+const works = "This works. Set off from Inn by 5:30 pm."
+
+const bo_is_late =
+  "Bo: “Sauna” and the lead-in to “Cruise” are 14 min apart, but Spa to Inn takes 15 min."
+
+test "an escort who can't reach the meeting is a warning, until the reveal" with test_tabs {
+  play(() => {
+    (ann, id) = bo_picks_nora_up()
+    desk = ann.open_tab("/")
+    expect warnings(desk, id).is_empty() and verdicts(desk, id) == [works]
+    end_sauna_at(ann, id, "17:16")
+    for stage in [Stage.draft, Stage.published] {
+      move_to(ann, id, cruise_id, stage)
+      expect warnings(desk, id) == [bo_is_late]
+      expect verdicts(desk, id) == ["Bo may not get here in time from “Sauna”."]
+    }
+
+    move_to(ann, id, cruise_id, :revealed)
+    expect warnings(desk, id).is_empty() and verdicts(desk, id) == [works]
+  })
+}
+
+test "an escort who's there from the start is busy from then, and the chart draws that"
+    with test_tabs {
+  play(() => {
+    (ann, id) = bo_picks_nora_up()
+    desk = ann.open_tab("/")
+    change(ann, id, cruise_id, (edit it) => { it = escorted(it, bo, :at_start) })
+    expect warnings(desk, id) == ["Bo: “Sauna” and the lead-in to “Cruise” overlap by 15 min."]
+    end_sauna_at(ann, id, "16:45")
+    expect warnings(desk, id).is_empty()
+
+    // The chart runs from 4 to 9, so an hour is 20%.
+    expect desk.texts(css(".names")) == ["Nora", "Bo", "Rosa"]
+    expect desk.count(css(".track .lead-in")) == 2 and desk.count(css(".lane.pretend")) == 1
+    expect desk.attribute(css(".people:nth-child(3) .lead-in"), "style") == "left: 20%; width: 20%;"
+  })
+}
+
+test "the chart has the day of a meeting, even if nothing else starts on it" with test_tabs {
+  play(() => {
+    (ann, id) = anns_weekend()
+    _ = ann.send(Server.places.set_travel(id, inn, pier, retimed(30, 1440)))
+    var details = escorted(cruise(), bo)
+    details.real = saturday("Stars", pier, "00:10", "01:00")
+    details.real.when.day.day = 14
+    details.covers[0].story = saturday("Nightcap", inn, "23:00", "00:30")
+    _ = publish(ann, id, details)
+    desk = ann.open_tab("/plan/{id}/checks")
+    desk.click("Sunday, Jun 13")
+    expect desk.texts(css(".names")) == ["Bo"] and desk.texts(css(".bar")) == ["Stars"]
   })
 }

@@ -1,6 +1,9 @@
 // Every guest's real and pretend days side by side, under a list of what's wrong with them.
 import time
 import widgets/tabs
+import ../../share/atlas { Atlas }
+import ../../share/event { Event }
+import ../../share/hours
 import ../../share/problems
 import ../../src/weekends
 import ./agenda
@@ -11,11 +14,7 @@ import ./timeline { Timeline }
 view ChecksScreen(id: Text, edit day: time.Date? = none) at "/plan/{id}/checks" in PlannerLayout {
   live plan = await Server.weekends.get(id)
   live found = problems.in_plan(@plan)
-  live days = agenda.distinct_days(
-    @plan.events.flat_map(
-      event => [event.details.real.when.day] + event.standing_covers().map(it => it.story.when.day)
-    )
-  )
+  live days = agenda.distinct_days(@plan.events.flat_map(event => days_of(@plan.atlas, event)))
   live chosen = if @day is some(asked) and @days.has(asked) { some(asked) } else { @days.first() }
 
   <title>"Checks"</title>
@@ -37,4 +36,11 @@ view ChecksScreen(id: Text, edit day: time.Date? = none) at "/plan/{id}/checks" 
   } else {
     <p class="empty">"Add an event, and its guests' days appear here."</p>
   }
+}
+
+// Before a long journey, a meeting can be on a day between the cover's and the event's.
+fn days_of(map: Atlas, planned: Event) -> List<time.Date> {
+  (real, covers) = (planned.details.real, planned.standing_covers())
+  meetings = covers.filter_map(it => it.trip(map, real)).map(trip => hours.day_of(trip.meet))
+  [real.when.day] + covers.map(it => it.story.when.day) + meetings
 }

@@ -50,8 +50,14 @@ pub view CoverFields(
     <EscortFields escort={edit @told.escort} offered={may_escort} prefix={label}/>
     if real is some(truth) and @told.story.value() is some(story) {
       // The event's other covers are left out, since they may be half written.
-      alone = Cover { id: 0, readers: @told.readers.value() else [], story }
-      edited = Event { id: event_id, details: Details { real: truth, covers: [alone] }, stage }
+      alone = Cover {
+        id: 0,
+        readers: @told.readers.value() else [],
+        story,
+        escort: @told.escort.value(),
+      }
+      details = Details { real: truth, guests: may_escort.map(it => it.id), covers: [alone] }
+      edited = Event { id: event_id, details, stage }
       <Verdict map={plan.atlas} story={story} real={truth} delays={delays_if_saved(plan, edited)}/>
       if plan.atlas.travel(story.place, truth.place) is none {
         <TravelPrompt id={id} from={story.place} to={truth.place}/>

@@ -1,6 +1,7 @@
 // Clashes and impossible journeys, as the planner's screens show them.
 import ../../share/day_check
-import ../../share/event { Event }
+import ../../share/event { Event, EventId }
+import ../../share/guest { GuestId }
 import ../../share/plan { Plan }
 import ../../share/problems { Problem }
 
@@ -20,11 +21,17 @@ pub fn problems_if_saved(plan: Plan, edited: Event) -> List<Problem> {
   problems.in_plan(with_event(plan, edited)).filter(it => it.involves(edited.id))
 }
 
-// A sentence for each earlier event that would keep a reader from an unrevealed event's cover.
+// A sentence for each earlier event that would keep a reader from an unrevealed event's cover, and
+// for each that would keep its escort.
 pub fn delays_if_saved(plan: Plan, edited: Event) -> List<Text> {
   if edited.stage is :revealed { return [] }
   changed = with_event(plan, edited)
-  delays = edited.details.readers().map(it => (it, day_check.held_up_by(changed, it, edited.id)))
+  delays_of(changed, edited.details.readers(), edited.id)
+    + delays_of(changed, edited.details.escorts(), edited.id)
+}
+
+fn delays_of(plan: Plan, guests: [GuestId], event_id: EventId) -> List<Text> {
+  delays = guests.map(it => (it, day_check.held_up_by(plan, it, event_id)))
   plan.events.filter_map(earlier => {
     late = delays.filter(it => it.1.has(earlier.id)).map(it => it.0)
     if late.is_empty() { return none }

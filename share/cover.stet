@@ -15,6 +15,10 @@ pub type Meets = at_set_off | at_start
 
 pub fn Cover.is_escorted_by(self, id: GuestId) -> Bool { @escort?.guest == id }
 
+pub fn Cover.lacks_escort(self, real: Listing) -> Bool {
+  @escort is none and @story.place != real.place
+}
+
 // A reader turns up where and when their story says, and is taken on from there.
 pub type Timing =
   | on_time(set_off: Minute)

@@ -1,24 +1,52 @@
-// Every guest's conflicts, in words, with the guests who have the same one listed together.
+// The planner's warnings, in words: her guests' conflicts, and the covers that lack an escort.
 part proofs/problems
 
 import ./atlas { Atlas }
+import ./cover { Cover }
 import ./day_check { Conflict, Side, Stop }
-import ./event { EventId }
+import ./event { Event, EventId }
 import ./guest { Guest, GuestId }
 import ./hours { Minute }
 import ./plan { Plan }
 import ./wording { length }
 
+pub type Cause = conflict(earlier: EventId, later: EventId) | no_escort(EventId)
+
 pub data Problem {
-  events: (EventId, EventId),
+  cause: Cause,
   text: Text,
   only_on: Side?,  // This is none if the real day and the pretend day both have it.
   guests: List<GuestId> = [],
 }
 
-pub fn Problem.involves(self, event: EventId) -> Bool { @events.0 == event or @events.1 == event }
+pub fn Problem.involves(self, event: EventId) -> Bool {
+  match @cause {
+    :conflict(earlier, later) => earlier == event or later == event
+    :no_escort(surprise) => surprise == event
+  }
+}
 
-pub fn in_plan(plan: Plan) -> List<Problem> {
+pub fn in_plan(plan: Plan) -> List<Problem> { conflicts_in(plan) + missing_escorts(plan) }
+
+fn missing_escorts(plan: Plan) -> List<Problem> {
+  plan.events.flat_map(event => {
+    lacking = event.standing_covers().filter(it => it.lacks_escort(event.details.real))
+    lacking.map(it => describe_missing_escort(plan.atlas, event, it))
+  })
+}
+
+fn describe_missing_escort(map: Atlas, event: Event, told: Cover) -> Problem {
+  (from, to) = (map.name(told.story.place), event.details.real.title)
+  Problem {
+    cause: :no_escort(event.id),
+    text: "There's no escort to bring them from {from} to “{to}”.",
+    only_on: none,
+    guests: told.readers,
+  }
+}
+
+// The guests who have the same conflict are listed together.
+fn conflicts_in(plan: Plan) -> List<Problem> {
   // Listing guests together loses none of their problems.
   claim every guest in plan.guests {
     every problem in for_guest(plan, guest.id) {
@@ -88,7 +116,7 @@ fn for_guest(plan: Plan, guest: GuestId) -> List<Problem> {
 }
 
 fn describe(map: Atlas, conflict: Conflict, only_on: Side?) -> Problem {
-  claim result.events == (conflict.earlier.event, conflict.later.event)
+  claim result.cause == :conflict(conflict.earlier.event, conflict.later.event)
   claim result.only_on == only_on
 
   Conflict { earlier, later, trouble } = conflict
@@ -106,7 +134,7 @@ fn describe(map: Atlas, conflict: Conflict, only_on: Side?) -> Problem {
       "{both} are {length(later.start - earlier.end)} apart, but {journey} takes {length(minutes)}."
   }
 
-  Problem { events: (earlier.event, later.event), text, only_on }
+  Problem { cause: :conflict(earlier.event, later.event), text, only_on }
 }
 
 // Names the part of a stop that's between two times.
@@ -116,11 +144,11 @@ fn part_of(stop: Stop, from: Minute, to: Minute, article: Str) -> Text {
 }
 
 spec fn Problem.is_like(self, other: Problem) -> Bool {
-  @events == other.events and @text == other.text and @only_on == other.only_on
+  @cause == other.cause and @text == other.text and @only_on == other.only_on
 }
 
 // It names the conflict's two events, and doesn't say that it's only on the other day.
 spec fn Problem.tells_of(self, conflict: Conflict, side: Side) -> Bool {
-  @events == (conflict.earlier.event, conflict.later.event)
+  @cause == :conflict(conflict.earlier.event, conflict.later.event)
     and (@only_on is none or @only_on == side)
 }

@@ -1,4 +1,6 @@
-import ../src/fixtures { bo, clock, cruise, inn, nora, pier, plan_with, sam, saturday, spa }
+import ../src/fixtures {
+  bo, clock, cruise, escorted, inn, nora, pier, plan_with, sam, saturday, spa,
+}
 import ./event { Details }
 
 fn outing(
@@ -10,6 +12,8 @@ fn outing(
 ) -> Details {
   Details { real: saturday(title, place, starts, ends), guests }
 }
+
+fn escorted_cruise() -> Details { escorted(cruise(), bo) }
 
 fn found_in(plan: Plan) -> List<Text> {
   in_plan(plan).map(it => "{plan.names(it.guests)}, {it.only_on?.name else "both"}: {it.text}")
@@ -53,13 +57,13 @@ test "a long event is compared with each one inside it, and with the next" {
 }
 
 test "a real day can be impossible while its pretend day looks fine" {
-  plan = plan_with([cruise(), outing("Nightcap", inn, "21:10", "22:00")])
+  plan = plan_with([escorted_cruise(), outing("Nightcap", inn, "21:10", "22:00")])
   expect found_in(plan)
     == ["Nora, real: “Cruise” and “Nightcap” are 10 min apart, but Pier to Inn takes 30 min."]
 }
 
 test "a pretend day can clash while its real day is fine, until the reveal" {
-  var long_drinks = cruise()
+  var long_drinks = escorted_cruise()
   long_drinks.covers[0].story.when.ends = clock("00:30")
   var plan = plan_with([long_drinks, outing("Stars", pier, "22:00", "23:00")])
   expect found_in(plan) == ["Nora, pretend: “Drinks” and “Stars” overlap by 1 hr."]
@@ -72,11 +76,12 @@ test "a reader really has to get to their cover, where the others go straight to
   expect found_in(plan) == [
     "Nora, real: “Crabbing” and the lead-in to “Cruise” are 15 min apart, but Pier to Inn takes 30 min.",
     "Nora, pretend: “Crabbing” and “Drinks” are 15 min apart, but Pier to Inn takes 30 min.",
+    "Nora, both: There's no escort to bring them from Inn to “Cruise”.",
   ]
 }
 
 test "an event that's over before a surprise starts isn't said to overlap it" {
-  expect found_in(plan_with([cruise(), outing("Tea", inn, "17:05", "17:20")])) == [
+  expect found_in(plan_with([escorted_cruise(), outing("Tea", inn, "17:05", "17:20")])) == [
     "Nora, real: The lead-in to “Cruise” and “Tea” overlap by 15 min.",
     "Nora, pretend: “Drinks” and “Tea” overlap by 15 min.",
   ]
@@ -88,7 +93,7 @@ test "a clash names just the parts of a surprise that it's with, and counts thei
     for ends in times[i + 1..] {
       tea = outing("Tea", inn, starts, ends)
       (before, during) = (shared(tea, "17:00", "18:00"), shared(tea, "18:00", "21:00"))
-      clashes = in_plan(plan_with([cruise(), tea]))
+      clashes = in_plan(plan_with([escorted_cruise(), tea]))
         .filter(it => it.only_on is some(:real) and it.text.contains("overlap"))
       expect clashes.size == min(before + during, 1)
       for it in clashes {

@@ -7,6 +7,7 @@ import ../share/atlas { Venue }
 import ../share/cover { Cover, Escort }
 import ../share/event { Details, EventId, Stage }
 import ../share/guest { Contact }
+import ./account { joined }
 import ./events
 import ./fixtures {
   anns_weekend, bo, clock, cruise, escorted, inn, move_to, nora, pier, publish, sam, saturday,
@@ -281,5 +282,58 @@ test "the chart has the day of a meeting, even if nothing else starts on it" wit
     desk = ann.open_tab("/plan/{id}/checks")
     desk.click("Sunday, Jun 13")
     expect desk.texts(css(".names")) == ["Bo"] and desk.texts(css(".bar")) == ["Stars"]
+  })
+}
+
+const nora_is_stranded = "Nora: There's no escort to bring them from Inn to “Cruise”."
+const needs_an_escort = "There's no escort to bring Nora to “Cruise”."
+
+test "a cover at another place with no escort is a warning, until the reveal" with test_tabs {
+  play(() => {
+    (ann, id) = without_an_escort()
+    desk = ann.open_tab("/")
+    for stage in [Stage.draft, Stage.published] {
+      move_to(ann, id, cruise_id, stage)
+      expect warnings(desk, id) == [nora_is_stranded] and desk.count(css(".alert.success")) == 0
+      desk.click("Schedule")
+      expect desk.texts(css(".problem")) == [nora_is_stranded]
+      expect desk.texts(css(".stats .warning")) == ["1"]
+      expect verdicts(desk, id) == [needs_an_escort] and desk.count(css(".verdict.warning")) == 1
+      expect desk.texts(css(".problem")) == [nora_is_stranded]
+      desk.type("Cover 1 escort", "Bo")
+      expect desk.texts(css(".verdict.success")) == [works] and desk.count(css(".problem")) == 0
+      desk.click("Cancel")
+    }
+
+    move_to(ann, id, cruise_id, :revealed)
+    expect warnings(desk, id).is_empty() and verdicts(desk, id) == [works]
+  })
+}
+
+test "when her escort is removed, Nora keeps her story and the warning is back" with test_tabs {
+  play(() => {
+    (ann, id) = bo_picks_nora_up()
+    ann.send(Server.guests.remove(id, Seen.of(small_plan().guests[2])))
+    expect joined("nora").open_tab("/weekend/{id}").texts(css(".slot h3")) == ["Drinks"]
+    expect warnings(ann.open_tab("/"), id) == [nora_is_stranded]
+  })
+}
+
+test "the question before publishing has each missing escort, even beside a clash" with test_tabs {
+  play(() => {
+    ((ann, id), has_clash) = (without_an_escort(), each(false, true))
+    change(ann, id, cruise_id, (edit it) => it.covers.push(sams_cover()))
+    move_to(ann, id, cruise_id, :draft)
+    if has_clash { end_sauna_at(ann, id, "18:05") }
+    desk = ann.open_tab("/plan/{id}")
+    desk.click("Publish Cruise")
+    expect desk.has_text(css("dialog"), "Bo: “Sauna” and “Cruise” overlap by 5 min.") == has_clash
+    expect desk.has_text(css("dialog"), nora_is_stranded)
+    expect desk.has_text(
+      css("dialog"),
+      "Sam: There's no escort to bring them from Spa to “Cruise”.",
+    )
+    desk.click("Publish anyway")
+    expect saved_event(ann, id, cruise_id).stage is :published
   })
 }

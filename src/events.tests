@@ -3,8 +3,8 @@ import server/scenarios
 import ../share/cover { Cover }
 import ./account { joined, sign_in_by_form }
 import ./fixtures {
-  anns_weekend, bo, clock, cruise, move_to, inn, nora, pier, publish, sam, saturday, saved_event,
-  small_plan, spa,
+  anns_weekend, bo, clock, cruise, escorted, move_to, inn, nora, pier, publish, sam, saturday,
+  saved_event, small_plan, spa,
 }
 import ./guests
 import ./itineraries
@@ -165,10 +165,13 @@ test "a planner mends a cover as the form advises, and later reveals the surpris
 
     tab.type("Cover 1 starts", "17:00")
     tab.click("Add what's missing")
+    expect tab.texts(css(".verdict")) == ["There's no escort to bring Nora to “Cruise”."]
+    tab.type("Cover 1 escort", "Bo")
     expect tab.texts(css(".verdict")) == ["This works. Set off from Inn by 5:30 pm."]
     tab.click("Save")
-    expect tab.texts(css(".secret"))
-      == ["Nora: “Drinks” at Inn, 5:00 pm to 7:00 pm. Set off from Inn by 5:30 pm."]
+    expect tab.texts(css(".secret")) == [
+      "Nora: “Drinks” at Inn, 5:00 pm to 7:00 pm. Set off from Inn by 5:30 pm. Bo picks them up at 5:30 pm.",
+    ]
     expect saved_event(ann, id, event_id).details.guests == [bo]
 
     tab.click("Surprises")
@@ -191,7 +194,7 @@ test "a planner mends a cover as the form advises, and later reveals the surpris
 test "a problem is shown on both events, before publishing, and as it's mended" with test_tabs {
   play(() => {
     (ann, id) = anns_weekend()
-    _ = (publish(ann, id, lunch()), publish(ann, id, cruise()))
+    _ = (publish(ann, id, lunch()), publish(ann, id, escorted(cruise(), bo)))
     _ = ann.send(Server.events.add(id, Details {
       real: saturday("Nightcap", inn, "21:10", "22:00"),
       guests: [nora, sam],
@@ -220,7 +223,9 @@ test "every problem is on the checks screen, and on just the events that have it
     (ann, id) = anns_weekend()
     nightcap = Details { real: saturday("Nightcap", inn, "21:10", "22:00"), guests: [nora] }
     tea = Details { real: saturday("Tea", inn, "12:40", "14:00"), guests: [nora, sam, bo] }
-    for details in [lunch(), tea, cruise(), nightcap] { _ = publish(ann, id, details) }
+    for details in [lunch(), tea, escorted(cruise(), bo), nightcap] {
+      _ = publish(ann, id, details)
+    }
 
     clash = "Nora and Sam: “Lunch” and “Tea” overlap by 20 min."
     rush =
@@ -247,7 +252,10 @@ test "the chart draws each guest's real and pretend day to scale" with test_tabs
     expect tab.texts(css(".real .bar")) == ["Cruise", "Nightcap", "Cruise"]
     expect tab.texts(css(".pretend .bar")) == ["Drinks", "Nightcap"]
     expect tab.texts(css(".bar.troubled")) == ["Cruise", "Nightcap"]
-      and tab.count(css(".problem")) == 1
+    expect tab.texts(css(".problem")) == [
+      "Nora (real day): “Cruise” and “Nightcap” are 15 min apart, but Pier to Inn takes 30 min.",
+      "Nora: There's no escort to bring them from Inn to “Cruise”.",
+    ]
 
     // The chart runs from 5 to 10, so an hour is 20%.
     expect tab.texts(css(".ruler small")) == ["5:00 pm", "7:00 pm", "9:00 pm"]
@@ -461,7 +469,7 @@ const works_from_inn = "This works. Set off from Inn by 5:30 pm."
 test "a cover that its reader can't reach is a warning, and can still be saved" with test_tabs {
   play(() => {
     ((ann, id), ends) = (anns_weekend(), each("17:45", "17:16", "17:15"))
-    var details = cruise()
+    var details = escorted(cruise(), bo)
     details.covers[0].story.when.starts = clock("17:30")
     event_id = publish(ann, id, details)
     _ = publish(ann, id, Details { real: saturday("Massage", spa, "16:00", ends), guests: [nora] })
@@ -479,12 +487,12 @@ test "a cover that its reader can't reach is a warning, and can still be saved" 
   })
 }
 
-test "a verdict warns just when that cover's reader can't come from an earlier event"
+test "a verdict warns just when that cover's reader or escort can't come from an earlier event"
     with test_tabs {
   set_time_limit(2m)
   play(() => {
     (ann, id) = anns_weekend()
-    var details = cruise()
+    var details = escorted(cruise(), bo, :at_start)
     stroll = saturday("Stroll", pier, "17:00", "18:00", bring: ["Coat"])
     details.covers.push(Cover { id: 2, readers: [sam], story: stroll })
     event_id = publish(ann, id, details)
@@ -506,7 +514,9 @@ test "a verdict warns just when that cover's reader can't come from an earlier e
           for at, (reader, name) in [(nora, "Nora"), (sam, "Sam")] {
             (verdict, is_late) =
               (tab.texts(css(".verdict"))[at], reader == guest and gap < minutes[at])
-            expect verdict.contains("This works") == not is_late
+            is_escort_late = reader == nora and guest == bo and gap < minutes[at]
+            expect verdict.contains("This works") == not (is_late or is_escort_late)
+            expect (verdict.contains("Bo") and verdict.contains("“Nap”")) == is_escort_late
             expect (verdict.contains(name) and verdict.contains("“Nap”")) == is_late
           }
 
@@ -534,7 +544,9 @@ test "a verdict heeds either of a reader's days, after its own faults and until 
     tab.click("Add a cover story")  // The rest of the form needn't be complete.
     tab.type("Cover 1 is told to", "Sam")
     tab.click(css("[role=option]", text: "Sam"))
-    expect tab.texts(css(".verdict")) == ["Nora and Sam may not get here in time from “Magic”."]
+    expect tab.texts(css(".verdict")) == [
+      "Nora and Sam may not get here in time from “Magic”. There's no escort to bring Nora and Sam to “Cruise”.",
+    ]
     tab.type("Event things to bring", "Hat,")
     expect tab.texts(css(".verdict.danger")) == ["It doesn't tell them to bring: Hat."]
     expect tab.count(css(".verdict.warning")) == 0

@@ -1,7 +1,7 @@
 // A made-up wedding to look around in. It has three surprises, and one draft that needs mending.
 import time
 import ../share/atlas { Atlas, Place, Route, Venue }
-import ../share/cover { Cover }
+import ../share/cover { Cover, Escort }
 import ../share/event { Details, Event }
 import ../share/guest { Contact, Guest, GuestId }
 import ../share/hours { Hours }
@@ -86,10 +86,13 @@ fn on_friday(day: time.Date) -> List<Details> {
           at(:spa, "Manicure, then supper outside", span(day, "17:15", "20:00"), bring: [
             "Warm layer",
           ]),
+          escort: Escort { guest: Int(Person.priya), meets: :at_start },
         ),
-        told_to(:sam, at(:inn, "Drinks in the garden", span(day, "17:45", "20:00"), bring: [
-          "Warm layer",
-        ])),
+        told_to(
+          :sam,
+          at(:inn, "Drinks in the garden", span(day, "17:45", "20:00"), bring: ["Warm layer"]),
+          escort: Escort { guest: Int(Person.theo), meets: :at_set_off },
+        ),
       ],
     },
   ]
@@ -144,6 +147,7 @@ fn on_sunday(day: time.Date) -> List<Details> {
         told_to(
           :nora,
           at(:inn, "Coffee and a river walk", span(day, "08:15", "10:30"), bring: things),
+          escort: Escort { guest: Int(Person.sam), meets: :at_start },
         ),
       ],
     },
@@ -171,8 +175,8 @@ fn span(day: time.Date, starts: Str, ends: Str) -> Hours {
   }
 }
 
-fn told_to(reader: Person, story: Listing) -> Cover {
-  Cover { id: Int(reader), readers: ids([reader]), story }
+fn told_to(reader: Person, story: Listing, escort: Escort? = none) -> Cover {
+  Cover { id: Int(reader), readers: ids([reader]), story, escort }
 }
 
 fn ids(people: [Person]) -> List<GuestId> { people.map(person => Int(person)) }

@@ -23,6 +23,13 @@ test "the sample has one problem, and Nora is in on just one surprise" with scen
       "Sunday, Apr 4 at 9:00 am, Skylark Meadow",
     ]
 
+    expect tab.texts(css(".secret")).map(it => Text(it.cut_text("m. ").1 else never)) == [
+      "Set off from Willow Spa by 6:15 pm. Priya is there from the start, at 5:15 pm.",
+      "Set off from The Heron Inn by 6:10 pm. Theo picks them up at 6:10 pm.",
+      "They'll be at Orchard Barn from 5:00 pm.",
+      "Set off from The Heron Inn by 8:30 am. Sam is there from the start, at 8:15 am.",
+    ]
+
     tab.click("Guests")
     expect tab.texts(css("tbody tr > :nth-child(3)")) == ["6", "8", "6", "10", "8", "8", "8", "7"]
     expect tab.texts(css("tbody tr > :nth-child(4)")).filter(it => not it.is_blank())

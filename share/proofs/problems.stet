@@ -1,4 +1,5 @@
-// Proofs that the planner's warnings are exactly her guests' conflicts. Nothing calls them.
+// Proofs that the planner's warnings are exactly her guests' conflicts and her missing escorts.
+// Nothing calls them.
 part of problems
 
 // Each conflict on either of a guest's days is in a warning that names them and both events.
@@ -52,8 +53,9 @@ pub fn no_draft_hides_a_conflict(plan: Plan, guest: Guest, side: Side) -> ProofO
   )
 }
 
-// A guest who's named in a warning does have that conflict, on each day that it says.
-pub fn every_warning_is_a_conflict(plan: Plan, guest: GuestId, side: Side) -> ProofOnly<Bool> {
+// A guest who's named in a warning does have that conflict, on each day that it says, or else does
+// have nobody to bring them.
+pub fn every_warning_is_true(plan: Plan, guest: GuestId, side: Side) -> ProofOnly<Bool> {
   claim result
 
   found = day_check.all_conflicts(plan.atlas, day_check.stops(plan, guest, side))
@@ -61,10 +63,38 @@ pub fn every_warning_is_a_conflict(plan: Plan, guest: GuestId, side: Side) -> Pr
   proof_only(
     every it in warnings {
       if it.guests.has(guest) and (it.only_on is none or it.only_on == side) {
-        any conflict in found { it.tells_of(conflict, side) }
+        (any conflict in found { it.tells_of(conflict, side) }) or any event in plan.events {
+          any told in event.details.covers { is_stranded(event, told) and it.names(event, told) }
+        }
       }
     }
   )
+}
+
+// Readers who have nobody to bring them are in a warning that names them and the event.
+pub fn every_missing_escort_is_a_warning(plan: Plan) -> ProofOnly<Bool> {
+  claim result
+
+  warnings = in_plan(plan)
+  proof_only(
+    every event in plan.events {
+      every told in event.details.covers {
+        if is_stranded(event, told) {
+          any it in warnings { it.names(event, told) }
+        }
+      }
+    }
+  )
+}
+
+spec fn is_stranded(event: Event, told: Cover) -> Bool {
+  event.stage is not :revealed
+    and told.story.place != event.details.real.place
+    and told.escort is none
+}
+
+spec fn Problem.names(self, event: Event, told: Cover) -> Bool {
+  @cause == :no_escort(event.id) and @guests == told.readers
 }
 
 spec fn lists_all(guests_with: Map<Problem, List<GuestId>>, plan: Plan, done: [Guest]) -> Bool {

@@ -11,7 +11,7 @@ import ../../share/plan { Plan }
 import ../../share/wording { clock_time }
 import ../../src/places
 import ./event_fields { GuestPicker, ListingFields }
-import ./problem_list { delays_if_saved }
+import ./problem_list { cover_warnings }
 
 // `real` is none until the event's own fields have been filled in.
 pub view CoverFields(
@@ -58,7 +58,7 @@ pub view CoverFields(
       }
       details = Details { real: truth, guests: may_escort.map(it => it.id), covers: [alone] }
       edited = Event { id: event_id, details, stage }
-      <Verdict map={plan.atlas} story={story} real={truth} delays={delays_if_saved(plan, edited)}/>
+      <Verdict map={plan.atlas} story={story} real={truth} warnings={cover_warnings(plan, edited)}/>
       if plan.atlas.travel(story.place, truth.place) is none {
         <TravelPrompt id={id} from={story.place} to={truth.place}/>
       }
@@ -107,21 +107,21 @@ view EscortFields(edit escort: Draft<Escort?>, offered: [Guest], prefix: Str) {
   </div>
 }
 
-// A cover's own faults stop it from being saved. `delays` don't, since the other event could move.
-view Verdict(map: Atlas, story: Listing, real: Listing, delays: List<Text>) {
+// A cover's own faults stop it from being saved. `warnings` don't.
+view Verdict(map: Atlas, story: Listing, real: Listing, warnings: List<Text>) {
   live faults = cover.faults(map, story, real)
 
   <p
     class="alert verdict"
-    class.success={@faults.is_empty() and delays.is_empty()}
-    class.warning={@faults.is_empty() and not delays.is_empty()}
+    class.success={@faults.is_empty() and warnings.is_empty()}
+    class.warning={@faults.is_empty() and not warnings.is_empty()}
     class.danger={not @faults.is_empty()}
     role="status"
   >
     if not @faults.is_empty() {
       {@faults.join(" ")}
-    } else if not delays.is_empty() {
-      {delays.join(" ")}
+    } else if not warnings.is_empty() {
+      {warnings.join(" ")}
     } else {
       "This works. {handover(map, story, real)}"
     }

@@ -60,10 +60,13 @@ view EventButtons(id: Text, plan: Plan, planned: Event) {
   live title = planned.details.real.title
 
   fn publish() {
-    if problems_if_saved(plan, Event { ..planned, stage: :published }) is [first, ..] {
+    found = problems_if_saved(plan, Event { ..planned, stage: :published })
+    if not found.is_empty() {
+      // There can be hundreds of conflicts, so the first stands for them all.
+      listed = found[..1] + found[1..].filter(it => it.cause is :no_escort(_))
       if not await dialog.confirm(
         "Publish with a problem?",
-        detail: "{whose(plan, first)}: {first.text}",
+        detail: listed.map(it => "{whose(plan, it)}: {it.text}").join(" "),
         accept: "Publish anyway",
       ) {
         return

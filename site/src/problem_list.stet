@@ -1,6 +1,6 @@
-// Clashes and impossible journeys, as the planner's screens show them.
+// Clashes, impossible journeys and missing escorts, as the planner's screens show them.
 import ../../share/day_check
-import ../../share/event { Event, EventId }
+import ../../share/event { Details, Event, EventId }
 import ../../share/guest { GuestId }
 import ../../share/plan { Plan }
 import ../../share/problems { Problem }
@@ -21,13 +21,19 @@ pub fn problems_if_saved(plan: Plan, edited: Event) -> List<Problem> {
   problems.in_plan(with_event(plan, edited)).filter(it => it.involves(edited.id))
 }
 
-// A sentence for each earlier event that would keep a reader from an unrevealed event's cover, and
-// for each that would keep its escort.
-pub fn delays_if_saved(plan: Plan, edited: Event) -> List<Text> {
+// A sentence for each earlier event that would keep a reader or an escort from an unrevealed
+// event's cover, and one if that lacks an escort.
+pub fn cover_warnings(plan: Plan, edited: Event) -> List<Text> {
   if edited.stage is :revealed { return [] }
   changed = with_event(plan, edited)
+  Details { real, covers, .. } = edited.details
+  lacking = covers.filter(it => it.lacks_escort(real))
   delays_of(changed, edited.details.readers(), edited.id)
     + delays_of(changed, edited.details.escorts(), edited.id)
+    + lacking.map(told => {
+      readers = if told.readers.is_empty() { "its readers" } else { plan.names(told.readers) }
+      "There's no escort to bring {readers} to “{real.title}”."
+    })
 }
 
 fn delays_of(plan: Plan, guests: [GuestId], event_id: EventId) -> List<Text> {

@@ -33,7 +33,7 @@ pub fn Hours.start(self) -> Minute {
   minute_at(@day, @starts)
 }
 
-pub fn Hours.ends_next_day(self) -> Bool { minute_of_day(@ends) < minute_of_day(@starts) }
+fn Hours.ends_next_day(self) -> Bool { minute_of_day(@ends) < minute_of_day(@starts) }
 
 pub fn Hours.end(self) -> Minute {
   // It's the first time after the start that the clocks show `ends`.
@@ -42,3 +42,10 @@ pub fn Hours.end(self) -> Minute {
 
   minute_at(@day, @ends) + if @ends_next_day() { minutes_a_day } else { 0 }
 }
+
+// Unlike Hours, this can take no time at all, or over a day.
+pub data Span { start: Minute, end: Minute }
+
+pub fn Hours.span(self) -> Span { Span { start: @start(), end: @end() } }
+
+pub fn Span.day(self) -> time.Date { day_of(@start) }

@@ -1,5 +1,5 @@
 // Times in words. The server's refusals use these too, so that they read as the screens do.
-import ./hours { Hours, Minute, minutes_a_day }
+import ./hours { Hours, Minute, Span, minutes_a_day }
 
 pub fn clock_time(at: Minute) -> Text {
   (hour, minute) = (at.floor_mod(minutes_a_day) / 60, at.floor_mod(60))
@@ -9,11 +9,18 @@ pub fn clock_time(at: Minute) -> Text {
 expect [0, 65, 720, 1439, -10].map(at => clock_time(at))
   == ["12:00 am", "1:05 am", "12:00 pm", "11:59 pm", "11:50 pm"]
 
-pub fn end_time(when: Hours) -> Text {
-  if when.ends_next_day() { "{clock_time(when.end())} next day" } else { clock_time(when.end()) }
+pub fn end_time(when: Span) -> Text {
+  match when.end.floor_div(minutes_a_day) - when.start.floor_div(minutes_a_day) {
+    0 => clock_time(when.end)
+    1 => "{clock_time(when.end)} next day"
+    days => "{clock_time(when.end)}, {days} days later"
+  }
 }
 
-pub fn time_span(when: Hours) -> Text { "{clock_time(when.start())} to {end_time(when)}" }
+expect [-1, 0, 1439, 1440].map(end => end_time(Span { start: -60, end }))
+  == ["11:59 pm", "12:00 am next day", "11:59 pm next day", "12:00 am, 2 days later"]
+
+pub fn time_span(when: Hours) -> Text { "{clock_time(when.start())} to {end_time(when.span())}" }
 
 pub fn length(minutes: Int) -> Text {
   match (minutes / 60, minutes % 60) {

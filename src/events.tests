@@ -420,7 +420,7 @@ test "removing a revealed surprise's cover leaves it on its reader's itinerary" 
     expect tab.address() == "/plan/{id}"
     entries = joined("nora").send(Server.itineraries.mine(id)).entries
     expect entries.map(it => "{it.title} at {it.venue.name}") == ["Cruise at Pier"]
-    expect entries[0].when.starts == clock("18:00")
+    expect entries[0].when == cruise().real.when.span()
   })
 }
 

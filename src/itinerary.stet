@@ -7,7 +7,7 @@ import ../share/cover { Cover }
 import ../share/day_check { long_break }
 import ../share/event { Event }
 import ../share/guest { Guest, GuestId }
-import ../share/hours { Hours, minutes_a_day }
+import ../share/hours { Hours, Span, minutes_a_day }
 import ../share/listing { Listing }
 import ../share/plan { Heading, Plan }
 import ./plan_rules
@@ -17,7 +17,7 @@ pub data Itinerary { heading: Heading, guest_name: Text, entries: List<Entry> }
 
 pub data Entry {
   title: Text,
-  when: Hours,
+  when: Span,
   venue: Venue,
   note: Text,
   bring: List<Text>,
@@ -64,7 +64,7 @@ pub fn of_guest(plan: Plan, reader: Guest) -> Itinerary {
   }
 
   claim every i in 1..result.entries.size {
-    result.entries[i - 1].when.start() <= result.entries[i].when.start()
+    result.entries[i - 1].when.start <= result.entries[i].when.start
   }
 
   // Each says how to get there from the one before.
@@ -92,7 +92,7 @@ pub spec fn told_to(event: Event, guest: GuestId) -> Listing? {
 
 pub spec fn Entry.shows(self, listing: Listing, map: Atlas) -> Bool {
   @title == listing.title
-    and @when == listing.when
+    and (@when.start, @when.end) == (listing.when.start(), listing.when.end())
     and identical(map.venue(listing.place), some(@venue))
     and @note == listing.note
     and @bring == listing.bring
@@ -107,7 +107,7 @@ spec fn Entry.follows(self, previous: Entry, map: Atlas) -> Bool {
 // It has the journey between their two places, if that's been timed and no night comes first.
 spec fn Entry.has_journey(self, previous: Entry, map: Atlas, from: PlaceId, to: PlaceId) -> Bool {
   map.venue(from) == previous.venue and map.venue(to) == @venue and match map.travel(from, to) {
-    some(minutes) if from != to and not is_night(previous.when.end(), @when.start() - minutes) =>
+    some(minutes) if from != to and not is_night(previous.when.end, @when.start - minutes) =>
       @journey is some(way) and way.from == previous.venue.name and way.minutes == minutes
     else => @journey is none
   }
@@ -162,7 +162,7 @@ fn lay_out(told: [Version], map: Atlas, guests: [Guest]) -> List<Entry> {
     any it in told { entry.shows(it.shown, map) }
   }
 
-  claim every i in 1..result.size { result[i - 1].when.start() <= result[i].when.start() }
+  claim every i in 1..result.size { result[i - 1].when.start <= result[i].when.start }
   claim every i in 1..result.size { result[i].follows(result[i - 1], map) }
 
   in_order = earliest_first(told)
@@ -185,7 +185,7 @@ fn entry_at(in_order: [Version], at: Size, map: Atlas, guests: [Guest]) -> Entry
   Version { shown, covers_to_keep, replaces } = in_order[at]
   Entry {
     title: shown.title,
-    when: shown.when,
+    when: shown.when.span(),
     venue: map.venue(shown.place) else panic("a place that's in use can't be removed"),
     note: shown.note,
     bring: shown.bring,

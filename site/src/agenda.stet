@@ -2,7 +2,7 @@
 import icons { Icon }
 import locale
 import time
-import ../../share/hours { Hours }
+import ../../share/hours { Span }
 import ../../share/wording
 
 // Each of the days once, in order.
@@ -33,11 +33,11 @@ pub view Day(day: time.Date, wedding_day: time.Date, children: view()) {
 }
 
 // A card, with its times beside it.
-pub view Slot(when: Hours, children: view(), ...article) {
+pub view Slot(when: Span, children: view(), ...article) {
   <div class="slot">
     <p class="when">
-      <strong>{wording.clock_time(when.start())}</strong>
-      <small>" to {wording.end_time(when)}"</small>
+      <strong>{wording.clock_time(when.start)}</strong>
+      if when.start < when.end { <small>" to {wording.end_time(when)}"</small> }
     </p>
     <article class="card" ...>children()</article>
   </div>

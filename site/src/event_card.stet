@@ -16,7 +16,7 @@ import ./telling { save_or_ask }
 pub view EventCard(id: Text, plan: Plan, planned: Event, found: List<Problem>) {
   live real = planned.details.real
 
-  <Slot when={@real.when} class.draft={planned.stage is :draft}>
+  <Slot when={@real.when.span()} class.draft={planned.stage is :draft}>
     <div class="row">
       <h3>{@real.title}</h3>
       if planned.stage is :draft { <span class="badge">"Draft"</span> }

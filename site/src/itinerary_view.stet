@@ -19,10 +19,10 @@ pub view ItineraryView(shown: Itinerary, children: view()) {
       "Nothing is on your itinerary yet. Plans will appear here as they're settled."
     </p>
   }
-  for day in agenda.distinct_days(shown.entries.map(entry => entry.when.day)) key day {
+  for day in agenda.distinct_days(shown.entries.map(entry => entry.when.day())) key day {
     <Day day={day} wedding_day={shown.heading.wedding_day}>
       for i, entry in shown.entries key i {
-        if entry.when.day == day { <EntryCard entry={entry} position={i}/> }
+        if entry.when.day() == day { <EntryCard entry={entry} position={i}/> }
       }
     </Day>
   }
@@ -56,7 +56,7 @@ view EntryCard(entry: Entry, position: Int) {
 }
 
 fn leave_by(entry: Entry, journey: Journey) -> Text {
-  wording.clock_time(entry.when.start() - journey.minutes)
+  wording.clock_time(entry.when.start - journey.minutes)
 }
 
 view SecretNote(secret: Secret) {

@@ -14,8 +14,8 @@ fn local_minute() -> Minute {
 
 pub view UpNext(entries: [Entry]) {
   var now = local_minute()
-  live current = entries.last_where(it => it.when.start() <= @now < it.when.end())
-  live next = entries.first_where(it => @now < it.when.start() < @now + minutes_a_day)
+  live current = entries.last_where(it => it.when.start <= @now < it.when.end)
+  live next = entries.first_where(it => @now < it.when.start < @now + minutes_a_day)
 
   task keep_time {
     loop {
@@ -26,7 +26,7 @@ pub view UpNext(entries: [Entry]) {
 
   // A revealed event's own card may be far down the page.
   for i, entry in entries key i {
-    if entry.replaces is not none and @now < entry.when.end() {
+    if entry.replaces is not none and @now < entry.when.end {
       <a class="card news not-printed" href="#entry-{i}">
         <Icon name={icons.party_popper}/>"A surprise for you: {entry.title}"
       </a>
@@ -39,7 +39,7 @@ pub view UpNext(entries: [Entry]) {
       }
       if @next is some(entry) {
         <p>
-          <strong>"In {wording.length(entry.when.start() - @now)}: "</strong>
+          <strong>"In {wording.length(entry.when.start - @now)}: "</strong>
           "{entry.title} at {entry.venue.name}"
         </p>
       }

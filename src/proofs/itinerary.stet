@@ -19,7 +19,7 @@ pub fn gets_its_reader_there(plan: Plan, reader: Guest, event: Event, story: Lis
 spec fn Entry.leads_to(self, real: Listing, from: PlaceId, map: Atlas) -> Bool {
   identical(map.venue(from), some(@venue))
     and map.travel(from, real.place) is some(minutes)
-    and @when.start() + minutes <= real.when.start() <= @when.end() + minutes
+    and @when.start + minutes <= real.when.start() <= @when.end + minutes
     and cover.lists_everything(@bring, real)
 }
 

@@ -11,6 +11,10 @@ pub type EmailOrBlank = Text
 pub data Contact { name: Name, email: EmailOrBlank = "" }
 pub data Guest { key id: GuestId, contact: Contact }
 
+pub fn names_of(guests: [Guest], ids: [GuestId]) -> List<Text> {
+  guests.filter(it => ids.has(it.id)).map(it => Text(it.contact.name))
+}
+
 // The form in which addresses are compared. Only ASCII letters are folded, so that two addresses
 // that could have separate accounts are never taken for one.
 pub fn email_key(address: Str) -> Text { address.trim().lower_ascii() }

@@ -4,8 +4,9 @@ import time
 import server/store
 import ./atlas { Atlas, PlaceId }
 import ./event { Event }
-import ./guest { Guest, GuestId }
+import ./guest { Guest, GuestId, names_of }
 import ./kept { Kept }
+import ./wording
 
 // A form shows the message that follows each `where`.
 pub type Name = Text
@@ -63,15 +64,7 @@ pub fn Plan.guest_with(self, address: Str) -> Guest? {
 }
 
 // Names some guests in the guest list's order, as in "Nora, Sam and Bo".
-pub fn Plan.names(self, ids: [GuestId]) -> Text {
-  names = @guests.filter(guest => ids.has(guest.id)).map(guest => Text(guest.contact.name))
-  match names.size {
-    0 => "Nobody yet"
-    1 => names[0]
-    2..=8 => "{names[..names.size - 1].join(", ")} and {names[names.size - 1]}"
-    else => "{names[..6].join(", ")} and {names.size - 6} others"
-  }
-}
+pub fn Plan.names(self, ids: [GuestId]) -> Text { wording.name_list(names_of(@guests, ids)) }
 
 pub fn Plan.remove_guest(edit self, id: GuestId) {
   claim @events.size == old @events.size

@@ -1,4 +1,5 @@
-// Times in words. The server's refusals use these too, so that they read as the screens do.
+// Times and names in words. The server's refusals use these too, so that they read as the screens
+// do.
 import ./hours { Hours, Minute, Span, minutes_a_day }
 
 pub fn clock_time(at: Minute) -> Text {
@@ -32,3 +33,12 @@ pub fn length(minutes: Int) -> Text {
 
 expect [0, 59, 60, 135].map(minutes => length(minutes))
   == ["0 min", "59 min", "1 hr", "2 hr 15 min"]
+
+pub fn name_list(names: [Text]) -> Text {
+  match names.size {
+    0 => "Nobody yet"
+    1 => names[0]
+    2..=8 => "{names[..names.size - 1].join(", ")} and {names[names.size - 1]}"
+    else => "{names[..6].join(", ")} and {names.size - 6} others"
+  }
+}

@@ -1,13 +1,14 @@
 // Choosing an escort, and what the planner and her guests then see.
 import calls { Edit, Seen }
 import tasks
-import test_tabs { BrowserTab, css }
+import test_tabs { BrowserTab, css, open_blank_tab }
+import time
 import server/scenarios { TestClient, becomes_true }
 import ../share/atlas { Venue }
 import ../share/cover { Cover, Escort }
 import ../share/event { Details, EventId, Stage }
 import ../share/guest { Contact }
-import ./account { joined }
+import ./account { join_by_form, joined }
 import ./events
 import ./fixtures {
   anns_weekend, bo, clock, cruise, escorted, inn, move_to, nora, pier, publish, sam, saturday,
@@ -15,6 +16,7 @@ import ./fixtures {
 }
 import ./guests
 import ./main { play }
+import ./packing
 import ./places { retimed }
 import ./weekends
 
@@ -335,5 +337,153 @@ test "the question before publishing has each missing escort, even beside a clas
     )
     desk.click("Publish anyway")
     expect saved_event(ann, id, cruise_id).stage is :published
+  })
+}
+
+// ## What guests see
+
+fn step_text(meet: Str, set_off: Str) -> Text {
+  "You're bringing Nora to “Cruise”. They're expecting “Drinks”. Meet them at {meet} pm, and set off at {set_off} pm."
+}
+
+fn packing_of(guest: TestClient, id: Str) -> List<Text> {
+  guest.send(Server.packing.list(id)).map(it => it.name)
+}
+
+test "an escort who picks Nora up has a step before the cruise, and nobody else does"
+    with test_tabs {
+  play(() => {
+    ((ann, id), escort) = (without_an_escort(), joined("bo"))
+    (his, hers) = (escort.open_tab("/weekend/{id}"), joined("nora").open_tab("/weekend/{id}"))
+    before = hers.screen()
+    expect his.texts(css(".journey")) == ["Leave Spa by 5:50 pm. It's 10 min away."]
+
+    change(ann, id, cruise_id, (edit it) => { it = escorted(it, bo) })
+    expect becomes_true(5s, () => his.texts(css(".slot h3")) == ["Sauna", "Meet Nora", "Cruise"])
+    expect his.texts(css(".when"))
+      == ["4:00 pm to 5:15 pm", "5:30 pm to 6:00 pm", "6:00 pm to 9:00 pm"]
+    expect his.texts(css(".journey"))
+      == ["Leave Spa by 5:15 pm. It's 15 min away.", "Leave Inn by 5:30 pm. It's 30 min away."]
+    expect his.texts(css(".where"))[1] == "Inn, 1 Mill Lane"
+    expect his.texts(css(".step")) == [step_text("5:30", "5:30")]
+    expect his.texts(css(".bring")) == ["Bring: Coat"] and packing_of(escort, id) == ["Coat"]
+    expect ann.open_tab("/plan/{id}/guests/{bo}").texts(css(".day")) == his.texts(css(".day"))
+
+    expect joined("rosa").open_tab("/weekend/{id}").texts(css(".slot h3")) == ["Cruise"]
+    hers.reload()
+    expect hers.screen() == before
+  })
+}
+
+test "a step is next, and then now, like any entry" with test_tabs {
+  play(() => {
+    (ann, id) = bo_picks_nora_up()
+    today = time.Date { year: 2027, month: 3, day: 1 }
+    change(ann, id, cruise_id, (edit it) => {
+      it.real.when.day = today
+      it.covers[0].story.when.day = today
+    })
+
+    // A scene starts at 09:00 UTC, which is 17:00 in Singapore.
+    scenarios.wait(20m)
+    tab = open_blank_tab()
+    tab.set_time_zone("Asia/Singapore")
+    tab.visit("/weekend/{id}")
+    join_by_form(tab, "bo")
+    expect tab.texts(css(".up-next p")) == ["In 10 min: Meet Nora at Inn"]
+    scenarios.wait(615s)
+    expect tab.texts(css(".up-next p")) == ["Now: Meet Nora at Inn", "In 30 min: Cruise at Pier"]
+  })
+}
+
+test "an escort who's there from the start brings the cover's things too" with test_tabs {
+  play(() => {
+    ((ann, id), escort) = (bo_picks_nora_up(), joined("bo"))
+    change(ann, id, cruise_id, (edit it) => { it = escorted(it, bo, :at_start) })
+    end_sauna_at(ann, id, "16:45")
+    his = escort.open_tab("/weekend/{id}")
+    expect his.texts(css(".journey"))[0] == "Leave Spa by 4:45 pm. It's 15 min away."
+    expect his.texts(css(".step")) == [step_text("5:00", "5:30")]
+    expect his.texts(css(".bring")) == ["Bring: Coat, Hat", "Bring: Coat"]
+    expect packing_of(escort, id) == ["Coat", "Hat"]
+    escort.send(Server.packing.set_packed("Hat", id, true))
+  })
+}
+
+test "a step follows the event's start and the travel time, unseen by its reader" with test_tabs {
+  play(() => {
+    (ann, id) = bo_picks_nora_up()
+    (his, hers) = (joined("bo").open_tab("/weekend/{id}"), joined("nora").open_tab("/weekend/{id}"))
+    before = hers.screen()
+    always(
+      () => hers.screen() == before,
+      () => {
+        change(ann, id, cruise_id, (edit it) => { it.real.when.starts = clock("18:30") })
+        expect becomes_true(5s, () => his.texts(css(".step")) == [step_text("6:00", "6:00")])
+        _ = ann.send(Server.places.set_travel(id, inn, pier, retimed(30, 45)))
+        expect becomes_true(5s, () => his.texts(css(".step")) == [step_text("5:45", "5:45")])
+      },
+    )
+
+    hers.reload()
+    expect hers.screen() == before
+    move_to(ann, id, cruise_id, :draft)
+    expect becomes_true(5s, () => his.texts(css(".slot h3")) == ["Sauna"])
+  })
+}
+
+test "an escort's own surprise doesn't show in when he's told to leave" with test_tabs {
+  play(() => {
+    (ann, id) = bo_picks_nora_up()
+    change(ann, id, sauna_id, (edit it) => {
+      sauna = Cover { id: 1, readers: [bo], story: it.real, escort: Escort { guest: rosa } }
+      it = Details {
+        real: saturday("Tasting", pier, "16:10", "17:00"),
+        guests: [rosa],
+        covers: [sauna],
+      }
+    })
+
+    (desk, his) = (ann.open_tab("/"), joined("bo").open_tab("/weekend/{id}"))
+    before = his.screen()
+    expect warnings(desk, id).is_empty()
+    change(ann, id, sauna_id, (edit it) => { it.real.when.ends = clock("17:01") })
+    expect warnings(desk, id) == [
+      "Bo (real day): “Tasting” and the lead-in to “Cruise” are 29 min apart, but Pier to Inn takes 30 min.",
+    ]
+    expect verdicts(desk, id) == ["Bo may not get here in time from “Tasting”."]
+    his.reload()
+    expect his.screen() == before and not before.contains("Rosa")
+    expect his.texts(css(".journey"))[0] == "Leave Spa by 5:15 pm. It's 15 min away."
+  })
+}
+
+test "a step is under its meeting's day, and before its event even if it takes no time"
+    with test_tabs {
+  play(() => {
+    (ann, id) = bo_picks_nora_up()
+    var stars = saturday("Stars", pier, "00:10", "01:00")
+    stars.when.day.day = 13
+    nightcap = Cover { id: 1, readers: [nora], story: saturday("Nightcap", inn, "23:00", "00:30") }
+    stars_id =
+      publish(ann, id, escorted(Details { real: stars, guests: [rosa], covers: [nightcap] }, rosa))
+    (hers, outline) = (joined("rosa").open_tab("/weekend/{id}"), css(".day h2, .when, .slot h3"))
+    expect hers.texts(outline) == [
+      "Saturday, Jun 12",
+      "6:00 pm to 9:00 pm",
+      "Cruise",
+      "11:40 pm to 12:10 am next day",
+      "Meet Nora",
+      "Sunday, Jun 13",
+      "12:10 am to 1:00 am",
+      "Stars",
+    ]
+
+    change(ann, id, stars_id, (edit it) => { it.covers[0].story.place = pier })
+    hers.reload()
+    expect hers.texts(outline)[3..]
+      == ["Sunday, Jun 13", "12:10 am", "Meet Nora", "12:10 am to 1:00 am", "Stars"]
+    change(ann, id, stars_id, (edit it) => { it.covers[0].escort = none })
+    expect warnings(ann.open_tab("/"), id).is_empty()
   })
 }

@@ -3,13 +3,14 @@
 part proofs/itinerary
 
 import ../share/atlas { Atlas, Minutes, PlaceId, Venue }
-import ../share/cover { Cover }
+import ../share/cover { Cover, Trip }
 import ../share/day_check { long_break }
 import ../share/event { Event }
-import ../share/guest { Guest, GuestId }
-import ../share/hours { Hours, Span, minutes_a_day }
+import ../share/guest { Guest, GuestId, names_of }
+import ../share/hours { Hours, Minute, Span, minutes_a_day }
 import ../share/listing { Listing }
 import ../share/plan { Heading, Plan }
+import ../share/wording
 import ./plan_rules
 import ./secrecy
 
@@ -19,12 +20,16 @@ pub data Entry {
   title: Text,
   when: Span,
   venue: Venue,
-  note: Text,
+  note: Text = "",
   bring: List<Text>,
-  journey: Journey?,
-  secrets: List<Secret>,
-  replaces: OldStory?,
+  journey: Journey? = none,
+  secrets: List<Secret> = [],
+  replaces: OldStory? = none,
+  step: Step? = none,
 }
+
+// An entry that has this isn't an event, but an escort's trip to one. It starts at the meeting.
+pub data Step { readers: List<Text>, expected: Text, event: Text, set_off: Minute }
 
 // What a guest had been told before the reveal. They may be at its place by now.
 pub data OldStory { title: Text, journey: Journey? }
@@ -49,23 +54,34 @@ pub fn for_address(plan: Plan, address: Str) -> Itinerary? {
 pub fn of_guest(plan: Plan, reader: Guest) -> Itinerary {
   claim result.heading == plan.heading and result.guest_name == reader.contact.name
 
-  // It has an entry for each thing that they're told, and no others, earliest first.
-  claim result.entries.size == plan.events.count(event => told_to(event, reader.id) is not none)
+  // It has an entry for each thing that they're told, a step for each cover whose readers they have
+  // to bring, and no others, earliest first.
+  claim result.entries.size
+    == plan.events.count(event => told_to(event, reader.id) is not none)
+      + plan.events.count(event => duty_of(event, reader.id) is not none)
   claim every event in plan.events {
     if told_to(event, reader.id) is some(listing) {
       any entry in result.entries { entry.shows(listing, plan.atlas) }
     }
   }
 
-  claim every entry in result.entries {
-    any event in plan.events {
-      told_to(event, reader.id) is some(listing) and entry.shows(listing, plan.atlas)
+  claim every event in plan.events {
+    if duty_of(event, reader.id) is some(duty) {
+      any entry in result.entries {
+        entry.is_step(duty, event.details.real, plan.atlas, plan.guests)
+      }
     }
   }
 
-  claim every i in 1..result.entries.size {
-    result.entries[i - 1].when.start <= result.entries[i].when.start
+  claim every entry in result.entries {
+    any event in plan.events {
+      (told_to(event, reader.id) is some(listing) and entry.shows(listing, plan.atlas))
+        or (duty_of(event, reader.id) is some(duty)
+          and entry.is_step(duty, event.details.real, plan.atlas, plan.guests))
+    }
   }
+
+  claim is_earliest_first(result.entries)
 
   // Each says how to get there from the one before.
   claim every i in 1..result.entries.size {
@@ -90,12 +106,44 @@ pub spec fn told_to(event: Event, guest: GuestId) -> Listing? {
   }
 }
 
+// The cover whose readers a guest should be bringing to an event, if any.
+spec fn duty_of(event: Event, guest: GuestId) -> Cover? {
+  knows = event.details.guests.has(guest) and event.details.story_for(guest) is none
+  if event.stage is :published and knows { event.details.cover_escorted_by(guest) } else { none }
+}
+
+// Of two that start together, the one that ends sooner is first.
+spec fn is_earliest_first(entries: [Entry]) -> Bool {
+  every i in 0..entries.size {
+    every j in i..entries.size {
+      (a, b) = (entries[i].when, entries[j].when)
+      a.start < b.start or (a.start == b.start and a.end <= b.end)
+    }
+  }
+}
+
 pub spec fn Entry.shows(self, listing: Listing, map: Atlas) -> Bool {
   @title == listing.title
     and (@when.start, @when.end) == (listing.when.start(), listing.when.end())
     and identical(map.venue(listing.place), some(@venue))
     and @note == listing.note
     and @bring == listing.bring
+    and @step is none
+}
+
+spec fn Entry.is_step(self, duty: Cover, real: Listing, map: Atlas, guests: [Guest]) -> Bool {
+  @step is some(step)
+    and duty.has_times(Trip { meet: @when.start, set_off: step.set_off }, map, real)
+    and @when.end == real.when.start()
+    and identical(map.venue(duty.story.place), some(@venue))
+    and step.readers
+      == guests.filter(it => duty.readers.has(it.id)).map(it => Text(it.contact.name))
+    and step.expected == duty.story.title
+    and if duty.escort?.meets is some(:at_start) {
+      @bring == duty.story.bring
+    } else {
+      @bring.is_empty()
+    }
 }
 
 spec fn Entry.follows(self, previous: Entry, map: Atlas) -> Bool {
@@ -119,7 +167,12 @@ spec fn is_night(from: Int, until: Int) -> Bool {
 }
 
 // What one guest is told about an event.
-data Version { shown: Listing, covers_to_keep: List<Cover> = [], replaces: Listing? = none }
+data Version {
+  shown: Listing,
+  covers_to_keep: List<Cover> = [],
+  replaces: Listing? = none,
+  to_bring: Cover? = none,
+}
 
 fn versions_for(events: [Event], reader: GuestId) -> List<Version> {
   events.filter_map(event => version_for(event, reader))
@@ -136,6 +189,7 @@ fn version_for(event: Event, reader: GuestId) -> Version? {
   }
 
   claim identical(result?.shown, told_to(event, reader))
+  claim identical(result?.to_bring, duty_of(event, reader))
 
   // An event stops being kept from a guest just when they're sent it as it really is.
   claim if not event.shows_cover_to(reader) { event.is_given_to(reader) == (result is not none) }
@@ -147,60 +201,114 @@ fn version_for(event: Event, reader: GuestId) -> Version? {
   }
 
   if not event.details.guests.has(reader) { return none }
-  Version { shown: event.details.real, covers_to_keep: event.standing_covers() }
+  if event.stage is :revealed { return Version { shown: event.details.real } }
+  Version {
+    shown: event.details.real,
+    covers_to_keep: event.details.covers,
+    to_bring: event.details.cover_escorted_by(reader),
+  }
 }
 
 // This is given no events but the guest's versions, so the order and the journeys can't hint at
 // more.
 fn lay_out(told: [Version], map: Atlas, guests: [Guest]) -> List<Entry> {
-  claim result.size == told.size
+  claim result.size == told.size + told.count(it => it.to_bring is not none)
   claim every it in told {
     any entry in result { entry.shows(it.shown, map) }
   }
 
-  claim every entry in result {
-    any it in told { entry.shows(it.shown, map) }
-  }
-
-  claim every i in 1..result.size { result[i - 1].when.start <= result[i].when.start }
-  claim every i in 1..result.size { result[i].follows(result[i - 1], map) }
-
-  in_order = earliest_first(told)
-  List.filled_by(in_order.size, at => entry_at(in_order, at, map, guests))
-}
-
-fn earliest_first(told: [Version]) -> List<Version> {
-  told.sorted_by(it => (it.shown.when.start(), it.shown.when.end(), Text(it.shown.title)))
-}
-
-fn entry_at(in_order: [Version], at: Size, map: Atlas, guests: [Guest]) -> Entry {
-  require at < in_order.size
-  claim result.shows(in_order[at].shown, map)
-  claim every previous: Entry {
-    if at > 0 and previous.shows(in_order[at - 1].shown, map) {
-      result.has_journey(previous, map, in_order[at - 1].shown.place, in_order[at].shown.place)
+  claim every it in told {
+    if it.to_bring is some(duty) {
+      any entry in result { entry.is_step(duty, it.shown, map, guests) }
     }
   }
 
-  Version { shown, covers_to_keep, replaces } = in_order[at]
-  Entry {
+  claim every entry in result {
+    any it in told {
+      entry.shows(it.shown, map)
+        or (it.to_bring is some(duty) and entry.is_step(duty, it.shown, map, guests))
+    }
+  }
+
+  claim is_earliest_first(result)
+  claim every i in 1..result.size { result[i].follows(result[i - 1], map) }
+
+  in_order = earliest_first(all_entries(told, map, guests))
+  List.filled_by(in_order.size, at => entry_at(in_order, at, map))
+}
+
+// An entry that has no journey yet.
+data Placed { entry: Entry, place: PlaceId }
+
+fn all_entries(told: [Version], map: Atlas, guests: [Guest]) -> List<Placed> {
+  told.map(it => event_entry(it, map, guests)) + told.filter_map(it => step_entry(it, map, guests))
+}
+
+// A step ends as its event starts, so it always comes before that.
+fn earliest_first(take placed: List<Placed>) -> List<Placed> {
+  placed.sort_by(it => (it.entry.when.start, it.entry.when.end, Text(it.entry.title)))
+  placed
+}
+
+fn entry_at(in_order: [Placed], at: Size, map: Atlas) -> Entry {
+  require at < in_order.size
+
+  journey = if at > 0 { next_journey(map, in_order[at - 1], in_order[at]) } else { none }
+  Entry { ..in_order[at].entry, journey }
+}
+
+fn event_entry(told: Version, map: Atlas, guests: [Guest]) -> Placed {
+  claim result.entry.shows(told.shown, map) and result.place == told.shown.place
+
+  shown = told.shown
+  entry = Entry {
     title: shown.title,
     when: shown.when.span(),
-    venue: map.venue(shown.place) else panic("a place that's in use can't be removed"),
+    venue: venue_of(map, shown),
     note: shown.note,
     bring: shown.bring,
-    journey: if at > 0 { next_journey(map, in_order[at - 1].shown, shown) } else { none },
-    secrets: covers_to_keep.map(it => secret_of(it, map, guests)),
-    replaces: replaces.map(story => OldStory {
+    secrets: told.covers_to_keep.map(it => secret_of(it, map, guests)),
+    replaces: told.replaces.map(story => OldStory {
       title: story.title,
-      journey: journey_between(map, story, shown),
+      journey: journey_between(map, story.place, shown.place),
     }),
   }
+
+  Placed { entry, place: shown.place }
+}
+
+fn step_entry(told: Version, map: Atlas, guests: [Guest]) -> Placed? {
+  claim (result is none) == (told.to_bring is none)
+  claim if result is some(made) and told.to_bring is some(duty) {
+    made.entry.is_step(duty, told.shown, map, guests) and made.place == duty.story.place
+  }
+
+  duty = try told.to_bring
+  trip = duty.trip(map, told.shown) else panic("a saved cover works until it's revealed")
+  readers = names_of(guests, duty.readers)
+  entry = Entry {
+    title: "Meet {wording.name_list(readers)}",
+    when: Span { start: trip.meet, end: told.shown.when.start() },
+    venue: venue_of(map, duty.story),
+    bring: if duty.escort?.meets is some(:at_start) { duty.story.bring } else { [] },
+    step: Step {
+      readers,
+      expected: duty.story.title,
+      event: told.shown.title,
+      set_off: trip.set_off,
+    },
+  }
+
+  Placed { entry, place: duty.story.place }
+}
+
+fn venue_of(map: Atlas, listing: Listing) -> Venue {
+  map.venue(listing.place) else panic("a place that's in use can't be removed")
 }
 
 fn secret_of(told: Cover, map: Atlas, guests: [Guest]) -> Secret {
   Secret {
-    kept_from: guests.filter(it => told.readers.has(it.id)).map(it => Text(it.contact.name)),
+    kept_from: names_of(guests, told.readers),
     title: told.story.title,
     place: map.name(told.story.place),
     when: told.story.when,
@@ -208,16 +316,16 @@ fn secret_of(told: Cover, map: Atlas, guests: [Guest]) -> Secret {
 }
 
 // Nobody sets off in the morning from where they were last night.
-fn next_journey(map: Atlas, earlier: Listing, later: Listing) -> Journey? {
-  way = try journey_between(map, earlier, later)
-  (free_from, set_off) = (earlier.when.end(), later.when.start() - way.minutes)
+fn next_journey(map: Atlas, earlier: Placed, later: Placed) -> Journey? {
+  way = try journey_between(map, earlier.place, later.place)
+  (free_from, set_off) = (earlier.entry.when.end, later.entry.when.start - way.minutes)
   last_dawn = set_off - (set_off - dawn).floor_mod(minutes_a_day)
   if free_from < last_dawn and set_off - free_from >= long_break { none } else { way }
 }
 
 const dawn = 5 * 60
 
-fn journey_between(map: Atlas, earlier: Listing, later: Listing) -> Journey? {
-  if earlier.place == later.place { return none }
-  Journey { from: map.name(earlier.place), minutes: try map.travel(earlier.place, later.place) }
+fn journey_between(map: Atlas, from: PlaceId, to: PlaceId) -> Journey? {
+  if from == to { return none }
+  Journey { from: map.name(from), minutes: try map.travel(from, to) }
 }

@@ -1,8 +1,9 @@
 // An itinerary, as its guest reads it and as the planner previews it.
 import icons { Icon }
 import locale
+import ../../share/hours { Minute }
 import ../../share/wording
-import ../../src/itinerary { Entry, Itinerary, Journey, Secret }
+import ../../src/itinerary { Entry, Itinerary, Journey, Secret, Step }
 import ./agenda { Day, Fact, Slot, ThingsToBring }
 
 // `children` go between the title and the first day.
@@ -52,6 +53,7 @@ view EntryCard(entry: Entry, position: Int) {
     <ThingsToBring things={entry.bring}/>
     if not entry.note.is_blank() { <p class="note">{entry.note}</p> }
     for i, secret in entry.secrets key i { <SecretNote secret={secret}/> }
+    if entry.step is some(step) { <StepNote step={step} meeting={entry.when.start}/> }
   </Slot>
 }
 
@@ -63,5 +65,13 @@ view SecretNote(secret: Secret) {
   <Fact icon={icons.venetian_mask} class="secret">
     <strong>"Don't tell {locale.list(secret.kept_from, :disjunction)}! "</strong>
     "They're expecting “{secret.title}” at {secret.place}, {wording.time_span(secret.when)}."
+  </Fact>
+}
+
+view StepNote(step: Step, meeting: Minute) {
+  <Fact icon={icons.footprints} class="secret step">
+    <strong>"You're bringing {locale.list(step.readers, :conjunction)} to “{step.event}”. "</strong>
+    "They're expecting “{step.expected}”. "
+    "Meet them at {wording.clock_time(meeting)}, and set off at {wording.clock_time(step.set_off)}."
   </Fact>
 }

@@ -26,23 +26,15 @@ spec fn Entry.leads_to(self, real: Listing, from: PlaceId, map: Atlas) -> Bool {
 spec fn Version.avoids(self, place: PlaceId) -> Bool {
   @shown.place != place
     and @replaces?.place != place
+    and @to_bring?.story.place != place
     and every it in @covers_to_keep { it.story.place != place }
 }
 
-proof fn same_entry(
-  in_order: [Version],
-  at: Size,
-  a: Atlas,
-  b: Atlas,
-  guests: [Guest],
-  place: PlaceId,
-) {
-  require at < in_order.size and b.differs_only_at(a, place)
-  require every it in in_order { it.avoids(place) }
+proof fn same_entries(told: [Version], a: Atlas, b: Atlas, guests: [Guest], place: PlaceId) {
+  require b.differs_only_at(a, place) and every it in told { it.avoids(place) }
 
-  claim if entry_at(in_order, at, a, guests) returns x
-      and entry_at(in_order, at, b, guests) returns y {
-    identical(x, y)
+  claim if all_entries(told, a, guests) returns x and all_entries(told, b, guests) returns y {
+    identical(x, y) and every it in x { it.place != place }
   }
 }
 
@@ -53,14 +45,7 @@ proof fn same_layout(told: [Version], a: Atlas, b: Atlas, guests: [Guest], place
     identical(x, y)
   }
 
-  if lay_out(told, a, guests) returns one
-      and lay_out(told, b, guests) returns other
-      and earliest_first(told) returns in_order {
-    prove every it in in_order { it.avoids(place) }
-    prove every at in 0..in_order.size { identical(one[at], other[at]) } by {
-      same_entry(in_order, at, a, b, guests, place)
-    }
-  }
+  same_entries(told, a, b, guests, place)
 }
 
 // The two plans give this guest the very same itinerary.

@@ -3,7 +3,7 @@ import calls { Edit, Seen }
 import tasks
 import test_tabs { BrowserTab, css, open_blank_tab }
 import time
-import server/scenarios { TestClient, becomes_true }
+import server/scenarios { TestClient, becomes_true, kill, start }
 import ../share/atlas { Venue }
 import ../share/cover { Cover, Escort }
 import ../share/event { Details, EventId, Stage }
@@ -485,5 +485,40 @@ test "a step is under its meeting's day, and before its event even if it takes n
       == ["Sunday, Jun 13", "12:10 am", "Meet Nora", "12:10 am to 1:00 am", "Stars"]
     change(ann, id, stars_id, (edit it) => { it.covers[0].escort = none })
     expect warnings(ann.open_tab("/"), id).is_empty()
+  })
+}
+
+test "the others who are in on it are told who the escort is" with test_tabs {
+  play(() => {
+    (_, id) = bo_picks_nora_up()
+    note = "Don't tell Nora! They're expecting “Drinks” at Inn, 5:00 pm to 7:00 pm."
+    expect joined("rosa").open_tab("/weekend/{id}").texts(css(".secret"))
+      == ["{note} Bo is bringing them."]
+    expect joined("bo").open_tab("/weekend/{id}").texts(css(".secret"))
+      == [step_text("5:30", "5:30"), note]
+  })
+}
+
+test "a reveal takes the step away, and hiding it again brings that back for good" with test_tabs {
+  play(() => {
+    (ann, id) = bo_picks_nora_up()
+    end_sauna_at(ann, id, "17:16")
+    (desk, his) = (ann.open_tab("/"), joined("bo").open_tab("/weekend/{id}"))
+    before = his.screen()
+    move_to(ann, id, cruise_id, :revealed)
+    expect becomes_true(5s, () => his.texts(css(".slot h3")) == ["Sauna", "Cruise"])
+    expect his.texts(css(".they-know")) == ["Nora knows now. If you're at Inn, leave by 5:30 pm."]
+    expect his.count(css(".news, .surprise, .secret")) == 0 and warnings(desk, id).is_empty()
+    for other in ["nora", "rosa"] {
+      theirs = joined(other).open_tab("/weekend/{id}")
+      expect theirs.count(css(".they-know")) == 0 and not theirs.screen().contains("Bo")
+    }
+
+    move_to(ann, id, cruise_id, :published)
+    kill()
+    start([])
+    his.reload()
+    expect his.screen() == before and his.texts(css(".step")) == [step_text("5:30", "5:30")]
+    expect warnings(desk, id) == [bo_is_late]
   })
 }

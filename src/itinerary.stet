@@ -26,6 +26,7 @@ pub data Entry {
   secrets: List<Secret> = [],
   replaces: OldStory? = none,
   step: Step? = none,
+  was_to_bring: OldStep? = none,
 }
 
 // An entry that has this isn't an event, but an escort's trip to one. It starts at the meeting.
@@ -34,8 +35,17 @@ pub data Step { readers: List<Text>, expected: Text, event: Text, set_off: Minut
 // What a guest had been told before the reveal. They may be at its place by now.
 pub data OldStory { title: Text, journey: Journey? }
 
+// Whom an escort was to bring before the reveal. They too may be at the cover's place.
+pub data OldStep { readers: List<Text>, journey: Journey? }
+
 // A cover story, as it's told to someone who is in on the surprise and has to play along.
-pub data Secret { kept_from: List<Text>, title: Text, place: Text, when: Hours }
+pub data Secret {
+  kept_from: List<Text>,
+  title: Text,
+  place: Text,
+  when: Hours,
+  escort: Text?,  // This is none on the escort's own itinerary.
+}
 
 // The way to an entry from somewhere else, such as the previous one.
 pub data Journey { from: Text, minutes: Minutes }
@@ -172,6 +182,7 @@ data Version {
   covers_to_keep: List<Cover> = [],
   replaces: Listing? = none,
   to_bring: Cover? = none,
+  was_to_bring: Cover? = none,
 }
 
 fn versions_for(events: [Event], reader: GuestId) -> List<Version> {
@@ -201,12 +212,12 @@ fn version_for(event: Event, reader: GuestId) -> Version? {
   }
 
   if not event.details.guests.has(reader) { return none }
-  if event.stage is :revealed { return Version { shown: event.details.real } }
-  Version {
-    shown: event.details.real,
-    covers_to_keep: event.details.covers,
-    to_bring: event.details.cover_escorted_by(reader),
+  duty = event.details.cover_escorted_by(reader)
+  if event.stage is :revealed {
+    return Version { shown: event.details.real, was_to_bring: duty }
   }
+
+  Version { shown: event.details.real, covers_to_keep: event.details.covers, to_bring: duty }
 }
 
 // This is given no events but the guest's versions, so the order and the journeys can't hint at
@@ -267,10 +278,16 @@ fn event_entry(told: Version, map: Atlas, guests: [Guest]) -> Placed {
     venue: venue_of(map, shown),
     note: shown.note,
     bring: shown.bring,
-    secrets: told.covers_to_keep.map(it => secret_of(it, map, guests)),
+    secrets: told.covers_to_keep.map(
+      it => secret_of(it, told.to_bring?.escort?.guest, map, guests)
+    ),
     replaces: told.replaces.map(story => OldStory {
       title: story.title,
       journey: journey_between(map, story.place, shown.place),
+    }),
+    was_to_bring: told.was_to_bring.map(duty => OldStep {
+      readers: names_of(guests, duty.readers),
+      journey: journey_between(map, duty.story.place, shown.place),
     }),
   }
 
@@ -306,12 +323,13 @@ fn venue_of(map: Atlas, listing: Listing) -> Venue {
   map.venue(listing.place) else panic("a place that's in use can't be removed")
 }
 
-fn secret_of(told: Cover, map: Atlas, guests: [Guest]) -> Secret {
+fn secret_of(told: Cover, unnamed: GuestId?, map: Atlas, guests: [Guest]) -> Secret {
   Secret {
     kept_from: names_of(guests, told.readers),
     title: told.story.title,
     place: map.name(told.story.place),
     when: told.story.when,
+    escort: guests.first_where(it => told.is_escorted_by(it.id) and it.id != unnamed)?.contact.name,
   }
 }
 

@@ -1,6 +1,6 @@
 // The claims say which events are on an itinerary. These test what's printed around them.
 import ../share/event { Details }
-import ./fixtures { bo, cruise, inn, nora, pier, plan_with, sam, saturday, spa }
+import ./fixtures { bo, cruise, escorted, inn, nora, pier, plan_with, sam, saturday, spa }
 
 // Nora expects drinks at the inn, and Sam expects to go fishing at the pier.
 fn cruise_for_two() -> Details {
@@ -39,4 +39,12 @@ test "a guest who's in on it is warned about every reader of a shared story" {
   details.covers[0].readers = [sam, nora]
   expect entries_for(plan_with([details]), bo)[0].secrets.map(it => it.kept_from.join(", "))
     == ["Nora, Sam"]
+}
+
+test "after the reveal, an escort is only told when to leave if there's a timed journey to make" {
+  var plan = plan_with([escorted(cruise(), bo)])
+  plan.events[0].stage = :revealed
+  plan.events[0].details.covers[0].story.place = each(spa, pier)
+  expect entries_for(plan, bo).map(it => it.was_to_bring)
+    == [OldStep { readers: ["Nora"], journey: none }]
 }

@@ -75,16 +75,18 @@ pub fn hides_a_secret_place(
 }
 
 // A reader knows of their own cover's place, and of the real one after the reveal. A guest who's in
-// on it knows of the real one, and of each cover's until then.
+// on it knows of the real one, and of each cover's until then. An escort still knows of theirs
+// after it.
 pub spec fn is_secret_from(plan: Plan, reader: Guest, place: PlaceId) -> Bool {
   every event in plan.events {
     not is_sent_to(event, reader)
       or if event.details.story_for(reader.id) is some(story) {
         story.place != place and (event.stage is :published or event.details.real.place != place)
       } else {
-        event.details.real.place != place
-          and (event.stage is :revealed
-            or every told in event.details.covers { told.story.place != place })
+        event.details.real.place != place and every told in event.details.covers {
+          told.story.place != place
+            or (event.stage is :revealed and not told.is_escorted_by(reader.id))
+        }
       }
   }
 }

@@ -3,7 +3,7 @@ import icons { Icon }
 import locale
 import ../../share/hours { Minute }
 import ../../share/wording
-import ../../src/itinerary { Entry, Itinerary, Journey, Secret, Step }
+import ../../src/itinerary { Entry, Itinerary, Journey, OldStep, Secret, Step }
 import ./agenda { Day, Fact, Slot, ThingsToBring }
 
 // `children` go between the title and the first day.
@@ -40,9 +40,7 @@ view EntryCard(entry: Entry, position: Int) {
     if entry.replaces is some(story) {
       <p class="surprise" role="status">
         <Icon name={icons.party_popper}/><strong>"Surprise! "</strong>"Forget “{story.title}”."
-        if story.journey is some(journey) {
-          " If you're at {journey.from}, leave by {leave_by(entry, journey)}."
-        }
+        {from_cover(entry, story.journey)}
       </p>
     }
     <h3>{entry.title}</h3>
@@ -54,6 +52,7 @@ view EntryCard(entry: Entry, position: Int) {
     if not entry.note.is_blank() { <p class="note">{entry.note}</p> }
     for i, secret in entry.secrets key i { <SecretNote secret={secret}/> }
     if entry.step is some(step) { <StepNote step={step} meeting={entry.when.start}/> }
+    if entry.was_to_bring is some(step) { <OldStepNote entry={entry} step={step}/> }
   </Slot>
 }
 
@@ -61,10 +60,16 @@ fn leave_by(entry: Entry, journey: Journey) -> Text {
   wording.clock_time(entry.when.start - journey.minutes)
 }
 
+fn from_cover(entry: Entry, journey: Journey?) -> Text {
+  way = journey else return ""
+  " If you're at {way.from}, leave by {leave_by(entry, way)}."
+}
+
 view SecretNote(secret: Secret) {
   <Fact icon={icons.venetian_mask} class="secret">
     <strong>"Don't tell {locale.list(secret.kept_from, :disjunction)}! "</strong>
     "They're expecting “{secret.title}” at {secret.place}, {wording.time_span(secret.when)}."
+    if secret.escort is some(name) { " {name} is bringing them." }
   </Fact>
 }
 
@@ -73,5 +78,13 @@ view StepNote(step: Step, meeting: Minute) {
     <strong>"You're bringing {locale.list(step.readers, :conjunction)} to “{step.event}”. "</strong>
     "They're expecting “{step.expected}”. "
     "Meet them at {wording.clock_time(meeting)}, and set off at {wording.clock_time(step.set_off)}."
+  </Fact>
+}
+
+view OldStepNote(entry: Entry, step: OldStep) {
+  <Fact icon={icons.party_popper} class="they-know" role="status">
+    know = if step.readers.size == 1 { "knows" } else { "know" }
+    <strong>"{locale.list(step.readers, :conjunction)} {know} now."</strong>
+    {from_cover(entry, step.journey)}
   </Fact>
 }

@@ -27,6 +27,7 @@ spec fn Version.avoids(self, place: PlaceId) -> Bool {
   @shown.place != place
     and @replaces?.place != place
     and @to_bring?.story.place != place
+    and @was_to_bring?.story.place != place
     and every it in @covers_to_keep { it.story.place != place }
 }
 

@@ -149,6 +149,8 @@ test "the planner chooses an escort and a meeting, and her screens show both" wi
     }
 
     tab.visit("/plan/{id}/events/{cruise_id}")
+    for choice in ["Nobody", "Bo"] { tab.type("Cover 1 escort", choice) }
+    expect tab.value("Cover 1 when they meet") == "at_set_off"
     tab.type("Cover 1 escort", "Nobody")
     tab.click("Save")
     expect tab.texts(css(".secret")) == [note]

@@ -347,6 +347,7 @@ fn fill_in_a_cover(tab: BrowserTab) {
   tab.type("Cover 1 place", "Spa")
   tab.type("Cover 1 starts", "11:00")
   tab.type("Cover 1 details", "A quiet one.")
+  tab.type("Cover 1 escort", "Bo")
 }
 
 test "both event forms keep every kind of field, however she leaves and returns" with test_tabs {
@@ -367,6 +368,7 @@ test "both event forms keep every kind of field, however she leaves and returns"
 
     expect ["Event name", "Cover 1 starts", "Cover 1 details"].map(it => tab.value(it))
       == ["Rave", "11:00", "A quiet one."]
+    expect tab.value("Cover 1 escort") == "{bo}"
     expect tab.has_text(css(".truth"), "Whistle") and tab.has_text(css(".truth"), "Bo")
     expect tab.has_text(css(".cover"), "Nora") and not tab.has_text(css(".truth"), "Nora")
   })

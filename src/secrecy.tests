@@ -5,7 +5,7 @@ import test_tabs { css }
 import server/scenarios { TestClient, anonymous, becomes_true, kill, start, wait }
 import server/two_worlds
 import ../share/atlas { Venue }
-import ../share/cover { Cover }
+import ../share/cover { Cover, Escort }
 import ../share/guest { Contact }
 import ../share/kept { Telling }
 import ./account { joined, mailed_code, signed_in }
@@ -64,13 +64,15 @@ fn change_everything_hidden(ann: TestClient, id: Str, event_id: Int) {
   tell_others(ann, id, event_id)
 }
 
-// Cy is given a cover story, then the truth, and then the address of Sam, who's still a reader.
+// Cy is given a cover story, then the truth and Nora to escort, and then the address of Sam, who's
+// still a reader.
 fn tell_others(ann: TestClient, id: Str, event_id: Int) {
   (cy, sams) = (Contact { name: "Cy" }, small_plan().guests[1].contact)
   (cy_id, details) = (ann.send(Server.guests.add(id, cy)), saved_event(ann, id, event_id).details)
   var covered = copy details, told = copy details
   covered.covers[1].readers.push(cy_id)
   told.guests.push(cy_id)
+  told.covers[1].escort = Escort { guest: cy_id, meets: :at_start }
   var agreed = Telling { event: event_id, guest: cy_id, address: none }
   _ = ann.send(Server.events.update(id, event_id, Edit.of(details, covered)))
   _ = ann.send(Server.events.update(id, event_id, Edit.of(covered, told), [agreed]))

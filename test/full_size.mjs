@@ -1,7 +1,7 @@
 #!/usr/bin/env node
 // Enters the largest weekend that's allowed into the built server, checks that one more of each
-// thing is refused, reads a guest's itinerary from it, and tells every guest of a surprise. Then
-// times saves with the longest lists.
+// thing is refused, reads a reader's and an escort's itinerary from it, and tells every guest of a
+// surprise. Then times saves with the longest lists.
 import assert from "node:assert/strict";
 import { spawn } from "node:child_process";
 import { setTimeout as sleep } from "node:timers/promises";
@@ -75,11 +75,38 @@ async function enterWeekend() {
   return id;
 }
 
+// Gives every event six covers, each with an escort, and shares out the other guests as readers.
+async function escortEveryone(id) {
+  const { guests, events } = await call("weekends/get", { id });
+  const ids = guests.map((guest) => guest.id);
+  const [escorts, readers] = [ids.slice(-6), ids.slice(0, -6)];
+  for (const { id: event_id, details } of events) {
+    const covers = escorts.map((guest, n) => ({
+      id: n,
+      readers: readers.filter((_, at) => at % 6 === n),
+      story: details.covers[0].story,
+      escort: { guest, meets: n % 2 ? "at_start" : "at_set_off" },
+    }));
+    const change = { was: details, now: { real: details.real, guests: escorts, covers } };
+    await call("events/update", { id, event_id, change });
+  }
+
+  const { entries } = await call("itineraries/preview", { id, guest_id: escorts[0] });
+  assert.deepEqual(
+    entries.map(({ step, title }) => (step ? `${step.readers.length} from ${step.expected}` : title)),
+    events.flatMap((_, n) => [`41 from Cover ${n}`, `Secret ${n}`]),
+  );
+}
+
 // Keeps every event from all 250 guests and 500 long addresses, and then tells everyone of one.
 async function tellEveryone(id) {
   const { guests, events } = await call("weekends/get", { id });
   const everyone = guests.map((guest) => guest.id);
-  const hidden = ({ real, covers }) => ({ real, guests: [], covers: [{ ...covers[0], readers: everyone }] });
+  const hidden = ({ real, covers }) => ({
+    real,
+    guests: [],
+    covers: [{ id: 1, readers: everyone, story: covers[0].story }],
+  });
   for (const { id: event_id, details } of events) {
     await call("events/update", { id, event_id, change: { was: details, now: hidden(details) } });
   }
@@ -130,6 +157,7 @@ try {
   const { entries } = await call("itineraries/mine", { id });
   const covers = Array.from({ length: 100 }, (_, n) => `Cover ${n}`);
   assert.deepEqual(entries.map((entry) => entry.title), covers);
+  await escortEveryone(id);
   await tellEveryone(id);
 
   // Everyone's saves wait for this one, so the same things mustn't cost more in longer lists.

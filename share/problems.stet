@@ -29,6 +29,8 @@ pub fn Problem.involves(self, event: EventId) -> Bool {
 pub fn in_plan(plan: Plan) -> List<Problem> { conflicts_in(plan) + missing_escorts(plan) }
 
 fn missing_escorts(plan: Plan) -> List<Problem> {
+  claim every it in result { it.is_missing_escort(plan) }
+
   plan.events.flat_map(event => {
     lacking = event.standing_covers().filter(it => it.lacks_escort(event.details.real))
     lacking.map(it => describe_missing_escort(plan.atlas, event, it))

@@ -244,15 +244,59 @@ fn lay_out(told: [Version], map: Atlas, guests: [Guest]) -> List<Entry> {
   claim is_earliest_first(result)
   claim every i in 1..result.size { result[i].follows(result[i - 1], map) }
 
-  in_order = earliest_first(all_entries(told, map, guests))
-  List.filled_by(in_order.size, at => entry_at(in_order, at, map))
+  placed = all_entries(told, map, guests)
+  prove every it in told {
+    if it.to_bring is some(duty) {
+      any made in placed { made.entry.is_step(duty, it.shown, map, guests) }
+    }
+  }
+
+  prove every made in placed {
+    any it in told {
+      made.entry.shows(it.shown, map)
+        or (it.to_bring is some(duty) and made.entry.is_step(duty, it.shown, map, guests))
+    }
+  }
+
+  join_up(placed, map)
 }
 
 // An entry that has no journey yet.
 data Placed { entry: Entry, place: PlaceId }
 
 fn all_entries(told: [Version], map: Atlas, guests: [Guest]) -> List<Placed> {
-  told.map(it => event_entry(it, map, guests)) + told.filter_map(it => step_entry(it, map, guests))
+  event_entries(told, map, guests) + step_entries(told, map, guests)
+}
+
+fn event_entries(told: [Version], map: Atlas, guests: [Guest]) -> List<Placed> {
+  told.map(it => event_entry(it, map, guests))
+}
+
+fn step_entries(told: [Version], map: Atlas, guests: [Guest]) -> List<Placed> {
+  told.filter_map(it => step_entry(it, map, guests))
+}
+
+// Puts the entries in order, and gives each its journey.
+fn join_up(take placed: List<Placed>, map: Atlas) -> List<Entry> {
+  proved require every it in placed { map.venue(it.place) == it.entry.venue }
+  claim result.size == placed.size
+  claim every it in placed {
+    any entry in result {
+      identical(entry, Entry { ..it.entry, journey: entry.journey })
+    }
+  }
+
+  claim every entry in result {
+    any it in placed {
+      identical(entry, Entry { ..it.entry, journey: entry.journey })
+    }
+  }
+
+  claim is_earliest_first(result)
+  claim every i in 1..result.size { result[i].follows(result[i - 1], map) }
+
+  in_order = earliest_first(placed)
+  List.filled_by(in_order.size, at => entry_at(in_order, at, map))
 }
 
 // A step ends as its event starts, so it always comes before that.
@@ -263,6 +307,15 @@ fn earliest_first(take placed: List<Placed>) -> List<Placed> {
 
 fn entry_at(in_order: [Placed], at: Size, map: Atlas) -> Entry {
   require at < in_order.size
+  claim identical(result, Entry { ..in_order[at].entry, journey: result.journey })
+  claim every previous: Entry {
+    if at > 0
+        and previous.when == in_order[at - 1].entry.when
+        and map.venue(in_order[at - 1].place) == previous.venue
+        and map.venue(in_order[at].place) == result.venue {
+      result.has_journey(previous, map, in_order[at - 1].place, in_order[at].place)
+    }
+  }
 
   journey = if at > 0 { next_journey(map, in_order[at - 1], in_order[at]) } else { none }
   Entry { ..in_order[at].entry, journey }

@@ -19,8 +19,13 @@ pub fn hides_the_real_event(
   if at >= plan.events.size or plan.events[at].stage is :revealed { return proof_only(true) }
   story = plan.events[at].details.story_for(reader.id) else return proof_only(true)
   before = itinerary.of_guest(plan, reader)
+  spec was = plan
   plan.events[at].details = edited
   after = itinerary.of_guest(plan, reader)
+  prove if identical(edited.story_for(reader.id), some(story)) {
+    itinerary.is_same_in(was, plan, reader)
+  }
+
   proof_only(if identical(edited.story_for(reader.id), some(story)) { identical(before, after) })
 }
 
@@ -45,8 +50,10 @@ pub fn hides_other_events(take plan: Plan, reader: Guest, at: Size) -> ProofOnly
 
   if at >= plan.events.size or is_sent_to(plan.events[at], reader) { return proof_only(true) }
   before = itinerary.of_guest(plan, reader)
+  spec was = plan
   _ = plan.events.remove(at)
   after = itinerary.of_guest(plan, reader)
+  proof itinerary.ignores_an_unsent_event(was, plan, reader, at)
   proof_only(identical(before, after))
 }
 

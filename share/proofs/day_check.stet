@@ -64,3 +64,26 @@ proof fn a_real_day_spans(plan: Plan, guest: GuestId, event: Event) {
     stop.event == event.id and stop.start <= when.start() and stop.end == when.end()
   }
 }
+
+// An escort whose day passes has time to reach the meeting from whatever they do before it.
+pub proof fn a_clear_day_gets_an_escort_there(
+  plan: Plan,
+  guest: GuestId,
+  side: Side,
+  event: Event,
+) {
+  require can_attend(plan, guest, event) and event.stage is not :revealed
+  require event.details.is_in_on_it(guest)
+
+  spec day = stops(plan, guest, side)
+  claim if event.details.cover_escorted_by(guest) is some(told)
+      and conflicts(plan.atlas, day).is_empty() {
+    told.trip(plan.atlas, event.details.real) is some(trip) and any i in 0..day.size {
+      day[i].event == event.id
+        and day[i].runs_from(trip.meet, told.story.place, to: event.details.real)
+        and (i == 0
+          or day[i - 1].end + (plan.atlas.travel(day[i - 1].last_place, told.story.place) else 360)
+            <= trip.meet)
+    }
+  }
+}

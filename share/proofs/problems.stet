@@ -63,9 +63,7 @@ pub fn every_warning_is_true(plan: Plan, guest: GuestId, side: Side) -> ProofOnl
   proof_only(
     every it in warnings {
       if it.guests.has(guest) and (it.only_on is none or it.only_on == side) {
-        (any conflict in found { it.tells_of(conflict, side) }) or any event in plan.events {
-          any told in event.details.covers { is_stranded(event, told) and it.names(event, told) }
-        }
+        (any conflict in found { it.tells_of(conflict, side) }) or it.is_missing_escort(plan)
       }
     }
   )
@@ -91,6 +89,12 @@ spec fn is_stranded(event: Event, told: Cover) -> Bool {
   event.stage is not :revealed
     and told.story.place != event.details.real.place
     and told.escort is none
+}
+
+spec fn Problem.is_missing_escort(self, plan: Plan) -> Bool {
+  any event in plan.events {
+    any told in event.details.covers { is_stranded(event, told) and @names(event, told) }
+  }
 }
 
 spec fn Problem.names(self, event: Event, told: Cover) -> Bool {

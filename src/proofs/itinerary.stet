@@ -23,6 +23,40 @@ spec fn Entry.leads_to(self, real: Listing, from: PlaceId, map: Atlas) -> Bool {
     and cover.lists_everything(@bring, real)
 }
 
+// An escort who does as their itinerary says finds the readers at their cover, and brings them to
+// the real place just as the event starts. This too is only here for its claim.
+pub fn gets_its_escort_there(plan: Plan, escort: Guest, event: Event, told: Cover) -> Itinerary {
+  // as in any saved plan
+  require plan_rules.covers_work(plan) and plan_rules.escorts_are_allowed(plan)
+  require plan.events.has(event) and event.stage is :published
+  require event.details.covers.has(told) and told.escort?.guest == escort.id
+
+  claim any i in 0..result.entries.size {
+    any j in i + 1..result.entries.size {
+      result.entries[i].fetches_from(told.story, event.details.real, plan.atlas)
+        and result.entries[j].shows(event.details.real, plan.atlas)
+    }
+  }
+
+  made = of_guest(plan, escort)
+  prove duty_of(event, escort.id) == told
+  prove any entry in made.entries {
+    entry.fetches_from(told.story, event.details.real, plan.atlas)
+  }
+
+  prove any entry in made.entries { entry.shows(event.details.real, plan.atlas) }
+  made
+}
+
+spec fn Entry.fetches_from(self, story: Listing, real: Listing, map: Atlas) -> Bool {
+  @step is some(step)
+    and identical(map.venue(story.place), some(@venue))
+    and story.when.start() <= @when.start <= step.set_off <= story.when.end()
+    and map.travel(story.place, real.place) is some(minutes)
+    and step.set_off + minutes == @when.end
+    and @when.end == real.when.start()
+}
+
 spec fn Version.avoids(self, place: PlaceId) -> Bool {
   @shown.place != place
     and @replaces?.place != place
@@ -31,11 +65,80 @@ spec fn Version.avoids(self, place: PlaceId) -> Bool {
     and every it in @covers_to_keep { it.story.place != place }
 }
 
+proof fn same_entry(told: Version, a: Atlas, b: Atlas, guests: [Guest], place: PlaceId) {
+  require b.differs_only_at(a, place) and told.avoids(place)
+
+  claim if event_entry(told, a, guests) returns x and event_entry(told, b, guests) returns y {
+    identical(x, y)
+  }
+
+  claim if step_entry(told, a, guests) returns x and step_entry(told, b, guests) returns y {
+    identical(x, y)
+  }
+}
+
+proof fn same_events(told: [Version], a: Atlas, b: Atlas, guests: [Guest], place: PlaceId) {
+  require b.differs_only_at(a, place) and every it in told { it.avoids(place) }
+
+  claim if event_entries(told, a, guests) returns x and event_entries(told, b, guests) returns y {
+    identical(x, y)
+  }
+
+  if event_entries(told, a, guests) returns one and event_entries(told, b, guests) returns other {
+    prove every at in 0..told.size { identical(one[at], other[at]) } by {
+      same_entry(told[at], a, b, guests, place)
+    }
+  }
+}
+
+proof fn same_steps(told: [Version], a: Atlas, b: Atlas, guests: [Guest], place: PlaceId) {
+  require b.differs_only_at(a, place) and every it in told { it.avoids(place) }
+
+  claim if step_entries(told, a, guests) returns x and step_entries(told, b, guests) returns y {
+    identical(x, y)
+  }
+
+  if step_entries(told, a, guests) returns _ and step_entries(told, b, guests) returns _ {
+    prove every at in 0..told.size {
+      identical(step_entry(told[at], a, guests), step_entry(told[at], b, guests))
+    } by {
+      same_entry(told[at], a, b, guests, place)
+    }
+
+    same_filter_map(told, it => step_entry(it, a, guests), it => step_entry(it, b, guests))
+  }
+}
+
+proof fn same_filter_map(told: [Version], f: fn(Version) -> Placed?, g: fn(Version) -> Placed?) {
+  require every it in told { identical(f(it), g(it)) }
+
+  claim identical(told.filter_map(f), told.filter_map(g))
+
+  if told.size > 0 { same_filter_map(told[..told.size - 1], f, g) }
+}
+
 proof fn same_entries(told: [Version], a: Atlas, b: Atlas, guests: [Guest], place: PlaceId) {
   require b.differs_only_at(a, place) and every it in told { it.avoids(place) }
 
   claim if all_entries(told, a, guests) returns x and all_entries(told, b, guests) returns y {
     identical(x, y) and every it in x { it.place != place }
+  }
+
+  same_events(told, a, b, guests, place)
+  same_steps(told, a, b, guests, place)
+}
+
+proof fn same_journeys(placed: List<Placed>, a: Atlas, b: Atlas, place: PlaceId) {
+  require b.differs_only_at(a, place)
+  require every it in placed { it.place != place and a.venue(it.place) == it.entry.venue }
+
+  claim if join_up(placed, a) returns x and join_up(placed, b) returns y { identical(x, y) }
+
+  if join_up(placed, a) returns one
+      and join_up(placed, b) returns other
+      and earliest_first(placed) returns in_order {
+    prove every it in in_order { it.place != place }
+    prove every at in 0..in_order.size { identical(one[at], other[at]) }
   }
 }
 
@@ -47,6 +150,7 @@ proof fn same_layout(told: [Version], a: Atlas, b: Atlas, guests: [Guest], place
   }
 
   same_entries(told, a, b, guests, place)
+  if all_entries(told, a, guests) returns placed { same_journeys(placed, a, b, place) }
 }
 
 // The two plans give this guest the very same itinerary.
@@ -74,6 +178,16 @@ pub proof fn ignores_hidden_edits(a: Plan, b: Plan, reader: Guest) {
   claim is_same_in(a, b, reader)
 
   same_versions(a.events, b.events, reader.id)
+}
+
+pub proof fn ignores_an_unsent_event(a: Plan, b: Plan, reader: Guest, at: Size) {
+  require at < a.events.size and not secrecy.is_sent_to(a.events[at], reader)
+  require identical(b, Plan { ..a, events: b.events })
+  require identical(b.events, a.events[..at] + a.events[at + 1..])
+
+  claim is_same_in(a, b, reader)
+
+  prove identical(versions_for(a.events, reader.id), versions_for(b.events, reader.id))
 }
 
 proof fn same_versions(a: [Event], b: [Event], reader: GuestId) {

@@ -16,6 +16,8 @@ pub proof fn a_reveal_adds_nothing(was: Plan, now: Plan, at: Size) {
 
   if is_reveal and after_save(now) returns next {
     prove every address, events in next.addresses { was.kept.has_address(address, events[0]) }
+
+    // Each address was there before, so there can't be more of them.
     pigeonhole(next.addresses.keys(), it => it, was.kept.addresses.keys())
   }
 }

@@ -65,29 +65,11 @@ spec fn Version.avoids(self, place: PlaceId) -> Bool {
     and every it in @covers_to_keep { it.story.place != place }
 }
 
-proof fn same_entry(told: Version, a: Atlas, b: Atlas, guests: [Guest], place: PlaceId) {
-  require b.differs_only_at(a, place) and told.avoids(place)
-
-  claim if event_entry(told, a, guests) returns x and event_entry(told, b, guests) returns y {
-    identical(x, y)
-  }
-
-  claim if step_entry(told, a, guests) returns x and step_entry(told, b, guests) returns y {
-    identical(x, y)
-  }
-}
-
 proof fn same_events(told: [Version], a: Atlas, b: Atlas, guests: [Guest], place: PlaceId) {
   require b.differs_only_at(a, place) and every it in told { it.avoids(place) }
 
   claim if event_entries(told, a, guests) returns x and event_entries(told, b, guests) returns y {
     identical(x, y)
-  }
-
-  if event_entries(told, a, guests) returns one and event_entries(told, b, guests) returns other {
-    prove every at in 0..told.size { identical(one[at], other[at]) } by {
-      same_entry(told[at], a, b, guests, place)
-    }
   }
 }
 
@@ -99,12 +81,6 @@ proof fn same_steps(told: [Version], a: Atlas, b: Atlas, guests: [Guest], place:
   }
 
   if step_entries(told, a, guests) returns _ and step_entries(told, b, guests) returns _ {
-    prove every at in 0..told.size {
-      identical(step_entry(told[at], a, guests), step_entry(told[at], b, guests))
-    } by {
-      same_entry(told[at], a, b, guests, place)
-    }
-
     same_filter_map(told, it => step_entry(it, a, guests), it => step_entry(it, b, guests))
   }
 }

@@ -4,10 +4,11 @@ A wedding weekend planner that gives each guest their own itinerary, with cover 
 surprises and still get everyone there on time.
 
 The planner enters places, travel times and guests, and drafts events. Anyone who mustn't know gets a
-cover story, which is checked as she types. A chart shows each guest's real and pretend day, with
-any clashes and impossible journeys. Guests get their times, journeys and packing list, and those
-who are in on a surprise are told what story to keep to. She's asked before a save would spoil one,
-and when she presses Reveal, open screens change.
+cover story, which is checked as she types, and an escort to bring them from it. A chart shows each
+guest's real and pretend day, with any clashes and impossible journeys. Guests get their times,
+journeys and packing list. Those who are in on a surprise are told what story to keep to, and an
+escort is told when to meet and set off. She's asked before a save would spoil a surprise, and when
+she presses Reveal, open screens change.
 
     stet run --watch    # serves it at http://127.0.0.1:8081
     stet prove
@@ -45,6 +46,7 @@ store, the calendar and who is signed in. None covers a screen.
 - These changes make no difference to what a guest is sent for their itinerary, packing list, ticks
   or list of weekends, refusals included:
   - editing a surprise, so long as they keep the same cover story, even if that tells someone else
+    or changes an escort, and even if they escort someone to another
   - adding, editing or deleting a draft
   - editing, publishing, revealing or deleting an event that they aren't going to
   - adding, editing or removing a place that they haven't been told of, or any of its travel times.
@@ -63,8 +65,8 @@ store, the calendar and who is signed in. None covers a screen.
 - No save puts an unrevealed event on the itinerary of a guest or address that it's kept from, unless
   it comes with agreement for that guest, address and event. That the page only sends agreement after
   "Tell them" is only tested.
-- That function refuses a save only if such agreement is missing, a cover doesn't work, or the
-  weekend would have to remember more than 500 addresses.
+- That function refuses a save only if such agreement is missing, a cover doesn't work, an escort
+  isn't allowed, or the weekend would have to remember more than 500 addresses.
 
 **Covers work** (share/cover, hours and atlas.stet, and src/itinerary and places.stet)
 - No mutation saves an unrevealed cover that's late, ends too soon or leaves out something to bring,
@@ -74,24 +76,37 @@ store, the calendar and who is signed in. None covers a screen.
 - Saving a travel time keeps the number that was sent, in both directions, and changes no other.
   Nor does adding, editing or removing a place change a journey between two others.
 - An itinerary has one entry for each published or revealed event that its guest is going to, and no
-  others, earliest first. The entry has the title, place, hours, details and things to bring of
-  their cover until the reveal, and otherwise of the real event. So a reader's entry lists all that
-  they need, and if they're there when it starts, there's time to take them to the real event.
+  others but an escort's steps, earliest first. An event's entry has the title, place, hours, details
+  and things to bring of their cover until the reveal, and otherwise of the real event. So a reader's
+  entry lists all that they need, and if they're there when it starts, there's time to take them to
+  the real event.
 - Each entry has the journey from the one before, if that's been timed and no night comes first. The
   "leave by" time, the journey from a revealed cover and the "Don't tell" notes are only tested.
+
+**Escorts bring their readers** (share/cover.stet, and src/plan_rules, state and itinerary.stet)
+- No mutation saves an escort who isn't told the real event, or who has two of its covers. That
+  removing a guest clears just their own escort duties is only tested.
+- An escort has a step exactly while the surprise is published and unrevealed, and it comes before its
+  event. It has the readers' names, the cover's name and place, and the meeting that the planner chose.
+  It has the cover's things to bring just if they're there from the start.
+- The meeting is during the cover, and setting off when the step says reaches the real place just as
+  the event starts. What an escort is told after the reveal is only tested.
 
 **Days are checked** (share/day_check and problems.stet, and share/proofs/)
 - Both of a guest's days have each event that they're going to, drafts included. The pretend day has
   their cover's hours and place. On the real day, a surprise runs from the cover's start and place
-  to the real event's end and place. Anything else, or anything revealed, is as it really is.
+  to the real event's end and place. On both of an escort's days it runs from the meeting. Anything
+  else, or anything revealed, is as it really is.
 - A day passes exactly when there's time for each journey in it, where one with no travel time
   counts as six hours. Each impossible journey from one event to the next is found, and so is every
-  overlap. Nobody whose real day passes is going to two real events at once.
+  overlap. Nobody whose real day passes is going to two real events at once. An escort whose day
+  passes has time to reach the meeting from what they do before it.
 - Each of those, on a day with its drafts or without them, is in the planner's list of warnings, with
-  its guest and both events. No warning names a guest who doesn't have it. A warning's words, where
-  it's drawn and the question before publishing are only tested.
-- The events that are found to hold up a reader are just the earlier ones that those checks find in
-  conflict with their surprise. Showing them in the cover's verdict is only tested.
+  its guest and both events. So is each unrevealed cover at another place that has no escort, with its
+  readers and its event. No warning names a guest who doesn't have it. A warning's words, where it's
+  drawn and the question before publishing are only tested.
+- The events that are found to hold up a reader or an escort are just the earlier ones that those
+  checks find in conflict with the surprise. What a cover's verdict shows is only tested.
 
 ## What's checked on every save, and not proved
 These are the other rules in src/state.stet, and src/state.tests breaks each of them.
@@ -107,7 +122,8 @@ These are the other rules in src/state.stet, and src/state.tests breaks each of 
 - That no other call or screen gives a surprise away. src/secrecy.tests compares what a guest, an
   admin and a visitor are sent by each of the app's calls, with a surprise and without one. How long
   a reply takes, and when the page is told to refresh, aren't covered.
-- That a weekend which an earlier release saved keeps its surprises from their readers.
+- That a weekend which an earlier release saved keeps its surprises from their readers. That it opens
+  with no escorts and the same itineraries was tried by hand.
 - The other limits on a weekend's size, and that a new event is saved as it was typed.
 - Accounts, and everything on the screens, including stale ones, lost replies and restarts.
 
@@ -120,15 +136,16 @@ Staff and admins look after accounts at /people, and get no access to plans. Adm
 can demote or disable each other.
 
 The page uses Stet's own tables, pickers, dialogs, menus, tabs, tooltips and toasts. It leaves out
-two parts that might have fit. Travel times are plain fields and not data_table's grid, which is
+three parts that might have fit. Travel times are plain fields and not data_table's grid, which is
 made for a keyboard and saves many rows at once, where each time here can be refused by itself. The
-chart scrolls and isn't an extra/zoomable, which would start it too small to read on a phone.
+chart scrolls and isn't an extra/zoomable, which would start it too small to read on a phone. An
+escort is chosen in a plain select, since combobox's SelectField needs ids that are text.
 
 ## Putting it online
 Stet's pages are experimental, and `stet doc KNOWN.pages` lists their known bugs.
 
 Back up DATA before an upgrade. A release from before plans remembered whom their events are kept from
-won't start on what this one has saved.
+won't start on what this one has saved. Nor will one from before escorts, once an escort is saved.
 
 For a hosting service, run `stet release --verify --target x86_64-linux-gnu` and then `stet deploy docker`, which adds a Dockerfile and out/backup. Ship everything in out/, and give it these settings. `stet doc DEPLOY BACKUPS` has the rest.
 - HOST=0.0.0.0 serves other machines, and PORT is 8080 by default. HOSTS lists the names that people call it by, separated by commas, such as notes.example.com or a router's nas.lan or nas.fritz.box. The server refuses any other, apart from an address or a local name such as localhost.

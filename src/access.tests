@@ -9,7 +9,8 @@ import ../share/guest { Contact }
 import ./account { joined, signed_in }
 import ./events
 import ./fixtures {
-  bo, cruise, move_to, sam, enter_small_plan, inn, nora, publish, saturday, saved_event, small_plan,
+  bo, cruise, escorted, move_to, sam, enter_small_plan, inn, nora, publish, saturday, saved_event,
+  small_plan,
 }
 import ./main { play }
 import ./packing
@@ -80,7 +81,8 @@ fn use_every_route(user: TestClient, name: Str) {
 
   themselves = Contact { name: "Aunt {name}", email: "{name}@example.com" }
   _ = user.send(Server.guests.update(id, nora, Edit.of(plan.guests[0].contact, themselves)))
-  var surprise = Details { ..cruise(), guests: [] }
+  usher = user.send(Server.guests.add(id, Contact { name: "Usher" }))
+  var surprise = escorted(Details { ..cruise(), guests: [usher] }, usher, :at_start)
   surprise.covers[0].readers.push(sam)
   surprise.covers.push(Cover { ..cruise().covers[0], id: 2, readers: [bo] })
   event_id = publish(user, id, surprise)

@@ -73,7 +73,8 @@ None.
   who are in on a surprise are told whom it's kept from, what each is expecting, and who else is
   escorting them.
 - An escort meets the readers at the cover's place. "Picks them up", the default, is at the time to set
-  off, and "There from the start" is at the cover's start. Both follow any later edit.
+  off, and "There from the start" is at the cover's start. Both follow any later edit. The schedule
+  and the Surprises screen show each escort and meeting time with its cover, until the reveal.
 - Taking an escort off the event in the form, making them a reader there, or removing them from the
   guest list leaves that cover with none. The question before removing a guest says whom they were to
   bring, at any stage.

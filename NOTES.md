@@ -1,7 +1,9 @@
 # Notes
 
 ## Open questions
-None.
+- **Should a reader's "Updated" line go by their cover story?** The ticket gives a changed event's line
+  to everyone who's going, but an edit to a hidden detail mustn't show on a reader's screen. That rule
+  wins, so until the reveal their line goes by their story, as if that were the event.
 
 ## Rules that always hold
 
@@ -47,6 +49,12 @@ None.
   planner's warnings.
 - Readers learn nothing of any escort. Editing one, or any hidden detail, leaves an unsuspecting
   guest's screens exactly as they were, even if that guest escorts someone else.
+
+### "Updated" lines
+- The time on an entry is when the server accepted a change. Nobody can set it any other way.
+- A save that's refused, or that changes nothing, never adds a line or moves its time.
+- Until the reveal, a reader's line goes by their story alone. A change to that gives them a line,
+  just as a change to an ordinary event would, and no hidden edit adds or moves one.
 
 ### The plan
 - Every clash or impossible journey, on a guest's real day or their pretend one, is in the planner's
@@ -101,6 +109,17 @@ None.
 - An itinerary says when to leave each event for the next, if that journey has been timed, unless a
   night comes first. A night is a wait of six hours or more in which the clocks reach 5 am.
 - Things to bring match if they differ only in case, or in spaces at their ends.
+- An event's entry says when the latest change to it was saved, as in "Updated Mar 1, 9:30 am", by the
+  clock of the device that's reading it. An escort's step never does, and nor does an event that hasn't
+  changed since it was published, or since a release without these lines saved it.
+- A change is a save of an event that isn't a draft, with a different name, place, day, hours, details
+  or things to bring. Changing something back counts, and so does the things' spelling or order. Who's
+  going doesn't, and nor do escorts. Taking an event back to draft clears all of its lines.
+- A change to a cover story gives a line to its readers alone. So does a save that gives someone who
+  was going a story which differs from what they were reading, as by moving them to another cover.
+- Someone who's added to an event, or told the truth, sees the line that it has. Someone who's added
+  as a reader sees the one that their cover's first reader has, and none if the cover is all new.
+- After the reveal, readers see the real event's line. If it's hidden again, they see their story's.
 - A guest's tick is kept while its thing is off their list, as when its event is back in draft. Such
   ticks are only dropped once they have 4,000 in all.
 - Times are those on the wedding's clocks, with no allowance for the clocks changing. "Now" and

@@ -1,4 +1,6 @@
 // One event of the weekend, and who is going to it.
+import json { Json }
+import server/store
 import ./atlas { PlaceId }
 import ./cover { Cover }
 import ./guest { GuestId }
@@ -14,7 +16,23 @@ pub type Stage = draft | published | revealed
 // covers are going too.
 pub data Details { real: Listing, guests: List<GuestId> = [], covers: List<Cover> = [] }
 
-pub data Event { key id: EventId, details: Details, stage: Stage = :draft }
+// When the server last accepted a change to an event, if it has since that was published.
+pub data Updated { real: Moment? = none }
+
+pub data Event {
+  key id: EventId,
+  details: Details,
+  stage: Stage = :draft,
+  updated: Updated = Updated {},
+}
+
+// The times are saved, but they only leave the server on an itinerary, and no call can carry one
+// in.
+pub Event is Json { skip updated }
+pub Event is store.Row
+
+// The event as the planner's screens have it.
+pub fn Event.as_sent(self) -> Event { Event { ..self, updated: Updated {} } }
 
 // Those who are given a cover story.
 pub fn Details.readers(self) -> List<GuestId> { @covers.flat_map(it => it.readers) }

@@ -10,3 +10,9 @@ pub type Things = List<Text>
     "List up to 20 things, of up to 60 characters each."
 
 pub data Listing { title: Name, place: PlaceId, when: Hours, note: Note = "", bring: Things = [] }
+
+// Whether going from one to the other is no change. Seconds don't count, so this isn't `==`.
+pub fn Listing.reads_as(self, other: Listing) -> Bool {
+  (@title, @place, @note, @bring) == (other.title, other.place, other.note, other.bring)
+    and @when.span() == other.when.span()
+}

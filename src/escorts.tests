@@ -11,8 +11,8 @@ import ../share/guest { Contact }
 import ./account { join_by_form, joined }
 import ./events
 import ./fixtures {
-  anns_weekend, bo, clock, cruise, escorted, inn, move_to, nora, pier, publish, sam, saturday,
-  saved_event, small_plan, spa,
+  anns_weekend, bo, change, clock, cruise, escorted, inn, move_to, nora, pier, publish, sam,
+  saturday, saved_event, small_plan, spa,
 }
 import ./guests
 import ./main { play }
@@ -50,13 +50,6 @@ fn bo_picks_nora_up() -> (TestClient, Text) {
   (ann, id) = without_an_escort()
   change(ann, id, cruise_id, (edit it) => { it = escorted(it, bo) })
   (ann, id)
-}
-
-fn change(ann: TestClient, id: Str, event_id: EventId, make_edit: fn(edit Details)) {
-  was = saved_event(ann, id, event_id).details
-  var now = copy was
-  make_edit(edit now)
-  _ = ann.send(Server.events.update(id, event_id, Edit.of(was, now)))
 }
 
 fn noras_cover() -> Cover {

@@ -1,12 +1,13 @@
 // Drafting, editing and publishing events.
 import calls { Edit, Seen }
-import server/backend { User }
-import ../share/event { Details, Event, EventId, Stage }
+import server/backend { Tx, User }
+import ../share/event { Details, Event, EventId, Stage, Updated }
 import ../share/kept { Telling }
 import ../share/plan { Plan }
 import ./access
 import ./plan_rules
 import ./state { State }
+import ./updates
 import ./weekends
 
 const max_events = 100
@@ -28,12 +29,13 @@ export mutation add(user: User, edit db: State, id: Text, details: Details) -> E
 export mutation update(
   user: User,
   edit db: State,
+  edit tx: Tx,
   id: Text,
   event_id: EventId,
   change: Edit<Details>,
   agreed: List<Telling> = [],
 ) -> Details {
-  // It saves what was typed, and leaves the event's stage and the rest of the plan alone.
+  // It saves what was typed and when, and leaves the event's stage and the rest of the plan alone.
   claim if succeeds {
     (old db).saved_plan(id) is some(was)
       and db.saved_plan(id) is some(now)
@@ -41,7 +43,7 @@ export mutation update(
         event.id == event_id
           and change.over(event.details) returns typed
           and identical(typed, result)
-          and now.differs_only_by(was, at, Event { ..event, details: typed })
+          and now.differs_only_by(was, at, updates.edited(event, typed, (old tx).now))
       }
   }
 
@@ -52,7 +54,7 @@ export mutation update(
   details = change.over(plan.events[at].details)
   check_details(plan, details)
   check_can_hide(plan.events[at], details)
-  plan.events[at].details = details
+  plan.events[at] = updates.edited(plan.events[at], details, tx.now)
   weekends.save(edit db, user, id, plan, agreed)
   details
 }
@@ -65,19 +67,22 @@ export mutation set_stage(
   stage: Stage,
   agreed: List<Telling> = [],
 ) {
-  // It moves the very event that the planner was looking at, and changes nothing else in the plan.
+  // It moves the very event that the planner was looking at, and changes nothing else in the plan
+  // but to clear a draft's times.
   claim if succeeds {
     (old db).saved_plan(id) is some(was)
       and db.saved_plan(id) is some(now)
       and any at, event in was.events {
-        event == seen.value and now.differs_only_by(was, at, Event { ..event, stage })
+        updated = if stage is :draft { Updated {} } else { event.updated }
+        event.as_sent() == seen.value
+          and now.differs_only_by(was, at, Event { ..event, stage, updated })
       }
   }
 
   // Its planner can always reveal a published surprise, if her screen is up to date.
   claim if (old db).plans.row(id)?.owner == user.id and (old db).saved_plan(id) is some(was) {
     event = seen.value
-    is_current = was.events.first_where(it => it.id == event.id) == event
+    is_current = was.events.first_where(it => it.id == event.id)?.as_sent() == event
     is_surprise = event.stage is :published and not event.details.covers.is_empty()
 
     // These are true of every saved plan.
@@ -97,17 +102,18 @@ export mutation set_stage(
 
   var plan = access.own_plan(db, user, id)
   at = position(plan, seen.value.id)
-  seen.check_unchanged(plan.events[at])
+  seen.check_unchanged(plan.events[at].as_sent())
   if stage is :revealed { check_can_reveal(plan.events[at]) }
   spec before = plan
   plan.events[at].stage = stage
+  if stage is :draft { plan.events[at].updated = Updated {} }
   proof kept.a_reveal_adds_nothing(before, plan, at)
   weekends.save(edit db, user, id, plan, agreed)
 }
 
 export mutation delete(user: User, edit db: State, id: Text, seen: Seen<Event>) {
   var plan = access.own_plan(db, user, id)
-  seen.check_unchanged(plan.events.remove(position(plan, seen.value.id)))
+  seen.check_unchanged(plan.events.remove(position(plan, seen.value.id)).as_sent())
   weekends.save(edit db, user, id, plan)
 }
 

@@ -1,6 +1,6 @@
 // The small wedding that most tests start from. Ann plans it, Nora and Sam are the couple, and Bo
 // is a friend. The spa is 15 minutes from the inn and the pier is 30. Nobody has timed spa to pier.
-import calls { Seen }
+import calls { Edit, Seen }
 import time
 import server/scenarios { TestClient }
 import ../share/atlas { Atlas, Place, Route, Venue }
@@ -110,6 +110,13 @@ pub fn anns_weekend() -> (TestClient, Text) {
 pub fn saved_event(planner: TestClient, id: Str, event_id: EventId) -> Event {
   plan = planner.send(Server.weekends.get(id))
   plan.events.first_where(it => it.id == event_id) else panic("no such event")
+}
+
+pub fn change(planner: TestClient, id: Str, event_id: EventId, make_edit: fn(edit Details)) {
+  was = saved_event(planner, id, event_id).details
+  var now = copy was
+  make_edit(edit now)
+  _ = planner.send(Server.events.update(id, event_id, Edit.of(was, now)))
 }
 
 pub fn move_to(planner: TestClient, id: Str, event_id: EventId, stage: Stage) {

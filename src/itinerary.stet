@@ -22,6 +22,7 @@ pub data Entry {
   venue: Venue,
   note: Text = "",
   bring: List<Text>,
+  updated: Moment? = none,
   journey: Journey? = none,
   secrets: List<Secret> = [],
   replaces: OldStory? = none,
@@ -179,6 +180,7 @@ spec fn is_night(from: Int, until: Int) -> Bool {
 // What one guest is told about an event.
 data Version {
   shown: Listing,
+  updated: Moment? = none,
   covers_to_keep: List<Cover> = [],
   replaces: Listing? = none,
   to_bring: Cover? = none,
@@ -206,18 +208,16 @@ fn version_for(event: Event, reader: GuestId) -> Version? {
   claim if not event.shows_cover_to(reader) { event.is_given_to(reader) == (result is not none) }
 
   if event.stage is :draft { return none }
+  (shown, updated) = (event.details.real, event.updated.real)
   if event.details.story_for(reader) is some(story) {
     if event.stage is :published { return Version { shown: story } }
-    return Version { shown: event.details.real, replaces: story }
+    return Version { shown, updated, replaces: story }
   }
 
   if not event.details.guests.has(reader) { return none }
   duty = event.details.cover_escorted_by(reader)
-  if event.stage is :revealed {
-    return Version { shown: event.details.real, was_to_bring: duty }
-  }
-
-  Version { shown: event.details.real, covers_to_keep: event.details.covers, to_bring: duty }
+  if event.stage is :revealed { return Version { shown, updated, was_to_bring: duty } }
+  Version { shown, updated, covers_to_keep: event.details.covers, to_bring: duty }
 }
 
 // This is given no events but the guest's versions, so the order and the journeys can't hint at
@@ -331,6 +331,7 @@ fn event_entry(told: Version, map: Atlas, guests: [Guest]) -> Placed {
     venue: venue_of(map, shown),
     note: shown.note,
     bring: shown.bring,
+    updated: told.updated,
     secrets: told.covers_to_keep.map(
       it => secret_of(it, told.to_bring?.escort?.guest, map, guests)
     ),

@@ -1,7 +1,7 @@
 // Proofs about what a signed-in guest is sent. They call the exports themselves, before and after
 // an edit, and compare refusals as well as results. Nothing calls them.
 import calls { Edit, Seen }
-import server/backend { User }
+import server/backend { Tx, User }
 import ../share/atlas { Minutes, Place, PlaceId, Venue }
 import ../share/event { Details, Event, EventId, Stage }
 import ../share/kept { Telling }
@@ -87,6 +87,7 @@ pub fn edit_a_place(
 // aren't sent, whoever else it tells.
 pub fn edit_an_event(
   edit db: State,
+  edit tx: Tx,
   planner: User,
   id: Text,
   event_id: EventId,
@@ -104,7 +105,7 @@ pub fn edit_an_event(
     if is_hidden { is_unnoticed(old db, db, id, guest) }
   }
 
-  events.update(planner, edit db, id, event_id, change, agreed)
+  events.update(planner, edit db, edit tx, id, event_id, change, agreed)
 }
 
 // A new event is a draft, so nobody notices it.

@@ -47,6 +47,7 @@ test "the sample has one problem, and Nora is in on just one surprise" with scen
       "Farewell brunch",
     ]
     expect tab.texts(css(".secret strong")) == ["Don't tell Rosa!"]
+    expect tab.count(css(".updated")) == 0
   })
 }
 

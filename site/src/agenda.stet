@@ -2,7 +2,7 @@
 import icons { Icon }
 import locale
 import time
-import ../../share/hours { Span }
+import ../../share/hours { Minute, Span }
 import ../../share/wording
 
 // Each of the days once, in order.
@@ -17,6 +17,12 @@ pub fn distinct_days(days: [time.Date]) -> List<time.Date> {
 
 pub fn day_name(day: time.Date) -> Text {
   "{locale.date(day, :weekday)}, {locale.date(day, :month_and_day)}"
+}
+
+// What this device's clock shows at that moment.
+pub fn local_minute(at: Moment) -> Minute {
+  local = at + (locale.utc_offset(at) else 0s)
+  hours.minute_at(time.date(local), time.time_of_day(local))
 }
 
 pub view Day(day: time.Date, wedding_day: time.Date, children: view()) {

@@ -53,7 +53,15 @@ view EntryCard(entry: Entry, position: Int) {
     for i, secret in entry.secrets key i { <SecretNote secret={secret}/> }
     if entry.step is some(step) { <StepNote step={step} meeting={entry.when.start}/> }
     if entry.was_to_bring is some(step) { <OldStepNote entry={entry} step={step}/> }
+    if entry.updated is some(at) {
+      <small class="updated muted">"Updated {day_and_time(at)}"</small>
+    }
   </Slot>
+}
+
+fn day_and_time(at: Moment) -> Text {
+  local = agenda.local_minute(at)
+  "{locale.date(hours.day_of(local), :month_and_day)}, {wording.clock_time(local)}"
 }
 
 fn leave_by(entry: Entry, journey: Journey) -> Text {

@@ -1,26 +1,19 @@
 // A guest's current and next events. This goes by their device's clock, which is at the wedding.
 import icons { Icon }
-import locale
-import time
-import ../../share/hours { Minute, minutes_a_day }
+import ../../share/hours { minutes_a_day }
 import ../../share/wording
 import ../../src/itinerary { Entry }
-
-fn local_minute() -> Minute {
-  now = Clock.now()
-  local = now + (locale.utc_offset(now) else 0s)
-  hours.minute_at(time.date(local), time.time_of_day(local))
-}
+import ./agenda { local_minute }
 
 pub view UpNext(entries: [Entry]) {
-  var now = local_minute()
+  var now = local_minute(Clock.now())
   live current = entries.last_where(it => it.when.start <= @now < it.when.end)
   live next = entries.first_where(it => @now < it.when.start < @now + minutes_a_day)
 
   task keep_time {
     loop {
       await sleep(10s)
-      @now = local_minute()
+      @now = local_minute(Clock.now())
     }
   }
 

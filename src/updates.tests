@@ -1,0 +1,197 @@
+// The line that says when an event was last updated.
+import calls { Edit, Seen }
+import test_tabs { BrowserTab, css, open_blank_tab }
+import time
+import server/scenarios { TestClient, becomes_true, kill, move_clock, start }
+import ../share/atlas { Venue }
+import ../share/listing { Listing }
+import ./account { join_by_form, joined }
+import ./events
+import ./fixtures {
+  anns_weekend, bo, change, clock, inn, move_to, nora, pier, publish, sam, saturday, saved_event,
+  small_plan, spa,
+}
+import ./guests
+import ./main { play }
+import ./places { retimed }
+import ./weekends
+
+with scenarios
+
+const lunch = 7
+const sauna = 8
+
+// Sets the clock forward to this time in March, in UTC. A scene starts at 09:00 on the 1st.
+fn skip_to(of_day: Str, day: Int = 1) {
+  move_clock(time.Date { year: 2027, month: 3, day }.at(clock(of_day)) + 1s - Clock.now())
+}
+
+// Each entry's name, followed by its line if it has one.
+fn lines(tab: BrowserTab) -> List<Text> { tab.texts(css(".slot h3, .updated")) }
+
+fn preview(ann: TestClient, id: Str, guest: Int) -> List<Text> {
+  lines(ann.open_tab("/plan/{id}/guests/{guest}"))
+}
+
+fn lunch_and_sauna() -> (TestClient, Text) {
+  (ann, id) = anns_weekend()
+  meal = Details { real: saturday("Lunch", inn, "12:00", "13:00"), guests: [nora, bo] }
+  steam = Details { real: saturday("Sauna", spa, "16:00", "17:00"), guests: [bo] }
+  expect publish(ann, id, meal) == lunch and publish(ann, id, steam) == sauna
+  (ann, id)
+}
+
+fn after_moving_lunch() -> (TestClient, Text) {
+  (ann, id) = lunch_and_sauna()
+  skip_to("09:30")
+  change(ann, id, lunch, (edit it) => { it.real = saturday("Lunch", inn, "12:30", "13:30") })
+  (ann, id)
+}
+
+const at_9_30 = "Updated Mar 1, 9:30 am"
+
+test "moving lunch gives it a line on open screens and in previews" with test_tabs {
+  play(() => {
+    (ann, id) = lunch_and_sauna()
+    (hers, his) = (joined("nora").open_tab("/weekend/{id}"), joined("bo").open_tab("/weekend/{id}"))
+    (desk, to_print) = (ann.open_tab("/plan/{id}"), ann.open_tab("/plan/{id}/guests/{bo}"))
+    expect lines(hers) == ["Lunch"] and lines(his) == ["Lunch", "Sauna"]
+
+    desk.click("Edit Lunch")
+    desk.type("Event starts", "12:30")
+    desk.type("Event ends", "13:30")
+    skip_to("09:30")
+    desk.click("Save")
+    expect becomes_true(5s, () => lines(hers) == ["Lunch", at_9_30])
+    expect becomes_true(
+      5s,
+      () => [his, to_print].all(it => lines(it) == ["Lunch", at_9_30, "Sauna"]),
+    )
+    expect preview(ann, id, nora) == ["Lunch", at_9_30]
+    expect to_print.count(css(".not-printed .updated, .updated.not-printed")) == 0
+    expect desk.address() == "/plan/{id}" and not desk.screen().contains("Updated")
+  })
+}
+
+type Part = bring | name | place | day | starts | ends | details
+
+fn alter(edit shown: Listing, part: Part) {
+  match part {
+    :bring => shown.bring.push("Hat")
+    :name => shown.title = "Picnic"
+    :place => shown.place = pier
+    :day => shown.when.day.day = 11
+    :starts => shown.when.starts = clock("12:31")
+    :ends => shown.when.ends = clock("13:31")
+    :details => shown.note = "On the terrace."
+  }
+}
+
+test "a change to any one part moves the line, and so does undoing it" with test_tabs {
+  play(() => {
+    ((ann, id), part) = (after_moving_lunch(), each(Part.all))
+    was = saved_event(ann, id, lunch).details
+    skip_to("15:05", day: 2)
+    change(ann, id, lunch, (edit it) => alter(edit it.real, part))
+    expect preview(ann, id, nora)[1..] == ["Updated Mar 2, 3:05 pm"]
+    skip_to("15:10", day: 2)
+    change(ann, id, lunch, (edit it) => { it = copy was })
+    expect preview(ann, id, nora) == ["Lunch", "Updated Mar 2, 3:10 pm"]
+  })
+}
+
+test "saving it as it is, adding a guest or being refused leaves the line alone" with test_tabs {
+  play(() => {
+    (ann, id) = after_moving_lunch()
+    stale = saved_event(ann, id, lunch).details
+    skip_to("10:00")
+    desk = ann.open_tab("/plan/{id}/events/{lunch}")
+    desk.click("Save")
+    change(ann, id, lunch, (edit it) => it.guests.push(sam))
+    change(ann, id, lunch, (edit it) => { it.real.when.starts = clock("12:30:59") })
+
+    desk.click("Edit Lunch")
+    desk.type("Event name", " ")
+    desk.click("Save")
+    expect desk.is_visible("Enter a name of up to 80 characters.")
+    var renamed = copy stale
+    renamed.real.title = "Brunch"
+    expect ann.send(Server.events.update(id, lunch, Edit.of(stale, renamed))) fails _
+    expect change(ann, id, lunch, (edit it) => { it.real.place = 99 }) fails _
+
+    for name in ["nora", "bo", "sam"] {
+      expect lines(joined(name).open_tab("/weekend/{id}"))[..2] == ["Lunch", at_9_30]
+    }
+  })
+}
+
+test "edits to places, travel times and the guest list don't count" with test_tabs {
+  play(() => {
+    (ann, id) = after_moving_lunch()
+    skip_to("10:00")
+    venue = small_plan().atlas.places[0].venue
+    _ = ann.send(Server.places.update(id, inn, Edit.of(venue, Venue { ..venue, name: "Old Inn" })))
+    _ = ann.send(Server.places.set_travel(id, inn, spa, retimed(15, 20)))
+    ann.send(Server.guests.remove(id, Seen.of(small_plan().guests[0])))
+    expect lines(joined("bo").open_tab("/weekend/{id}")) == ["Lunch", at_9_30, "Sauna"]
+  })
+}
+
+test "taking an event back to draft clears its line, and a draft's edits don't count"
+    with test_tabs {
+  play(() => {
+    (ann, id) = after_moving_lunch()
+    skip_to("10:00")
+    move_to(ann, id, lunch, :draft)
+    change(ann, id, lunch, (edit it) => { it.real.title = "Brunch" })
+    move_to(ann, id, lunch, :published)
+    expect preview(ann, id, nora) == ["Brunch"]
+    skip_to("11:00")
+    change(ann, id, lunch, (edit it) => { it.real.note = "With eggs." })
+    expect preview(ann, id, nora) == ["Brunch", "Updated Mar 1, 11:00 am"]
+  })
+}
+
+test "a line outlasts a restart, and goes by the clock of the device that reads it" with test_tabs {
+  play(() => {
+    (ann, id) = after_moving_lunch()
+    skip_to("17:00")
+    change(ann, id, sauna, (edit it) => { it.real.note = "Towels are provided." })
+    kill()
+    start([])
+    tab = open_blank_tab()
+    tab.set_time_zone("Asia/Singapore")
+    tab.visit("/weekend/{id}")
+    join_by_form(tab, "bo")
+    expect lines(tab) == ["Lunch", "Updated Mar 1, 5:30 pm", "Sauna", "Updated Mar 2, 1:00 am"]
+    expect tab.texts(css(".when"))[1] == "4:00 pm to 5:00 pm"
+  })
+}
+
+test "a line keeps its time when the device's clocks go forward" with test_tabs {
+  play(() => {
+    (_, id) = after_moving_lunch()
+    skip_to("09:30", day: 15)
+    tab = open_blank_tab()
+    tab.set_time_zone("America/New_York")
+    tab.visit("/weekend/{id}")
+    join_by_form(tab, "nora")
+    expect lines(tab) == ["Lunch", "Updated Mar 1, 4:30 am"]
+  })
+}
+
+test "the planner can still move or delete an event that was changed and changed back" {
+  play(() => {
+    (ann, id) = lunch_and_sauna()
+    before = ann.send(Server.weekends.get(id))
+    for event in before.events {
+      for note in ["Oops", ""] {
+        change(ann, id, event.id, (edit it) => { it.real.note = note })
+      }
+    }
+
+    expect ann.send(Server.weekends.get(id)) == before
+    ann.send(Server.events.set_stage(id, Seen.of(before.events[0]), :draft))
+    ann.send(Server.events.delete(id, Seen.of(before.events[1])))
+  })
+}

@@ -16,8 +16,10 @@ pub type Stage = draft | published | revealed
 // covers are going too.
 pub data Details { real: Listing, guests: List<GuestId> = [], covers: List<Cover> = [] }
 
-// When the server last accepted a change to an event, if it has since that was published.
-pub data Updated { real: Moment? = none }
+// When the server last accepted a change to an event, or to a reader's story, if it has since the
+// event was published. Each reader has their own time, since they mustn't notice being moved to
+// another cover with the same story.
+pub data Updated { real: Moment? = none, stories: Map<GuestId, Moment> = Map() }
 
 pub data Event {
   key id: EventId,

@@ -210,7 +210,10 @@ fn version_for(event: Event, reader: GuestId) -> Version? {
   if event.stage is :draft { return none }
   (shown, updated) = (event.details.real, event.updated.real)
   if event.details.story_for(reader) is some(story) {
-    if event.stage is :published { return Version { shown: story } }
+    if event.stage is :published {
+      return Version { shown: story, updated: event.updated.stories.get(reader) }
+    }
+
     return Version { shown, updated, replaces: story }
   }
 

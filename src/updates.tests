@@ -4,12 +4,12 @@ import test_tabs { BrowserTab, css, open_blank_tab }
 import time
 import server/scenarios { TestClient, becomes_true, kill, move_clock, start }
 import ../share/atlas { Venue }
-import ../share/listing { Listing }
+import ../share/kept { Telling }
 import ./account { join_by_form, joined }
 import ./events
 import ./fixtures {
-  anns_weekend, bo, change, clock, inn, move_to, nora, pier, publish, sam, saturday, saved_event,
-  small_plan, spa,
+  anns_weekend, bo, change, clock, cruise, escorted, inn, move_to, nora, pier, publish, sam,
+  saturday, saved_event, small_plan, spa,
 }
 import ./guests
 import ./main { play }
@@ -193,5 +193,134 @@ test "the planner can still move or delete an event that was changed and changed
     expect ann.send(Server.weekends.get(id)) == before
     ann.send(Server.events.set_stage(id, Seen.of(before.events[0]), :draft))
     ann.send(Server.events.delete(id, Seen.of(before.events[1])))
+  })
+}
+
+// ## Surprises
+
+const surprise = 7
+const at_10 = "Updated Mar 1, 10:00 am"
+
+// Nora's drinks were changed at 09:30. The cruise that Bo is in on hasn't been, and it's now 10:00.
+fn after_changing_drinks() -> (TestClient, Text) {
+  (ann, id) = anns_weekend()
+  expect publish(ann, id, cruise()) == surprise
+  skip_to("09:30")
+  change(ann, id, surprise, (edit it) => { it.covers[0].story.note = "In the garden." })
+  skip_to("10:00")
+  (ann, id)
+}
+
+fn swim_for(reader: GuestId) -> Cover {
+  Cover { id: 2, readers: [reader], story: saturday("Swim", pier, "17:00", "19:00", ["Coat"]) }
+}
+
+test "a story's line is for its readers, and the real event's is for the others" with test_tabs {
+  play(() => {
+    (ann, id) = after_changing_drinks()
+    hers = joined("nora").open_tab("/weekend/{id}")
+    expect lines(hers) == ["Drinks", at_9_30] and preview(ann, id, bo) == ["Cruise"]
+    before = hers.screen()
+    always(
+      () => hers.screen() == before,
+      () => {
+        change(ann, id, surprise, (edit it) => { it.real.title = "Voyage" })
+        scenarios.wait(10s)
+      },
+    )
+
+    hers.reload()
+    expect hers.screen() == before and preview(ann, id, bo) == ["Voyage", at_10]
+  })
+}
+
+test "an escort's step has no line, and choosing an escort doesn't count" with test_tabs {
+  play(() => {
+    (ann, id) = after_changing_drinks()
+    change(ann, id, surprise, (edit it) => { it = escorted(it, bo) })
+    expect preview(ann, id, bo) == ["Meet Nora", "Cruise"]
+    change(ann, id, surprise, (edit it) => { it.real.when.starts = clock("18:30") })
+    expect preview(ann, id, bo) == ["Meet Nora", "Cruise", at_10]
+    expect preview(ann, id, nora) == ["Drinks", at_9_30]
+  })
+}
+
+test "a reveal shows the real event's line, and hiding it again the story's" with test_tabs {
+  play(() => {
+    (ann, id) = after_changing_drinks()
+    move_to(ann, id, surprise, :revealed)
+    expect preview(ann, id, nora) == ["Cruise"]
+    change(ann, id, surprise, (edit it) => { it.real.note = "Mind the step." })
+    skip_to("11:00")
+    expect preview(ann, id, nora) == ["Cruise", at_10]
+    move_to(ann, id, surprise, :published)
+    kill()
+    start([])
+    expect preview(ann, id, nora) == ["Drinks", at_9_30]
+    move_to(ann, id, surprise, :revealed)
+    expect preview(ann, id, nora) == ["Cruise", at_10] and preview(ann, id, bo) == ["Cruise", at_10]
+
+    move_to(ann, id, surprise, :draft)
+    move_to(ann, id, surprise, :published)
+    expect preview(ann, id, nora) == ["Drinks"] and preview(ann, id, bo) == ["Cruise"]
+  })
+}
+
+test "a new reader sees their cover's line, even if they take its last reader's place"
+    with test_tabs {
+  play(() => {
+    ((ann, id), keeps_nora) = (after_changing_drinks(), each(true, false))
+    change(ann, id, surprise, (edit it) => {
+      it.covers[0].readers = if keeps_nora { [sam, nora] } else { [sam] }
+    })
+
+    expect preview(ann, id, sam) == ["Drinks", at_9_30]
+  })
+}
+
+test "a new cover has no line, until it's given to someone who was reading something else"
+    with test_tabs {
+  play(() => {
+    (ann, id) = after_changing_drinks()
+    change(ann, id, surprise, (edit it) => it.covers.push(swim_for(sam)))
+    expect preview(ann, id, sam) == ["Swim"]
+    change(ann, id, surprise, (edit it) => {
+      it = Details {
+        ..it,
+        guests: [],
+        covers: [Cover { ..swim_for(sam), readers: [sam, nora, bo] }],
+      }
+    })
+
+    expect [sam, nora, bo].map(it => preview(ann, id, it).join(": "))
+      == ["Swim", "Swim: {at_10}", "Swim: {at_10}"]
+  })
+}
+
+test "a reader who's moved to another cover with the same story keeps their line" with test_tabs {
+  play(() => {
+    (ann, id) = after_changing_drinks()
+    change(ann, id, surprise, (edit it) => {
+      it.covers.push(Cover { ..it.covers[0], id: 2, readers: [sam] })
+    })
+
+    change(ann, id, surprise, (edit it) => {
+      (it.covers[0].readers, it.covers[1].readers) = ([sam], [nora])
+    })
+
+    expect preview(ann, id, nora) == ["Drinks", at_9_30] and preview(ann, id, sam) == ["Drinks"]
+  })
+}
+
+test "a reader who's told the truth sees the real event's line" with test_tabs {
+  play(() => {
+    (ann, id) = after_changing_drinks()
+    was = saved_event(ann, id, surprise).details
+    renamed = Details { real: Listing { ..was.real, title: "Voyage" }, guests: [bo, nora] }
+    expect ann.send(Server.events.update(id, surprise, Edit.of(was, renamed))) fails _
+    agreed = Telling { event: surprise, guest: nora, address: "nora@example.com" }
+    told = Details { ..renamed, real: was.real }
+    _ = ann.send(Server.events.update(id, surprise, Edit.of(was, told), [agreed]))
+    expect preview(ann, id, nora) == ["Cruise"]
   })
 }

@@ -21,6 +21,12 @@ pub data Details { real: Listing, guests: List<GuestId> = [], covers: List<Cover
 // another cover with the same story.
 pub data Updated { real: Moment? = none, stories: Map<GuestId, Moment> = Map() }
 
+pub fn Updated.has(self, at: Moment) -> Bool { @real == at or @stories.any((_, it) => it == at) }
+
+pub fn Updated.all(self, is_fine: fn(Moment) -> Bool) -> Bool {
+  (@real.map(is_fine) else true) and @stories.all((_, at) => is_fine(at))
+}
+
 pub data Event {
   key id: EventId,
   details: Details,

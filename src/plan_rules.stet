@@ -1,7 +1,7 @@
 // What has to be true of every plan that's saved. `State` enforces these.
 import ../share/atlas { Atlas }
 import ../share/cover
-import ../share/event { Details, Event, EventId }
+import ../share/event { Details, Event, EventId, Updated }
 import ../share/guest { GuestId, email_key }
 import ../share/kept
 import ../share/plan { Plan }
@@ -61,6 +61,18 @@ pub fn reveals_one_at_most(before: Plan, after: Plan) -> Bool {
 
 fn is_revealed(plan: Plan, id: EventId) -> Bool {
   plan.events.any(it => it.id == id and it.stage is :revealed)
+}
+
+// Each "Updated" time is one that its event already had, or else it's now and the event was edited.
+pub fn has_true_times(before: [Event], after: [Event], now: Moment) -> Bool {
+  after.all(event => {
+    event.updated == Updated {} or before.any(was => was.id == event.id and follows(was, event, now))
+  })
+}
+
+fn follows(was: Event, event: Event, now: Moment) -> Bool {
+  event.updated == was.updated
+    or event.updated.all(at => was.updated.has(at) or (at == now and event.details != was.details))
 }
 
 pub fn is_consistent(plan: Plan) -> Bool {

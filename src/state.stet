@@ -118,6 +118,19 @@ pub State is saved_state.Stored {
     kept_one_reveal =
       tx.keeps_rule("a reveal opens one surprise, and does nothing else", one_reveal)
     proved require kept_one_reveal
+
+    saved_at = tx.now
+    true_times = plans.all_changes(before.plans, (_, old_row, new_row) => {
+      stored = new_row else return true
+      reader = private_rows.read_as(stored.owner)
+      new_plan = stored.read(reader) else return false
+      was = old_row else return plan_rules.has_true_times([], new_plan.events, saved_at)
+      was.read(reader) is some(old_plan)
+        and plan_rules.has_true_times(old_plan.events, new_plan.events, saved_at)
+    })
+
+    kept_true_times = tx.keeps_rule("an event's time is when a change to it was saved", true_times)
+    proved require kept_true_times
   }
 
   // These hold of every saved plan, and a release tests them on the plans that it starts with.

@@ -1,7 +1,7 @@
 // These tests break each rule in `State.rules` on purpose. The mutations never do, so nothing else
 // would notice if a rule were weakened or removed.
 import ../share/cover { Cover }
-import ../share/event { Details }
+import ../share/event { Details, Updated }
 import ../share/kept { Kept }
 import ./fixtures { bo, cruise, escorted, inn, nora, pier, plan_with, sam }
 
@@ -83,6 +83,23 @@ test "a reveal opens one surprise, and does nothing else" {
   expect may_save(revealed) and not may_save(both)
   revealed.events[0].details.real.title = "Voyage"
   expect not may_save(revealed)
+}
+
+test "an event's time is when a change to it was saved" {
+  is_for_nora = each(true, false)
+  var timed = anns_plan(), late = anns_plan()
+  timed.events[0].updated = time_for(is_for_nora, Moment.epoch())
+  late.events[0].updated = time_for(is_for_nora, Moment.epoch() + 1ms)
+  expect not may_save(timed)
+  expect not is_allowed("ann", current => current.plans.put("2", Private("ann", timed)))
+
+  timed.events[0].details.real.title = "Voyage"
+  late.events[0].details.real.title = "Voyage"
+  expect may_save(timed) and not may_save(late)
+}
+
+fn time_for(is_for_nora: Bool, at: Moment) -> Updated {
+  if is_for_nora { Updated { stories: Map.of_pairs([(nora, at)]) } } else { Updated { real: at } }
 }
 
 test "a plan's events, places and guests agree" {

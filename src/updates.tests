@@ -1,5 +1,7 @@
 // The line that says when an event was last updated.
 import calls { Edit, Seen }
+import json
+import tasks
 import test_tabs { BrowserTab, css, open_blank_tab }
 import time
 import server/scenarios { TestClient, becomes_true, kill, move_clock, start }
@@ -12,6 +14,7 @@ import ./fixtures {
   saturday, saved_event, small_plan, spa,
 }
 import ./guests
+import ./itineraries
 import ./main { play }
 import ./places { retimed }
 import ./weekends
@@ -193,6 +196,51 @@ test "the planner can still move or delete an event that was changed and changed
     expect ann.send(Server.weekends.get(id)) == before
     ann.send(Server.events.set_stage(id, Seen.of(before.events[0]), :draft))
     ann.send(Server.events.delete(id, Seen.of(before.events[1])))
+  })
+}
+
+test "a time that's sent with an event is refused" with test_tabs {
+  play(() => {
+    (ann, id) = lunch_and_sauna()
+    event = Text(json.encode(saved_event(ann, id, lunch)))
+    forged = event.replace(`"stage"`, `"updated":{"real":"2027-03-01T08:00:00Z"},"stage"`)
+    body = `{"id":"` + id + `","stage":"published","seen":` + forged + "}"
+    expect ann.post("/_calls/events/set_stage", body).text_at("field") == "seen.updated"
+    expect preview(ann, id, nora) == ["Lunch"]
+  })
+}
+
+test "a save that's sent again later doesn't move the line" with test_tabs {
+  play(() => {
+    (ann, id) = lunch_and_sauna()
+    was = saved_event(ann, id, lunch).details
+    renamed = Details { ..was, real: Listing { ..was.real, title: "Brunch" } }
+    retrying = ann.with_header("idempotency-key", "0b0e7c52-5f0c-4c57-9d0e-3f1f6f2a9c11")
+    call = retrying.new_call(Server.events.update(id, lunch, Edit.of(was, renamed)))
+    for of_day in ["09:30", "09:35"] {
+      skip_to(of_day)
+      expect call.send().status() == 200 and preview(ann, id, nora) == ["Brunch", at_9_30]
+    }
+  })
+}
+
+test "an event that's edited and taken back to draft at the same time has no line left" {
+  play(() => {
+    (ann, id) = lunch_and_sauna()
+    was = saved_event(ann, id, lunch)
+    renamed = Details { ..was.details, real: Listing { ..was.details.real, title: "Brunch" } }
+    simulate(only: [], () => {
+      replies = tasks.map_index(2, i => if i == 0 {
+        ann.post_call(Server.events.update(id, lunch, Edit.of(was.details, renamed)))
+      } else {
+        ann.post_call(Server.events.set_stage(id, Seen.of(was), :draft))
+      })
+
+      // If the edit came first, the other call is refused and the line stays.
+      move_to(ann, id, lunch, :published)
+      entry = copy ann.send(Server.itineraries.preview(id, nora)).entries[0]
+      expect entry.title == "Brunch" and (entry.updated is none) == (replies[1].status() == 200)
+    })
   })
 }
 

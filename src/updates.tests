@@ -71,8 +71,16 @@ test "moving lunch gives it a line on open screens and in previews" with test_ta
       () => [his, to_print].all(it => lines(it) == ["Lunch", at_9_30, "Sauna"]),
     )
     expect preview(ann, id, nora) == ["Lunch", at_9_30]
-    expect to_print.count(css(".not-printed .updated, .updated.not-printed")) == 0
     expect desk.address() == "/plan/{id}" and not desk.screen().contains("Updated")
+  })
+}
+
+test "a printed itinerary has the line" with test_tabs {
+  play(() => {
+    (ann, id) = after_moving_lunch()
+    tab = ann.open_tab("/plan/{id}/guests/{each(nora, bo)}")
+    tab.set_printing(true)
+    expect tab.is_visible(at_9_30) and not tab.is_visible("Print")
   })
 }
 

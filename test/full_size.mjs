@@ -1,7 +1,7 @@
 #!/usr/bin/env node
 // Enters the largest weekend that's allowed into the built server, checks that one more of each
-// thing is refused, reads a reader's and an escort's itinerary from it, and tells every guest of a
-// surprise. Then times saves with the longest lists.
+// thing is refused, reads a reader's and an escort's itinerary from it, updates some events, and
+// tells every guest of a surprise. Then times saves with the longest lists.
 import assert from "node:assert/strict";
 import { spawn } from "node:child_process";
 import { setTimeout as sleep } from "node:timers/promises";
@@ -98,6 +98,37 @@ async function escortEveryone(id) {
   );
 }
 
+// Changes the stories of ten events, and then the events themselves.
+async function updateSome(id) {
+  const { guests, events } = await call("weekends/get", { id });
+  const [reader, escort] = [guests[0].id, guests.at(-1).id];
+  async function timesFor(guest_id) {
+    const { entries } = await call("itineraries/preview", { id, guest_id });
+    return entries.filter((entry) => entry.updated).map((entry) => Date.parse(entry.updated));
+  }
+  async function changeAll(edit) {
+    const began = Date.now();
+    for (const event of events.slice(0, 10)) {
+      const change = { was: event.details, now: structuredClone(event.details) };
+      edit(change.now);
+      event.details = await call("events/update", { id, event_id: event.id, change });
+    }
+    const ended = Date.now();
+    return (at) => began <= at && at <= ended;
+  }
+
+  const withStories = await changeAll(({ covers }) => {
+    for (const { story } of covers) story.note = "y".repeat(1000);
+  });
+  assert.deepEqual(await timesFor(escort), []);
+  const before = await timesFor(reader);
+  assert.deepEqual(before.map(withStories), Array(10).fill(true));
+
+  const withEvents = await changeAll(({ real }) => (real.note = "y".repeat(1000)));
+  assert.deepEqual((await timesFor(escort)).map(withEvents), Array(10).fill(true));
+  assert.deepEqual(await timesFor(reader), before);
+}
+
 // Keeps every event from all 250 guests and 500 long addresses, and then tells everyone of one.
 async function tellEveryone(id) {
   const { guests, events } = await call("weekends/get", { id });
@@ -158,6 +189,7 @@ try {
   const covers = Array.from({ length: 100 }, (_, n) => `Cover ${n}`);
   assert.deepEqual(entries.map((entry) => entry.title), covers);
   await escortEveryone(id);
+  await updateSome(id);
   await tellEveryone(id);
 
   // Everyone's saves wait for this one, so the same things mustn't cost more in longer lists.

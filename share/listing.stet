@@ -13,6 +13,11 @@ pub data Listing { title: Name, place: PlaceId, when: Hours, note: Note = "", br
 
 // Whether going from one to the other is no change. Seconds don't count, so this isn't `==`.
 pub fn Listing.reads_as(self, other: Listing) -> Bool {
+  claim result
+    == (identical(self, Listing { ..other, when: @when })
+      and @when.start() == other.when.start()
+      and @when.end() == other.when.end())
+
   (@title, @place, @note, @bring) == (other.title, other.place, other.note, other.bring)
     and @when.span() == other.when.span()
 }

@@ -72,6 +72,7 @@ pub fn Plan.remove_guest(edit self, id: GuestId) {
     was = (old @events)[at]
     event.id == was.id
       and event.stage == was.stage
+      and identical(event.updated, was.updated)
       and event.details.guests == was.details.guests.filter(it => it != id)
   }
 

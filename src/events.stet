@@ -48,6 +48,7 @@ export mutation update(
   }
 
   claim if succeeds { weekends.tells_only(old db, db, id, agreed) }
+  claim if fails { identical(db, old db) }
 
   var plan = access.own_plan(db, user, id)
   at = position(plan, event_id)

@@ -72,7 +72,7 @@ pub fn of_guest(plan: Plan, reader: Guest) -> Itinerary {
       + plan.events.count(event => duty_of(event, reader.id) is not none)
   claim every event in plan.events {
     if told_to(event, reader.id) is some(listing) {
-      any entry in result.entries { entry.shows(listing, plan.atlas) }
+      any entry in result.entries { entry.shows(listing, time_for(event, reader.id), plan.atlas) }
     }
   }
 
@@ -86,7 +86,8 @@ pub fn of_guest(plan: Plan, reader: Guest) -> Itinerary {
 
   claim every entry in result.entries {
     any event in plan.events {
-      (told_to(event, reader.id) is some(listing) and entry.shows(listing, plan.atlas))
+      (told_to(event, reader.id) is some(listing)
+          and entry.shows(listing, time_for(event, reader.id), plan.atlas))
         or (duty_of(event, reader.id) is some(duty)
           and entry.is_step(duty, event.details.real, plan.atlas, plan.guests))
     }
@@ -117,6 +118,12 @@ pub spec fn told_to(event: Event, guest: GuestId) -> Listing? {
   }
 }
 
+// When what they're reading was last updated.
+pub spec fn time_for(event: Event, guest: GuestId) -> Moment? {
+  is_reader = event.stage is :published and event.details.story_for(guest) is not none
+  if is_reader { event.updated.stories.get(guest) } else { event.updated.real }
+}
+
 // The cover whose readers a guest should be bringing to an event, if any.
 spec fn duty_of(event: Event, guest: GuestId) -> Cover? {
   knows = event.details.guests.has(guest) and event.details.story_for(guest) is none
@@ -133,12 +140,13 @@ spec fn is_earliest_first(entries: [Entry]) -> Bool {
   }
 }
 
-pub spec fn Entry.shows(self, listing: Listing, map: Atlas) -> Bool {
+pub spec fn Entry.shows(self, listing: Listing, updated: Moment?, map: Atlas) -> Bool {
   @title == listing.title
     and (@when.start, @when.end) == (listing.when.start(), listing.when.end())
     and identical(map.venue(listing.place), some(@venue))
     and @note == listing.note
     and @bring == listing.bring
+    and @updated == updated
     and @step is none
 }
 
@@ -150,6 +158,7 @@ spec fn Entry.is_step(self, duty: Cover, real: Listing, map: Atlas, guests: [Gue
     and step.readers
       == guests.filter(it => duty.readers.has(it.id)).map(it => Text(it.contact.name))
     and step.expected == duty.story.title
+    and @updated is none
     and if duty.escort?.meets is some(:at_start) {
       @bring == duty.story.bring
     } else {
@@ -202,6 +211,7 @@ fn version_for(event: Event, reader: GuestId) -> Version? {
   }
 
   claim identical(result?.shown, told_to(event, reader))
+  claim if result is some(told) { told.updated == time_for(event, reader) }
   claim identical(result?.to_bring, duty_of(event, reader))
 
   // An event stops being kept from a guest just when they're sent it as it really is.
@@ -228,7 +238,7 @@ fn version_for(event: Event, reader: GuestId) -> Version? {
 fn lay_out(told: [Version], map: Atlas, guests: [Guest]) -> List<Entry> {
   claim result.size == told.size + told.count(it => it.to_bring is not none)
   claim every it in told {
-    any entry in result { entry.shows(it.shown, map) }
+    any entry in result { entry.shows(it.shown, it.updated, map) }
   }
 
   claim every it in told {
@@ -239,7 +249,7 @@ fn lay_out(told: [Version], map: Atlas, guests: [Guest]) -> List<Entry> {
 
   claim every entry in result {
     any it in told {
-      entry.shows(it.shown, map)
+      entry.shows(it.shown, it.updated, map)
         or (it.to_bring is some(duty) and entry.is_step(duty, it.shown, map, guests))
     }
   }
@@ -256,7 +266,7 @@ fn lay_out(told: [Version], map: Atlas, guests: [Guest]) -> List<Entry> {
 
   prove every made in placed {
     any it in told {
-      made.entry.shows(it.shown, map)
+      made.entry.shows(it.shown, it.updated, map)
         or (it.to_bring is some(duty) and made.entry.is_step(duty, it.shown, map, guests))
     }
   }
@@ -325,7 +335,7 @@ fn entry_at(in_order: [Placed], at: Size, map: Atlas) -> Entry {
 }
 
 fn event_entry(told: Version, map: Atlas, guests: [Guest]) -> Placed {
-  claim result.entry.shows(told.shown, map) and result.place == told.shown.place
+  claim result.entry.shows(told.shown, told.updated, map) and result.place == told.shown.place
 
   shown = told.shown
   entry = Entry {

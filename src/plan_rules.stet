@@ -66,7 +66,8 @@ fn is_revealed(plan: Plan, id: EventId) -> Bool {
 // Each "Updated" time is one that its event already had, or else it's now and the event was edited.
 pub fn has_true_times(before: [Event], after: [Event], now: Moment) -> Bool {
   after.all(event => {
-    event.updated == Updated {} or before.any(was => was.id == event.id and follows(was, event, now))
+    event.updated == Updated {}
+      or before.any(was => was.id == event.id and follows(was, event, now))
   })
 }
 

@@ -2,7 +2,7 @@
 import time
 import ../share/atlas { Atlas, Place, Route, Venue }
 import ../share/cover { Cover, Escort }
-import ../share/event { Details, Event }
+import ../share/event { Details, Event, Updated }
 import ../share/guest { Contact, Guest, GuestId }
 import ../share/hours { Hours }
 import ../share/listing { Listing, Note, Things }
@@ -19,6 +19,8 @@ table Spot | title: Str       | address: Str {
 type Person = nora | sam | rosa | priya | theo | june | marcus | elena
 
 pub fn wedding(saturday: time.Date) -> Plan {
+  claim every event in result.events { event.updated == Updated {} }
+
   var plan = Plan {
     heading: Heading { title: "Nora & Sam", wedding_day: saturday },
     atlas: Atlas { places: Spot.all.map(place), routes: routes() },

@@ -1,10 +1,12 @@
 // Proofs that an itinerary gives nothing away. Each function makes one, changes something that its
 // guest mustn't know, and makes it again. Nothing calls them.
 import ../share/atlas { PlaceId }
-import ../share/event { Details, Event }
-import ../share/guest { Guest }
+import ../share/event { Details, Event, Updated }
+import ../share/guest { Guest, GuestId }
 import ../share/plan { Plan }
+import ../share/listing { Listing }
 import ./itinerary
+import ./updates
 
 // So long as a reader keeps their story, all the rest of a surprise can be replaced: its name,
 // place, hours, details and things to bring, who else is going, and what they're told.
@@ -13,6 +15,7 @@ pub fn hides_the_real_event(
   reader: Guest,
   at: Size,
   edited: Details,
+  now: Moment,
 ) -> ProofOnly<Bool> fails nothing {
   claim result
 
@@ -20,7 +23,7 @@ pub fn hides_the_real_event(
   story = plan.events[at].details.story_for(reader.id) else return proof_only(true)
   before = itinerary.of_guest(plan, reader)
   spec was = plan
-  plan.events[at].details = edited
+  plan.events[at] = updates.edited(plan.events[at], edited, now)
   after = itinerary.of_guest(plan, reader)
   prove if identical(edited.story_for(reader.id), some(story)) {
     itinerary.is_same_in(was, plan, reader)
@@ -37,9 +40,34 @@ pub fn passes_a_cover_off_as_real(take plan: Plan, reader: Guest, at: Size) -> P
   if at >= plan.events.size or plan.events[at].stage is :revealed { return proof_only(true) }
   story = plan.events[at].details.story_for(reader.id) else return proof_only(true)
   before = itinerary.of_guest(plan, reader)
-  plan.events[at].details = Details { real: story, guests: [reader.id] }
+  plan.events[at] = as_if_true(plan.events[at], reader.id, story)
   after = itinerary.of_guest(plan, reader)
   proof_only(identical(before, after))
+}
+
+// It stays so through any edit that leaves them a story. Their "Updated" line does just what it
+// would if the planner had made that change to an ordinary event.
+pub proof fn updates_a_cover_as_if_real(
+  was: Event,
+  details: Details,
+  reader: GuestId,
+  now: Moment,
+) {
+  require was.stage is :published
+
+  claim if was.details.story_for(reader) is some(had)
+      and details.story_for(reader) is some(story)
+      and updates.edited(was, details, now) returns surprise
+      and as_if_true(was, reader, had) returns ordinary
+      and as_if_true(surprise, reader, story) returns wanted
+      and updates.edited(ordinary, wanted.details, now) returns changed {
+    itinerary.time_for(surprise, reader) == itinerary.time_for(changed, reader)
+  }
+}
+
+fn as_if_true(event: Event, reader: GuestId, story: Listing) -> Event {
+  updated = Updated { real: event.updated.stories.get(reader) }
+  Event { ..event, details: Details { real: story, guests: [reader] }, updated }
 }
 
 // A draft, or an event that a guest isn't going to, might as well not be there. So adding, editing
@@ -111,6 +139,10 @@ pub spec fn tells_the_same(was: Plan, now: Plan, reader: Guest) -> Bool {
   identical(now, Plan { ..was, events: now.events, kept: now.kept })
     and now.events.size == was.events.size
     and every at, event in was.events {
-      identical(event, now.events[at]) or is_hidden_edit(event, now.events[at], reader)
+      edited = now.events[at]
+      identical(event, edited)
+        or (is_hidden_edit(event, edited, reader)
+          and (not is_sent_to(event, reader)
+            or itinerary.time_for(event, reader.id) == itinerary.time_for(edited, reader.id)))
     }
 }

@@ -7,9 +7,42 @@ import ../share/listing { Listing }
 
 // The event as it is once the planner has saved these details.
 pub fn edited(was: Event, details: Details, now: Moment) -> Event {
+  claim identical(result, Event { ..was, details, updated: result.updated })
+  claim if was.stage is :draft { identical(result.updated, was.updated) }
+
+  // The event's time is now if it has changed, and otherwise stays.
+  claim if was.stage is not :draft {
+    result.updated.real
+      == if details.real.reads_as(was.details.real) { was.updated.real } else { now }
+  }
+
+  // So is a reader's, going by the story that they had, or by the event if they were in on it.
+  claim if was.stage is not :draft {
+    every id: GuestId {
+      if details.story_for(id) is some(story) {
+        if was.details.story_for(id) is some(had) {
+          result.updated.stories.get(id)
+            == if story.reads_as(had) { was.updated.stories.get(id) } else { now }
+        } else if was.details.guests.has(id) {
+          result.updated.stories.get(id)
+            == if story.reads_as(was.details.real) { was.updated.real } else { now }
+        }
+      }
+    }
+  }
+
+  // No time is made up, and a save that changes nothing adds none.
+  claim result.updated.all(at => was.updated.has(at) or (at == now and details != was.details))
+
   if was.stage is :draft { return Event { ..was, details } }
   var stories = Map<GuestId, Moment>()
-  for reader in details.readers() {
+  readers = details.readers()
+  for done, reader in readers {
+    invariant every id: GuestId {
+      stories.get(id)
+        == if readers[..done].has(id) { story_time(was, details, id, now) } else { none }
+    }
+
     if story_time(was, details, reader, now) is some(at) { stories[reader] = at }
   }
 

@@ -12,7 +12,7 @@ pub fn gets_its_reader_there(plan: Plan, reader: Guest, event: Event, story: Lis
 
   made = of_guest(plan, reader)
   prove cover.works(plan.atlas, story, event.details.real)
-  prove any entry in made.entries { entry.shows(story, plan.atlas) }
+  prove any entry in made.entries { entry.shows(story, time_for(event, reader.id), plan.atlas) }
   made
 }
 
@@ -34,7 +34,7 @@ pub fn gets_its_escort_there(plan: Plan, escort: Guest, event: Event, told: Cove
   claim any i in 0..result.entries.size {
     any j in i + 1..result.entries.size {
       result.entries[i].fetches_from(told.story, event.details.real, plan.atlas)
-        and result.entries[j].shows(event.details.real, plan.atlas)
+        and result.entries[j].shows(event.details.real, event.updated.real, plan.atlas)
     }
   }
 
@@ -44,7 +44,12 @@ pub fn gets_its_escort_there(plan: Plan, escort: Guest, event: Event, told: Cove
     entry.fetches_from(told.story, event.details.real, plan.atlas)
   }
 
-  prove any entry in made.entries { entry.shows(event.details.real, plan.atlas) }
+  prove told_to(event, escort.id) == event.details.real
+  prove time_for(event, escort.id) == event.updated.real
+  prove any entry in made.entries {
+    entry.shows(event.details.real, event.updated.real, plan.atlas)
+  }
+
   made
 }
 

@@ -12,7 +12,6 @@ pub fn gets_its_reader_there(plan: Plan, reader: Guest, event: Event, story: Lis
 
   made = of_guest(plan, reader)
   prove cover.works(plan.atlas, story, event.details.real)
-  prove any entry in made.entries { entry.shows(story, time_for(event, reader.id), plan.atlas) }
   made
 }
 

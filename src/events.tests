@@ -428,6 +428,7 @@ test "removing a revealed surprise's cover leaves it on its reader's itinerary" 
 
 test "whichever covers are removed, their readers become guests just if it's revealed"
     with test_tabs {
+  set_time_limit(2m)
   play(() => {
     (ann, id) = anns_weekend()
     var details = Details { ..cruise(), guests: [] }

@@ -6,9 +6,9 @@ surprises and still get everyone there on time.
 The planner enters places, travel times and guests, and drafts events. Anyone who mustn't know gets a
 cover story, which is checked as she types, and an escort to bring them from it. A chart shows each
 guest's real and pretend day, with any clashes and impossible journeys. Guests get their times,
-journeys and packing list. Those who are in on a surprise are told what story to keep to, and an
-escort is told when to meet and set off. She's asked before a save would spoil a surprise, and when
-she presses Reveal, open screens change.
+journeys and packing list, and see when an event was last updated. Those who are in on a surprise are
+told what story to keep to, and an escort is told when to meet and set off. She's asked before a save
+would spoil a surprise, and when she presses Reveal, open screens change.
 
     stet run --watch    # serves it at http://127.0.0.1:8081
     stet prove
@@ -21,7 +21,8 @@ address under Guests, and join with that in another browser.
 ## Limits
 - **A weekend has one planner,** who sees all of it, so she can't be surprised in it.
 - **There are no time zones.** Times are those on the wedding's clocks. On the night that those go
-  forward, a cover can be accepted that's up to an hour late.
+  forward, a cover can be accepted that's up to an hour late. Only an "Updated" line is converted
+  to the time zone of the device that shows it.
 - **There are no invitations.** Anyone can join and put a weekend of any name on anyone's home screen.
   It doesn't say who planned it, and its guest can't remove it.
 - **There are no quotas.** One account can store about 120 MB. A save of the largest weekend takes
@@ -53,7 +54,8 @@ store, the calendar and who is signed in. None covers a screen.
 
   Removing a guest leaves everyone else their events and covers. That changes to the guest list go
   unnoticed is otherwise only tested, and so is any other call that a guest can make.
-- A reader's itinerary is the same as if their cover story were true.
+- A reader's itinerary is the same as if their cover story were true. An edit that leaves them a
+  story does to their "Updated" time just what it would if that were an ordinary event.
 - Reveal opens the event that the planner chose, and changes nothing else that she has entered. No
   mutation can reveal two events, or reveal one as part of an edit. In a plan that keeps the store's
   rules, the mutation never refuses her a published surprise whose latest version she has seen.
@@ -92,6 +94,18 @@ store, the calendar and who is signed in. None covers a screen.
 - The meeting is during the cover, and setting off when the step says reaches the real place just as
   the event starts. What an escort is told after the reveal is only tested.
 
+**"Updated" times are true** (src/updates, events, itinerary, plan_rules and state.stet)
+- No mutation gives an event a time that it didn't have, unless that's the server's time of the save
+  and the event was edited in it. A new event or weekend has none, even the sample.
+- Saving an event that isn't a draft sets its time if its name, place, day, hours, details or things
+  to bring have changed, and otherwise leaves that alone. The same goes for the story of each reader
+  who was going already. Which time a newly added reader gets is only tested.
+- A save of an event that's refused changes nothing, and nor does saving a draft change a time. Taking
+  an event back to draft clears its times. Publishing, revealing or hiding it leaves them alone, and
+  so do edits to places and travel times. That the guest list's edits do is only tested.
+- A reader's entry has their story's time until the reveal, and any other entry has the real event's.
+  An escort's step has none. The line's words and its time zone are only tested.
+
 **Days are checked** (share/day_check and problems.stet, and share/proofs/)
 - Both of a guest's days have each event that they're going to, drafts included. The pretend day has
   their cover's hours and place. On the real day, a surprise runs from the cover's start and place
@@ -123,7 +137,7 @@ These are the other rules in src/state.stet, and src/state.tests breaks each of 
   admin and a visitor are sent by each of the app's calls, with a surprise and without one. How long
   a reply takes, and when the page is told to refresh, aren't covered.
 - That a weekend which an earlier release saved keeps its surprises from their readers. That it opens
-  with no escorts and the same itineraries was tried by hand.
+  with no escorts, no "Updated" lines and the same itineraries was tried by hand.
 - The other limits on a weekend's size, and that a new event is saved as it was typed.
 - Accounts, and everything on the screens, including stale ones, lost replies and restarts.
 
@@ -145,7 +159,8 @@ escort is chosen in a plain select, since combobox's SelectField needs ids that 
 Stet's pages are experimental, and `stet doc KNOWN.pages` lists their known bugs.
 
 Back up DATA before an upgrade. A release from before plans remembered whom their events are kept from
-won't start on what this one has saved. Nor will one from before escorts, once an escort is saved.
+won't start on what this one has saved. Nor will one from before escorts, once an escort is saved, or one
+from before "Updated" lines, once an event has one.
 
 For a hosting service, run `stet release --verify --target x86_64-linux-gnu` and then `stet deploy docker`, which adds a Dockerfile and out/backup. Ship everything in out/, and give it these settings. `stet doc DEPLOY BACKUPS` has the rest.
 - HOST=0.0.0.0 serves other machines, and PORT is 8080 by default. HOSTS lists the names that people call it by, separated by commas, such as notes.example.com or a router's nas.lan or nas.fritz.box. The server refuses any other, apart from an address or a local name such as localhost.

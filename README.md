@@ -29,98 +29,104 @@ address under Guests, and join with that in another browser.
   about 0.3 s, and other people's saves wait for it.
 
 ## What's proved
-Each proof is about calls that end without a panic, and takes the word of Stet's libraries for the
-store, the calendar and who is signed in. None covers a screen.
+The proofs are about the server, and the checks that it shares with the page. All of them have these gaps:
+- **No screen is proved,** so nor is it that a form sends what the planner typed.
+- They say what a save does if it's accepted. That a good save is accepted is only tested, except for Reveal.
+- They leave out a call that crashes, and trust Stet's libraries for storage, the calendar and who is
+  signed in.
+
+Below, a *reader* is a guest who's given a cover story.
 
 **Who gets what** (src/access, itineraries, packing and state.stet)
-- Only its planner can change a plan, in every mutation. The function that opens a whole plan gives
-  anyone else the same refusal, whether or not the weekend exists.
-- Someone who asks for their itinerary gets one exactly when their account's address is on the guest
-  list, and it's the one for the guest with that address. That an account is given the address that
-  it confirmed is only tested.
+- Only its planner can open or change a plan. The check on opening it gives anyone else the same
+  refusal, whether or not the weekend exists.
+- Someone gets an itinerary exactly when their account's address is on the guest list, and it's the one
+  for the guest with that address. That an account has the address that it confirmed is only tested.
 - Their packing list has all that their itinerary says to bring and nothing else, with their own
-  ticks. Ticking a thing saves that tick, and changes no other unless they have 4,000.
+  ticks. Ticking one thing changes no other, unless they have 4,000 ticks.
 - The itinerary that a planner previews or prints is the one that its guest is sent.
 - Their home screen is only sent weekends that they plan or are invited to.
 
 **Surprises stay hidden** (src/privacy, secrecy, events and state.stet)
 - These changes make no difference to what a guest is sent for their itinerary, packing list, ticks
   or list of weekends, refusals included:
-  - editing a surprise, so long as they keep the same cover story, even if that tells someone else
-    or changes an escort, and even if they escort someone to another
+  - any edit to an unrevealed surprise that leaves them the same cover story
   - adding, editing or deleting a draft
   - editing, publishing, revealing or deleting an event that they aren't going to
   - adding, editing or removing a place that they haven't been told of, or any of its travel times.
+- Removing a guest leaves everyone else their events and covers. That other changes to the guest list go
+  unnoticed is only tested.
+- A reader's itinerary is the same as if their cover story were true, and its "Updated" time moves just
+  as it would then.
+- Reveal opens the event that the planner chose, and changes nothing else that she has entered. No edit
+  reveals an event. She can always reveal a published surprise, if her screen is up to date and the plan
+  keeps the rules that are checked on every save (below).
 
-  Removing a guest leaves everyone else their events and covers. That changes to the guest list go
-  unnoticed is otherwise only tested, and so is any other call that a guest can make.
-- A reader's itinerary is the same as if their cover story were true. An edit that leaves them a
-  story does to their "Updated" time just what it would if that were an ordinary event.
-- Reveal opens the event that the planner chose, and changes nothing else that she has entered. No
-  mutation can reveal two events, or reveal one as part of an edit. In a plan that keeps the store's
-  rules, the mutation never refuses her a published surprise whose latest version she has seen.
-
-**Nobody is told by accident** (share/kept.stet, and src/weekends and main.stet)
-- Every mutation saves its plan through one function. That keeps a published event from its readers,
-  and from each address that they have then or later, until that guest or address is given the real
-  event. It keeps it from nobody else, and no mutation can forget any of them while the event exists.
-- No save puts an unrevealed event on the itinerary of a guest or address that it's kept from, unless
-  it comes with agreement for that guest, address and event. That the page only sends agreement after
+**A reader isn't told without the planner's agreement** (share/kept.stet, and src/weekends and main.stet)
+- Once a cover is published, the real event is *kept from* its readers, and from each address that they
+  have then or later. That lasts until they're given the real event, even if the cover is removed.
+- It's kept from nobody else. So this doesn't protect someone who was only a reader in a draft, or who is
+  removed from the guest list and added again without an address that they had.
+- No save shows an unrevealed event to a guest or address that it's kept from, unless the planner's
+  agreement comes with it, for that guest, address and event. That the page only sends this after
   "Tell them" is only tested.
-- That function refuses a save only if such agreement is missing, a cover doesn't work, an escort
-  isn't allowed, or the weekend would have to remember more than 500 addresses.
+- Her agreement is never needed otherwise. The step that asks for it refuses a save for just three other
+  reasons: a cover that doesn't work, an escort who isn't allowed, or more than 500 addresses to remember.
 
 **Covers work** (share/cover, hours and atlas.stet, and src/itinerary and places.stet)
-- No mutation saves an unrevealed cover that's late, ends too soon or leaves out something to bring,
-  and a cover with none of those faults passes that check.
-- The minutes that it goes by agree with the calendar, and an event ends when the clocks next show
-  its end time.
-- Saving a travel time keeps the number that was sent, in both directions, and changes no other.
-  Nor does adding, editing or removing a place change a journey between two others.
-- An itinerary has one entry for each published or revealed event that its guest is going to, and no
-  others but an escort's steps, earliest first. An event's entry has the title, place, hours, details
-  and things to bring of their cover until the reveal, and otherwise of the real event. So a reader's
-  entry lists all that they need, and if they're there when it starts, there's time to take them to
-  the real event.
+- Every saved, unrevealed cover starts early enough for the journey to the real event, lasts until it's
+  time to set off, and lists everything to bring. Any cover that does all three passes the check.
+- So a reader who's at their cover when it starts can be taken to the real event on time. Another event
+  may still keep them from the cover, and that's only a warning.
+- Times agree with the calendar, and an event ends when the clocks next show its end time.
+- A travel time is saved as it was sent, in both directions, and changes no other. Nor does adding,
+  editing or removing a place change a journey between two others.
+
+**Itineraries are complete** (src/itinerary.stet)
+- An itinerary has one entry for each published or revealed event that its guest is going to, earliest
+  first. Its only other entries are an escort's steps.
+- An entry has the name, place, hours, details and things to bring of the guest's cover until the
+  reveal, and otherwise those of the real event.
 - Each entry has the journey from the one before, if that's been timed and no night comes first. The
   "leave by" time, the journey from a revealed cover and the "Don't tell" notes are only tested.
 
 **Escorts bring their readers** (share/cover.stet, and src/plan_rules, state and itinerary.stet)
-- No mutation saves an escort who isn't told the real event, or who has two of its covers. That
-  removing a guest clears just their own escort duties is only tested.
-- An escort has a step exactly while the surprise is published and unrevealed, and it comes before its
-  event. It has the readers' names, the cover's name and place, and the meeting that the planner chose.
-  It has the cover's things to bring just if they're there from the start.
+- Every saved escort is told the real event, and has just one of its covers. That removing a guest
+  leaves the other escorts alone is only tested.
+- An escort has a step on their itinerary exactly while the surprise is published and unrevealed, and it
+  comes before the event. It has the readers' names, the cover's name and place, and the meeting that
+  the planner chose. If they're there from the start it has the cover's things to bring, and otherwise none.
 - The meeting is during the cover, and setting off when the step says reaches the real place just as
   the event starts. What an escort is told after the reveal is only tested.
 
 **"Updated" times are true** (src/updates, events, itinerary, plan_rules and state.stet)
-- No mutation gives an event a time that it didn't have, unless that's the server's time of the save
-  and the event was edited in it. A new event or weekend has none, even the sample.
+- An event only gets a new time from a save that edits it, and that's the server's time of the save.
+  A new event or weekend has none, even the sample.
 - Saving an event that isn't a draft sets its time if its name, place, day, hours, details or things
-  to bring have changed, and otherwise leaves that alone. The same goes for the story of each reader
+  to bring have changed, and otherwise leaves it alone. The same goes for the story of each reader
   who was going already. Which time a newly added reader gets is only tested.
-- A save of an event that's refused changes nothing, and nor does saving a draft change a time. Taking
-  an event back to draft clears its times. Publishing, revealing or hiding it leaves them alone, and
-  so do edits to places and travel times. That the guest list's edits do is only tested.
+- Taking an event back to draft clears its times. They're left alone by a refused save, by saving a draft,
+  by publishing, revealing or hiding it, and by edits to places and travel times. That other edits, as
+  to the guest list, leave them alone is only tested.
 - A reader's entry has their story's time until the reveal, and any other entry has the real event's.
   An escort's step has none. The line's words and its time zone are only tested.
 
 **Days are checked** (share/day_check and problems.stet, and share/proofs/)
-- Both of a guest's days have each event that they're going to, drafts included. The pretend day has
-  their cover's hours and place. On the real day, a surprise runs from the cover's start and place
-  to the real event's end and place. On both of an escort's days it runs from the meeting. Anything
-  else, or anything revealed, is as it really is.
+- A guest's real day and pretend day both have each event that they're going to, drafts included.
+  Until a surprise is revealed, it takes up:
+  - the cover's hours and place, on a reader's pretend day
+  - from the cover's start and place to the real event's end and place, on a reader's real day
+  - from the meeting to the real event's end, on both of an escort's days.
 - A day passes exactly when there's time for each journey in it, where one with no travel time
-  counts as six hours. Each impossible journey from one event to the next is found, and so is every
-  overlap. Nobody whose real day passes is going to two real events at once. An escort whose day
-  passes has time to reach the meeting from what they do before it.
-- Each of those, on a day with its drafts or without them, is in the planner's list of warnings, with
-  its guest and both events. So is each unrevealed cover at another place that has no escort, with its
-  readers and its event. No warning names a guest who doesn't have it. A warning's words, where it's
-  drawn and the question before publishing are only tested.
-- The events that are found to hold up a reader or an escort are just the earlier ones that those
-  checks find in conflict with the surprise. What a cover's verdict shows is only tested.
+  counts as six hours. So if it passes, its guest is never due at two events at once, and an escort
+  has time to reach the meeting.
+- The planner is warned of every overlap, and of each impossible journey from one event to the next, both
+  with the drafts and without them. The warning has the guest and both events.
+- She's also warned of each unrevealed cover at another place that has no escort. No warning names a
+  guest who doesn't have that problem.
+- The events that are found to keep a reader or an escort from a cover are exactly the earlier ones
+  that conflict with the surprise. One that starts after they're due there is only a warning.
+- The words of a warning or of a cover's verdict, and the question before publishing, are only tested.
 
 ## What's checked on every save, and not proved
 These are the other rules in src/state.stet, and src/state.tests breaks each of them.

@@ -63,3 +63,62 @@ Each of these was seen. They're as README.md or NOTES.md has them, or look delib
    Reveal for 0.3 s.
 10. **Does the worst weekend matter?** With 250 guests at 100 events that are all at the same hour, the schedule,
     the checks and an event's form each took 45 to 62 s to open. No real weekend is like that.
+
+## 2027-01-08, a second look, at 435b65b
+The examples use the same small wedding. The code hasn't changed since the review above.
+
+### What was tried
+The built server, by its calls and in Chromium:
+- upgrades from four earlier releases, three of them with a guest's page and a half-written event left open
+- data files that were cut short, changed or missing, and two servers on one folder. It refused to start
+  or had the latest save, except on a log that was cut after a kill, where it started without the lost part.
+- accounts: odd addresses, another address's code, invitations, reset links, disabling, and 80 guests joining
+- signing out with a second tab open, offline, and then pressing Back; a session that ends; plain HTTP
+- a reveal and ticks while offline; one event edited on two devices; the tables and pickers by keyboard
+- 6,000 random saves, with no crash. No refusal changed an itinerary, and no edit to the guest list changed
+  that of another guest who wasn't in on a surprise.
+- a reader's reply times, which were 2.1 ms with a surprise or without, and 0.06 ms more with 60 hidden events
+- four other locales, and printing 20 entries.
+
+Backups weren't tried, since `stet deploy` needs a tool that wasn't installed.
+No bug turned up in the server or on a guest's screens. Four did on the planner's.
+
+### Bugs
+**1. A half-written event is erased when the planner's session ends, though she never signed out.**
+- *Input:* in New event, enter a name, a place, hours and details, and leave the site without saving. Change
+  the password on another device. Come back on the first, sign in, and open New event.
+- *Right answer:* the form has what she typed, as it does if the session is still going. NOTES.md says that it
+  "stays on the planner's device until she saves it, cancels it or signs out".
+- *What it did:* the form was blank, and the text was gone from the device. A notice said only "Your last change
+  may not have been saved before you left. Please check." The server's log says that every session also ends
+  30 days after its sign-in, which wasn't tried.
+
+**2. Typing a guest's whole name and Enter picks someone else, so the surprise is shown to the wrong person.**
+- *Input:* add the guests Joanna and then Ann. In New event, enter the cruise and press "Add everyone else". Add
+  the cover "Drinks", with Bo as its escort. In "Cover 1 is told to", type `Ann` and Enter. Save, and publish.
+- *Right answer:* Ann is the reader. That's exactly her name, and no two guests can have the same one.
+- *What it did:* it picked Joanna. The form did show her name, but nothing asked, and the verdict said "This
+  works". Ann's itinerary had "Cruise", with a note to keep it from Joanna.
+
+**3. Moving a surprise to an earlier day gives warnings that make no sense.** This is minor.
+- *Input:* publish the cruise, and "Lunch" for Nora at the Inn on Saturday from 12:00 to 17:30. In the cruise's
+  form, change only the real event's day, to Friday, June 11.
+- *Right answer:* it says that the cover is on the wrong day, and that Lunch overlaps nothing on Friday.
+- *What it did:* it said "The lead-in to “Lunch” and “Cruise” overlap by -20 hr", though Lunch has no lead-in. The
+  verdict and Save's refusal both said "It has to start by 5:30 pm", with no day, of a cover that starts at 5:00 pm.
+
+**4. A revealed surprise is "For Nobody yet" once its cover is removed.** This is minor.
+- *Input:* reveal the cruise, remove its cover in the form, save, and open Surprises.
+- *Right answer:* it names Nora, who is still going and has had her surprise, or it leaves that line out.
+- *What it did:* the card was headed "For Nobody yet".
+
+The first review's bug 1 has another way in. Type a name that matches nobody, such as `Smm` or `Sam, Bo`, in
+"Cover 1 is told to", and press Enter. That saves the published event without them, and leaves the form with no message.
+
+### For the owner to decide
+Each of these was seen.
+1. **Should Publish mention an unsaved cover?** Save the cruise as a draft for everyone, with no cover. Edit it, and
+   write Nora's cover until the verdict says "This works". Press Schedule in the top bar, and then Publish. Nora sees
+   the cruise. The cover is still waiting in the form, but neither the schedule nor Publish says so.
+2. **Should "Hide again" be offered when there's no cover to go back to?** In bug 4, press it. The card leaves Surprises
+   with no message, as if that had worked, and Nora still has the cruise.

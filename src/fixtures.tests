@@ -14,6 +14,7 @@ import ../share/plan { Plan }
 import ./account { joined }
 import ./events
 import ./guests
+import ./itineraries
 import ./places { retimed }
 import ./weekends { nora_and_sam }
 
@@ -128,4 +129,20 @@ pub fn publish(planner: TestClient, id: Str, details: Details) -> EventId {
   event_id = planner.send(Server.events.add(id, details))
   move_to(planner, id, event_id, :published)
   event_id
+}
+
+// Joanna and Ann join the guests, in that order. The cruise is published, with Bo to pick Nora up
+// and the others in on it. Returns the planner, the weekend's id and the cruise's.
+pub fn cruise_for_five() -> (TestClient, Text, EventId) {
+  (planner, id) = anns_weekend()
+  joanna = planner.send(Server.guests.add(id, Contact { name: "Joanna" }))
+  ann = planner.send(Server.guests.add(id, Contact { name: "Ann" }))
+  details = Details { ..escorted(cruise(), bo), guests: [sam, bo, joanna, ann] }
+  (planner, id, publish(planner, id, details))
+}
+
+// The names of what's on a guest's itinerary, without any escort's step.
+pub fn read_by(planner: TestClient, id: Str, guest: GuestId) -> List<Text> {
+  entries = planner.send(Server.itineraries.preview(id, guest)).entries
+  entries.filter(it => it.step is none).map(it => Text(it.title))
 }

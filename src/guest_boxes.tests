@@ -1,7 +1,9 @@
 // The boxes in an event's form where the planner types guests' names.
+import sim
 import test_tabs { BrowserTab, css }
 import server/scenarios
-import ./fixtures { bo, cruise_for_five, read_by, sam, saved_event }
+import ../share/cover { Cover }
+import ./fixtures { bo, cruise_for_five, publish, read_by, sam, saved_event }
 import ./main { play }
 import ./weekends
 
@@ -109,5 +111,59 @@ test "a new event isn't saved with a name left in its box" {
     tab.press("tab")
     tab.click("Save draft")
     expect tab.texts(css(".slot h3")) == ["Lunch", "Cruise"]
+  })
+}
+
+const boxes: List<Text> = [truth_box, first_box, second_box]
+const texts: List<Text> = ["Sam", "joa", "Nora", "Smm", "Sam, Bo", " an ", "李", "", " ", "\u{a0}"]
+
+// Does one thing that the planner might do between opening the form and pressing Save.
+fn take_a_step(tab: BrowserTab) {
+  box = sim.one_of(boxes)
+  match Sim.below(8) {
+    0..=3 => tab.type(box, sim.one_of(texts))
+    4 => tab.press_in(box, "enter")
+    5 => tab.press_in(box, "escape")
+    6 => tab.press_in("Event name", "enter")
+    else => {
+      tab.press_in("Schedule", "enter")
+      tab.back()
+    }
+  }
+}
+
+test "whatever she does in the boxes, the form is saved just when they're all blank" {
+  set_time_limit(2m)
+  play(() => {
+    (planner, id, cruise_id) = cruise_for_five()
+    var details = saved_event(planner, id, cruise_id).details
+    details.covers.push(Cover {
+      id: 2,
+      readers: [details.guests.remove(3)],
+      story: details.covers[0].story,
+    })
+
+    tab = planner.open_tab("/plan/{id}")
+    for _ in 0..12 {
+      event_id = publish(planner, id, details)
+      tab.visit("/plan/{id}/events/{event_id}")
+      tab.type("Event name", "Boat")
+      for steps_left in reverse 0..2 + Sim.below(5) {
+        left = boxes.map(box => (box, tab.value(box))).filter(it => not it.1.is_blank())
+        if steps_left > 0 { take_a_step(tab) } else { tab.press_in("Save", "enter") }
+        is_saved = saved_event(planner, id, event_id).details.real.title == "Boat"
+        expect left.is_empty() or not is_saved
+        if is_saved { break }
+        if steps_left > 0 { continue }
+
+        expect not left.is_empty() and tab.value("Event name") == "Boat"
+        expect tab.count(css(".field-error")) == left.size
+        for (box, text) in left {
+          expect tab.value(box) == text and messages_at(tab, box) == [pick_or_clear(text.trim())]
+        }
+
+        tab.press_in("Cancel", "enter")
+      }
+    }
   })
 }

@@ -67,6 +67,10 @@
 - No two guests of a weekend have the same email address. One that's only spaces, of any kind, is
   no address.
 
+### The planner's screens
+- A save never drops a guest's name that she typed. While any of the form's boxes for guests holds text
+  other than spaces, nothing is saved, and the form says so at that box.
+
 ## Other rules that people will notice
 - An event can have several covers, each with its own readers. One Reveal ends them all.
 - Only a published surprise can be revealed, and never by the clock. It can be hidden again, or taken
@@ -126,6 +130,7 @@
   "next" go by the guest's device. An end that's before its start is on the next day. Seconds
   don't count.
 - A half-written event stays on the planner's device until she saves it, cancels it or signs out.
+- A name that's typed but not picked isn't part of a half-written event, so a reload only quotes it.
 - A place can't be removed while an event or a cover uses it. A guest who's removed leaves every
   event, and a cover goes with its last reader.
 - Two guests can't have the same name, and nor can two places.

@@ -66,7 +66,8 @@ pub view ListingFields(edit shown: Draft<Listing>, places: [Place], prefix: Str)
   </div>
 }
 
-// Those in `taken` aren't offered.
+// Those in `taken` aren't offered. A name that's typed but not picked stops the form, which only
+// heeds a `form-problem` on the element that has the `form-part`.
 pub view GuestPicker(
   edit chosen: Draft<List<GuestId>>,
   label: Str,
@@ -79,11 +80,15 @@ pub view GuestPicker(
   live offered =
     guests.filter(it => not taken.has(it.id) and text_search.contains(it.contact.name, @search))
 
-  <div class="picker" form-part={edit @chosen}>
+  <div class="picker">
     <span>{label}</span>
     <MultiSelect
       aria-label={label}
       placeholder="Type a name"
+      form-part={edit @chosen}
+      form-problem={
+        if not @search.is_blank() { "Pick a guest from the list, or clear “{@search.trim()}”." }
+      }
       options={@offered.map(it => option(guests, it.id))}
       chosen={@ids.map(it => option(guests, it))}
       on.search={@search = value}

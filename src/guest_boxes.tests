@@ -167,3 +167,29 @@ test "whatever she does in the boxes, the form is saved just when they're all bl
     }
   })
 }
+
+fn picked_in(tab: BrowserTab, box: Str) -> List<Text> {
+  chips = tab.texts(css(".picker:has([aria-label='{box}']) span"))
+  chips.filter_map(it => it.strip_suffix(" ×").map(name => Text(name)))
+}
+
+test "Enter on a whole name picks that guest, or else nobody" {
+  play(() => {
+    (planner, id, cruise_id) = cruise_for_five()
+    before = saved_event(planner, id, cruise_id)
+    tab = planner.open_tab("/plan/{id}/events/{cruise_id}")
+    tab.type(first_box, " ann ")
+    tab.press("enter")
+    expect picked_in(tab, first_box) == ["Nora", "Ann"]
+
+    tab.type(first_box, "Ann")
+    tab.press("enter")
+    expect picked_in(tab, first_box) == ["Nora", "Ann"]
+    expect saved_event(planner, id, cruise_id) == before
+
+    tab.type(first_box, "")
+    tab.type(first_box, "joa")
+    tab.press("enter")
+    expect picked_in(tab, first_box) == ["Nora", "Ann", "Joanna"]
+  })
+}

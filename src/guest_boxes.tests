@@ -1,9 +1,12 @@
 // The boxes in an event's form where the planner types guests' names.
+import random
 import sim
 import test_tabs { BrowserTab, css }
 import server/scenarios
 import ../share/cover { Cover }
-import ./fixtures { bo, cruise_for_five, publish, read_by, sam, saved_event }
+import ../share/guest { Contact }
+import ./fixtures { anns_weekend, bo, cruise, cruise_for_five, publish, read_by, sam, saved_event }
+import ./guests
 import ./main { play }
 import ./weekends
 
@@ -191,5 +194,58 @@ test "Enter on a whole name picks that guest, or else nobody" {
     tab.type(first_box, "joa")
     tab.press("enter")
     expect picked_in(tab, first_box) == ["Nora", "Ann", "Joanna"]
+  })
+}
+
+// A search for almost any of these finds another too. Each comes with some other ways to type it.
+const lookalikes: List<List<Text>> = [
+  ["Ann", "ann", " ANN  "],
+  ["Anna", "anna "],
+  ["Joanna", "\u{a0}joanna"],
+  ["Ann Lee", "ann lee"],
+  ["Eva", "EVA"],
+  ["Éva", "éva", "E\u{301}va"],
+  ["Evan", " evan"],
+]
+
+test "a whole name is offered first and picks nobody else, whoever is listed and wherever" {
+  set_time_limit(2m)
+  play(() => {
+    (planner, id) = anns_weekend()
+    var order = copy lookalikes, rng = random.new(Sim.below(1 << 30))
+    rng.shuffle(edit order)
+    ids = order.map(it => planner.send(Server.guests.add(id, Contact { name: it[0] })))
+    tab = planner.open_tab("/plan/{id}")
+    for _ in 0..4 {
+      var details = cruise()
+      details.covers.push(Cover { id: 2, readers: [sam], story: details.covers[0].story })
+      for guest in ids {
+        match Sim.below(6) {
+          0 => details.guests.push(guest)
+          1 => details.covers[Sim.below(2)].readers.push(guest)
+          else => {}
+        }
+      }
+
+      tab.visit("/plan/{id}/events/{publish(planner, id, details)}")
+      for _ in 0..8 {
+        (box, spellings) = (sim.one_of(boxes), sim.one_of(order))
+        (name, was) = (spellings[0], picked_in(tab, box))
+        is_reader = [first_box, second_box].any(it => picked_in(tab, it).has(name))
+        can_be_picked = not is_reader and not was.has(name)
+        tab.type(box, sim.one_of(spellings))
+        if can_be_picked { expect tab.texts(css("[role=option]")).first() == name }
+
+        // These close the list.
+        if sim.one_of([true, false]) { tab.press(sim.one_of(["escape", "tab"])) }
+
+        tab.press_in(box, "enter")
+        expect picked_in(tab, box) == if can_be_picked { was + [name] } else { was }
+        expect tab.value(box).is_empty() == can_be_picked and tab.is_focused(box)
+        expect messages_at(tab, box).is_empty() == can_be_picked
+        tab.type(box, "")
+        tab.press("escape")
+      }
+    }
   })
 }

@@ -70,6 +70,8 @@
 ### The planner's screens
 - A save never drops a guest's name that she typed. While any of the form's boxes for guests holds text
   other than spaces, nothing is saved, and the form says so at that box.
+- A whole name never picks someone else. In every box for guests, it offers that guest first, and Enter
+  picks them. If they can't be picked there, it offers nobody.
 
 ## Other rules that people will notice
 - An event can have several covers, each with its own readers. One Reveal ends them all.
@@ -133,7 +135,8 @@
 - A name that's typed but not picked isn't part of a half-written event, so a reload only quotes it.
 - A place can't be removed while an event or a cover uses it. A guest who's removed leaves every
   event, and a cover goes with its last reader.
-- Two guests can't have the same name, and nor can two places.
+- Two guests can't have the same name, and nor can two places. Case and spaces at the ends don't count,
+  there or when a guest's whole name is typed. Accents do.
 - Guests aren't mailed, or asked to accept. The planner shares one link, and the weekend is also on
   the home screen of anyone whose address she lists. She can print an itinerary for anyone.
 - One person can plan 20 weekends. Each can have 250 guests, 30 places and 100 events, and an event

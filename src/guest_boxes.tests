@@ -249,3 +249,23 @@ test "a whole name is offered first and picks nobody else, whoever is listed and
     }
   })
 }
+
+test "a whole name leaves the others on the list, and Enter picks it after a stopped save" {
+  play(() => {
+    (planner, id, cruise_id) = cruise_for_five()
+    tab = planner.open_tab("/plan/{id}/events/{cruise_id}")
+    tab.type(first_box, "Ann")
+    expect tab.texts(css("[role=option]")) == ["Ann", "Joanna"]
+    for key in ["down", "enter"] { tab.press(key) }
+    expect picked_in(tab, first_box) == ["Nora", "Joanna"]
+
+    tab.type(first_box, "Ann")
+    tab.press_in("Save", "enter")
+    expect messages_at(tab, first_box) == [pick_or_clear("Ann")]
+    tab.press("enter")
+    expect picked_in(tab, first_box) == ["Nora", "Joanna", "Ann"]
+    expect messages_at(tab, first_box).is_empty()
+    tab.click("Save")
+    expect saved_event(planner, id, cruise_id).details.guests == [sam, bo]
+  })
+}

@@ -1,6 +1,7 @@
 // The groups of fields in an event's form.
 import editing { Draft }
 import text_search
+import unicode
 import widgets/combobox { MultiSelect, Option }
 import ../../share/atlas { Place }
 import ../../share/guest { Guest, GuestId }
@@ -76,13 +77,39 @@ pub view GuestPicker(
   on.choose: List<GuestId>,
 ) {
   var search = ""
+  var fresh_starts = 0
   live ids = @chosen.value() else []
-  live offered =
+  live named = guest_named(guests, @search)
+  live matches =
     guests.filter(it => not taken.has(it.id) and text_search.contains(it.contact.name, @search))
 
-  <div class="picker">
+  // Enter picks the first of these, so a whole name mustn't put anyone else there.
+  live offered = match @named {
+    none => @matches
+    some(guest) if taken.has(guest.id) => []
+    some(guest) => [guest] + @matches.filter(it => it.id != guest.id)
+  }
+
+  fn choose(picked: List<GuestId>) {
+    @chosen.set(picked)
+    on.choose(picked)
+  }
+
+  // The widget only picks while its list is open, and only a new one has no text.
+  fn pick_from_closed_list(key: KeyEvent) {
+    guest = copy (@named else return)
+    if taken.has(guest.id) or not key.in_text_field { return }
+    key.prevent_default()
+    choose(@ids + [guest.id])
+    @search = ""
+    @fresh_starts += 1
+  }
+
+  <div class="picker" on.keydown.enter={pick_from_closed_list(event)}>
     <span>{label}</span>
     <MultiSelect
+      key={@fresh_starts}
+      autofocus={@fresh_starts > 0}
       aria-label={label}
       placeholder="Type a name"
       form-part={edit @chosen}
@@ -90,15 +117,18 @@ pub view GuestPicker(
         if not @search.is_blank() { "Pick a guest from the list, or clear “{@search.trim()}”." }
       }
       options={@offered.map(it => option(guests, it.id))}
+      no_options={if @named is none { none } else { "They've been picked already." }}
       chosen={@ids.map(it => option(guests, it))}
       on.search={@search = value}
-      on.change={
-        picked = value.filter_map(it => it.value.to_int())
-        @chosen.set(picked)
-        on.choose(picked)
-      }
+      on.change={choose(value.filter_map(it => it.value.to_int()))}
     />
   </div>
+}
+
+// The server compares names by the same key, so no two guests have one.
+fn guest_named(guests: [Guest], typed: Str) -> Guest? {
+  key = unicode.name_key(typed)
+  guests.first_where(it => unicode.name_key(it.contact.name) == key)
 }
 
 fn option(guests: [Guest], id: GuestId) -> Option {

@@ -1,9 +1,14 @@
 // What the schedule says of changes that are waiting in an event's form, and what Publish asks.
+import sim
 import test_tabs { BrowserTab, css }
 import server/scenarios { TestClient }
-import ../share/event { Details, EventId }
+import ../share/cover { Cover }
+import ../share/event { Details, EventId, Stage }
 import ./events
-import ./fixtures { cruise_for_five, inn, nora, read_by, saturday, saved_event }
+import ./fixtures {
+  anns_weekend, bo, change, cruise, cruise_for_five, escorted, inn, move_to, nora, publish, read_by,
+  sam, saturday, saved_event,
+}
 import ./main { play }
 
 with scenarios, test_tabs
@@ -71,5 +76,93 @@ test "Publish anyway goes on with the saved event, and keeps what was typed" {
     expect marked(tab).is_empty()
     for control in ["Edit Picnic", "Schedule", "Edit Cruise", "Schedule"] { tab.click(control) }
     expect marked(tab).is_empty()
+  })
+}
+
+// Changes one kind of field in a surprise's form, to something that it has never had.
+fn make_a_change(tab: BrowserTab, round: Int) {
+  match Sim.below(3) {
+    0 => tab.type("Event details", "Note {round}")
+    1 => tab.type("Cover 1 name", "Story {round}")
+    else => tab.type("Cover 1 things to bring", "Thing {round},")
+  }
+}
+
+test "just the events with unsaved changes are marked and asked about, and just on this device" {
+  set_time_limit(2m)
+  play(() => {
+    (planner, id) = anns_weekend()
+    titles: List<Text> = ["Boat", "Dance", "Stars"]
+    var ids = List<EventId>(), is_unsaved = [false; 3]
+    for at, title in titles {
+      var details = escorted(cruise(), bo)
+      details.real.title = title
+      details.real.when.day.day += at
+      details.covers[0].story.when.day.day += at
+      ids.push(publish(planner, id, details))
+    }
+
+    (tab, other_tab) = (planner.open_tab("/plan/{id}"), planner.open_tab("/plan/{id}"))
+    phone = planner.open_tab("/plan/{id}", browser: "phone")
+    for round in 0..30 {
+      (at, stage) = (Sim.below(3), sim.one_of([Stage.draft, :draft, :published, :revealed]))
+      move_to(planner, id, ids[at], :published)
+      move_to(planner, id, ids[at], stage)
+      tab.click("Edit {titles[at]}")
+      (is_changed, way_out) =
+        (Sim.below(3) > 0, sim.one_of(["Schedule", "Schedule", "Save", "Cancel"]))
+      if is_changed { make_a_change(tab, round) }
+      tab.click(way_out)
+      is_unsaved[at] = way_out == "Schedule" and (is_changed or is_unsaved[at])
+      if Sim.below(4) == 0 { tab.reload() }
+      scenarios.wait(5s)
+
+      expected = [0, 1, 2].filter(it => is_unsaved[it]).map(it => titles[it])
+      expect marked(tab) == expected and marked(other_tab) == expected and marked(phone).is_empty()
+      if stage is not :draft { continue }
+
+      (desk, is_agreed) = (sim.one_of([tab, other_tab]), sim.one_of([true, false]))
+      var before = saved_event(planner, id, ids[at])
+      desk.reload()  // Otherwise the press is stopped, since the event has just changed.
+      desk.click("Publish {titles[at]}")
+      expect desk.is_visible(question) == is_unsaved[at]
+      if is_unsaved[at] {
+        desk.click(if is_agreed { "Publish anyway" } else { "Cancel" })
+      }
+
+      if is_agreed or not is_unsaved[at] { before.stage = :published }
+      expect saved_event(planner, id, ids[at]) == before and marked(desk) == expected
+    }
+  })
+}
+
+test "the question comes once, before any other or as soon as there are changes" {
+  play(() => {
+    (planner, id, cruise_id) = cruise_for_five()
+    move_to(planner, id, cruise_id, :draft)
+    change(planner, id, cruise_id, (edit it) => {
+      it.covers = [Cover { ..it.covers[0], readers: [sam], escort: none }]
+      it.guests = [nora, bo]
+    })
+
+    (desk, form) =
+      (planner.open_tab("/plan/{id}"), planner.open_tab("/plan/{id}/events/{cruise_id}"))
+    var questions: List<(Text, Text)> = [
+      ("Publish with a problem?", "Publish anyway"),
+      ("Spoil the surprise?", "Tell them"),
+    ]
+
+    // She types in the other tab after this many of the others have been asked.
+    asked_before = each(0..3)
+    questions.insert(asked_before, (question, "Publish anyway"))
+    if asked_before == 0 { form.type("Event name", "Boat") }
+    desk.click("Publish Cruise")
+    for at, (asked, answer) in questions {
+      expect desk.is_visible(asked) and saved_event(planner, id, cruise_id).stage is :draft
+      if at + 1 == asked_before { form.type("Event name", "Boat") }
+      desk.click(answer)
+    }
+
+    expect read_by(planner, id, nora) == ["Cruise"]
   })
 }

@@ -72,6 +72,7 @@
   other than spaces, nothing is saved, and the form says so at that box.
 - A whole name never picks someone else. In every box for guests, it offers that guest first, and Enter
   picks them. If they can't be picked there, it offers nobody.
+- Nothing is published past this device's unsaved changes to it, unless she agrees.
 
 ## Other rules that people will notice
 - An event can have several covers, each with its own readers. One Reveal ends them all.
@@ -132,7 +133,11 @@
   "next" go by the guest's device. An end that's before its start is on the next day. Seconds
   don't count.
 - A half-written event stays on the planner's device until she saves it, cancels it or signs out.
-- A name that's typed but not picked isn't part of a half-written event, so a reload only quotes it.
+- While any of its tabs has unsaved changes to an event, at any stage, that event's card says "Unsaved
+  changes", and Publish asks about them before any other question. If they begin while another is open,
+  it asks next. "Publish anyway" goes on with the saved event. That and "Cancel" both keep what was typed.
+- A name that's typed but not picked isn't an unsaved change. If she leaves the form, it may only be
+  quoted when she returns.
 - A place can't be removed while an event or a cover uses it. A guest who's removed leaves every
   event, and a cover goes with its last reader.
 - Two guests can't have the same name, and nor can two places. Case and spaces at the ends don't count,

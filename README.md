@@ -23,6 +23,8 @@ address under Guests, and join with that in another browser.
 - **There are no time zones.** Times are those on the wedding's clocks. On the night that those go
   forward, a cover can be accepted that's up to an hour late. Only an "Updated" line is converted
   to the time zone of the device that shows it.
+- **Unsaved changes stay in the browser that they were typed in.** There, the schedule marks their event,
+  and Publish asks first. Other devices can't know of them, and publish the saved event without that question.
 - **There are no invitations.** Anyone can join and put a weekend of any name on anyone's home screen.
   It doesn't say who planned it, and its guest can't remove it.
 - **There are no quotas.** One account can store about 120 MB. A save of the largest weekend takes

@@ -1,5 +1,6 @@
 // An event on the planner's schedule.
 import calls
+import drafts
 import icons { Icon }
 import widgets/dialog
 import widgets/menus
@@ -25,6 +26,7 @@ pub view EventCard(id: Text, plan: Plan, planned: Event, found: List<Problem>) {
       } else if not planned.details.covers.is_empty() {
         <span class="badge hidden-from">"Surprise"</span>
       }
+      if has_unsaved_changes(id, planned) { <span class="badge warning">"Unsaved changes"</span> }
       <EventButtons id={id} plan={plan} planned={planned}/>
     </div>
     <div class="facts">
@@ -35,6 +37,13 @@ pub view EventCard(id: Text, plan: Plan, planned: Event, found: List<Problem>) {
     <CoverNotes plan={plan} planned={planned}/>
     <ProblemList plan={plan} found={found}/>
   </Slot>
+}
+
+fn form_address(id: Str, planned: Event) -> Href { "/plan/{id}/events/{planned.id}" }
+
+// This counts what's been typed in any tab of this browser.
+fn has_unsaved_changes(id: Str, planned: Event) -> Bool {
+  drafts.all.any(it => it.path == "{form_address(id, planned)}")
 }
 
 pub view CoverNotes(plan: Plan, planned: Event) {
@@ -58,8 +67,24 @@ pub view CoverNotes(plan: Plan, planned: Event) {
 view EventButtons(id: Text, plan: Plan, planned: Event) {
   live decision = calls.deciding_on(planned)
   live title = planned.details.real.title
+  var may_skip_changes = false
+
+  // Asks once for each press of Publish. Returns false if she cancels.
+  fn agree_to_skip_changes() -> Bool {
+    if @may_skip_changes or not has_unsaved_changes(id, planned) { return true }
+    @may_skip_changes = await dialog.confirm(
+      "Publish without your unsaved changes?",
+      detail: "Guests will get “{@title}” as it was last saved. What you've typed stays in its form.",
+      accept: "Publish anyway",
+    )
+
+    @may_skip_changes
+  }
 
   fn publish() {
+    @may_skip_changes = false
+    if not await agree_to_skip_changes() { return }
+
     found = problems_if_saved(plan, Event { ..planned, stage: :published })
     if not found.is_empty() {
       // There can be hundreds of conflicts, so the first stands for them all.
@@ -75,7 +100,10 @@ view EventButtons(id: Text, plan: Plan, planned: Event) {
 
     _ = await save_or_ask(
       id,
-      agreed => await Server.events.set_stage(id, @decision.seen, :published, agreed),
+      // She may have typed in another tab while a question was open.
+      agreed => if await agree_to_skip_changes() {
+        await Server.events.set_stage(id, @decision.seen, :published, agreed)
+      },
       (edit latest) => for edit it in latest.events {
         if it.id == planned.id { it.stage = :published }
       },
@@ -99,7 +127,7 @@ view EventButtons(id: Text, plan: Plan, planned: Event) {
         "Publish"
       </button>
     }
-    <a class="button ghost small" aria-label="Edit {@title}" href="/plan/{id}/events/{planned.id}">
+    <a class="button ghost small" aria-label="Edit {@title}" href={form_address(id, planned)}>
       "Edit"
     </a>
     <menus.Menu class="ghost icon small" aria-label="More for {@title}">

@@ -1,0 +1,61 @@
+// What an event's form says of a cover, beside the other events that its guests are going to.
+import test_tabs { css }
+import server/scenarios
+import ../share/event { Details }
+import ./fixtures {
+  bo, cruise_for_five, inn, move_to, nora, publish, sam, saturday, saved_event, spa,
+}
+import ./main { play }
+
+with scenarios, test_tabs
+
+const works = "This works. Set off from Inn by 5:30 pm."
+
+fn may_not_manage(names: Str) -> Text { "{names} may not manage both this and “Massage”." }
+
+test "a verdict warns of any event that its reader or escort can't also manage" {
+  play(() => {
+    (planner, id, cruise_id) = cruise_for_five()
+    (guests, place, starts, ends, verdict) = each<(List<Int>, Int, Str, Str, Text)>(
+      ([nora], spa, "17:10", "18:30", may_not_manage("Nora")),
+      ([nora], inn, "21:29", "22:00", may_not_manage("Nora")),
+      ([bo], spa, "17:40", "18:30", may_not_manage("Bo")),
+      ([nora, sam, bo], spa, "17:40", "18:30", may_not_manage("Nora and Bo")),
+      ([nora], spa, "16:00", "18:30", "Nora may not get here in time from “Massage”."),
+      ([nora], spa, "17:00", "18:30", "Nora may not get here in time from “Massage”."),
+      (
+        [nora, bo],
+        spa,
+        "17:10",
+        "18:30",
+        "Bo may not get here in time from “Massage”. " + may_not_manage("Nora"),
+      ),
+      ([nora], inn, "21:30", "22:00", works),
+      ([sam], spa, "17:10", "18:30", works),
+    )
+
+    _ = publish(planner, id, Details { real: saturday("Massage", place, starts, ends), guests })
+    tab = planner.open_tab("/plan/{id}/events/{cruise_id}")
+    expect tab.texts(css(if verdict == works { ".verdict.success" } else { ".verdict.warning" }))
+      == [verdict]
+    tab.type("Event name", "Boat")
+    tab.click("Save")
+    expect saved_event(planner, id, cruise_id).details.real.title == "Boat"
+  })
+}
+
+test "a revealed cover's verdict only heeds the real event" {
+  play(() => {
+    (planner, id, cruise_id) = cruise_for_five()
+    move_to(planner, id, cruise_id, :revealed)
+    (starts, ends, verdict) =
+      each<(Str, Str, Text)>(("17:10", "17:30", works), ("21:29", "22:00", may_not_manage("Nora")))
+
+    _ = publish(planner, id, Details {
+      real: saturday("Massage", inn, starts, ends),
+      guests: [nora],
+    })
+
+    expect planner.open_tab("/plan/{id}/events/{cruise_id}").texts(css(".verdict")) == [verdict]
+  })
+}

@@ -24,6 +24,15 @@ pub fn problems_if_saved(plan: Plan, edited: Event) -> List<Problem> {
 // A sentence for each earlier event that would keep a reader or an escort from an unrevealed
 // event's cover, and one if that lacks an escort.
 pub fn cover_warnings(plan: Plan, edited: Event) -> List<Text> {
+  // A verdict never says "This works" while a reader or an escort has a warning about the event.
+  claim every problem in problems_if_saved(plan, edited) {
+    every guest in problem.guests {
+      if edited.details.readers().has(guest) or edited.details.escorts().has(guest) {
+        not result.is_empty()
+      }
+    }
+  }
+
   if edited.stage is :revealed { return [] }
   changed = with_event(plan, edited)
   Details { real, covers, .. } = edited.details

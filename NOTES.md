@@ -1,6 +1,9 @@
 # Notes
 
 ## Open questions
+- **Should a revealed cover's verdict warn?** The ticket asks for warnings on an unrevealed cover, but also
+  that no verdict says "This works" while its reader or escort has a warning about that event. So after the
+  reveal it warns too, of just the real event's clashes and journeys.
 - **Should a reader's "Updated" line go by their cover story?** The ticket gives a changed event's line
   to everyone who's going, but an edit to a hidden detail mustn't show on a reader's screen. That rule
   wins, so until the reveal their line goes by their story, as if that were the event.
@@ -73,6 +76,7 @@
 - A whole name never picks someone else. In every box for guests, it offers that guest first, and Enter
   picks them. If they can't be picked there, it offers nobody.
 - Nothing is published past this device's unsaved changes to it, unless she agrees.
+- A cover's verdict never says "This works" while its reader or escort has a warning about that event.
 
 ## Other rules that people will notice
 - An event can have several covers, each with its own readers. One Reveal ends them all.
@@ -106,10 +110,13 @@
 - A clash or an impossible journey is a warning, and blocks nothing. So is each unrevealed cover at
   another place that has no escort, even in a draft. The planner is asked before she publishes an event
   that has any, and is shown its first clash or journey, and every cover that lacks an escort.
-- If a reader or an escort can't come from an earlier event to an unrevealed cover, on either of their
-  days, its verdict is a warning, which names them and the event. An event is earlier unless it starts
-  after they're due at the cover. The verdict warns of a missing escort too. The cover is still
-  accepted, and any faults of its own are shown instead.
+- If a reader or an escort has a clash or an impossible journey between a cover's event and another, on
+  either of their days, its verdict is a warning, which names them and the other event. They "may not get
+  here in time" from an earlier one, and "may not manage both" with any other. An event is earlier unless
+  it starts after they're due at the cover, or at the real event once that's revealed. Until then, the
+  verdict warns of a missing escort too. The cover is still accepted, and any faults of its own are shown
+  instead.
+- A list of more than eight guests names six, and counts the others.
 - Each day is checked twice: as if every draft were published, and as if none were.
 - A journey takes as long in both directions, and is never worked out by way of a third place. One
   with no travel time is a problem, unless there are six hours or more for it.

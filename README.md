@@ -113,7 +113,7 @@ Below, a *reader* is a guest who's given a cover story.
 - A reader's entry has their story's time until the reveal, and any other entry has the real event's.
   An escort's step has none. The line's words and its time zone are only tested.
 
-**Days are checked** (share/day_check and problems.stet, and share/proofs/)
+**Days are checked** (share/day_check and problems.stet, share/proofs/ and site/src/problem_list.stet)
 - A guest's real day and pretend day both have each event that they're going to, drafts included.
   Until a surprise is revealed, it takes up:
   - the cover's hours and place, on a reader's pretend day
@@ -126,9 +126,10 @@ Below, a *reader* is a guest who's given a cover story.
   with the drafts and without them. The warning has the guest and both events.
 - She's also warned of each unrevealed cover at another place that has no escort. No warning names a
   guest who doesn't have that problem.
-- The events that are found to keep a reader or an escort from a cover are exactly the earlier ones
-  that conflict with the surprise. One that starts after they're due there is only a warning.
-- The words of a warning or of a cover's verdict, and the question before publishing, are only tested.
+- A cover's verdict is given a warning whenever a reader or its escort has one about that event. The events
+  that it finds are exactly the earlier and the later ones that conflict with this one. That the form passes
+  it the cover as it's typed, and shows that warning in place of "This works", is only tested.
+- The words of a warning or of a cover's verdict, and the questions before publishing, are only tested.
 
 ## What's checked on every save, and not proved
 These are the other rules in src/state.stet, and src/state.tests breaks each of them.

@@ -135,19 +135,44 @@ pub fn all_conflicts(map: Atlas, in_order: [Stop]) -> List<Conflict> {
   with_drafts + conflicts(map, published).filter(it => not listed.has(it))
 }
 
-// The earlier events that a guest can't come from in time for this one, on either of their days.
-pub fn held_up_by(plan: Plan, guest: GuestId, event: EventId) -> List<EventId> {
-  claim every earlier: EventId {
-    result.has(earlier) == any side: Side {
-      any it in all_conflicts(plan.atlas, stops(plan, guest, side)) {
-        it.earlier.event == earlier and it.later.event == event
-      }
-    }
+// The events that a guest can't come from in time for this one, and those that they can't go on to.
+pub data Obstacles { earlier: List<EventId>, later: List<EventId> }
+
+pub fn obstacles(plan: Plan, guest: GuestId, event: EventId) -> Obstacles {
+  claim every other: EventId {
+    result.earlier.has(other) == has_conflict(plan, guest, earlier: other, later: event)
   }
 
-  found = all_conflicts(plan.atlas, stops(plan, guest, :real))
+  claim every other: EventId {
+    result.later.has(other) == has_conflict(plan, guest, earlier: event, later: other)
+  }
+
+  found = on_either_day(plan, guest)
+  Obstacles {
+    earlier: found.filter(it => it.later.event == event).map(it => it.earlier.event),
+    later: found.filter(it => it.earlier.event == event).map(it => it.later.event),
+  }
+}
+
+fn on_either_day(plan: Plan, guest: GuestId) -> List<Conflict> {
+  claim every side: Side {
+    every it in all_conflicts(plan.atlas, stops(plan, guest, side)) { result.has(it) }
+  }
+
+  claim every it in result {
+    any side: Side { all_conflicts(plan.atlas, stops(plan, guest, side)).has(it) }
+  }
+
+  all_conflicts(plan.atlas, stops(plan, guest, :real))
     + all_conflicts(plan.atlas, stops(plan, guest, :pretend))
-  found.filter(it => it.later.event == event).map(it => it.earlier.event)
+}
+
+pub spec fn has_conflict(plan: Plan, guest: GuestId, earlier: EventId, later: EventId) -> Bool {
+  any side: Side {
+    any it in all_conflicts(plan.atlas, stops(plan, guest, side)) {
+      it.earlier.event == earlier and it.later.event == later
+    }
+  }
 }
 
 // Compares each stop with those that it overlaps, and with the first one after those.

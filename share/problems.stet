@@ -26,7 +26,12 @@ pub fn Problem.involves(self, event: EventId) -> Bool {
   }
 }
 
-pub fn in_plan(plan: Plan) -> List<Problem> { conflicts_in(plan) + missing_escorts(plan) }
+pub fn in_plan(plan: Plan) -> List<Problem> {
+  claim every it in result { it.has_its_cause(plan) }
+
+  proof day_check.conflicts_are_in_the_plan(plan)
+  conflicts_in(plan) + missing_escorts(plan)
+}
 
 fn missing_escorts(plan: Plan) -> List<Problem> {
   claim every it in result { it.is_missing_escort(plan) }

@@ -87,3 +87,31 @@ pub proof fn a_clear_day_gets_an_escort_there(
     }
   }
 }
+
+// Both events of a conflict are the plan's.
+pub proof fn conflicts_are_in_the_plan(plan: Plan) {
+  claim every guest: GuestId {
+    every side: Side {
+      every it in all_conflicts(plan.atlas, stops(plan, guest, side)) {
+        it.earlier.is_in(plan) and it.later.is_in(plan)
+      }
+    }
+  }
+
+  prove every guest: GuestId {
+    every side: Side {
+      every stop in stops(plan, guest, side) { stop.is_in(plan) }
+    }
+  }
+
+  prove every guest: GuestId {
+    every side: Side {
+      day = stops(plan, guest, side)
+      every it in all_conflicts(plan.atlas, day) { day.has(it.earlier) and day.has(it.later) }
+    }
+  }
+}
+
+spec fn Stop.is_in(self, plan: Plan) -> Bool {
+  any it in plan.events { it.id == @event }
+}

@@ -112,3 +112,18 @@ spec fn lists_only_theirs(guests_with: Map<Problem, List<GuestId>>, plan: Plan) 
     not ids.is_empty() and every id in ids { for_guest(plan, id).has(problem) }
   }
 }
+
+// Each guest that it names has that conflict between two of the plan's events, or else its event
+// does lack an escort.
+pub spec fn Problem.has_its_cause(self, plan: Plan) -> Bool {
+  match @cause {
+    :conflict(earlier, later) => every guest in @guests {
+      day_check.has_conflict(plan, guest, earlier, later)
+        and plan.events.any(it => it.id == earlier)
+        and plan.events.any(it => it.id == later)
+    }
+    :no_escort(id) => any event in plan.events {
+      event.id == id and event.standing_covers().any(it => it.lacks_escort(event.details.real))
+    }
+  }
+}

@@ -59,3 +59,38 @@ test "a revealed cover's verdict only heeds the real event" {
     expect planner.open_tab("/plan/{id}/events/{cruise_id}").texts(css(".verdict")) == [verdict]
   })
 }
+
+test "a cover that's left on another day is told which day to set off on" {
+  play(() => {
+    (planner, id, cruise_id) = cruise_for_five()
+    _ = publish(planner, id, Details {
+      real: saturday("Lunch", inn, "12:00", "17:30"),
+      guests: [nora],
+    })
+
+    tab = planner.open_tab("/plan/{id}/events/{cruise_id}")
+    tab.type("Event day", "2027-06-11")
+    expect tab.texts(css(".problem"))
+      == ["Nora (pretend day): “Lunch” and “Drinks” overlap by 30 min."]
+    fault = "They'd reach Pier 23 hr 30 min late. It has to start by 5:30 pm on Friday, Jun 11."
+    expect tab.texts(css(".verdict")) == [fault]
+    tab.click("Save")
+    expect tab.texts(css(".form-error"))
+      == ["The cover story “Drinks” wouldn't work for Nora. {fault}"]
+  })
+}
+
+test "a fault only names the day if that isn't the cover's" {
+  play(() => {
+    (planner, id, cruise_id) = cruise_for_five()
+    tab = planner.open_tab("/plan/{id}/events/{cruise_id}")
+    tab.type("Event day", "2027-06-13")
+    expect tab.texts(css(".verdict")) == [
+      "It ends 22 hr 30 min before they set off at 5:30 pm on Sunday, Jun 13, so they'd have gone.",
+    ]
+    tab.type("Event day", "2027-06-12")
+    tab.type("Cover 1 starts", "17:45")
+    expect tab.texts(css(".verdict"))
+      == ["They'd reach Pier 15 min late. It has to start by 5:30 pm."]
+  })
+}

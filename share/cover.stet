@@ -88,7 +88,7 @@ pub fn works(map: Atlas, story: Listing, real: Listing) -> Bool {
 }
 
 // Setting off at some point of the story brings its reader to the real event just as that starts.
-spec fn gets_there(map: Atlas, story: Listing, real: Listing) -> Bool {
+pub spec fn gets_there(map: Atlas, story: Listing, real: Listing) -> Bool {
   map.travel(story.place, real.place) is some(minutes)
     and story.when.start() + minutes <= real.when.start() <= story.when.end() + minutes
 }

@@ -1,5 +1,8 @@
 import time
+import zone
 import ../src/fixtures { inn, pier, saturday, small_plan, spa }
+import ./atlas { Minutes }
+import ./hours { Hours }
 
 // The inn is 30 minutes away, so anyone who is there has to set off at 17:30.
 fn cruise() -> Listing {
@@ -61,4 +64,39 @@ test "a journey over the end of a month or a year is timed to the minute" {
   story.when.starts.minute = 46
   expect faults_of(story, real: stars)
     == ["They'd reach Pier 1 min late. It has to start by 11:45 pm."]
+}
+
+type Offset = Int where -3000 <= it <= 3000
+
+// The day and the time of day that are this many minutes after the cruise starts.
+fn after_cruise(minutes: Int) -> Moment {
+  cruise().when.day.at(cruise().when.starts) + Duration.from_ms(minutes * 60_000)
+}
+
+test "a fault's time, on the day that it names or else the story's, is when to set off" (
+  offset: Offset,
+  journey: Minutes,
+) {
+  var map = small_plan().atlas, story = drinks(inn, "17:00", "19:00")
+  map.set_travel(inn, pier, journey)
+  (starts, ends, set_off) =
+    (after_cruise(offset), after_cruise(offset + 90), after_cruise(-journey))
+  story.when = Hours {
+    day: time.date(starts),
+    starts: time.time_of_day(starts),
+    ends: time.time_of_day(ends),
+  }
+
+  pattern = if time.date(set_off) == story.when.day {
+    "%-I:%M %P"
+  } else {
+    "%-I:%M %P on %A, %b %-d"
+  }
+
+  said = zone.format(pattern, set_off)
+  found = faults(map, story, cruise())
+  expect found.is_empty() == (starts <= set_off <= ends)
+  expect found.all(
+    it => it.ends_with(" by {said}.") or it.ends_with(" at {said}, so they'd have gone.")
+  )
 }

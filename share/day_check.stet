@@ -59,6 +59,13 @@ fn stop_at(map: Atlas, event: Event, guest: GuestId, side: Side) -> Stop? {
 
   claim if result is some(stop) { stop.is_draft == (event.stage is :draft) }
 
+  // A form's cover may not work yet. Even so, no stop runs backward, or has a lead-in that nobody
+  // could be taken along.
+  claim if result is some(stop) { stop.start <= stop.main_start < stop.end }
+  claim if result is some(stop) and stop.start < stop.main_start {
+    any told in event.details.covers { cover.gets_there(map, told.story, event.details.real) }
+  }
+
   (real, story) = (event.details.real, event.details.story_for(guest))
   if story is none and not event.details.guests.has(guest) { return none }
 

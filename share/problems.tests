@@ -2,6 +2,7 @@ import ../src/fixtures {
   bo, clock, cruise, escorted, inn, nora, pier, plan_with, sam, saturday, spa,
 }
 import ./event { Details }
+import ./listing { Listing }
 
 fn outing(
   title: Str,
@@ -109,4 +110,44 @@ test "a clash names just the parts of a surprise that it's with, and counts thei
 fn shared(details: Details, starts: Str, ends: Str) -> Int {
   (own, other) = (details.real.when, saturday("Other", inn, starts, ends).when)
   max(0, min(own.end(), other.end()) - max(own.start(), other.start()))
+}
+
+type Nearby = Int where -1 <= it <= 1
+type Hour = Int where 0 <= it <= 23
+type HourCount = Int where 1 <= it <= 23
+
+// Whole hours, on the wedding day or one beside it.
+data Slot { day: Nearby, starts: Hour, lasts: HourCount }
+
+fn Slot.hours(self) -> List<Int> { List.filled_by(@lasts, n => @day * 24 + @starts + n) }
+
+fn Slot.listing(self, title: Str, place: Int) -> Listing {
+  (starts, ends) = ("{@starts.zero_pad(2)}:00", "{((@starts + @lasts) % 24).zero_pad(2)}:00")
+  var made = saturday(title, place, starts, ends)
+  made.when.day.day += @day
+  made
+}
+
+test "a warning's overlap and lead-in are really there, whatever a form's cover says" (
+  real: Slot,
+  story: Slot,
+  tea: Slot,
+  is_timed: Bool,
+) {
+  var details = escorted_cruise()
+  details.real = real.listing("Cruise", pier)
+  details.covers[0].story = story.listing("Drinks", if is_timed { pier } else { spa })
+  plan = plan_with([details, Details { real: tea.listing("Tea", pier), guests: [nora] }])
+
+  // There's only a lead-in if she can be taken from her cover to the cruise.
+  (starts, told) = (real.hours()[0], story.hours())
+  is_taken = is_timed and told[0] <= starts <= told[0] + told.size
+  before = tea.hours().count(hour => is_taken and told[0] <= hour < starts)
+  during = tea.hours().count(hour => real.hours().has(hour))
+  said = in_plan(plan).filter(it => it.only_on is some(:real)).map(it => it.text)
+  expect said.size == min(before + during, 1)
+  for text in said {
+    expect text.ends_with(" overlap by {before + during} hr.")
+    expect text.contains("lead-in") == (before > 0)
+  }
 }

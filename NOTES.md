@@ -77,6 +77,7 @@
   picks them. If they can't be picked there, it offers nobody.
 - Nothing is published past this device's unsaved changes to it, unless she agrees.
 - A cover's verdict never says "This works" while its reader or escort has a warning about that event.
+- No warning gives an overlap, or a lead-in, that isn't there.
 
 ## Other rules that people will notice
 - An event can have several covers, each with its own readers. One Reveal ends them all.
@@ -104,7 +105,10 @@
 - After the reveal, an escort's entry for the event says that their readers know, and when to leave
   the cover's place, if that's another place and the journey has been timed.
 - On a reader's real day, a surprise runs from the start of the cover, at its place, to the end of
-  the real event. Once it's revealed, only the real event counts.
+  the real event. Only the real event counts once it's revealed, or while a form's cover has times that
+  don't work or a journey that isn't timed.
+- A cover's fault, in its verdict or in a refusal, names the day to set off on if that isn't the day that
+  the cover starts, as in "5:30 pm on Friday, Jun 11". It adds the year if that differs too.
 - On both of an escort's days, it runs from the meeting's time and place instead, until the reveal. The
   chart has it on the meeting's day.
 - A clash or an impossible journey is a warning, and blocks nothing. So is each unrevealed cover at

@@ -119,6 +119,8 @@ Below, a *reader* is a guest who's given a cover story.
   - the cover's hours and place, on a reader's pretend day
   - from the cover's start and place to the real event's end and place, on a reader's real day
   - from the meeting to the real event's end, on both of an escort's days.
+- A cover that's still being written only gives a lead-in if it would get its readers there. Until then,
+  a reader's real day and an escort's days have just the real event.
 - A day passes exactly when there's time for each journey in it, where one with no travel time
   counts as six hours. So if it passes, its guest is never due at two events at once, and an escort
   has time to reach the meeting.

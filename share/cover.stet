@@ -4,7 +4,7 @@ import ./atlas { Atlas }
 import ./guest { GuestId }
 import ./hours { Minute }
 import ./listing { Listing }
-import ./wording { clock_time, length }
+import ./wording { length, time_and_day }
 
 // What some guests are told in place of the real event. The id only tells a form's rows apart.
 pub data Cover { key id: Int, readers: List<GuestId>, story: Listing, escort: Escort? = none }
@@ -108,13 +108,13 @@ pub fn faults(map: Atlas, story: Listing, real: Listing) -> List<Text> {
     :unknown_journey => found.push("It needs a travel time between {from} and {to}.")
     :starts_too_late(set_off) => {
       late = length(story.when.start() - set_off)
-      found.push("They'd reach {to} {late} late. It has to start by {clock_time(set_off)}.")
+      latest = time_and_day(set_off, story.when.day)
+      found.push("They'd reach {to} {late} late. It has to start by {latest}.")
     }
     :ends_too_soon(set_off) => {
       early = length(set_off - story.when.end())
-      found.push(
-        "It ends {early} before they set off at {clock_time(set_off)}, so they'd have gone."
-      )
+      leaving = time_and_day(set_off, story.when.day)
+      found.push("It ends {early} before they set off at {leaving}, so they'd have gone.")
     }
   }
 

@@ -66,6 +66,17 @@ test "a journey over the end of a month or a year is timed to the minute" {
     == ["They'd reach Pier 1 min late. It has to start by 11:45 pm."]
 }
 
+test "a fault names the year if that's wrong too, and can reach before the first day" {
+  var moved = cruise()
+  moved.when.day.year = 2021
+  expect faults_of(drinks(inn, "17:00", "19:00"), real: moved)[0]
+    .ends_with(" by 5:30 pm on Saturday, Jun 12, 2021.")
+  moved = saturday("Stars", pier, "00:15", "01:00")
+  moved.when.day = time.Date { year: 0, month: 1, day: 1 }
+  expect faults_of(drinks(inn, "17:00", "19:00"), real: moved)[0]
+    .ends_with(" by 11:45 pm on the day before the calendar begins.")
+}
+
 type Offset = Int where -3000 <= it <= 3000
 
 // The day and the time of day that are this many minutes after the cruise starts.

@@ -14,7 +14,8 @@ pub type Side = real | pretend
 
 // A stretch of a guest's time. On their real day, a surprise takes them up from the start of its
 // cover story, since that's where they'll really go, and on both of an escort's days it does from
-// the meeting. So it can start at one place and end at another.
+// the meeting. So it can start at one place and end at another. A cover whose times don't work, as
+// in a half-written form, leads nobody to the real event.
 pub data Stop {
   event: EventId,
   title: Text,
@@ -53,14 +54,14 @@ fn stop_at(map: Atlas, event: Event, guest: GuestId, side: Side) -> Stop? {
         stop.runs(from: truth, to: truth)
       }
       (some(told), _, :pretend) => stop.runs(from: told, to: told)
-      (some(told), _, :real) => stop.runs(from: told, to: truth)
+      (some(told), _, :real) =>
+        stop.runs(from: if cover.gets_there(map, told, truth) { told } else { truth }, to: truth)
     }
   }
 
   claim if result is some(stop) { stop.is_draft == (event.stage is :draft) }
 
-  // A form's cover may not work yet. Even so, no stop runs backward, or has a lead-in that nobody
-  // could be taken along.
+  // No stop runs backward, or has a lead-in that nobody could be taken along.
   claim if result is some(stop) { stop.start <= stop.main_start < stop.end }
   claim if result is some(stop) and stop.start < stop.main_start {
     any told in event.details.covers { cover.gets_there(map, told.story, event.details.real) }
@@ -71,12 +72,18 @@ fn stop_at(map: Atlas, event: Event, guest: GuestId, side: Side) -> Stop? {
 
   believed = if event.stage is :revealed { real } else { story else real }
   main = if side is :real { real } else { believed }
+  first = if side is :pretend or cover.timing(map, believed, real) is :on_time(_) {
+    believed
+  } else {
+    real
+  }
+
   direct = Stop {
     event: event.id,
     title: main.title,
-    day: believed.when.day,
-    start: believed.when.start(),
-    first_place: believed.place,
+    day: first.when.day,
+    start: first.when.start(),
+    first_place: first.place,
     main_start: main.when.start(),
     end: main.when.end(),
     last_place: main.place,

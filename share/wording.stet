@@ -1,6 +1,8 @@
 // Times and names in words. The server's refusals use these too, so that they read as the screens
 // do.
-import ./hours { Hours, Minute, Span, minutes_a_day }
+import time
+import zone
+import ./hours { Hours, Minute, Span, midnight, minutes_a_day }
 
 pub fn clock_time(at: Minute) -> Text {
   (hour, minute) = (at.floor_mod(minutes_a_day) / 60, at.floor_mod(60))
@@ -9,6 +11,15 @@ pub fn clock_time(at: Minute) -> Text {
 
 expect [0, 65, 720, 1439, -10].map(at => clock_time(at))
   == ["12:00 am", "1:05 am", "12:00 pm", "11:59 pm", "11:50 pm"]
+
+// A time, with its day and year if they'd be mistaken for those of `usual`.
+pub fn time_and_day(at: Minute, usual: time.Date) -> Text {
+  day = usual.plus_days((at - midnight(usual)).floor_div(minutes_a_day))
+    else return "{clock_time(at)} on the day before the calendar begins"
+  if day == usual { return clock_time(at) }
+  year = if day.year == usual.year { "" } else { ", {day.year}" }
+  "{clock_time(at)} on {zone.format("%A, %b %-d", day.start_of_day())}{year}"
+}
 
 pub fn end_time(when: Span) -> Text {
   match when.end.floor_div(minutes_a_day) - when.start.floor_div(minutes_a_day) {

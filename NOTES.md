@@ -4,9 +4,6 @@
 - **Should a revealed cover's verdict warn?** The ticket asks for warnings on an unrevealed cover, but also
   that no verdict says "This works" while its reader or escort has a warning about that event. So after the
   reveal it warns too, of just the real event's clashes and journeys.
-- **Should a reader's "Updated" line go by their cover story?** The ticket gives a changed event's line
-  to everyone who's going, but an edit to a hidden detail mustn't show on a reader's screen. That rule
-  wins, so until the reveal their line goes by their story, as if that were the event.
 
 ## Rules that always hold
 
@@ -143,7 +140,8 @@
 - Times are those on the wedding's clocks, with no allowance for the clocks changing. "Now" and
   "next" go by the guest's device. An end that's before its start is on the next day. Seconds
   don't count.
-- A half-written event stays on the planner's device until she saves it, cancels it or signs out.
+- A half-written event stays on the planner's device until she saves it, cancels it or signs out. It may
+  also be erased when her sign-in ends, as after a password change elsewhere, which guards her secrets.
 - While any of its tabs has unsaved changes to an event, at any stage, that event's card says "Unsaved
   changes", and Publish asks about them before any other question. If they begin while another is open,
   it asks next. "Publish anyway" goes on with the saved event. That and "Cancel" both keep what was typed.

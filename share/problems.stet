@@ -26,11 +26,26 @@ pub fn Problem.involves(self, event: EventId) -> Bool {
   }
 }
 
-pub fn in_plan(plan: Plan) -> List<Problem> {
-  claim every it in result { it.has_its_cause(plan) }
+pub fn in_plan(plan: Plan) -> List<Problem> { conflicts_in(plan) + missing_escorts(plan) }
 
+pub fn of_event(plan: Plan, event: EventId) -> List<Problem> {
+  claim every it in result { it.involves(event) and it.has_its_cause(plan) }
+
+  found = in_plan(plan)
   proof day_check.conflicts_are_in_the_plan(plan)
-  conflicts_in(plan) + missing_escorts(plan)
+  prove every it in found {
+    if it.cause is :no_escort(_) { it.is_missing_escort(plan) }
+  }
+
+  prove every it in found {
+    if it.cause is :no_escort(_) { it.has_its_cause(plan) }
+  }
+
+  prove every it in found {
+    if it.cause is :conflict(_, _) { it.has_its_cause(plan) }
+  }
+
+  found.filter(it => it.involves(event))
 }
 
 fn missing_escorts(plan: Plan) -> List<Problem> {

@@ -123,7 +123,7 @@ pub spec fn Problem.has_its_cause(self, plan: Plan) -> Bool {
         and plan.events.any(it => it.id == later)
     }
     :no_escort(id) => any event in plan.events {
-      event.id == id and event.standing_covers().any(it => it.lacks_escort(event.details.real))
+      event.id == id and any told in event.details.covers { is_stranded(event, told) }
     }
   }
 }

@@ -18,11 +18,7 @@ fn with_event(take plan: Plan, edited: Event) -> Plan {
 }
 
 pub fn problems_if_saved(plan: Plan, edited: Event) -> List<Problem> {
-  claim every it in result {
-    it.involves(edited.id) and it.has_its_cause(with_event(plan, edited))
-  }
-
-  problems.in_plan(with_event(plan, edited)).filter(it => it.involves(edited.id))
+  problems.of_event(with_event(plan, edited), edited.id)
 }
 
 // Sentences on each other event that a reader or an escort can't manage as well as this one, and on

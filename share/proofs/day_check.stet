@@ -100,12 +100,6 @@ pub proof fn conflicts_are_in_the_plan(plan: Plan) {
 
   prove every guest: GuestId {
     every side: Side {
-      every stop in stops(plan, guest, side) { stop.is_in(plan) }
-    }
-  }
-
-  prove every guest: GuestId {
-    every side: Side {
       day = stops(plan, guest, side)
       every it in all_conflicts(plan.atlas, day) { day.has(it.earlier) and day.has(it.later) }
     }

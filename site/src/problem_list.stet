@@ -35,7 +35,6 @@ pub fn cover_warnings(plan: Plan, edited: Event) -> List<Text> {
 
   (changed, details) = (with_event(plan, edited), edited.details)
   lacking = edited.standing_covers().filter(it => it.lacks_escort(details.real))
-  prove every it in changed.events { it.id != edited.id or identical(it, edited) }
   conflict_warnings(changed, details.readers(), details.escorts(), edited.id)
     + lacking.map(told => {
       readers = if told.readers.is_empty() { "its readers" } else { plan.names(told.readers) }

@@ -142,7 +142,7 @@
   don't count.
 - A half-written event stays on the planner's device until she saves it, cancels it or signs out. It may
   also be erased when her sign-in ends, as after a password change elsewhere, which guards her secrets.
-- While any of its tabs has unsaved changes to an event, at any stage, that event's card says "Unsaved
+- While any tab on a device has unsaved changes to an event, at any stage, that event's card says "Unsaved
   changes", and Publish asks about them before any other question. If they begin while another is open,
   it asks next. "Publish anyway" goes on with the saved event. That and "Cancel" both keep what was typed.
 - A name that's typed but not picked isn't an unsaved change. If she leaves the form, it may only be

@@ -119,8 +119,8 @@ Below, a *reader* is a guest who's given a cover story.
   - the cover's hours and place, on a reader's pretend day
   - from the cover's start and place to the real event's end and place, on a reader's real day
   - from the meeting to the real event's end, on both of an escort's days.
-- A cover that's still being written only gives a lead-in if it would get its readers there. Until then,
-  a reader's real day and an escort's days have just the real event.
+- If a cover in the form wouldn't get its readers there, their real day and its escort's days have just
+  the real event, with no lead-in.
 - A day passes exactly when there's time for each journey in it, where one with no travel time
   counts as six hours. So if it passes, its guest is never due at two events at once, and an escort
   has time to reach the meeting.
@@ -150,7 +150,8 @@ These are the other rules in src/state.stet, and src/state.tests breaks each of 
 - That a weekend which an earlier release saved keeps its surprises from their readers. That it opens
   with no escorts, no "Updated" lines and the same itineraries was tried by hand.
 - The other limits on a weekend's size, and that a new event is saved as it was typed.
-- Accounts, and everything on the screens, including stale ones, lost replies and restarts.
+- Accounts, and everything on the screens, including stale ones, lost replies and restarts. That takes in
+  picking guests by name, stopping a save for a name that wasn't picked, and noticing unsaved changes.
 
 ## Finding your way
 NOTES.md has the rules. share/ has the plan and its checks, which the page and the server both use.

@@ -29,6 +29,7 @@ pub fn Problem.involves(self, event: EventId) -> Bool {
 pub fn in_plan(plan: Plan) -> List<Problem> { conflicts_in(plan) + missing_escorts(plan) }
 
 pub fn of_event(plan: Plan, event: EventId) -> List<Problem> {
+  claim every it in in_plan(plan) { result.has(it) == it.involves(event) }
   claim every it in result { it.involves(event) and it.has_its_cause(plan) }
 
   found = in_plan(plan)

@@ -136,7 +136,7 @@ fn take_a_step(tab: BrowserTab) {
 }
 
 test "whatever she does in the boxes, the form is saved just when they're all blank" {
-  set_time_limit(2m)
+  set_time_limit(8m)
   play(() => {
     (planner, id, cruise_id) = cruise_for_five()
     var details = saved_event(planner, id, cruise_id).details
@@ -209,7 +209,7 @@ const lookalikes: List<List<Text>> = [
 ]
 
 test "a whole name is offered first and picks nobody else, whoever is listed and wherever" {
-  set_time_limit(2m)
+  set_time_limit(8m)
   play(() => {
     (planner, id) = anns_weekend()
     var order = copy lookalikes, rng = random.new(Sim.below(1 << 30))

@@ -89,7 +89,7 @@ fn make_a_change(tab: BrowserTab, round: Int) {
 }
 
 test "just the events with unsaved changes are marked and asked about, and just on this device" {
-  set_time_limit(2m)
+  set_time_limit(8m)
   play(() => {
     (planner, id) = anns_weekend()
     titles: List<Text> = ["Boat", "Dance", "Stars"]

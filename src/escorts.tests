@@ -11,13 +11,14 @@ import ../share/guest { Contact }
 import ./account { join_by_form, joined }
 import ./events
 import ./fixtures {
-  anns_weekend, bo, change, clock, cruise, escorted, inn, move_to, nora, pier, publish, sam,
-  saturday, saved_event, small_plan, spa,
+  anns_weekend, bo, change, clock, cruise, escorted, inn, move_to, nora, pier, publish, retimed,
+  sam, saturday, saved_event, small_plan, spa,
 }
+import ./screen_fixtures { first_box, pick, truth_box, works }
 import ./guests
 import ./main { play }
 import ./packing
-import ./places { retimed }
+import ./places
 import ./weekends
 
 with scenarios
@@ -172,11 +173,8 @@ test "an escort who leaves the event while its form is open leaves their cover w
     }
 
     match way {
-      "taken off" => tab.press_in("Guests who are told this", "backspace")
-      "made a reader" => {
-        tab.type("Cover 1 is told to", "Rosa")
-        tab.click(css("[role=option]", text: "Rosa"))
-      }
+      "taken off" => tab.press_in(truth_box, "backspace")
+      "made a reader" => pick(tab, first_box, "Rosa")
       else =>
         ann.send(Server.guests.remove(id, Seen.of(ann.send(Server.weekends.get(id)).guests[3])))
     }
@@ -227,8 +225,6 @@ fn verdicts(desk: BrowserTab, id: Str) -> List<Text> {
   desk.visit("/plan/{id}/events/{cruise_id}")
   desk.texts(css(".verdict"))
 }
-
-const works = "This works. Set off from Inn by 5:30 pm."
 
 const bo_is_late =
   "Bo: “Sauna” and the lead-in to “Cruise” are 14 min apart, but Spa to Inn takes 15 min."

@@ -6,6 +6,7 @@ import ./fixtures {
   anns_weekend, bo, clock, cruise, escorted, move_to, inn, nora, pier, publish, sam, saturday,
   saved_event, small_plan, spa,
 }
+import ./screen_fixtures { first_box, pick, truth_box, works }
 import ./guests
 import ./itineraries
 import ./main { play }
@@ -146,8 +147,7 @@ test "a planner mends a cover as the form advises, and later reveals the surpris
     event_id = publish(ann, id, Details { ..cruise(), guests: [nora, bo], covers: [] })
     tab = ann.open_tab("/plan/{id}/events/{event_id}")
     tab.click("Add a cover story")
-    tab.type("Cover 1 is told to", "no")
-    tab.click(css("[role=option]", text: "Nora"))
+    pick(tab, first_box, "Nora", part: "no")
     tab.type("Cover 1 name", "Drinks")
     tab.type("Cover 1 place", "Spa")
     tab.type("Cover 1 starts", "18:00")
@@ -167,7 +167,7 @@ test "a planner mends a cover as the form advises, and later reveals the surpris
     tab.click("Add what's missing")
     expect tab.texts(css(".verdict")) == ["There's no escort to bring Nora to “Cruise”."]
     tab.type("Cover 1 escort", "Bo")
-    expect tab.texts(css(".verdict")) == ["This works. Set off from Inn by 5:30 pm."]
+    expect tab.texts(css(".verdict")) == [works]
     tab.click("Save")
     expect tab.texts(css(".secret")) == [
       "Nora: “Drinks” at Inn, 5:00 pm to 7:00 pm. Set off from Inn by 5:30 pm. Bo picks them up at 5:30 pm.",
@@ -342,8 +342,7 @@ fn fill_in_a_cover(tab: BrowserTab) {
   tab.type("Event things to bring", "Whistle,")
   tab.click("Add everyone else")
   tab.click("Add a cover story")
-  tab.type("Cover 1 is told to", "no")
-  tab.click(css("[role=option]", text: "Nora"))
+  pick(tab, first_box, "Nora", part: "no")
   tab.type("Cover 1 place", "Spa")
   tab.type("Cover 1 starts", "11:00")
   tab.type("Cover 1 details", "A quiet one.")
@@ -461,13 +460,11 @@ test "a revealed cover's reader can still be taken off the event" with test_tabs
     move_to(ann, id, event_id, :revealed)
     tab = ann.open_tab("/plan/{id}/events/{event_id}")
     tab.click("Remove Cover 1")
-    tab.press_in("Guests who are told this", "backspace")  // This takes off the last guest.
+    tab.press_in(truth_box, "backspace")  // This takes off the last guest.
     tab.click("Save")
     expect saved_event(ann, id, event_id).details.everyone() == [bo]
   })
 }
-
-const works_from_inn = "This works. Set off from Inn by 5:30 pm."
 
 test "a cover that its reader can't reach is a warning, and can still be saved" with test_tabs {
   play(() => {
@@ -478,7 +475,7 @@ test "a cover that its reader can't reach is a warning, and can still be saved" 
     _ = publish(ann, id, Details { real: saturday("Massage", spa, "16:00", ends), guests: [nora] })
     tab = ann.open_tab("/plan/{id}/events/{event_id}")
     if ends == "17:15" {
-      expect tab.texts(css(".verdict.success")) == [works_from_inn]
+      expect tab.texts(css(".verdict.success")) == [works]
     } else {
       expect tab.texts(css(".verdict")) == ["Nora may not get here in time from “Massage”."]
       expect tab.count(css(".verdict.warning")) == 1 and tab.count(css(".verdict.success")) == 0
@@ -545,8 +542,7 @@ test "a verdict heeds either of a reader's days, after its own faults and until 
     event_id = publish(ann, id, cruise())
     tab = ann.open_tab("/plan/{id}/events/{event_id}")
     tab.click("Add a cover story")  // The rest of the form needn't be complete.
-    tab.type("Cover 1 is told to", "Sam")
-    tab.click(css("[role=option]", text: "Sam"))
+    pick(tab, first_box, "Sam")
     expect tab.texts(css(".verdict")) == [
       "Nora and Sam may not get here in time from “Magic”. There's no escort to bring Nora and Sam to “Cruise”.",
     ]
@@ -557,6 +553,6 @@ test "a verdict heeds either of a reader's days, after its own faults and until 
     tab.click("Cancel")
     move_to(ann, id, event_id, :revealed)
     tab.visit("/plan/{id}/events/{event_id}")
-    expect tab.texts(css(".verdict")) == [works_from_inn]
+    expect tab.texts(css(".verdict")) == [works]
   })
 }

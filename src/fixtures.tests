@@ -3,20 +3,20 @@
 import calls { Edit, Seen }
 import time
 import server/scenarios { TestClient }
-import ../share/atlas { Atlas, Place, Route, Venue }
+import ../share/atlas { Atlas, Minutes, Place, Route, Venue }
 import ../share/cover { Cover, Escort, Meets }
 import ../share/event { Details, Event, EventId, Stage }
 import ../share/guest { Contact, Guest, GuestId }
 import ../share/hours { Hours }
-import ../share/kept
+import ../share/kept { Telling }
 import ../share/listing { Listing, Things }
-import ../share/plan { Plan }
+import ../share/plan { Heading, Plan }
 import ./account { joined }
 import ./events
 import ./guests
 import ./itineraries
-import ./places { retimed }
-import ./weekends { nora_and_sam }
+import ./places
+import ./weekends
 
 // These are the ids that the server gives out.
 pub const inn = 1
@@ -25,6 +25,11 @@ pub const pier = 3
 pub const nora = 4
 pub const sam = 5
 pub const bo = 6
+
+pub const nora_and_sam = Heading {
+  title: "Nora & Sam",
+  wedding_day: time.Date { year: 2027, month: 6, day: 12 },
+}
 
 pub fn small_plan() -> Plan {
   Plan {
@@ -82,6 +87,8 @@ pub fn plan_with(all_details: [Details]) -> Plan {
 
 // ## On the server
 
+pub fn retimed(was: Minutes?, now: Minutes?) -> Edit<Minutes?> { Edit.of(was, now) }
+
 // Enters the small plan on the server, and returns the weekend's id.
 pub fn enter_small_plan(planner: TestClient) -> Text {
   plan = small_plan()
@@ -113,11 +120,21 @@ pub fn saved_event(planner: TestClient, id: Str, event_id: EventId) -> Event {
   plan.events.first_where(it => it.id == event_id) else panic("no such event")
 }
 
-pub fn change(planner: TestClient, id: Str, event_id: EventId, make_edit: fn(edit Details)) {
+pub fn save_event(
+  planner: TestClient,
+  id: Str,
+  event_id: EventId,
+  details: Details,
+  agreed: List<Telling> = [],
+) {
   was = saved_event(planner, id, event_id).details
-  var now = copy was
-  make_edit(edit now)
-  _ = planner.send(Server.events.update(id, event_id, Edit.of(was, now)))
+  _ = planner.send(Server.events.update(id, event_id, Edit.of(was, details), agreed))
+}
+
+pub fn change(planner: TestClient, id: Str, event_id: EventId, make_edit: fn(edit Details)) {
+  var details = saved_event(planner, id, event_id).details
+  make_edit(edit details)
+  save_event(planner, id, event_id, details)
 }
 
 pub fn move_to(planner: TestClient, id: Str, event_id: EventId, stage: Stage) {

@@ -6,25 +6,17 @@ import server/scenarios
 import ../share/cover { Cover }
 import ../share/guest { Contact }
 import ./fixtures { anns_weekend, bo, cruise, cruise_for_five, publish, read_by, sam, saved_event }
+import ./screen_fixtures { first_box, pick, second_box, truth_box }
 import ./guests
 import ./main { play }
 import ./weekends
 
 with scenarios, test_tabs
 
-const truth_box = "Guests who are told this"
-const first_box = "Cover 1 is told to"
-const second_box = "Cover 2 is told to"
-
 fn pick_or_clear(typed: Str) -> Text { "Pick a guest from the list, or clear “{typed}”." }
 
 fn messages_at(tab: BrowserTab, box: Str) -> List<Text> {
   tab.texts(css(".picker:has([aria-label='{box}']) .field-error"))
-}
-
-fn pick(tab: BrowserTab, box: Str, name: Str) {
-  tab.type(box, name)
-  tab.click(css("[role=option]", text: name))
 }
 
 fn add_second_cover(tab: BrowserTab, reader: Str) {

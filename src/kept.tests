@@ -1,31 +1,23 @@
 // A surprise is only given to someone that it's kept from once the planner has agreed to that.
 import calls { Edit, Seen }
 import tasks
-import test_tabs { BrowserTab, css, role }
+import test_tabs { BrowserTab, css }
 import server/scenarios { TestClient, kill, start, wait }
 import ../share/event { Details, EventId, Stage }
 import ../share/guest { Contact, GuestId }
 import ../share/kept { Telling }
 import ./account { joined }
 import ./events
-import ./fixtures { anns_weekend, bo, cruise, move_to, nora, publish, sam, saved_event, small_plan }
+import ./fixtures {
+  anns_weekend, bo, cruise, move_to, nora, publish, sam, save_event, saved_event, small_plan,
+}
+import ./screen_fixtures { first_box, pick, truth_box }
 import ./guests
 import ./itineraries
 import ./main { play }
 import ./weekends
 
 with scenarios
-
-fn save_event(
-  planner: TestClient,
-  id: Str,
-  event_id: EventId,
-  details: Details,
-  agreed: List<Telling> = [],
-) {
-  change = Edit.of(saved_event(planner, id, event_id).details, details)
-  _ = planner.send(Server.events.update(id, event_id, change, agreed))
-}
 
 fn save_address(planner: TestClient, id: Str, guest_id: GuestId, email: Str) {
   was = planner.send(Server.weekends.get(id)).guest(guest_id)?.contact else never
@@ -137,11 +129,6 @@ test "of two changes at once that would spoil a surprise between them, just one 
 
 // ## The planner's screens
 
-fn pick(tab: BrowserTab, name: Str) {
-  tab.type("Guests who are told this", name)
-  tab.click(role(:option, name))
-}
-
 fn question(tab: BrowserTab) -> List<Text> { tab.texts(css("[role=alertdialog] p")) }
 
 fn cancel(tab: BrowserTab) { tab.click(css("[role=alertdialog] button", text: "Cancel")) }
@@ -153,7 +140,7 @@ test "an edit asks before it tells a guest, and Cancel keeps what she typed" wit
     ((ann, id), bride) = (anns_weekend(), joined("nora"))
     tab = ann.open_tab("/plan/{id}/events/{publish(ann, id, cruise())}")
     for control in ["Remove Cover 1", "Save", "Edit Cruise"] { tab.click(control) }
-    pick(tab, "Nora")
+    pick(tab, truth_box, "Nora")
     tab.click("Save")
     expect question(tab) == [about_nora]
     cancel(tab)
@@ -227,7 +214,7 @@ test "a screen that's out of date asks too" with test_tabs {
     (ann, id) = anns_weekend()
     event_id = publish(ann, id, cruise())
     tab = ann.open_tab("/plan/{id}/events/{event_id}")
-    pick(tab, "Sam")
+    pick(tab, truth_box, "Sam")
     tab.set_network(:offline)
     tab.click("Save")
     for email in ["new@example.com", ""] { save_address(ann, id, nora, email) }
@@ -262,8 +249,8 @@ test "telling Sam leaves Nora's screens as they were, and is no leave to tell he
     expect ann.send(Server.weekends.get(id)) == plan
 
     tab = ann.open_tab("/plan/{id}/events/{event_id}")
-    tab.press_in("Cover 1 is told to", "backspace")  // This takes off the last reader.
-    pick(tab, "Sam")
+    tab.press_in(first_box, "backspace")  // This takes off the last reader.
+    pick(tab, truth_box, "Sam")
     tab.click("Save")
     expect question(tab) == ["Sam would see “Cruise”."]
     always(
@@ -305,7 +292,7 @@ test "Add everyone else leaves out a new guest with a reader's address, who can 
     tab = ann.open_tab("/plan/{id}/events/{event_id}")
     tab.click("Add everyone else")
     expect not tab.has_text(css(".truth"), "Nora B") and tab.is_disabled("Add everyone else")
-    pick(tab, "Nora B")
+    pick(tab, truth_box, "Nora B")
     tab.click("Save")
     expect question(tab) == ["Nora B (nora@example.com) would see “Cruise”."]
   })

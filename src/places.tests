@@ -1,9 +1,9 @@
 import test_tabs { css }
 import server/scenarios
 import ./account { joined }
-import ./fixtures { anns_weekend, cruise, publish }
+import ./fixtures { anns_weekend, cruise, nora_and_sam, publish, retimed }
 import ./main { play }
-import ./weekends { nora_and_sam }
+import ./weekends
 
 with scenarios
 
@@ -57,8 +57,6 @@ test "a journey takes as long either way, and a stale screen can't overwrite it"
       and e.message.contains("already have a place")
   })
 }
-
-pub fn retimed(was: Minutes?, now: Minutes?) -> Edit<Minutes?> { Edit.of(was, now) }
 
 test "a travel time that would make a reader late is put back, with the reason" with test_tabs {
   play(() => {

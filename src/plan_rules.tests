@@ -4,11 +4,12 @@ import tasks
 import server/scenarios
 import ./events
 import ./fixtures {
-  anns_weekend, bo, clock, cruise, inn, move_to, nora, pier, publish, saved_event, small_plan,
+  anns_weekend, bo, clock, cruise, inn, move_to, nora, pier, publish, retimed, saved_event,
+  small_plan,
 }
 import ./guests
 import ./main { play }
-import ./places { retimed }
+import ./places
 import ./weekends
 
 with scenarios

@@ -11,12 +11,12 @@ import ../share/kept { Telling }
 import ./account { joined, mailed_code, signed_in }
 import ./events
 import ./fixtures {
-  anns_weekend, bo, cruise, inn, move_to, nora, pier, publish, sam, saturday, saved_event,
+  anns_weekend, bo, cruise, inn, move_to, nora, pier, publish, retimed, sam, saturday, saved_event,
   small_plan, spa,
 }
 import ./itineraries
 import ./main { play }
-import ./places { retimed }
+import ./places
 import ./guests
 import ./reset
 

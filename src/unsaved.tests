@@ -9,6 +9,7 @@ import ./fixtures {
   anns_weekend, bo, change, cruise, cruise_for_five, escorted, inn, move_to, nora, publish, read_by,
   sam, saturday, saved_event,
 }
+import ./screen_fixtures { first_box }
 import ./main { play }
 
 with scenarios, test_tabs
@@ -31,7 +32,7 @@ fn picnic_with_unsaved_cover() -> (TestClient, Text, EventId, BrowserTab) {
 
   tab = planner.open_tab("/plan/{id}")
   for control in ["Edit Picnic", "Add a cover story"] { tab.click(control) }
-  tab.type("Cover 1 is told to", "Nora")
+  tab.type(first_box, "Nora")
   tab.press("enter")
   for (field, text) in [("name", "Tea"), ("place", "Inn"), ("starts", "12:00"), ("ends", "13:00")] {
     tab.type("Cover 1 {field}", text)

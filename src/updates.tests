@@ -10,13 +10,13 @@ import ../share/kept { Telling }
 import ./account { join_by_form, joined }
 import ./events
 import ./fixtures {
-  anns_weekend, bo, change, clock, cruise, escorted, inn, move_to, nora, pier, publish, sam,
-  saturday, saved_event, small_plan, spa,
+  anns_weekend, bo, change, clock, cruise, escorted, inn, move_to, nora, pier, publish, retimed,
+  sam, saturday, saved_event, small_plan, spa,
 }
 import ./guests
 import ./itineraries
 import ./main { play }
-import ./places { retimed }
+import ./places
 import ./weekends
 
 with scenarios

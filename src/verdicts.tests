@@ -5,11 +5,10 @@ import ../share/event { Details }
 import ./fixtures {
   bo, cruise_for_five, inn, move_to, nora, publish, sam, saturday, saved_event, spa,
 }
+import ./screen_fixtures { works }
 import ./main { play }
 
 with scenarios, test_tabs
-
-const works = "This works. Set off from Inn by 5:30 pm."
 
 fn may_not_manage(names: Str) -> Text { "{names} may not manage both this and “Massage”." }
 

@@ -1,15 +1,10 @@
 import test_tabs { css, open_tab }
-import time
 import server/scenarios { anonymous, kill }
 import ./account { join_by_form, joined, signed_in }
+import ./fixtures { nora_and_sam }
 import ./main { play }
 
 with scenarios
-
-pub const nora_and_sam = Heading {
-  title: "Nora & Sam",
-  wedding_day: time.Date { year: 2027, month: 6, day: 12 },
-}
 
 test "someone joins, and starts, renames and deletes a weekend" with test_tabs {
   play(() => {

@@ -1,66 +1,29 @@
 // Choosing an escort, and what the planner and her guests then see.
 import calls { Edit, Seen }
 import tasks
-import test_tabs { BrowserTab, css, open_blank_tab }
+import test_tabs { css, open_blank_tab }
 import time
 import server/scenarios { TestClient, becomes_true, kill, start }
-import ../share/atlas { Venue }
 import ../share/cover { Cover, Escort }
-import ../share/event { Details, EventId, Stage }
-import ../share/guest { Contact }
+import ../share/event { Details, Stage }
 import ./account { join_by_form, joined }
+import ./escort_fixtures {
+  bo_is_late, bo_picks_nora_up, cruise_id, end_sauna_at, make_sauna_a_cover, noras_cover, rosa,
+  sams_cover, sauna_id, without_an_escort,
+}
 import ./events
 import ./fixtures {
   anns_weekend, bo, change, clock, cruise, escorted, inn, move_to, nora, pier, publish, retimed,
-  sam, saturday, saved_event, small_plan, spa,
+  sam, saturday, saved_event, small_plan,
 }
-import ./screen_fixtures { first_box, pick, truth_box, works }
 import ./guests
 import ./main { play }
 import ./packing
 import ./places
+import ./screen_fixtures { first_box, pick, truth_box, warnings }
 import ./weekends
 
 with scenarios
-
-const rosa = 7
-const cruise_id = 8
-const sauna_id = 9
-
-// Bo and Rosa are in on Nora's cruise. He's at the spa until 17:15, which is 10 minutes from the
-// pier. Nobody is bringing Nora from the inn.
-fn without_an_escort() -> (TestClient, Text) {
-  (ann, id) = anns_weekend()
-  venue = small_plan().atlas.places[0].venue
-  _ = ann.send(Server.places.update(id, inn, Edit.of(venue, Venue {
-    ..venue,
-    address: "1 Mill Lane",
-  })))
-
-  _ = ann.send(Server.places.set_travel(id, spa, pier, retimed(none, 10)))
-  expect ann.send(Server.guests.add(id, Contact { name: "Rosa", email: "rosa@example.com" }))
-    == rosa
-  sauna = Details { real: saturday("Sauna", spa, "16:00", "17:15"), guests: [bo] }
-  expect publish(ann, id, Details { ..cruise(), guests: [bo, rosa], covers: [noras_cover()] })
-    == cruise_id
-  expect publish(ann, id, sauna) == sauna_id
-  (ann, id)
-}
-
-fn bo_picks_nora_up() -> (TestClient, Text) {
-  (ann, id) = without_an_escort()
-  change(ann, id, cruise_id, (edit it) => { it = escorted(it, bo) })
-  (ann, id)
-}
-
-fn noras_cover() -> Cover {
-  drinks = saturday("Drinks", inn, "17:00", "19:00", bring: ["Coat", "Hat"])
-  Cover { id: 1, readers: [nora], story: drinks }
-}
-
-fn sams_cover() -> Cover {
-  Cover { id: 2, readers: [sam], story: saturday("Swim", spa, "17:00", "19:00", bring: ["Coat"]) }
-}
 
 // ## Choosing one
 
@@ -210,42 +173,6 @@ test "the question before removing a guest says whom they were to bring" with te
   })
 }
 
-// ## What the planner sees
-
-fn end_sauna_at(ann: TestClient, id: Str, ends: Str) {
-  change(ann, id, sauna_id, (edit it) => { it.real.when.ends = clock(ends) })
-}
-
-fn warnings(desk: BrowserTab, id: Str) -> List<Text> {
-  desk.visit("/plan/{id}/checks")
-  desk.texts(css(".problem"))
-}
-
-fn verdicts(desk: BrowserTab, id: Str) -> List<Text> {
-  desk.visit("/plan/{id}/events/{cruise_id}")
-  desk.texts(css(".verdict"))
-}
-
-const bo_is_late =
-  "Bo: “Sauna” and the lead-in to “Cruise” are 14 min apart, but Spa to Inn takes 15 min."
-
-test "an escort who can't reach the meeting is a warning, until the reveal" with test_tabs {
-  play(() => {
-    (ann, id) = bo_picks_nora_up()
-    desk = ann.open_tab("/")
-    expect warnings(desk, id).is_empty() and verdicts(desk, id) == [works]
-    end_sauna_at(ann, id, "17:16")
-    for stage in [Stage.draft, Stage.published] {
-      move_to(ann, id, cruise_id, stage)
-      expect warnings(desk, id) == [bo_is_late]
-      expect verdicts(desk, id) == ["Bo may not get here in time from “Sauna”."]
-    }
-
-    move_to(ann, id, cruise_id, :revealed)
-    expect warnings(desk, id).is_empty() and verdicts(desk, id) == [works]
-  })
-}
-
 test "an escort who's there from the start is busy from then, and the chart draws that"
     with test_tabs {
   play(() => {
@@ -278,8 +205,25 @@ test "the chart has the day of a meeting, even if nothing else starts on it" wit
   })
 }
 
+// ## Warnings
+
+test "an escort who can't reach the meeting is a warning, until the reveal" with test_tabs {
+  play(() => {
+    (ann, id) = bo_picks_nora_up()
+    desk = ann.open_tab("/")
+    expect warnings(desk, id).is_empty()
+    end_sauna_at(ann, id, "17:16")
+    for stage in [Stage.draft, Stage.published] {
+      move_to(ann, id, cruise_id, stage)
+      expect warnings(desk, id) == [bo_is_late]
+    }
+
+    move_to(ann, id, cruise_id, :revealed)
+    expect warnings(desk, id).is_empty()
+  })
+}
+
 const nora_is_stranded = "Nora: There's no escort to bring them from Inn to “Cruise”."
-const needs_an_escort = "There's no escort to bring Nora to “Cruise”."
 
 test "a cover at another place with no escort is a warning, until the reveal" with test_tabs {
   play(() => {
@@ -291,15 +235,15 @@ test "a cover at another place with no escort is a warning, until the reveal" wi
       desk.click("Schedule")
       expect desk.texts(css(".problem")) == [nora_is_stranded]
       expect desk.texts(css(".stats .warning")) == ["1"]
-      expect verdicts(desk, id) == [needs_an_escort] and desk.count(css(".verdict.warning")) == 1
+      desk.click("Edit Cruise")
       expect desk.texts(css(".problem")) == [nora_is_stranded]
       desk.type("Cover 1 escort", "Bo")
-      expect desk.texts(css(".verdict.success")) == [works] and desk.count(css(".problem")) == 0
+      expect desk.count(css(".problem")) == 0
       desk.click("Cancel")
     }
 
     move_to(ann, id, cruise_id, :revealed)
-    expect warnings(desk, id).is_empty() and verdicts(desk, id) == [works]
+    expect warnings(desk, id).is_empty()
   })
 }
 
@@ -426,15 +370,7 @@ test "a step follows the event's start and the travel time, unseen by its reader
 test "an escort's own surprise doesn't show in when he's told to leave" with test_tabs {
   play(() => {
     (ann, id) = bo_picks_nora_up()
-    change(ann, id, sauna_id, (edit it) => {
-      sauna = Cover { id: 1, readers: [bo], story: it.real, escort: Escort { guest: rosa } }
-      it = Details {
-        real: saturday("Tasting", pier, "16:10", "17:00"),
-        guests: [rosa],
-        covers: [sauna],
-      }
-    })
-
+    make_sauna_a_cover(ann, id)
     (desk, his) = (ann.open_tab("/"), joined("bo").open_tab("/weekend/{id}"))
     before = his.screen()
     expect warnings(desk, id).is_empty()
@@ -442,7 +378,6 @@ test "an escort's own surprise doesn't show in when he's told to leave" with tes
     expect warnings(desk, id) == [
       "Bo (real day): “Tasting” and the lead-in to “Cruise” are 29 min apart, but Pier to Inn takes 30 min.",
     ]
-    expect verdicts(desk, id) == ["Bo may not get here in time from “Tasting”."]
     his.reload()
     expect his.screen() == before and not before.contains("Rosa")
     expect his.texts(css(".journey"))[0] == "Leave Spa by 5:15 pm. It's 15 min away."

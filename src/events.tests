@@ -3,20 +3,16 @@ import server/scenarios
 import ../share/cover { Cover }
 import ./account { joined, sign_in_by_form }
 import ./fixtures {
-  anns_weekend, bo, clock, cruise, escorted, move_to, inn, nora, pier, publish, sam, saturday,
-  saved_event, small_plan, spa,
+  anns_weekend, bo, clock, cruise, escorted, inn, lunch, move_to, nora, pier, publish, sam,
+  saturday, saved_event, small_plan,
 }
-import ./screen_fixtures { first_box, pick, truth_box, works }
 import ./guests
 import ./itineraries
 import ./main { play }
 import ./places
+import ./screen_fixtures { first_box, pick, truth_box }
 
 with scenarios
-
-fn lunch() -> Details {
-  Details { real: saturday("Lunch", inn, "12:00", "13:00"), guests: [nora, sam] }
-}
 
 test "an event has to be at one of the places, and for people on the guest list" {
   play(() => {
@@ -141,39 +137,11 @@ test "a revealed surprise is free of its cover, but can only be hidden again if 
   })
 }
 
-test "a planner mends a cover as the form advises, and later reveals the surprise" with test_tabs {
+test "a planner reveals a surprise once she's sure, and can hide it again" with test_tabs {
   play(() => {
     (ann, id) = anns_weekend()
-    event_id = publish(ann, id, Details { ..cruise(), guests: [nora, bo], covers: [] })
-    tab = ann.open_tab("/plan/{id}/events/{event_id}")
-    tab.click("Add a cover story")
-    pick(tab, first_box, "Nora", part: "no")
-    tab.type("Cover 1 name", "Drinks")
-    tab.type("Cover 1 place", "Spa")
-    tab.type("Cover 1 starts", "18:00")
-    tab.type("Cover 1 ends", "19:00")
-    expect tab.has_text(css(".verdict"), "It needs a travel time between Spa and Pier.")
-    tab.type("Travel time in minutes", "5")
-    tab.click("Save travel time")
-    expect tab.has_text(css(".verdict"), "They'd reach Pier 5 min late.")
-
-    tab.type("Cover 1 place", "Inn")
-    faults = "They'd reach Pier 30 min late. It has to start by 5:30 pm. It doesn't tell them to bring: Coat."
-    expect tab.texts(css(".verdict")) == [faults]
-    tab.click("Save")
-    expect tab.has_text(css(".form-error"), faults)
-
-    tab.type("Cover 1 starts", "17:00")
-    tab.click("Add what's missing")
-    expect tab.texts(css(".verdict")) == ["There's no escort to bring Nora to “Cruise”."]
-    tab.type("Cover 1 escort", "Bo")
-    expect tab.texts(css(".verdict")) == [works]
-    tab.click("Save")
-    expect tab.texts(css(".secret")) == [
-      "Nora: “Drinks” at Inn, 5:00 pm to 7:00 pm. Set off from Inn by 5:30 pm. Bo picks them up at 5:30 pm.",
-    ]
-    expect saved_event(ann, id, event_id).details.guests == [bo]
-
+    event_id = publish(ann, id, escorted(cruise(), bo))
+    tab = ann.open_tab("/plan/{id}")
     tab.click("Surprises")
     tab.click("Reveal Cruise")
     tab.click("Not yet")
@@ -463,96 +431,5 @@ test "a revealed cover's reader can still be taken off the event" with test_tabs
     tab.press_in(truth_box, "backspace")  // This takes off the last guest.
     tab.click("Save")
     expect saved_event(ann, id, event_id).details.everyone() == [bo]
-  })
-}
-
-test "a cover that its reader can't reach is a warning, and can still be saved" with test_tabs {
-  play(() => {
-    ((ann, id), ends) = (anns_weekend(), each("17:45", "17:16", "17:15"))
-    var details = escorted(cruise(), bo)
-    details.covers[0].story.when.starts = clock("17:30")
-    event_id = publish(ann, id, details)
-    _ = publish(ann, id, Details { real: saturday("Massage", spa, "16:00", ends), guests: [nora] })
-    tab = ann.open_tab("/plan/{id}/events/{event_id}")
-    if ends == "17:15" {
-      expect tab.texts(css(".verdict.success")) == [works]
-    } else {
-      expect tab.texts(css(".verdict")) == ["Nora may not get here in time from “Massage”."]
-      expect tab.count(css(".verdict.warning")) == 1 and tab.count(css(".verdict.success")) == 0
-    }
-
-    tab.type("Event name", "Voyage")
-    tab.click("Save")
-    expect saved_event(ann, id, event_id).details.real.title == "Voyage"
-  })
-}
-
-test "a verdict warns just when that cover's reader or escort can't come from an earlier event"
-    with test_tabs {
-  set_time_limit(2m)
-  play(() => {
-    (ann, id) = anns_weekend()
-    var details = escorted(cruise(), bo, :at_start)
-    stroll = saturday("Stroll", pier, "17:00", "18:00", bring: ["Coat"])
-    details.covers.push(Cover { id: 2, readers: [sam], story: stroll })
-    event_id = publish(ann, id, details)
-    tab = ann.open_tab("/plan/{id}/events/{event_id}")
-    (stage, its_stage) = each((Stage.published, Stage.draft), (Stage.draft, Stage.published))
-    move_to(ann, id, event_id, stage)
-
-    // These are the minutes to each cover. A journey that hasn't been timed needs six hours.
-    for (place, minutes) in [(inn, [0, 30]), (spa, [15, 360]), (pier, [30, 0])] {
-      for (ends, gap) in [("16:30", 30), ("16:31", 29), ("17:00", 0), ("17:01", -1)] {
-        for guest in [nora, sam, bo] {
-          nap = publish(ann, id, Details {
-            real: saturday("Nap", place, "15:00", ends),
-            guests: [guest],
-          })
-
-          move_to(ann, id, nap, its_stage)
-          tab.reload()
-          for at, (reader, name) in [(nora, "Nora"), (sam, "Sam")] {
-            (verdict, is_late) =
-              (tab.texts(css(".verdict"))[at], reader == guest and gap < minutes[at])
-            is_escort_late = reader == nora and guest == bo and gap < minutes[at]
-            expect verdict.contains("This works") == not (is_late or is_escort_late)
-            expect (verdict.contains("Bo") and verdict.contains("“Nap”")) == is_escort_late
-            expect (verdict.contains(name) and verdict.contains("“Nap”")) == is_late
-          }
-
-          ann.send(Server.events.delete(id, Seen.of(saved_event(ann, id, nap))))
-        }
-      }
-    }
-  })
-}
-
-test "a verdict heeds either of a reader's days, after its own faults and until the reveal"
-    with test_tabs {
-  play(() => {
-    (ann, id) = anns_weekend()
-    (really_ends, said_to_end) = each(("17:10", "16:00"), ("16:00", "17:10"), ("17:10", "17:10"))
-    _ = publish(ann, id, Details {
-      real: saturday("Magic", inn, "15:00", really_ends),
-      covers: [
-        Cover { id: 1, readers: [nora, sam], story: saturday("Tea", inn, "15:00", said_to_end) },
-      ],
-    })
-
-    event_id = publish(ann, id, cruise())
-    tab = ann.open_tab("/plan/{id}/events/{event_id}")
-    tab.click("Add a cover story")  // The rest of the form needn't be complete.
-    pick(tab, first_box, "Sam")
-    expect tab.texts(css(".verdict")) == [
-      "Nora and Sam may not get here in time from “Magic”. There's no escort to bring Nora and Sam to “Cruise”.",
-    ]
-    tab.type("Event things to bring", "Hat,")
-    expect tab.texts(css(".verdict.danger")) == ["It doesn't tell them to bring: Hat."]
-    expect tab.count(css(".verdict.warning")) == 0
-
-    tab.click("Cancel")
-    move_to(ann, id, event_id, :revealed)
-    tab.visit("/plan/{id}/events/{event_id}")
-    expect tab.texts(css(".verdict")) == [works]
   })
 }

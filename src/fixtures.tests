@@ -58,6 +58,10 @@ pub fn saturday(title: Str, place: Int, starts: Str, ends: Str, bring: Things = 
 
 pub fn clock(text: Str) -> time.TimeOfDay { time.TimeOfDay.parse(text) else panic("not a time") }
 
+pub fn lunch() -> Details {
+  Details { real: saturday("Lunch", inn, "12:00", "13:00"), guests: [nora, sam] }
+}
+
 // A surprise for Nora that Bo is in on. She has to leave the inn at 17:30.
 pub fn cruise() -> Details {
   drinks = saturday("Drinks", inn, "17:00", "19:00", bring: ["Coat"])

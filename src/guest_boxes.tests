@@ -6,9 +6,9 @@ import server/scenarios
 import ../share/cover { Cover }
 import ../share/guest { Contact }
 import ./fixtures { anns_weekend, bo, cruise, cruise_for_five, publish, read_by, sam, saved_event }
-import ./screen_fixtures { first_box, pick, second_box, truth_box }
 import ./guests
 import ./main { play }
+import ./screen_fixtures { first_box, pick, second_box, truth_box }
 import ./weekends
 
 with scenarios, test_tabs

@@ -3,7 +3,7 @@ import calls { Edit, Seen }
 import tasks
 import test_tabs { BrowserTab, css }
 import server/scenarios { TestClient, kill, start, wait }
-import ../share/event { Details, EventId, Stage }
+import ../share/event { Details, Stage }
 import ../share/guest { Contact, GuestId }
 import ../share/kept { Telling }
 import ./account { joined }
@@ -11,10 +11,10 @@ import ./events
 import ./fixtures {
   anns_weekend, bo, cruise, move_to, nora, publish, sam, save_event, saved_event, small_plan,
 }
-import ./screen_fixtures { first_box, pick, truth_box }
 import ./guests
 import ./itineraries
 import ./main { play }
+import ./screen_fixtures { first_box, pick, truth_box }
 import ./weekends
 
 with scenarios

@@ -13,3 +13,9 @@ pub fn pick(tab: BrowserTab, box: Str, name: Str, part: Str? = none) {
   tab.type(box, part else name)
   tab.click(css("[role=option]", text: name))
 }
+
+// Opens the Checks screen, and reads its list.
+pub fn warnings(desk: BrowserTab, id: Str) -> List<Text> {
+  desk.visit("/plan/{id}/checks")
+  desk.texts(css(".problem"))
+}

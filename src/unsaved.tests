@@ -9,8 +9,8 @@ import ./fixtures {
   anns_weekend, bo, change, cruise, cruise_for_five, escorted, inn, move_to, nora, publish, read_by,
   sam, saturday, saved_event,
 }
-import ./screen_fixtures { first_box }
 import ./main { play }
+import ./screen_fixtures { first_box }
 
 with scenarios, test_tabs
 

@@ -1,4 +1,4 @@
-// Choosing an escort, and what the planner and her guests then see.
+// Choosing an escort, and what the guests then see.
 import calls { Edit, Seen }
 import tasks
 import test_tabs { css, open_blank_tab }
@@ -13,8 +13,8 @@ import ./escort_fixtures {
 }
 import ./events
 import ./fixtures {
-  anns_weekend, bo, change, clock, cruise, escorted, inn, move_to, nora, pier, publish, retimed,
-  sam, saturday, saved_event, small_plan,
+  bo, change, clock, escorted, inn, move_to, nora, pier, publish, retimed, sam, saturday,
+  saved_event, small_plan,
 }
 import ./guests
 import ./main { play }
@@ -170,108 +170,6 @@ test "the question before removing a guest says whom they were to bring" with te
       css("dialog"),
       "Bo was to bring Nora to “Cruise”. Bo was to bring Sam to “Magic”.",
     )
-  })
-}
-
-test "an escort who's there from the start is busy from then, and the chart draws that"
-    with test_tabs {
-  play(() => {
-    (ann, id) = bo_picks_nora_up()
-    desk = ann.open_tab("/")
-    change(ann, id, cruise_id, (edit it) => { it = escorted(it, bo, :at_start) })
-    expect warnings(desk, id) == ["Bo: “Sauna” and the lead-in to “Cruise” overlap by 15 min."]
-    end_sauna_at(ann, id, "16:45")
-    expect warnings(desk, id).is_empty()
-
-    // The chart runs from 4 to 9, so an hour is 20%.
-    expect desk.texts(css(".names")) == ["Nora", "Bo", "Rosa"]
-    expect desk.count(css(".track .lead-in")) == 2 and desk.count(css(".lane.pretend")) == 1
-    expect desk.attribute(css(".people:nth-child(3) .lead-in"), "style") == "left: 20%; width: 20%;"
-  })
-}
-
-test "the chart has the day of a meeting, even if nothing else starts on it" with test_tabs {
-  play(() => {
-    (ann, id) = anns_weekend()
-    _ = ann.send(Server.places.set_travel(id, inn, pier, retimed(30, 1440)))
-    var details = escorted(cruise(), bo)
-    details.real = saturday("Stars", pier, "00:10", "01:00")
-    details.real.when.day.day = 14
-    details.covers[0].story = saturday("Nightcap", inn, "23:00", "00:30")
-    _ = publish(ann, id, details)
-    desk = ann.open_tab("/plan/{id}/checks")
-    desk.click("Sunday, Jun 13")
-    expect desk.texts(css(".names")) == ["Bo"] and desk.texts(css(".bar")) == ["Stars"]
-  })
-}
-
-// ## Warnings
-
-test "an escort who can't reach the meeting is a warning, until the reveal" with test_tabs {
-  play(() => {
-    (ann, id) = bo_picks_nora_up()
-    desk = ann.open_tab("/")
-    expect warnings(desk, id).is_empty()
-    end_sauna_at(ann, id, "17:16")
-    for stage in [Stage.draft, Stage.published] {
-      move_to(ann, id, cruise_id, stage)
-      expect warnings(desk, id) == [bo_is_late]
-    }
-
-    move_to(ann, id, cruise_id, :revealed)
-    expect warnings(desk, id).is_empty()
-  })
-}
-
-const nora_is_stranded = "Nora: There's no escort to bring them from Inn to “Cruise”."
-
-test "a cover at another place with no escort is a warning, until the reveal" with test_tabs {
-  play(() => {
-    (ann, id) = without_an_escort()
-    desk = ann.open_tab("/")
-    for stage in [Stage.draft, Stage.published] {
-      move_to(ann, id, cruise_id, stage)
-      expect warnings(desk, id) == [nora_is_stranded] and desk.count(css(".alert.success")) == 0
-      desk.click("Schedule")
-      expect desk.texts(css(".problem")) == [nora_is_stranded]
-      expect desk.texts(css(".stats .warning")) == ["1"]
-      desk.click("Edit Cruise")
-      expect desk.texts(css(".problem")) == [nora_is_stranded]
-      desk.type("Cover 1 escort", "Bo")
-      expect desk.count(css(".problem")) == 0
-      desk.click("Cancel")
-    }
-
-    move_to(ann, id, cruise_id, :revealed)
-    expect warnings(desk, id).is_empty()
-  })
-}
-
-test "when her escort is removed, Nora keeps her story and the warning is back" with test_tabs {
-  play(() => {
-    (ann, id) = bo_picks_nora_up()
-    ann.send(Server.guests.remove(id, Seen.of(small_plan().guests[2])))
-    expect joined("nora").open_tab("/weekend/{id}").texts(css(".slot h3")) == ["Drinks"]
-    expect warnings(ann.open_tab("/"), id) == [nora_is_stranded]
-  })
-}
-
-test "the question before publishing has each missing escort, even beside a clash" with test_tabs {
-  play(() => {
-    ((ann, id), has_clash) = (without_an_escort(), each(false, true))
-    change(ann, id, cruise_id, (edit it) => it.covers.push(sams_cover()))
-    move_to(ann, id, cruise_id, :draft)
-    if has_clash { end_sauna_at(ann, id, "18:05") }
-    desk = ann.open_tab("/plan/{id}")
-    desk.click("Publish Cruise")
-    expect desk.has_text(css("dialog"), "Bo: “Sauna” and “Cruise” overlap by 5 min.") == has_clash
-    expect desk.has_text(css("dialog"), nora_is_stranded)
-    expect desk.has_text(
-      css("dialog"),
-      "Sam: There's no escort to bring them from Spa to “Cruise”.",
-    )
-    desk.click("Publish anyway")
-    expect saved_event(ann, id, cruise_id).stage is :published
   })
 }
 

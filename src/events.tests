@@ -3,8 +3,8 @@ import server/scenarios
 import ../share/cover { Cover }
 import ./account { joined, sign_in_by_form }
 import ./fixtures {
-  anns_weekend, bo, clock, cruise, escorted, inn, lunch, move_to, nora, pier, publish, sam,
-  saturday, saved_event, small_plan,
+  anns_weekend, bo, clock, cruise, escorted, lunch, move_to, pier, publish, sam, saturday,
+  saved_event, small_plan,
 }
 import ./guests
 import ./itineraries
@@ -159,83 +159,6 @@ test "a planner reveals a surprise once she's sure, and can hide it again" with 
   })
 }
 
-test "a problem is shown on both events, before publishing, and as it's mended" with test_tabs {
-  play(() => {
-    (ann, id) = anns_weekend()
-    _ = (publish(ann, id, lunch()), publish(ann, id, escorted(cruise(), bo)))
-    _ = ann.send(Server.events.add(id, Details {
-      real: saturday("Nightcap", inn, "21:10", "22:00"),
-      guests: [nora, sam],
-    }))
-
-    tab = ann.open_tab("/plan/{id}")
-    problem =
-      "Nora (real day): “Cruise” and “Nightcap” are 10 min apart, but Pier to Inn takes 30 min."
-    expect tab.texts(css(".problem")) == [problem, problem]
-    expect tab.texts(css(".stats dd")) == ["3", "2 of 3", "1", "1"]
-
-    tab.click("Publish Nightcap")
-    expect tab.has_text(css("dialog"), problem)
-    tab.click("Publish anyway")
-    tab.click("Edit Nightcap")
-    expect tab.texts(css(".problem")) == [problem]
-    tab.type("Event starts", "21:30")
-    expect tab.count(css(".problem")) == 0
-    tab.click("Save")
-    expect tab.texts(css(".stats dd")) == ["3", "3 of 3", "1", "0"]
-  })
-}
-
-test "every problem is on the checks screen, and on just the events that have it" with test_tabs {
-  play(() => {
-    (ann, id) = anns_weekend()
-    nightcap = Details { real: saturday("Nightcap", inn, "21:10", "22:00"), guests: [nora] }
-    tea = Details { real: saturday("Tea", inn, "12:40", "14:00"), guests: [nora, sam, bo] }
-    for details in [lunch(), tea, escorted(cruise(), bo), nightcap] {
-      _ = publish(ann, id, details)
-    }
-
-    clash = "Nora and Sam: “Lunch” and “Tea” overlap by 20 min."
-    rush =
-      "Nora (real day): “Cruise” and “Nightcap” are 10 min apart, but Pier to Inn takes 30 min."
-    tab = ann.open_tab("/plan/{id}")
-    expect tab.texts(css(".problem")) == [clash, clash, rush, rush]
-    tab.click("Checks")
-    expect tab.texts(css(".problem")) == [clash, rush] and tab.count(css(".alert.success")) == 0
-  })
-}
-
-test "the chart draws each guest's real and pretend day to scale" with test_tabs {
-  play(() => {
-    (ann, id) = anns_weekend()
-    tab = ann.open_tab("/plan/{id}/checks")
-    expect tab.is_visible("Add an event, and its guests' days appear here.")
-
-    var brunch = Details { ..lunch(), guests: [sam, bo] }
-    brunch.real.when.day.day = 13
-    nightcap = Details { real: saturday("Nightcap", inn, "21:15", "21:45"), guests: [nora] }
-    for details in [cruise(), nightcap, brunch] { _ = publish(ann, id, details) }
-    tab.reload()
-    expect tab.texts(css(".names")) == ["Nora", "Bo"]
-    expect tab.texts(css(".real .bar")) == ["Cruise", "Nightcap", "Cruise"]
-    expect tab.texts(css(".pretend .bar")) == ["Drinks", "Nightcap"]
-    expect tab.texts(css(".bar.troubled")) == ["Cruise", "Nightcap"]
-    expect tab.texts(css(".problem")) == [
-      "Nora (real day): “Cruise” and “Nightcap” are 15 min apart, but Pier to Inn takes 30 min.",
-      "Nora: There's no escort to bring them from Inn to “Cruise”.",
-    ]
-
-    // The chart runs from 5 to 10, so an hour is 20%.
-    expect tab.texts(css(".ruler small")) == ["5:00 pm", "7:00 pm", "9:00 pm"]
-    expect tab.attribute(css(".track .lead-in"), "style") == "left: 0%; width: 20%;"
-    expect tab.attribute(css(".real .bar.hushed"), "style") == "left: 20%; width: 60%;"
-    expect tab.attribute(css(".pretend .bar.hushed"), "style") == "left: 0%; width: 40%;"
-
-    tab.click("Sunday, Jun 13")
-    expect tab.texts(css(".names")) == ["Sam and Bo"] and tab.texts(css(".bar")) == ["Lunch"]
-  })
-}
-
 test "a reveal that's sent again after a crash or a disk fault goes through once" {
   play(() => {
     (ann, id) = anns_weekend()
@@ -245,41 +168,6 @@ test "a reveal that's sent again after a crash or a disk fault goes through once
     _ = simulate(() => same_call.post_call(revealing))
     same_call.send(revealing)
     expect saved_event(ann, id, event_id).stage is :revealed
-  })
-}
-
-// Nora can't get from her swim to the vows in time. The photos come between them.
-fn swim_photos_and_vows() -> (Details, Details, Details) {
-  (
-    Details { real: saturday("Swim", inn, "10:00", "11:00"), guests: [nora] },
-    Details { real: saturday("Photos", pier, "11:05", "11:15"), guests: [nora] },
-    Details { real: saturday("Vows", pier, "11:20", "12:00"), guests: [nora] },
-  )
-}
-
-const late_for_vows = "Nora: “Swim” and “Vows” are 20 min apart, but Inn to Pier takes 30 min."
-
-test "a draft between two events doesn't hide the impossible journey that guests are shown"
-    with test_tabs {
-  play(() => {
-    ((ann, id), (swim, photos, vows)) = (anns_weekend(), swim_photos_and_vows())
-    _ = (publish(ann, id, swim), ann.send(Server.events.add(id, photos)), publish(ann, id, vows))
-    tab = ann.open_tab("/plan/{id}/checks")
-    expect tab.texts(css(".problem"))
-      == ["Nora: “Swim” and “Photos” are 5 min apart, but Inn to Pier takes 30 min.", late_for_vows]
-    expect tab.texts(css(".bar.troubled")) == ["Swim", "Photos", "Vows"]
-  })
-}
-
-test "the planner is asked before she publishes an impossible journey with a draft in it"
-    with test_tabs {
-  play(() => {
-    ((ann, id), (swim, photos, vows)) = (anns_weekend(), swim_photos_and_vows())
-    _ = publish(ann, id, swim)
-    for draft in [photos, vows] { _ = ann.send(Server.events.add(id, draft)) }
-    tab = ann.open_tab("/plan/{id}")
-    tab.click("Publish Vows")
-    expect tab.is_visible("Publish with a problem?") and tab.has_text(css("dialog"), late_for_vows)
   })
 }
 

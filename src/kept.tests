@@ -30,6 +30,21 @@ fn titles(reader: TestClient, id: Str) -> List<Text> {
   reader.send(Server.itineraries.mine(id)).entries.map(it => it.title)
 }
 
+test "an edit needs agreement to give a reader the real event, unless that's a draft" {
+  play(() => {
+    (ann, id) = anns_weekend()
+    event_id = publish(ann, id, cruise())
+    uncovered = Details { ..cruise(), guests: [bo, nora], covers: [] }
+    expect ann.send(Server.events.update(id, event_id, Edit.of(cruise(), uncovered))) fails e
+      and e.message == "That would spoil a surprise. Nora (Nora@example.com) would see “Cruise”."
+    expect ann.send(Server.events.add(id, Details { ..cruise(), guests: [nora] })) fails e
+      and e.message.contains("Nora is listed twice")
+
+    move_to(ann, id, event_id, :draft)
+    _ = ann.send(Server.events.update(id, event_id, Edit.of(cruise(), uncovered)))
+  })
+}
+
 test "removing a cover doesn't let a later edit show its reader the surprise" {
   play(() => {
     (ann, id) = anns_weekend()

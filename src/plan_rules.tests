@@ -4,8 +4,7 @@ import tasks
 import server/scenarios
 import ./events
 import ./fixtures {
-  anns_weekend, bo, clock, cruise, inn, move_to, nora, pier, publish, retimed, saved_event,
-  small_plan,
+  anns_weekend, clock, cruise, inn, pier, publish, retimed, saved_event, small_plan,
 }
 import ./guests
 import ./main { play }
@@ -61,21 +60,6 @@ test "of two changes at once that would break a cover between them, just one is 
 
       expect replies.map(reply => reply.status()).sorted() == [200, 400]
     })
-  })
-}
-
-test "an edit can't let a reader in on a published surprise" {
-  play(() => {
-    (ann, id) = anns_weekend()
-    event_id = publish(ann, id, cruise())
-    uncovered = Details { ..cruise(), guests: [bo, nora], covers: [] }
-    expect ann.send(Server.events.update(id, event_id, Edit.of(cruise(), uncovered))) fails e
-      and e.message == "That would spoil a surprise. Nora (Nora@example.com) would see “Cruise”."
-    expect ann.send(Server.events.add(id, Details { ..cruise(), guests: [nora] })) fails e
-      and e.message.contains("Nora is listed twice")
-
-    move_to(ann, id, event_id, :draft)
-    _ = ann.send(Server.events.update(id, event_id, Edit.of(cruise(), uncovered)))
   })
 }
 

@@ -1,18 +1,103 @@
-// What the schedule says of changes that are waiting in an event's form, and what Publish asks.
+// Half-written events: what their form keeps, what the schedule says of them, and what Publish
+// asks.
 import sim
 import test_tabs { BrowserTab, css }
 import server/scenarios { TestClient }
 import ../share/cover { Cover }
 import ../share/event { Details, EventId, Stage }
+import ./account { sign_in_by_form }
 import ./events
 import ./fixtures {
-  anns_weekend, bo, change, cruise, cruise_for_five, escorted, inn, move_to, nora, publish, read_by,
-  sam, saturday, saved_event,
+  anns_weekend, bo, change, cruise, cruise_for_five, escorted, inn, lunch, move_to, nora, publish,
+  read_by, sam, saturday, saved_event,
 }
 import ./main { play }
-import ./screen_fixtures { first_box }
+import ./screen_fixtures { first_box, pick }
 
 with scenarios, test_tabs
+
+// ## The form
+
+test "a half-written event is still there after a trip to add its place" {
+  play(() => {
+    (ann, id) = anns_weekend()
+    tab = ann.open_tab("/plan/{id}/new-event")
+    tab.type("Event name", "Rave")
+    tab.type("Event starts", "22:00")
+    tab.type("Event ends", "02:00")
+    tab.click("Add everyone else")
+    tab.click("Places")
+    tab.type("New place", "Cave")
+    for control in ["Add place", "Schedule", "New event"] { tab.click(control) }
+    expect tab.value("Event name") == "Rave"
+
+    tab.type("Event place", "Cave")
+    tab.click("Save draft")
+    expect tab.texts(css(".who")) == ["Nora, Sam and Bo"]
+    tab.click("New event")
+    expect tab.value("Event name") == ""
+  })
+}
+
+// Changes each kind of field in an event's form.
+fn fill_in_a_cover(tab: BrowserTab) {
+  tab.type("Event name", "Rave")
+  tab.type("Event things to bring", "Whistle,")
+  tab.click("Add everyone else")
+  tab.click("Add a cover story")
+  pick(tab, first_box, "Nora", part: "no")
+  tab.type("Cover 1 place", "Spa")
+  tab.type("Cover 1 starts", "11:00")
+  tab.type("Cover 1 details", "A quiet one.")
+  tab.type("Cover 1 escort", "Bo")
+}
+
+test "both event forms keep every kind of field, however she leaves and returns" {
+  play(() => {
+    (ann, id) = anns_weekend()
+    _ = publish(ann, id, lunch())
+    (tab, link) = (ann.open_tab("/plan/{id}"), each("New event", "Edit Lunch"))
+    tab.click(link)
+    fill_in_a_cover(tab)
+    match each("reload", "back", "link") {
+      "reload" => tab.reload()
+      "back" => {
+        tab.click("Guests")
+        tab.back()
+      }
+      else => for control in ["Guests", "Schedule", link] { tab.click(control) }
+    }
+
+    expect ["Event name", "Cover 1 starts", "Cover 1 details"].map(it => tab.value(it))
+      == ["Rave", "11:00", "A quiet one."]
+    expect tab.value("Cover 1 escort") == "{bo}"
+    expect tab.has_text(css(".truth"), "Whistle") and tab.has_text(css(".truth"), "Bo")
+    expect tab.has_text(css(".cover"), "Nora") and not tab.has_text(css(".truth"), "Nora")
+  })
+}
+
+test "Cancel forgets what was typed, and so does signing out" {
+  play(() => {
+    (ann, id) = anns_weekend()
+    _ = publish(ann, id, lunch())
+    (tab, link) = (ann.open_tab("/plan/{id}"), each("New event", "Edit Lunch"))
+    tab.click(link)
+    fill_in_a_cover(tab)
+    if each(true, false) {
+      tab.click("Cancel")
+    } else {
+      tab.set_allowed(:dialogs, true)
+      tab.click("Sign out")
+      sign_in_by_form(tab, "ann", "a-password")
+      tab.click("Plan Nora & Sam")
+    }
+
+    tab.click(link)
+    expect tab.value("Event name") != "Rave" and not tab.screen().contains("Rave")
+  })
+}
+
+// ## The schedule, and Publish
 
 const question = "Publish without your unsaved changes?"
 

@@ -13,8 +13,8 @@ import ./escort_fixtures {
 }
 import ./events
 import ./fixtures {
-  bo, change, clock, escorted, inn, move_to, nora, pier, publish, retimed, sam, saturday,
-  saved_event, small_plan,
+  anns_weekend, bo, change, clock, cruise, escorted, inn, move_to, nora, pier, publish, retimed,
+  sam, saturday, saved_event, small_plan,
 }
 import ./guests
 import ./main { play }
@@ -344,5 +344,22 @@ test "a reveal takes the step away, and hiding it again brings that back for goo
     his.reload()
     expect his.screen() == before and his.texts(css(".step")) == [step_text("5:30", "5:30")]
     expect warnings(desk, id) == [bo_is_late]
+  })
+}
+
+test "an escort of two readers is told of both, in the guest list's order" with test_tabs {
+  play(() => {
+    (ann, id) = anns_weekend()
+    event_id = publish(ann, id, escorted(cruise(), bo))
+    change(ann, id, event_id, (edit it) => { it.covers[0].readers = [sam, nora] })
+    his = joined("bo").open_tab("/weekend/{id}")
+    expect his.texts(css(".slot h3")) == ["Meet Nora and Sam", "Cruise"]
+    expect his.texts(css(".secret strong"))
+      == ["You're bringing Nora and Sam to “Cruise”.", "Don't tell Nora or Sam!"]
+
+    move_to(ann, id, event_id, :revealed)
+    expect becomes_true(5s, () => his.texts(css(".slot h3")) == ["Cruise"])
+    expect his.texts(css(".they-know"))
+      == ["Nora and Sam know now. If you're at Inn, leave by 5:30 pm."]
   })
 }

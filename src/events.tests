@@ -1,7 +1,10 @@
 import test_tabs { css }
 import server/scenarios
 import ./account { joined }
-import ./fixtures { anns_weekend, bo, lunch, pier, publish, sam, saturday, saved_event, small_plan }
+import ./fixtures {
+  anns_weekend, bo, cruise, escorted, lunch, nora, pier, publish, sam, saturday, saved_event,
+  small_plan,
+}
 import ./guests
 import ./main { play }
 import ./places
@@ -103,5 +106,28 @@ test "a planner drafts, publishes, edits and deletes an event" with test_tabs {
     tab.click("Delete event")
     tab.click("Delete")
     expect tab.texts(css(".slot h3")) == ["Bonfire"]
+  })
+}
+
+test "a day's heading has its year if that isn't the wedding's" with test_tabs {
+  play(() => {
+    (ann, id) = anns_weekend()
+    var next_year = Details { ..lunch(), guests: [nora] }
+    next_year.real.when.day.year = 2028
+    for details in [escorted(cruise(), bo), next_year] { _ = publish(ann, id, details) }
+    for tab in [ann.open_tab("/plan/{id}"), joined("nora").open_tab("/weekend/{id}")] {
+      expect tab.texts(css(".day h2")) == ["Saturday, Jun 12", "Monday, Jun 12, 2028"]
+    }
+  })
+}
+
+test "the form of an event that another tab has deleted says so" with test_tabs {
+  play(() => {
+    (ann, id) = anns_weekend()
+    form = ann.open_tab("/plan/{id}/events/{publish(ann, id, escorted(cruise(), bo))}")
+    desk = ann.open_tab("/plan/{id}")
+    for control in ["More for Cruise", "Delete event", "Delete"] { desk.click(control) }
+    form.reload()
+    expect form.is_visible("That event has been deleted.")
   })
 }

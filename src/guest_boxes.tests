@@ -5,7 +5,9 @@ import test_tabs { BrowserTab, css }
 import server/scenarios
 import ../share/cover { Cover }
 import ../share/guest { Contact }
-import ./fixtures { anns_weekend, bo, cruise, cruise_for_five, publish, read_by, sam, saved_event }
+import ./fixtures {
+  anns_weekend, bo, cruise, cruise_for_five, escorted, publish, read_by, sam, saved_event,
+}
 import ./guests
 import ./main { play }
 import ./screen_fixtures { first_box, pick, second_box, truth_box }
@@ -186,6 +188,15 @@ test "Enter on a whole name picks that guest, or else nobody" {
     tab.type(first_box, "joa")
     tab.press("enter")
     expect picked_in(tab, first_box) == ["Nora", "Ann", "Joanna"]
+  })
+}
+
+test "the whole name of someone who can't be picked offers nobody, and the list says why" {
+  play(() => {
+    (planner, id) = anns_weekend()
+    tab = planner.open_tab("/plan/{id}/events/{publish(planner, id, escorted(cruise(), bo))}")
+    tab.type(truth_box, "nora")
+    expect tab.count(css("[role=option]")) == 0 and tab.is_visible("They've been picked already.")
   })
 }
 

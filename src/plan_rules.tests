@@ -2,9 +2,11 @@
 import calls { Edit, Seen }
 import tasks
 import server/scenarios
+import ../share/cover { Cover }
+import ../share/guest { Contact }
 import ./events
 import ./fixtures {
-  anns_weekend, clock, cruise, inn, pier, publish, retimed, saved_event, small_plan,
+  anns_weekend, bo, clock, cruise, escorted, inn, pier, publish, retimed, saved_event, small_plan,
 }
 import ./guests
 import ./main { play }
@@ -74,5 +76,22 @@ test "a cover needs a reader, and goes with its last one" {
     event_id = publish(ann, id, cruise())
     ann.send(Server.guests.remove(id, Seen.of(small_plan().guests[0])))
     expect saved_event(ann, id, event_id).details.covers.is_empty()
+  })
+}
+
+test "an event can have six covers, and no more" {
+  play(() => {
+    (ann, id) = anns_weekend()
+    var details = escorted(cruise(), bo)
+    story = copy details.covers[0].story
+    for n in 2..=7 {
+      reader = ann.send(Server.guests.add(id, Contact { name: "Cousin {n}" }))
+      details.covers.push(Cover { id: n, readers: [reader], story })
+    }
+
+    expect ann.send(Server.events.add(id, details)) fails e
+      and e.message == "An event can have up to 6 cover stories."
+    details.covers.truncate(6)
+    expect saved_event(ann, id, ann.send(Server.events.add(id, details))).details == details
   })
 }

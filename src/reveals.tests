@@ -26,6 +26,16 @@ test "only a published surprise can be revealed" {
   })
 }
 
+test "a draft's card under Surprises says to publish it, and has no button" with test_tabs {
+  play(() => {
+    (ann, id) = anns_weekend()
+    _ = ann.send(Server.events.add(id, escorted(cruise(), bo)))
+    tab = ann.open_tab("/plan/{id}/surprises")
+    expect tab.texts(css("article .for")) == ["For Nora"] and tab.count(css("article button")) == 0
+    expect tab.is_visible("This is still a draft. Publish it from the schedule.")
+  })
+}
+
 test "a planner reveals a surprise once she's sure, and can hide it again" with test_tabs {
   play(() => {
     (ann, id) = anns_weekend()

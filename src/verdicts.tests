@@ -4,14 +4,16 @@ import test_tabs { BrowserTab, css }
 import server/scenarios
 import ../share/cover { Cover }
 import ../share/event { Details, Stage }
+import ../share/guest { Contact }
 import ./escort_fixtures {
   bo_picks_nora_up, cruise_id, end_sauna_at, make_sauna_a_cover, without_an_escort,
 }
 import ./events
 import ./fixtures {
-  anns_weekend, bo, clock, cruise, cruise_for_five, escorted, inn, move_to, nora, pier, publish,
-  sam, saturday, saved_event, spa,
+  anns_weekend, bo, change, clock, cruise, cruise_for_five, escorted, inn, move_to, nora, pier,
+  publish, sam, saturday, saved_event, spa,
 }
+import ./guests
 import ./main { play }
 import ./screen_fixtures { first_box, pick, works }
 
@@ -110,6 +112,13 @@ test "a verdict warns of any event that its reader or escort can't also manage" 
         "18:30",
         "Bo may not get here in time from “Massage”. " + may_not_manage("Nora"),
       ),
+      (
+        [nora, bo],
+        spa,
+        "16:00",
+        "18:30",
+        "Nora may not get here in time from “Massage”. Bo may not get here in time from “Massage”.",
+      ),
       ([nora], inn, "21:30", "22:00", works),
       ([sam], spa, "17:10", "18:30", works),
     )
@@ -121,6 +130,29 @@ test "a verdict warns of any event that its reader or escort can't also manage" 
     tab.type("Event name", "Boat")
     tab.click("Save")
     expect saved_event(planner, id, event_id).details.real.title == "Boat"
+  })
+}
+
+test "a verdict names up to eight guests, and otherwise six and a count" {
+  play(() => {
+    (ann, id) = anns_weekend()
+    var details = escorted(cruise(), bo)
+    for name in ["Al", "Cy", "Di", "Ed", "Flo", "Gus", "Hal", "Ivy"] {
+      details.covers[0].readers.push(ann.send(Server.guests.add(id, Contact { name })))
+    }
+
+    massage = Details {
+      real: saturday("Massage", spa, "17:10", "18:30"),
+      guests: details.readers(),
+    }
+
+    (event_id, massage_id) = (publish(ann, id, details), publish(ann, id, massage))
+    tab = ann.open_tab("/plan/{id}/events/{event_id}")
+    expect tab.texts(css(".verdict")) == [may_not_manage("Nora, Al, Cy, Di, Ed, Flo and 3 others")]
+
+    change(ann, id, massage_id, (edit it) => it.guests.truncate(8))  // This takes off Ivy.
+    tab.reload()
+    expect tab.texts(css(".verdict")) == [may_not_manage("Nora, Al, Cy, Di, Ed, Flo, Gus and Hal")]
   })
 }
 
@@ -276,5 +308,24 @@ test "a verdict warns of a cover at another place with no escort, until the reve
 
     move_to(ann, id, cruise_id, :revealed)
     expect verdicts(desk, id) == [works]
+  })
+}
+
+test "a cover with no readers yet has a verdict of its own, and can't be saved" {
+  play(() => {
+    (ann, id) = anns_weekend()
+    tab = ann.open_tab("/plan/{id}/events/{publish(ann, id, escorted(cruise(), bo))}")
+    tab.click("Add a cover story")
+    for (field, text) in [
+      ("name", "Swim"), ("place", "Inn"), ("starts", "17:00"), ("ends", "19:00"),
+    ] {
+      tab.type("Cover 2 {field}", text)
+    }
+
+    tab.click("Add what's missing")
+    expect tab.texts(css(".verdict"))
+      == [works, "There's no escort to bring its readers to “Cruise”."]
+    tab.click("Save")
+    expect tab.texts(css(".form-error")) == ["Choose who is told the cover story “Swim”."]
   })
 }

@@ -4,7 +4,7 @@ import ./atlas { Atlas }
 import ./guest { GuestId }
 import ./hours { Minute }
 import ./listing { Listing }
-import ./wording { length, time_and_day }
+import ./wording { clock_time, length, time_and_day }
 
 // What some guests are told in place of the real event. The id only tells a form's rows apart.
 pub data Cover { key id: Int, readers: List<GuestId>, story: Listing, escort: Escort? = none }
@@ -124,4 +124,14 @@ pub fn faults(map: Atlas, story: Listing, real: Listing) -> List<Text> {
   }
 
   found
+}
+
+// Tells the planner how to get a working cover's readers to the real event.
+pub fn handover(map: Atlas, story: Listing, real: Listing) -> Text {
+  :on_time(set_off) = timing(map, story, real) else return ""
+  if story.place == real.place {
+    return "They'll be at {map.name(real.place)} from {clock_time(story.when.start())}."
+  }
+
+  "Set off from {map.name(story.place)} by {clock_time(set_off)}."
 }

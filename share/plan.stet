@@ -66,6 +66,13 @@ pub fn Plan.guest_with(self, address: Str) -> Guest? {
 // Names some guests in the guest list's order, as in "Nora, Sam and Bo".
 pub fn Plan.names(self, ids: [GuestId]) -> Text { wording.name_list(names_of(@guests, ids)) }
 
+// The plan as it would be if this event were added, or took the place of the saved one.
+pub fn Plan.with_event(take self, edited: Event) -> Plan {
+  @events.retain(it => it.id != edited.id)
+  @events.push(edited)
+  self
+}
+
 pub fn Plan.remove_guest(edit self, id: GuestId) {
   claim @events.size == old @events.size
   claim every at, event in @events {

@@ -1,17 +1,16 @@
-// One cover story in an event's form, with the server's own test of it run as the planner types.
+// One cover story in an event's form.
 import calls { Edit }
 import editing { Draft }
 import icons { Icon }
-import ../../share/atlas { Atlas, Minutes, PlaceId }
+import ../../share/atlas { Minutes, PlaceId }
 import ../../share/cover { Cover, Escort }
 import ../../share/event { Details, Event, EventId, Stage }
 import ../../share/guest { Guest, GuestId }
 import ../../share/listing { Listing }
 import ../../share/plan { Plan }
-import ../../share/wording { clock_time }
 import ../../src/places
 import ./event_fields { GuestPicker, ListingFields }
-import ./problem_list { cover_warnings }
+import ./verdict { Verdict }
 
 // `real` is none until the event's own fields have been filled in.
 pub view CoverFields(
@@ -58,7 +57,7 @@ pub view CoverFields(
       }
       details = Details { real: truth, guests: may_escort.map(it => it.id), covers: [alone] }
       edited = Event { id: event_id, details, stage }
-      <Verdict map={plan.atlas} story={story} real={truth} warnings={cover_warnings(plan, edited)}/>
+      <Verdict plan={plan} edited={edited} story={story}/>
       if plan.atlas.travel(story.place, truth.place) is none {
         <TravelPrompt id={id} from={story.place} to={truth.place}/>
       }
@@ -107,27 +106,6 @@ view EscortFields(edit escort: Draft<Escort?>, offered: [Guest], prefix: Str) {
   </div>
 }
 
-// A cover's own faults stop it from being saved. `warnings` don't.
-view Verdict(map: Atlas, story: Listing, real: Listing, warnings: List<Text>) {
-  live faults = cover.faults(map, story, real)
-
-  <p
-    class="alert verdict"
-    class.success={@faults.is_empty() and warnings.is_empty()}
-    class.warning={@faults.is_empty() and not warnings.is_empty()}
-    class.danger={not @faults.is_empty()}
-    role="status"
-  >
-    if not @faults.is_empty() {
-      {@faults.join(" ")}
-    } else if not warnings.is_empty() {
-      {warnings.join(" ")}
-    } else {
-      "This works. {handover(map, story, real)}"
-    }
-  </p>
-}
-
 // Saves a missing travel time from here, so that she needn't leave a half-written event.
 view TravelPrompt(id: Text, from: PlaceId, to: PlaceId) {
   var minutes: Minutes? = none
@@ -149,14 +127,4 @@ view TravelPrompt(id: Text, from: PlaceId, to: PlaceId) {
       "Save travel time"
     </button>
   </div>
-}
-
-// Tells the planner how to get a working cover's readers to the real event.
-pub fn handover(map: Atlas, story: Listing, real: Listing) -> Text {
-  :on_time(set_off) = cover.timing(map, story, real) else return ""
-  if story.place == real.place {
-    return "They'll be at {map.name(real.place)} from {clock_time(story.when.start())}."
-  }
-
-  "Set off from {map.name(story.place)} by {clock_time(set_off)}."
 }

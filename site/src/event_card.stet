@@ -4,13 +4,13 @@ import drafts
 import icons { Icon }
 import widgets/dialog
 import widgets/menus
+import ../../share/cover
 import ../../share/event { Event }
 import ../../share/plan { Plan }
 import ../../share/problems { Problem }
 import ../../share/wording
 import ../../src/events
 import ./agenda { Fact, Slot, ThingsToBring }
-import ./cover_fields { handover }
 import ./problem_list { ProblemList, problems_if_saved, whose }
 import ./telling { save_or_ask }
 
@@ -52,7 +52,7 @@ pub view CoverNotes(plan: Plan, planned: Event) {
     <Fact icon={icons.venetian_mask} class="secret">
       <strong>"{plan.names(told.readers)}: "</strong>
       "“{story.title}” at {plan.atlas.name(story.place)}, {wording.time_span(story.when)}. "
-      {handover(plan.atlas, story, planned.details.real)}
+      {cover.handover(plan.atlas, story, planned.details.real)}
       if told.escort is some(escort) and told.trip(plan.atlas, planned.details.real) is some(trip) {
         (name, meeting) = (plan.names([escort.guest]), wording.clock_time(trip.meet))
         match escort.meets {

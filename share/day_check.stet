@@ -53,9 +53,9 @@ fn stop_at(map: Atlas, event: Event, guest: GuestId, side: Side) -> Stop? {
       } else {
         stop.runs(from: truth, to: truth)
       }
-      (some(told), _, :pretend) => stop.runs(from: told, to: told)
-      (some(told), _, :real) =>
-        stop.runs(from: if cover.gets_there(map, told, truth) { told } else { truth }, to: truth)
+      (some(story), _, :pretend) => stop.runs(from: story, to: story)
+      (some(story), _, :real) =>
+        stop.runs(from: if cover.gets_there(map, story, truth) { story } else { truth }, to: truth)
     }
   }
 
@@ -67,34 +67,50 @@ fn stop_at(map: Atlas, event: Event, guest: GuestId, side: Side) -> Stop? {
     any told in event.details.covers { cover.gets_there(map, told.story, event.details.real) }
   }
 
-  (real, story) = (event.details.real, event.details.story_for(guest))
-  if story is none and not event.details.guests.has(guest) { return none }
+  real = event.details.real
+  if event.details.story_for(guest) is some(story) {
+    if event.stage is :revealed { return stop_for(event, real, from: start_of(real)) }
+    if side is :pretend {
+      return stop_for(event, story, from: start_of(story), is_secret: true)
+    }
 
-  believed = if event.stage is :revealed { real } else { story else real }
-  main = if side is :real { real } else { believed }
-  first = if side is :pretend or cover.timing(map, believed, real) is :on_time(_) {
-    believed
-  } else {
-    real
+    has_lead_in = cover.timing(map, story, real) is :on_time(_)
+    from = if has_lead_in { start_of(story) } else { start_of(real) }
+    return stop_for(event, real, from, is_secret: true)
   }
 
-  direct = Stop {
+  if not event.details.guests.has(guest) { return none }
+  stop_for(event, real, from: meeting_of(map, event, guest) else start_of(real))
+}
+
+// When and where a guest is first due.
+data Start { day: time.Date, at: Minute, place: PlaceId }
+
+fn start_of(listing: Listing) -> Start {
+  Start { day: listing.when.day, at: listing.when.start(), place: listing.place }
+}
+
+// Returns none unless this guest has readers to bring, from a cover whose times work.
+fn meeting_of(map: Atlas, event: Event, guest: GuestId) -> Start? {
+  if event.stage is :revealed { return none }
+  told = try event.details.cover_escorted_by(guest)
+  at = try told.trip(map, event.details.real)?.meet
+  Start { day: hours.day_of(at), at, place: told.story.place }
+}
+
+fn stop_for(event: Event, shown: Listing, from: Start, is_secret: Bool = false) -> Stop {
+  Stop {
     event: event.id,
-    title: main.title,
-    day: first.when.day,
-    start: first.when.start(),
-    first_place: first.place,
-    main_start: main.when.start(),
-    end: main.when.end(),
-    last_place: main.place,
-    is_secret: story is not none and event.stage is not :revealed,
+    title: shown.title,
+    day: from.day,
+    start: from.at,
+    first_place: from.place,
+    main_start: shown.when.start(),
+    end: shown.when.end(),
+    last_place: shown.place,
+    is_secret,
     is_draft: event.stage is :draft,
   }
-
-  if story is not none or event.stage is :revealed { return direct }
-  escorted = event.details.cover_escorted_by(guest) else return direct
-  meeting = escorted.trip(map, real)?.meet else return direct
-  Stop { ..direct, day: hours.day_of(meeting), start: meeting, first_place: escorted.story.place }
 }
 
 // It starts when and where one listing does, and ends when and where the other does.

@@ -49,9 +49,13 @@ pub fn Details.everyone(self) -> List<GuestId> { @guests + @readers() }
 
 pub fn Details.escorts(self) -> List<GuestId> { @covers.filter_map(it => it.escort?.guest) }
 
-pub fn Details.is_in_on_it(self, id: GuestId) -> Bool {
-  @guests.has(id) and not @covers.any(it => it.readers.has(id))
+pub fn Details.is_reader(self, id: GuestId) -> Bool {
+  claim result == (@story_for(id) is not none)
+
+  @covers.any(it => it.readers.has(id))
 }
+
+pub fn Details.is_in_on_it(self, id: GuestId) -> Bool { @guests.has(id) and not @is_reader(id) }
 
 pub fn Details.places(self) -> List<PlaceId> { [@real.place] + @covers.map(it => it.story.place) }
 
@@ -90,12 +94,12 @@ pub fn Event.is_given_to(self, id: GuestId) -> Bool {
   match @stage {
     :draft => false
     :published => @details.guests.has(id)
-    :revealed => @details.guests.has(id) or @details.covers.any(it => it.readers.has(id))
+    :revealed => @details.guests.has(id) or @details.is_reader(id)
   }
 }
 
 pub fn Event.shows_cover_to(self, id: GuestId) -> Bool {
-  @stage is :published and @details.covers.any(it => it.readers.has(id))
+  @stage is :published and @details.is_reader(id)
 }
 
 // The covers that are still meant to be believed.

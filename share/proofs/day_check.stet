@@ -86,6 +86,8 @@ pub proof fn a_clear_day_gets_an_escort_there(
             <= trip.meet)
     }
   }
+
+  prove stop_at(plan.atlas, event, guest, side) is some(stop) and day.has(stop)
 }
 
 // Both events of a conflict are the plan's.

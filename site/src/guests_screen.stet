@@ -15,7 +15,8 @@ data GuestRow { guest: Guest, events: Int, surprises: Text }
 pub GuestRow is fields.Fields
 
 fn row_for(plan: Plan, guest: Guest) -> GuestRow {
-  hidden = plan.events.filter(event => event.standing_covers().any(it => it.readers.has(guest.id)))
+  hidden =
+    plan.events.filter(event => event.stage is not :revealed and event.details.is_reader(guest.id))
   GuestRow {
     guest,
     events: plan.events.count(event => event.details.everyone().has(guest.id)),

@@ -7,6 +7,7 @@ import ./listing { Listing }
 import ./wording { clock_time, length, time_and_day }
 
 // What some guests are told in place of the real event. The id only tells a form's rows apart.
+// Since `cover` is this module, a variable that holds one is called `told`, and no other is.
 pub data Cover { key id: Int, readers: List<GuestId>, story: Listing, escort: Escort? = none }
 
 // A guest who is in on the surprise. They meet the readers at the story's place, and bring them.

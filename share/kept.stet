@@ -67,8 +67,8 @@ pub fn tellings(plan: Plan) -> List<Telling> {
 }
 
 // Names every guest and event, however many there are. Each has to be in the plan.
-pub fn describe(plan: Plan, told: [Telling]) -> Text {
-  sentences = told.map(telling => {
+pub fn describe(plan: Plan, to_tell: [Telling]) -> Text {
+  sentences = to_tell.map(telling => {
     contact = plan.guest(telling.guest)?.contact else panic("no such guest")
     event = plan.events.first_where(it => it.id == telling.event) else panic("no such event")
     address = if telling.address is none { "" } else { " ({contact.email.trim()})" }

@@ -140,9 +140,9 @@ test "a warning's overlap and lead-in are really there, whatever a form's cover 
   plan = plan_with([details, Details { real: tea.listing("Tea", pier), guests: [nora] }])
 
   // There's only a lead-in if she can be taken from her cover to the cruise.
-  (starts, told) = (real.hours()[0], story.hours())
-  is_taken = is_timed and told[0] <= starts <= told[0] + told.size
-  before = tea.hours().count(hour => is_taken and told[0] <= hour < starts)
+  (starts, at_cover) = (real.hours()[0], story.hours())
+  is_taken = is_timed and at_cover[0] <= starts <= at_cover[0] + at_cover.size
+  before = tea.hours().count(hour => is_taken and at_cover[0] <= hour < starts)
   during = tea.hours().count(hour => real.hours().has(hour))
   said = in_plan(plan).filter(it => it.only_on is some(:real)).map(it => it.text)
   expect said.size == min(before + during, 1)

@@ -100,11 +100,11 @@ pub fn of_guest(plan: Plan, reader: Guest) -> Itinerary {
     result.entries[i].follows(result.entries[i - 1], plan.atlas)
   }
 
-  told = versions_for(plan.events, reader.id)
+  versions = versions_for(plan.events, reader.id)
   Itinerary {
     heading: plan.heading,
     guest_name: reader.contact.name,
-    entries: lay_out(told, plan.atlas, plan.guests),
+    entries: lay_out(versions, plan.atlas, plan.guests),
   }
 }
 
@@ -202,8 +202,8 @@ fn versions_for(events: [Event], reader: GuestId) -> List<Version> {
 
 fn version_for(event: Event, reader: GuestId) -> Version? {
   // An empty itinerary would keep every secret, so these say what a reader does get.
-  claim if event.details.story_for(reader) is some(told) and event.stage is :published {
-    result?.shown == told
+  claim if event.details.story_for(reader) is some(story) and event.stage is :published {
+    result?.shown == story
   }
 
   claim if event.details.story_for(reader) is not none and event.stage is :revealed {
@@ -211,7 +211,7 @@ fn version_for(event: Event, reader: GuestId) -> Version? {
   }
 
   claim identical(result?.shown, told_to(event, reader))
-  claim if result is some(told) { told.updated == time_for(event, reader) }
+  claim if result is some(version) { version.updated == time_for(event, reader) }
   claim identical(result?.to_bring, duty_of(event, reader))
 
   // An event stops being kept from a guest just when they're sent it as it really is.
@@ -235,20 +235,20 @@ fn version_for(event: Event, reader: GuestId) -> Version? {
 
 // This is given no events but the guest's versions, so the order and the journeys can't hint at
 // more.
-fn lay_out(told: [Version], map: Atlas, guests: [Guest]) -> List<Entry> {
-  claim result.size == told.size + told.count(it => it.to_bring is not none)
-  claim every it in told {
+fn lay_out(versions: [Version], map: Atlas, guests: [Guest]) -> List<Entry> {
+  claim result.size == versions.size + versions.count(it => it.to_bring is not none)
+  claim every it in versions {
     any entry in result { entry.shows(it.shown, it.updated, map) }
   }
 
-  claim every it in told {
+  claim every it in versions {
     if it.to_bring is some(duty) {
       any entry in result { entry.is_step(duty, it.shown, map, guests) }
     }
   }
 
   claim every entry in result {
-    any it in told {
+    any it in versions {
       entry.shows(it.shown, it.updated, map)
         or (it.to_bring is some(duty) and entry.is_step(duty, it.shown, map, guests))
     }
@@ -257,15 +257,15 @@ fn lay_out(told: [Version], map: Atlas, guests: [Guest]) -> List<Entry> {
   claim is_earliest_first(result)
   claim every i in 1..result.size { result[i].follows(result[i - 1], map) }
 
-  placed = all_entries(told, map, guests)
-  prove every it in told {
+  placed = all_entries(versions, map, guests)
+  prove every it in versions {
     if it.to_bring is some(duty) {
       any made in placed { made.entry.is_step(duty, it.shown, map, guests) }
     }
   }
 
   prove every made in placed {
-    any it in told {
+    any it in versions {
       made.entry.shows(it.shown, it.updated, map)
         or (it.to_bring is some(duty) and made.entry.is_step(duty, it.shown, map, guests))
     }
@@ -277,16 +277,16 @@ fn lay_out(told: [Version], map: Atlas, guests: [Guest]) -> List<Entry> {
 // An entry that has no journey yet.
 data Placed { entry: Entry, place: PlaceId }
 
-fn all_entries(told: [Version], map: Atlas, guests: [Guest]) -> List<Placed> {
-  event_entries(told, map, guests) + step_entries(told, map, guests)
+fn all_entries(versions: [Version], map: Atlas, guests: [Guest]) -> List<Placed> {
+  event_entries(versions, map, guests) + step_entries(versions, map, guests)
 }
 
-fn event_entries(told: [Version], map: Atlas, guests: [Guest]) -> List<Placed> {
-  told.map(it => event_entry(it, map, guests))
+fn event_entries(versions: [Version], map: Atlas, guests: [Guest]) -> List<Placed> {
+  versions.map(it => event_entry(it, map, guests))
 }
 
-fn step_entries(told: [Version], map: Atlas, guests: [Guest]) -> List<Placed> {
-  told.filter_map(it => step_entry(it, map, guests))
+fn step_entries(versions: [Version], map: Atlas, guests: [Guest]) -> List<Placed> {
+  versions.filter_map(it => step_entry(it, map, guests))
 }
 
 // Puts the entries in order, and gives each its journey.
@@ -334,25 +334,26 @@ fn entry_at(in_order: [Placed], at: Size, map: Atlas) -> Entry {
   Entry { ..in_order[at].entry, journey }
 }
 
-fn event_entry(told: Version, map: Atlas, guests: [Guest]) -> Placed {
-  claim result.entry.shows(told.shown, told.updated, map) and result.place == told.shown.place
+fn event_entry(version: Version, map: Atlas, guests: [Guest]) -> Placed {
+  claim result.entry.shows(version.shown, version.updated, map)
+    and result.place == version.shown.place
 
-  shown = told.shown
+  shown = version.shown
   entry = Entry {
     title: shown.title,
     when: shown.when.span(),
     venue: venue_of(map, shown),
     note: shown.note,
     bring: shown.bring,
-    updated: told.updated,
-    secrets: told.covers_to_keep.map(
-      it => secret_of(it, told.to_bring?.escort?.guest, map, guests)
+    updated: version.updated,
+    secrets: version.covers_to_keep.map(
+      it => secret_of(it, version.to_bring?.escort?.guest, map, guests)
     ),
-    replaces: told.replaces.map(story => OldStory {
+    replaces: version.replaces.map(story => OldStory {
       title: story.title,
       journey: journey_between(map, story.place, shown.place),
     }),
-    was_to_bring: told.was_to_bring.map(duty => OldStep {
+    was_to_bring: version.was_to_bring.map(duty => OldStep {
       readers: names_of(guests, duty.readers),
       journey: journey_between(map, duty.story.place, shown.place),
     }),
@@ -361,24 +362,24 @@ fn event_entry(told: Version, map: Atlas, guests: [Guest]) -> Placed {
   Placed { entry, place: shown.place }
 }
 
-fn step_entry(told: Version, map: Atlas, guests: [Guest]) -> Placed? {
-  claim (result is none) == (told.to_bring is none)
-  claim if result is some(made) and told.to_bring is some(duty) {
-    made.entry.is_step(duty, told.shown, map, guests) and made.place == duty.story.place
+fn step_entry(version: Version, map: Atlas, guests: [Guest]) -> Placed? {
+  claim (result is none) == (version.to_bring is none)
+  claim if result is some(made) and version.to_bring is some(duty) {
+    made.entry.is_step(duty, version.shown, map, guests) and made.place == duty.story.place
   }
 
-  duty = try told.to_bring
-  trip = duty.trip(map, told.shown) else panic("a saved cover works until it's revealed")
+  duty = try version.to_bring
+  trip = duty.trip(map, version.shown) else panic("a saved cover works until it's revealed")
   readers = names_of(guests, duty.readers)
   entry = Entry {
     title: "Meet {wording.name_list(readers)}",
-    when: Span { start: trip.meet, end: told.shown.when.start() },
+    when: Span { start: trip.meet, end: version.shown.when.start() },
     venue: venue_of(map, duty.story),
     bring: if duty.escort?.meets is some(:at_start) { duty.story.bring } else { [] },
     step: Step {
       readers,
       expected: duty.story.title,
-      event: told.shown.title,
+      event: version.shown.title,
       set_off: trip.set_off,
     },
   }

@@ -24,7 +24,9 @@ fn save_address(planner: TestClient, id: Str, guest_id: GuestId, email: Str) {
   _ = planner.send(Server.guests.update(id, guest_id, Edit.of(was, Contact { ..was, email })))
 }
 
-fn uncovered(told: List<GuestId>) -> Details { Details { real: cruise().real, guests: told } }
+fn uncovered(in_on_it: List<GuestId>) -> Details {
+  Details { real: cruise().real, guests: in_on_it }
+}
 
 fn titles(reader: TestClient, id: Str) -> List<Text> {
   reader.send(Server.itineraries.mine(id)).entries.map(it => it.title)

@@ -75,7 +75,7 @@ table title_for(stage: Stage, seat: Seat) -> Text? {
 
 // Catches up with a save, and returns whom it gave an unrevealed event that was kept from them.
 fn Model.catch_up(edit self) -> List<Telling> {
-  var told = List<Telling>()
+  var to_tell = List<Telling>()
   for party in copy @parties {
     for person in Person.all {
       title = title_for(party.stage, party.seats[Int(person)])
@@ -83,7 +83,7 @@ fn Model.catch_up(edit self) -> List<Telling> {
       if title == "Cruise" and party.stage is :published and pairs.any(it => @kept.has(it)) {
         account = @mailboxes[Int(person)].account
         address: Text? = if account.is_empty() { none } else { "{account}@example.com" }
-        told.push(Telling { event: party.id, guest: @ids[Int(person)], address })
+        to_tell.push(Telling { event: party.id, guest: @ids[Int(person)], address })
       }
 
       is_kept = title == "Drinks" or @kept.has((party.id, :guest(@ids[Int(person)])))
@@ -94,7 +94,7 @@ fn Model.catch_up(edit self) -> List<Telling> {
     }
   }
 
-  told
+  to_tell
 }
 
 // Returns none for a step that's refused by one of the app's other rules.
@@ -176,15 +176,15 @@ test "in any series of saves, just those that would spoil a surprise need agreem
     for _ in 0..300 {
       step = draw_step()
       var next = model.after(step) else continue
-      told = next.catch_up()
-      for unasked in told {
-        (before, rest) = (ann.send(Server.weekends.get(id)), told.filter(it => it != unasked))
+      to_tell = next.catch_up()
+      for unasked in to_tell {
+        (before, rest) = (ann.send(Server.weekends.get(id)), to_tell.filter(it => it != unasked))
         expect send(ann, id, step, model, next, rest) fails e and e.message.contains("would spoil")
         expect ann.send(Server.weekends.get(id)) == before
       }
 
-      if not told.is_empty() and sim.one_of([true, false]) { continue }  // She cancels.
-      send(ann, id, step, model, next, told)
+      if not to_tell.is_empty() and sim.one_of([true, false]) { continue }  // She cancels.
+      send(ann, id, step, model, next, to_tell)
       model = next
     }
 

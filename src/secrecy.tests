@@ -69,13 +69,13 @@ fn change_everything_hidden(ann: TestClient, id: Str, event_id: Int) {
 fn tell_others(ann: TestClient, id: Str, event_id: Int) {
   (cy, sams) = (Contact { name: "Cy" }, small_plan().guests[1].contact)
   (cy_id, details) = (ann.send(Server.guests.add(id, cy)), saved_event(ann, id, event_id).details)
-  var covered = copy details, told = copy details
+  var covered = copy details, escorting = copy details
   covered.covers[1].readers.push(cy_id)
-  told.guests.push(cy_id)
-  told.covers[1].escort = Escort { guest: cy_id, meets: :at_start }
+  escorting.guests.push(cy_id)
+  escorting.covers[1].escort = Escort { guest: cy_id, meets: :at_start }
   var agreed = Telling { event: event_id, guest: cy_id, address: none }
   _ = ann.send(Server.events.update(id, event_id, Edit.of(details, covered)))
-  _ = ann.send(Server.events.update(id, event_id, Edit.of(covered, told), [agreed]))
+  _ = ann.send(Server.events.update(id, event_id, Edit.of(covered, escorting), [agreed]))
 
   agreed.address = "sam@example.com"
   _ = ann.send(Server.guests.update(id, sam, Edit.of(sams, Contact { name: "Sam" })))

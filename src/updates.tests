@@ -375,8 +375,8 @@ test "a reader who's told the truth sees the real event's line" with test_tabs {
     renamed = Details { real: Listing { ..was.real, title: "Voyage" }, guests: [bo, nora] }
     expect ann.send(Server.events.update(id, surprise, Edit.of(was, renamed))) fails _
     agreed = Telling { event: surprise, guest: nora, address: "nora@example.com" }
-    told = Details { ..renamed, real: was.real }
-    _ = ann.send(Server.events.update(id, surprise, Edit.of(was, told), [agreed]))
+    uncovered = Details { ..renamed, real: was.real }
+    _ = ann.send(Server.events.update(id, surprise, Edit.of(was, uncovered), [agreed]))
     expect preview(ann, id, nora) == ["Cruise"]
   })
 }

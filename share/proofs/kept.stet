@@ -9,7 +9,7 @@ pub proof fn a_reveal_adds_nothing(was: Plan, now: Plan, at: Size) {
     and now.differs_only_by(was, at, Event { ..was.events[at], stage: :revealed })
     and was.events.all_distinct(it => it.id)
     and was.kept.is_right_for(was)
-  claim if is_reveal and tellings(now) returns told { told.is_empty() }
+  claim if is_reveal and tellings(now) returns to_tell { to_tell.is_empty() }
   claim if is_reveal and after_save(now) returns next {
     next.addresses.size <= was.kept.addresses.size
   }

@@ -17,18 +17,18 @@ pub fn save_or_ask(
     if refusal.code != kept.would_tell { fail refusal }
     var plan = await Server.weekends.get(id)
     change(edit plan)
-    told = kept.tellings(plan)
-    if not told.is_empty() and not await ask(plan, told) { return false }
-    await save(told)
+    to_tell = kept.tellings(plan)
+    if not to_tell.is_empty() and not await ask(plan, to_tell) { return false }
+    await save(to_tell)
   }
 
   true
 }
 
-fn ask(plan: Plan, told: List<Telling>) -> Bool {
+fn ask(plan: Plan, to_tell: List<Telling>) -> Bool {
   await dialog.confirm(
     "Spoil the surprise?",
-    detail: kept.describe(plan, told),
+    detail: kept.describe(plan, to_tell),
     accept: "Tell them",
     is_destructive: true,
   )

@@ -69,43 +69,50 @@ spec fn Version.avoids(self, place: PlaceId) -> Bool {
     and every it in @covers_to_keep { it.story.place != place }
 }
 
-proof fn same_events(told: [Version], a: Atlas, b: Atlas, guests: [Guest], place: PlaceId) {
-  require b.differs_only_at(a, place) and every it in told { it.avoids(place) }
+proof fn same_events(versions: [Version], a: Atlas, b: Atlas, guests: [Guest], place: PlaceId) {
+  require b.differs_only_at(a, place) and every it in versions { it.avoids(place) }
 
-  claim if event_entries(told, a, guests) returns x and event_entries(told, b, guests) returns y {
+  claim if event_entries(versions, a, guests) returns x
+      and event_entries(versions, b, guests) returns y {
     identical(x, y)
   }
 }
 
-proof fn same_steps(told: [Version], a: Atlas, b: Atlas, guests: [Guest], place: PlaceId) {
-  require b.differs_only_at(a, place) and every it in told { it.avoids(place) }
+proof fn same_steps(versions: [Version], a: Atlas, b: Atlas, guests: [Guest], place: PlaceId) {
+  require b.differs_only_at(a, place) and every it in versions { it.avoids(place) }
 
-  claim if step_entries(told, a, guests) returns x and step_entries(told, b, guests) returns y {
+  claim if step_entries(versions, a, guests) returns x
+      and step_entries(versions, b, guests) returns y {
     identical(x, y)
   }
 
-  if step_entries(told, a, guests) returns _ and step_entries(told, b, guests) returns _ {
-    same_filter_map(told, it => step_entry(it, a, guests), it => step_entry(it, b, guests))
+  if step_entries(versions, a, guests) returns _ and step_entries(versions, b, guests) returns _ {
+    same_filter_map(versions, it => step_entry(it, a, guests), it => step_entry(it, b, guests))
   }
 }
 
-proof fn same_filter_map(told: [Version], f: fn(Version) -> Placed?, g: fn(Version) -> Placed?) {
-  require every it in told { identical(f(it), g(it)) }
+proof fn same_filter_map(
+  versions: [Version],
+  f: fn(Version) -> Placed?,
+  g: fn(Version) -> Placed?,
+) {
+  require every it in versions { identical(f(it), g(it)) }
 
-  claim identical(told.filter_map(f), told.filter_map(g))
+  claim identical(versions.filter_map(f), versions.filter_map(g))
 
-  if told.size > 0 { same_filter_map(told[..told.size - 1], f, g) }
+  if versions.size > 0 { same_filter_map(versions[..versions.size - 1], f, g) }
 }
 
-proof fn same_entries(told: [Version], a: Atlas, b: Atlas, guests: [Guest], place: PlaceId) {
-  require b.differs_only_at(a, place) and every it in told { it.avoids(place) }
+proof fn same_entries(versions: [Version], a: Atlas, b: Atlas, guests: [Guest], place: PlaceId) {
+  require b.differs_only_at(a, place) and every it in versions { it.avoids(place) }
 
-  claim if all_entries(told, a, guests) returns x and all_entries(told, b, guests) returns y {
+  claim if all_entries(versions, a, guests) returns x
+      and all_entries(versions, b, guests) returns y {
     identical(x, y) and every it in x { it.place != place }
   }
 
-  same_events(told, a, b, guests, place)
-  same_steps(told, a, b, guests, place)
+  same_events(versions, a, b, guests, place)
+  same_steps(versions, a, b, guests, place)
 }
 
 proof fn same_journeys(placed: List<Placed>, a: Atlas, b: Atlas, place: PlaceId) {
@@ -122,15 +129,15 @@ proof fn same_journeys(placed: List<Placed>, a: Atlas, b: Atlas, place: PlaceId)
   }
 }
 
-proof fn same_layout(told: [Version], a: Atlas, b: Atlas, guests: [Guest], place: PlaceId) {
-  require b.differs_only_at(a, place) and every it in told { it.avoids(place) }
+proof fn same_layout(versions: [Version], a: Atlas, b: Atlas, guests: [Guest], place: PlaceId) {
+  require b.differs_only_at(a, place) and every it in versions { it.avoids(place) }
 
-  claim if lay_out(told, a, guests) returns x and lay_out(told, b, guests) returns y {
+  claim if lay_out(versions, a, guests) returns x and lay_out(versions, b, guests) returns y {
     identical(x, y)
   }
 
-  same_entries(told, a, b, guests, place)
-  if all_entries(told, a, guests) returns placed { same_journeys(placed, a, b, place) }
+  same_entries(versions, a, b, guests, place)
+  if all_entries(versions, a, guests) returns placed { same_journeys(placed, a, b, place) }
 }
 
 // The two plans give this guest the very same itinerary.
@@ -145,8 +152,8 @@ pub proof fn ignores_a_secret_place(a: Plan, b: Plan, reader: Guest, place: Plac
 
   claim is_same_in(a, b, reader)
 
-  if versions_for(a.events, reader.id) returns told {
-    same_layout(told, a.atlas, b.atlas, a.guests, place)
+  if versions_for(a.events, reader.id) returns versions {
+    same_layout(versions, a.atlas, b.atlas, a.guests, place)
   }
 }
 

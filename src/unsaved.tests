@@ -222,30 +222,64 @@ test "just the events with unsaved changes are marked and asked about, and just 
   })
 }
 
+// Makes the cruise a draft that lacks an escort, and that would tell Nora.
+fn spoil_cruise(planner: TestClient, id: Str, cruise_id: EventId) {
+  move_to(planner, id, cruise_id, :draft)
+  change(planner, id, cruise_id, (edit it) => {
+    it.covers = [Cover { ..it.covers[0], readers: [sam], escort: none }]
+    it.guests = [nora, bo]
+  })
+}
+
+// Publish's questions, each with the answer that goes on, if she types in another tab after this
+// many of the others have been asked.
+fn questions_if_typing_after(asked_before: Int) -> List<(Text, Text)> {
+  var questions: List<(Text, Text)> = [
+    ("Publish with a problem?", "Publish anyway"),
+    ("Spoil the surprise?", "Tell them"),
+  ]
+
+  questions.insert(asked_before, (question, "Publish anyway"))
+  questions
+}
+
 test "the question comes once, before any other or as soon as there are changes" {
   play(() => {
-    (planner, id, cruise_id) = cruise_for_five()
-    move_to(planner, id, cruise_id, :draft)
-    change(planner, id, cruise_id, (edit it) => {
-      it.covers = [Cover { ..it.covers[0], readers: [sam], escort: none }]
-      it.guests = [nora, bo]
-    })
-
+    ((planner, id, cruise_id), asked_before) = (cruise_for_five(), each(0..3))
+    spoil_cruise(planner, id, cruise_id)
     (desk, form) =
       (planner.open_tab("/plan/{id}"), planner.open_tab("/plan/{id}/events/{cruise_id}"))
-    var questions: List<(Text, Text)> = [
-      ("Publish with a problem?", "Publish anyway"),
-      ("Spoil the surprise?", "Tell them"),
-    ]
-
-    // She types in the other tab after this many of the others have been asked.
-    asked_before = each(0..3)
-    questions.insert(asked_before, (question, "Publish anyway"))
     if asked_before == 0 { form.type("Event name", "Boat") }
     desk.click("Publish Cruise")
-    for at, (asked, answer) in questions {
+    for at, (asked, answer) in questions_if_typing_after(asked_before) {
       expect desk.is_visible(asked) and saved_event(planner, id, cruise_id).stage is :draft
       if at + 1 == asked_before { form.type("Event name", "Boat") }
+      desk.click(answer)
+    }
+
+    expect read_by(planner, id, nora) == ["Cruise"]
+  })
+}
+
+test "Cancel at any of Publish's questions ends it, and the next press asks them afresh" {
+  play(() => {
+    ((planner, id, cruise_id), asked_before, canceled) = (cruise_for_five(), each(0..3), each(0..3))
+    spoil_cruise(planner, id, cruise_id)
+    (desk, form) =
+      (planner.open_tab("/plan/{id}"), planner.open_tab("/plan/{id}/events/{cruise_id}"))
+    if asked_before == 0 { form.type("Event name", "Boat") }
+    desk.click("Publish Cruise")
+    for at, (asked, answer) in questions_if_typing_after(asked_before)[..canceled + 1] {
+      expect desk.is_visible(asked)
+      if at + 1 == asked_before { form.type("Event name", "Boat") }
+      desk.click(if at == canceled { "Cancel" } else { answer })
+    }
+
+    expect desk.count(css("dialog")) == 0 and saved_event(planner, id, cruise_id).stage is :draft
+    form.type("Event name", "Raft")
+    desk.click("Publish Cruise")
+    for (asked, answer) in questions_if_typing_after(0) {
+      expect desk.is_visible(asked)
       desk.click(answer)
     }
 

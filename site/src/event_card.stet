@@ -5,14 +5,15 @@ import icons { Icon }
 import widgets/dialog
 import widgets/menus
 import ../../share/cover
-import ../../share/event { Event }
+import ../../share/event { Event, EventId }
+import ../../share/kept { Telling }
 import ../../share/plan { Plan }
 import ../../share/problems { Problem }
 import ../../share/wording
 import ../../src/events
 import ./agenda { Fact, Slot, ThingsToBring }
 import ./problem_list { ProblemList, problems_if_saved, whose }
-import ./telling { save_or_ask }
+import ./telling
 
 pub view EventCard(id: Text, plan: Plan, planned: Event, found: List<Problem>) {
   live real = planned.details.real
@@ -64,50 +65,39 @@ pub view CoverNotes(plan: Plan, planned: Event) {
   }
 }
 
+// What Publish may ask, in order. A press asks each at most once, and ends if she cancels one.
+type Question = unsaved_changes | problems | spoiling
+
 view EventButtons(id: Text, plan: Plan, planned: Event) {
   live decision = calls.deciding_on(planned)
   live title = planned.details.real.title
-  var may_skip_changes = false
 
-  // Asks once for each press of Publish. Returns false if she cancels.
-  fn agree_to_skip_changes() -> Bool {
-    if @may_skip_changes or not has_unsaved_changes(id, planned) { return true }
-    @may_skip_changes = await dialog.confirm(
-      "Publish without your unsaved changes?",
-      detail: "Guests will get “{@title}” as it was last saved. What you've typed stays in its form.",
-      accept: "Publish anyway",
-    )
+  // The question about changes waits until there are some, and then comes next. She may type in
+  // another tab while one of the others is open.
+  fn is_due(question: Question) -> Bool {
+    question is not :unsaved_changes or has_unsaved_changes(id, planned)
+  }
 
-    @may_skip_changes
+  fn save_published(agreed: List<Telling>) {
+    await Server.events.set_stage(id, @decision.seen, :published, agreed)
   }
 
   fn publish() {
-    @may_skip_changes = false
-    if not await agree_to_skip_changes() { return }
-
-    found = problems_if_saved(plan, Event { ..planned, stage: :published })
-    if not found.is_empty() {
-      // There can be hundreds of conflicts, so the first stands for them all.
-      listed = found[..1] + found[1..].filter(it => it.cause is :no_escort(_))
-      if not await dialog.confirm(
-        "Publish with a problem?",
-        detail: listed.map(it => "{whose(plan, it)}: {it.text}").join(" "),
-        accept: "Publish anyway",
-      ) {
-        return
+    var unasked: List<Question> = Question.all, agreed = List<Telling>()
+    while unasked.find_where(it => is_due(it)) is some(next) {
+      match unasked.remove(next) {
+        :unsaved_changes => if not await ask_about_changes(@title) { return }
+        :problems => if not await ask_about_problems(plan, planned) { return }
+        :spoiling => {
+          // Only the server knows if this has to be asked. If it doesn't, that has published it.
+          if await telling.try_save(() => await save_published([])) { return }
+          agreed = await telling.ask(id, (edit latest) => mark_published(edit latest, planned.id))
+            else return
+        }
       }
     }
 
-    _ = await save_or_ask(
-      id,
-      // She may have typed in another tab while a question was open.
-      agreed => if await agree_to_skip_changes() {
-        await Server.events.set_stage(id, @decision.seen, :published, agreed)
-      },
-      (edit latest) => for edit it in latest.events {
-        if it.id == planned.id { it.stage = :published }
-      },
-    )
+    await save_published(agreed)
   }
 
   fn delete() {
@@ -140,4 +130,32 @@ view EventButtons(id: Text, plan: Plan, planned: Event) {
       <menus.MenuItem on.click={await delete()}>"Delete event"</menus.MenuItem>
     </menus.Menu>
   </div>
+}
+
+// These two return whether she wants to go on.
+fn ask_about_changes(title: Text) -> Bool {
+  await dialog.confirm(
+    "Publish without your unsaved changes?",
+    detail: "Guests will get “{title}” as it was last saved. What you've typed stays in its form.",
+    accept: "Publish anyway",
+  )
+}
+
+fn ask_about_problems(plan: Plan, planned: Event) -> Bool {
+  found = problems_if_saved(plan, Event { ..planned, stage: :published })
+  if found.is_empty() { return true }
+
+  // There can be hundreds of conflicts, so the first stands for them all.
+  listed = found[..1] + found[1..].filter(it => it.cause is :no_escort(_))
+  await dialog.confirm(
+    "Publish with a problem?",
+    detail: listed.map(it => "{whose(plan, it)}: {it.text}").join(" "),
+    accept: "Publish anyway",
+  )
+}
+
+fn mark_published(edit plan: Plan, event_id: EventId) {
+  for edit it in plan.events {
+    if it.id == event_id { it.stage = :published }
+  }
 }

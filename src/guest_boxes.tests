@@ -268,6 +268,7 @@ test "a whole name leaves the others on the list, and Enter picks it after a sto
     tab.press("enter")
     expect picked_in(tab, first_box) == ["Nora", "Joanna", "Ann"]
     expect messages_at(tab, first_box).is_empty()
+    expect tab.value(first_box) == "" and tab.is_focused(first_box)
     tab.click("Save")
     expect saved_event(planner, id, cruise_id).details.guests == [sam, bo]
   })

@@ -77,7 +77,7 @@ pub view GuestPicker(
   on.choose: List<GuestId>,
 ) {
   var search = ""
-  var fresh_starts = 0
+  var times_cleared = 0
   live ids = @chosen.value() else []
   live named = guest_named(guests, @search)
   live matches =
@@ -95,21 +95,30 @@ pub view GuestPicker(
     on.choose(picked)
   }
 
-  // The widget only picks while its list is open, and only a new one has no text.
-  fn pick_from_closed_list(key: KeyEvent) {
+  // MultiSelect only picks on Enter while its list is open, and Escape, Tab or a stopped save
+  // closes that. Without this, Enter on "Ann" would then try to save the form, which would say
+  // "Pick a guest from the list" of a name that she has typed in full.
+  fn pick_whole_name(enter: KeyEvent) {
     guest = copy (@named else return)
-    if taken.has(guest.id) or not key.in_text_field { return }
-    key.prevent_default()
+    if taken.has(guest.id) or not enter.in_text_field { return }
+    enter.prevent_default()
     choose(@ids + [guest.id])
-    @search = ""
-    @fresh_starts += 1
+    clear_box()
   }
 
-  <div class="picker" on.keydown.enter={pick_from_closed_list(event)}>
+  // MultiSelect keeps its own text, and has no way to clear it, so "Ann" would stay in the box
+  // beside Ann's chip. A new `key` swaps the widget for an empty one, which needs `autofocus` for
+  // her to go on typing.
+  fn clear_box() {
+    @search = ""
+    @times_cleared += 1
+  }
+
+  <div class="picker" on.keydown.enter={pick_whole_name(event)}>
     <span>{label}</span>
     <MultiSelect
-      key={@fresh_starts}
-      autofocus={@fresh_starts > 0}
+      key={@times_cleared}
+      autofocus={@times_cleared > 0}
       aria-label={label}
       placeholder="Type a name"
       form-part={edit @chosen}

@@ -108,11 +108,9 @@ pub State is saved_state.Stored {
       only_own_ticks,
     )
 
-    one_reveal = plans.all_changes(before.plans, (_, old_row, new_row) => {
-      (some(was), some(now)) = (old_row, new_row) else return true
-      reader = private_rows.read_as(was.owner)
-      (some(old_plan), some(new_plan)) = (was.read(reader), now.read(reader)) else return false
-      plan_rules.reveals_one_at_most(old_plan, new_plan)
+    one_reveal = all_plan_changes(before, after, (was, plan) => {
+      old_plan = was else return true
+      plan_rules.reveals_one_at_most(old_plan, plan)
     })
 
     kept_one_reveal =
@@ -120,13 +118,9 @@ pub State is saved_state.Stored {
     proved require kept_one_reveal
 
     saved_at = tx.now
-    true_times = plans.all_changes(before.plans, (_, old_row, new_row) => {
-      stored = new_row else return true
-      reader = private_rows.read_as(stored.owner)
-      new_plan = stored.read(reader) else return false
-      was = old_row else return plan_rules.has_true_times([], new_plan.events, saved_at)
-      was.read(reader) is some(old_plan)
-        and plan_rules.has_true_times(old_plan.events, new_plan.events, saved_at)
+    true_times = all_plan_changes(before, after, (was, plan) => {
+      old_plan = was else return plan_rules.has_true_times([], plan.events, saved_at)
+      plan_rules.has_true_times(old_plan.events, plan.events, saved_at)
     })
 
     kept_true_times = tx.keeps_rule("an event's time is when a change to it was saved", true_times)
@@ -135,34 +129,17 @@ pub State is saved_state.Stored {
 
   // These hold of every saved plan, and a release tests them on the plans that it starts with.
   fn invariants(before: State, after: State, edit checks: saved_state.Checks) {
-    covers_work = after.plans.all_changes(before.plans, (_, _, row) => {
-      stored = row else return true
-      stored.read(private_rows.read_as(stored.owner)) is some(plan) and plan_rules.covers_work(plan)
-    })
-
+    covers_work = all_changed_plans(before, after, plan_rules.covers_work)
     kept_covers = checks.keeps_rule("every cover story works", covers_work)
     proved require kept_covers
 
-    escorts_are_allowed = after.plans.all_changes(before.plans, (_, _, row) => {
-      stored = row else return true
-      stored.read(private_rows.read_as(stored.owner)) is some(plan)
-        and plan_rules.escorts_are_allowed(plan)
-    })
-
+    escorts_are_allowed = all_changed_plans(before, after, plan_rules.escorts_are_allowed)
     kept_escorts =
       checks.keeps_rule("an escort is in on the surprise, and has one cover", escorts_are_allowed)
     proved require kept_escorts
 
-    remembers_readers = after.plans.all_changes(before.plans, (_, _, row) => {
-      stored = row else return true
-      stored.read(private_rows.read_as(stored.owner)) is some(plan)
-        and plan_rules.remembers_readers(plan)
-    })
-
-    checks.guard_rule(
-      "an event is kept from its readers, and not from its guests",
-      remembers_readers,
-    )
+    remembers = all_changed_plans(before, after, plan_rules.remembers_readers)
+    checks.guard_rule("an event is kept from its readers, and not from its guests", remembers)
 
     no_ticks_left = after.plans.all_changes(
       before.plans,
@@ -170,12 +147,29 @@ pub State is saved_state.Stored {
     )
     checks.guard_rule("a deleted weekend leaves no ticks behind", no_ticks_left)
 
-    is_consistent = after.plans.all_changes(before.plans, (_, _, row) => {
-      stored = row else return true
-      stored.read(private_rows.read_as(stored.owner)) is some(plan)
-        and plan_rules.is_consistent(plan)
-    })
-
+    is_consistent = all_changed_plans(before, after, plan_rules.is_consistent)
     checks.guard_rule("a plan's events, places and guests agree", is_consistent)
   }
+}
+
+// These two look inside anyone's plan. The claim on `read_as` in main.stet lets only `rules` and
+// `invariants` call them, so don't add them to its list.
+
+// Tests each plan that was added or edited.
+fn all_changed_plans(before: State, after: State, is_fine: fn(Plan) -> Bool) -> Bool {
+  after.plans.all_changes(before.plans, (_, _, row) => {
+    stored = row else return true
+    stored.read(private_rows.read_as(stored.owner)) is some(plan) and is_fine(plan)
+  })
+}
+
+// The same, but each comes after the plan that it replaced, which is none for a new one.
+fn all_plan_changes(before: State, after: State, is_fine: fn(read Plan?, Plan) -> Bool) -> Bool {
+  after.plans.all_changes(before.plans, (_, old_row, new_row) => {
+    stored = new_row else return true
+    reader = private_rows.read_as(stored.owner)
+    plan = stored.read(reader) else return false
+    was = old_row else return is_fine(none, plan)
+    was.read(reader) is some(old_plan) and is_fine(old_plan, plan)
+  })
 }

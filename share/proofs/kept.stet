@@ -15,6 +15,20 @@ pub proof fn a_reveal_adds_nothing(was: Plan, now: Plan, at: Size) {
   }
 
   if is_reveal and after_save(now) returns next {
+    prove every id: GuestId {
+      every event_id: EventId {
+        if is_kept_from_guest(now, event_id, id) { is_kept_from_guest(was, event_id, id) }
+      }
+    }
+
+    prove every address: Text {
+      every event_id: EventId {
+        if is_kept_from_address(now, event_id, address) {
+          is_kept_from_address(was, event_id, address)
+        }
+      }
+    }
+
     prove every address, events in next.addresses { was.kept.has_address(address, events[0]) }
 
     // Each address was there before, so there can't be more of them.

@@ -201,15 +201,7 @@ fn versions_for(events: [Event], reader: GuestId) -> List<Version> {
 }
 
 fn version_for(event: Event, reader: GuestId) -> Version? {
-  // An empty itinerary would keep every secret, so these say what a reader does get.
-  claim if event.details.story_for(reader) is some(story) and event.stage is :published {
-    result?.shown == story
-  }
-
-  claim if event.details.story_for(reader) is not none and event.stage is :revealed {
-    result?.shown == event.details.real
-  }
-
+  // An empty itinerary would keep every secret, so these say what a guest does get.
   claim identical(result?.shown, told_to(event, reader))
   claim if result is some(version) { version.updated == time_for(event, reader) }
   claim identical(result?.to_bring, duty_of(event, reader))

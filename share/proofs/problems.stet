@@ -1,56 +1,34 @@
-// Proofs that the planner's warnings are exactly her guests' conflicts and her missing escorts.
-// Nothing calls them.
+// Proofs that the planner's warnings are exactly her guests' conflicts and her missing escorts, and
+// then the definitions that they share with the claims in ../problems.stet.
 part of problems
 
-// Each conflict on either of a guest's days is in a warning that names them and both events.
+// Each conflict on either of a guest's days is in a warning that names them and both events. That
+// goes for the day with its drafts, and for the one that they have for now, so no draft hides one.
 pub fn every_conflict_is_a_warning(plan: Plan, guest: Guest, side: Side) -> ProofOnly<Bool> {
   claim result
 
   if not plan.guests.has(guest) { return proof_only(true) }
-  found = day_check.conflicts(plan.atlas, day_check.stops(plan, guest.id, side))
-  checked = day_check.all_conflicts(plan.atlas, day_check.stops(plan, guest.id, side))
+  day = day_check.stops(plan, guest.id, side)
+  with_drafts = day_check.conflicts(plan.atlas, day)
+  without_drafts = day_check.conflicts(plan.atlas, day.filter(it => not it.is_draft))
+  checked = day_check.all_conflicts(plan.atlas, day)
   theirs = for_guest(plan, guest.id)
   prove every conflict in checked {
     any it in theirs { it.tells_of(conflict, side) }
   }
 
   warnings = in_plan(plan)
-
-  prove every conflict in checked {
-    any it in warnings { it.tells_of(conflict, side) and it.guests.has(guest.id) }
-  }
-
+  prove are_listed(checked, warnings, guest.id, side)
   proof_only(
-    every conflict in found {
-      any it in warnings { it.tells_of(conflict, side) and it.guests.has(guest.id) }
-    }
+    are_listed(with_drafts, warnings, guest.id, side)
+      and are_listed(without_drafts, warnings, guest.id, side)
   )
 }
 
-// So is each conflict on the days that they have for now, which leave out the drafts.
-pub fn no_draft_hides_a_conflict(plan: Plan, guest: Guest, side: Side) -> ProofOnly<Bool> {
-  claim result
-
-  if not plan.guests.has(guest) { return proof_only(true) }
-  published = day_check.stops(plan, guest.id, side).filter(it => not it.is_draft)
-  found = day_check.conflicts(plan.atlas, published)
-  checked = day_check.all_conflicts(plan.atlas, day_check.stops(plan, guest.id, side))
-  theirs = for_guest(plan, guest.id)
-  prove every conflict in checked {
-    any it in theirs { it.tells_of(conflict, side) }
+spec fn are_listed(found: [Conflict], warnings: [Problem], guest: GuestId, side: Side) -> Bool {
+  every conflict in found {
+    any it in warnings { it.tells_of(conflict, side) and it.guests.has(guest) }
   }
-
-  warnings = in_plan(plan)
-
-  prove every conflict in checked {
-    any it in warnings { it.tells_of(conflict, side) and it.guests.has(guest.id) }
-  }
-
-  proof_only(
-    every conflict in found {
-      any it in warnings { it.tells_of(conflict, side) and it.guests.has(guest.id) }
-    }
-  )
 }
 
 // A guest who's named in a warning does have that conflict, on each day that it says, or else does

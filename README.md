@@ -49,7 +49,7 @@ Below, a *reader* is a guest who's given a cover story.
 - The itinerary that a planner previews or prints is the one that its guest is sent.
 - Their home screen is only sent weekends that they plan or are invited to.
 
-**Surprises stay hidden** (src/privacy, secrecy, events and state.stet)
+**Surprises stay hidden** (src/proofs/, and src/events and state.stet)
 - These changes make no difference to what a guest is sent for their itinerary, packing list, ticks
   or list of weekends, refusals included:
   - any edit to an unrevealed surprise that leaves them the same cover story

@@ -1,6 +1,7 @@
 // All that a guest is ever sent about a weekend. It has no ids and no lists of who else is going,
 // since those would differ between an ordinary event and a cover story.
-part proofs/itinerary
+part proofs/arrivals
+part proofs/same_itinerary
 
 import ../share/atlas { Atlas, Minutes, PlaceId, Venue }
 import ../share/cover { Cover, Trip }
@@ -12,7 +13,7 @@ import ../share/listing { Listing }
 import ../share/plan { Heading, Plan }
 import ../share/wording
 import ./plan_rules
-import ./secrecy
+import ./proofs/hidden
 
 pub data Itinerary { heading: Heading, guest_name: Text, entries: List<Entry> }
 

@@ -14,9 +14,9 @@ import server/private_rows
 import server/saved_state
 import ./access
 import ./people
-import ./privacy  // so that its claims are proved
+import ./proofs/calls_keep_secrets       // so that its claims are proved
+import ./proofs/itinerary_keeps_secrets  // so that its claims are proved
 import ./routes
-import ./secrecy  // so that its claims are proved
 import ./state { database }
 import ./weekends
 

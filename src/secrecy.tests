@@ -6,6 +6,7 @@ import server/scenarios { TestClient, anonymous, becomes_true, kill, start, wait
 import server/two_worlds
 import ../share/atlas { Venue }
 import ../share/cover { Cover, Escort }
+import ../share/event { Details, Event }
 import ../share/guest { Contact }
 import ../share/kept { Telling }
 import ./account { joined, mailed_code, signed_in }

@@ -2,18 +2,18 @@
 // an edit, and compare refusals as well as results. Nothing calls them.
 import calls { Edit, Seen }
 import server/backend { Tx, User }
-import ../share/atlas { Minutes, Place, PlaceId, Venue }
-import ../share/event { Details, Event, EventId, Stage }
-import ../share/kept { Telling }
-import ./access
-import ./events
-import ./itineraries
-import ./itinerary
-import ./packing
-import ./places
-import ./secrecy { is_hidden_edit, is_secret_from, is_sent_to }
-import ./state { State }
-import ./weekends
+import ../../share/atlas { Minutes, Place, PlaceId, Venue }
+import ../../share/event { Details, Event, EventId, Stage }
+import ../../share/kept { Telling }
+import ../access
+import ../events
+import ../itineraries
+import ../itinerary
+import ../packing
+import ../places
+import ../state { State }
+import ../weekends
+import ./hidden { is_hidden_edit, is_secret_from, is_sent_to }
 
 type Reply<T, E> = sent(T) | refused(E)
 

@@ -178,6 +178,7 @@ pub fn obstacles(plan: Plan, guest: GuestId, event: EventId) -> Obstacles {
   }
 
   found = on_either_day(plan, guest)
+  prove every it in found { has_conflict(plan, guest, it.earlier.event, it.later.event) }
   Obstacles {
     earlier: found.filter(it => it.later.event == event).map(it => it.earlier.event),
     later: found.filter(it => it.earlier.event == event).map(it => it.later.event),

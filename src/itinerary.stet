@@ -102,6 +102,9 @@ pub fn of_guest(plan: Plan, reader: Guest) -> Itinerary {
   }
 
   versions = versions_for(plan.events, reader.id)
+  prove versions.size == plan.events.count(event => told_to(event, reader.id) is not none)
+  prove versions.count(it => it.to_bring is not none)
+    == plan.events.count(event => duty_of(event, reader.id) is not none)
   Itinerary {
     heading: plan.heading,
     guest_name: reader.contact.name,

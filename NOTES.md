@@ -116,7 +116,7 @@
 ### Unsaved changes
 - A half-written event stays on the planner's device until she saves it, cancels it or signs out. It may
   also be erased when her sign-in ends, as after a password change elsewhere, which guards her secrets.
-  A name in it that's typed but not picked may only be quoted when she returns.
+  A name in it that's typed but not picked doesn't count as a change, and may only be quoted when she returns.
 - While any tab on a device has unsaved changes to an event, at any stage, that event's card says "Unsaved
   changes", and Publish asks about them before any other question. If they begin while another is open,
   it asks next. "Publish anyway" goes on with the saved event. That and "Cancel" both keep what was typed.
@@ -133,9 +133,5 @@
   ticks are only dropped once they have 4,000 in all.
 - A place can't be removed while an event or a cover uses it. A guest who's removed leaves every
   event, and a cover goes with its last reader.
-- One person can plan 20 weekends. Each can have 250 guests, 30 places and 100 events, and an event
-  can have 6 covers.
 - A weekend remembers up to 500 addresses that its events are kept from, and refuses a save that would
   need more. Each counts once, and stops counting when no event is kept from it.
-- Guests aren't mailed, or asked to accept. The planner shares one link, and the weekend is also on
-  the home screen of anyone whose address she lists. She can print an itinerary for anyone.

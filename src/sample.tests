@@ -51,6 +51,33 @@ test "the sample has one problem, and Nora is in on just one surprise" with scen
   })
 }
 
+test "README.md's example shows Nora her cover story, and then the cruise"
+    with scenarios, test_tabs {
+  play(() => {
+    tab = joined("ann").open_tab("/")
+    for control in ["Try a sample", "Guests", "See Nora's itinerary"] { tab.click(control) }
+    expect tab.texts(css(".slot h3"))[2] == "Manicure, then supper outside"
+    expect tab.texts(css(".when"))[2] == "5:15 pm to 8:00 pm"
+    expect tab.texts(css(".where"))[2] == "Willow Spa, 3 Bath Street"
+    expect not tab.screen().contains("cruise")
+
+    for control in [
+      "Surprises",
+      "Reveal Sunset cruise",
+      "Reveal it",
+      "Guests",
+      "See Nora's itinerary",
+    ] {
+      tab.click(control)
+    }
+
+    expect tab.texts(css(".slot h3"))[2] == "Sunset cruise"
+    expect tab.texts(css(".surprise")) == [
+      "Surprise! Forget “Manicure, then supper outside”. If you're at Willow Spa, leave by 6:15 pm.",
+    ]
+  })
+}
+
 test "clicking and typing at random never breaks a planner's screen" with scenarios, test_tabs {
   set_time_limit(2m)
   play(() => {
